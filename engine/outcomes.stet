@@ -1,0 +1,53 @@
+// Checks the outcomes of one action, and reduces them to the numbers that a sweep needs.
+//
+// Every sum here is exact until its one rounding. So the order of the outcomes doesn't matter, and
+// large rewards that cancel leave no error behind. The error bound counts on both roundings.
+import math { ExactSum }
+
+// How far from 1 an action's probabilities may add up. It's room for the rounding in the caller's
+// own arithmetic, and far too little to hide a slip such as 0.333 for a third.
+pub const probability_slack = 1e-9
+
+// One thing that may happen after an action. The reward is paid as the world moves to `next`.
+pub data Outcome<S> { probability: F64, next: S, reward: F64 = 0.0 }
+
+// What's wrong with an action's outcomes, and the number at fault.
+pub type Flaw = bad_probability(F64) | bad_total(F64) | bad_reward(F64)
+
+Flaw is Shown {
+  fn text(self) -> Text {
+    match self {
+      :bad_probability(probability) => "{probability} isn't a probability"
+      :bad_total(total) => "the probabilities add up to {total}, and not to 1"
+      :bad_reward(reward) => "the expected reward is {reward}, which isn't finite"
+    }
+  }
+}
+
+// Returns the sum of the probabilities, which each of them is then divided by.
+pub fn total_probability<S>(outcomes: [Outcome<S>]) -> F64 fails Flaw {
+  var sum = ExactSum.new()
+  for outcome in outcomes {
+    if not 0.0 <= outcome.probability <= 1.0 + probability_slack {
+      fail :bad_probability(outcome.probability)
+    }
+
+    sum.add(outcome.probability)
+  }
+
+  total = sum.value()
+  if not (total - 1.0).abs() <= probability_slack { fail :bad_total(total) }
+  total
+}
+
+// An outcome that can't happen is left out, since a formula may well give it an infinite reward.
+pub fn expected_reward<S>(outcomes: [Outcome<S>], total: F64) -> F64 fails Flaw {
+  var sum = ExactSum.new()
+  for outcome in outcomes {
+    if outcome.probability > 0.0 { sum.add_product(outcome.probability, outcome.reward) }
+  }
+
+  reward = sum.value() / total
+  if not reward.is_finite() { fail :bad_reward(reward) }
+  reward
+}
