@@ -1,0 +1,87 @@
+// A world as plain numbers, and the sweep over it.
+//
+// States are numbered from 0. A choice is one action of one state, and a transition is one state
+// that a choice may lead to. Each kind is stored in order in flat lists, so a sweep reads every
+// list once, from start to end.
+import math
+
+pub data Transition { target: u32, probability: F64 }
+
+// State s has the choices from choice_starts[s] up to choice_starts[s + 1], and a choice's
+// transitions are found in the same way. A state with no choices is terminal.
+pub type Table {
+  choice_starts: List<Size> = [0],
+  rewards: List<F64> = [],
+  transition_starts: List<Size> = [0],
+  targets: List<u32> = [],
+  probabilities: List<F64> = [],
+  pub readonly widest_choice: Size = 0,  // The most transitions that any choice has.
+}
+
+pub fn Table.new() -> Table { Table {} }
+
+pub fn Table.state_count(self) -> Size { @choice_starts.size - 1 }
+
+pub fn Table.transition_count(self) -> Size { @targets.size }
+
+pub fn Table.choice_count(self, state: Size) -> Size {
+  @choice_starts[state + 1] - @choice_starts[state]
+}
+
+// Adds a choice to the state that's being built. Transitions to the same state become one, and
+// each probability is divided by `total`.
+pub fn Table.add_choice(edit self, reward: F64, take transitions: List<Transition>, total: F64) {
+  transitions.sort_by(transition => transition.target)
+  runs = transitions.chunks_by(transition => transition.target)
+  for run in runs {
+    @targets.push(run[0].target)
+    @probabilities.push(combined_probability(run) / total)
+  }
+
+  @rewards.push(reward)
+  @transition_starts.push(@targets.size)
+  @widest_choice = max(@widest_choice, runs.size)
+}
+
+fn combined_probability(run: [Transition]) -> F64 {
+  if run is [only] { return only.probability }
+  math.exact_sum(run.map(transition => transition.probability))
+}
+
+// Ends the state that's being built. It has the choices that were added since the last one ended.
+pub fn Table.end_state(edit self) { @choice_starts.push(@rewards.size) }
+
+// Looks one step ahead from every state, supposing that the states are then worth `values`. Writes
+// each state's best return to `returns`, and the position of the choice that earns it to `picks`.
+pub fn Table.sweep(self, discount: F64, values: [F64], edit returns: [F64], edit picks: [Size]) {
+  for state in 0..@state_count() {
+    (returns[state], picks[state]) = @best_choice(state, discount, values)
+  }
+}
+
+// Of choices that tie, the first wins.
+inline fn Table.best_choice(self, state: Size, discount: F64, values: [F64]) -> (F64, Size) {
+  first = @choice_starts[state]
+  count = @choice_count(state)
+
+  // A terminal state stays as it is, and pays nothing.
+  if count == 0 { return (discount * values[state], 0) }
+
+  var best = @choice_return(first, discount, values), pick = 0
+  for position in 1..count {
+    candidate = @choice_return(first + position, discount, values)
+    if candidate > best { (best, pick) = (candidate, position) }
+  }
+
+  (best, pick)
+}
+
+// The rounding allowance in bounds.stet counts the operations here, so change the two together.
+inline fn Table.choice_return(self, choice: Size, discount: F64, values: [F64]) -> F64 {
+  var future = 0.0
+  for at in @transition_starts[choice]..@transition_starts[choice + 1] {
+    future += @probabilities[at] * values[@targets[at]]
+  }
+
+  @rewards[choice] + discount * future
+}
