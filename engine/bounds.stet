@@ -1,0 +1,81 @@
+// Works out, from one sweep, how far its policy can fall short of the best.
+//
+// Say that a sweep turns the values v into the returns w, that the changes w - v run from `least`
+// to `greatest`, and that rounding has moved no return or change by more than `noise`. Each later
+// sweep would change a state by at most `discount` times the greatest change of the one before, and
+// each later step of the policy by at least `discount` times the least. Adding those up gives
+// MacQueen's bounds, which hold in every state, whatever v was:
+//
+//     w + (discount * least - noise) / (1 - discount)
+//       <= the policy's return <= the best return <=
+//     w + (discount * greatest + noise) / (1 - discount)
+//
+// The bound is the width of that interval, and the estimate is its middle.
+
+pub type Discount = F64 where 0.0 <= it < 1.0
+
+// The extremes of one sweep, over all of the states.
+pub data Extremes {
+  least_change: F64,
+  greatest_change: F64,
+  largest_value: F64,
+  largest_return: F64,
+}
+
+pub data Accuracy {
+  bound: F64,  // This is infinite if anything overflowed.
+  correction: F64,  // Adding this to a return gives the state's estimate.
+  spread: F64,  // The part of the bound that more sweeps would shrink,
+  noise: F64,  // and the part that they wouldn't. Both are before the division by 1 - discount.
+}
+
+pub fn extremes_of(values: [F64], returns: [F64]) -> Extremes {
+  require values.size == returns.size
+
+  first_change = if values.is_empty() { 0.0 } else { returns[0] - values[0] }
+  var least_change = first_change, greatest_change = first_change
+  var largest_value = 0.0, largest_return = 0.0
+
+  // min and max pass a NaN on, so one can't go unnoticed.
+  for state, value in values {
+    change = returns[state] - value
+    least_change = min(least_change, change)
+    greatest_change = max(greatest_change, change)
+    largest_value = max(largest_value, value.abs())
+    largest_return = max(largest_return, returns[state].abs())
+  }
+
+  Extremes { least_change, greatest_change, largest_value, largest_return }
+}
+
+pub fn accuracy_of(sweep: Extremes, discount: Discount, widest_choice: Size) -> Accuracy {
+  noise = rounding_allowance(sweep, widest_choice)
+  spread = discount * (sweep.greatest_change - sweep.least_change)
+  correction = discount * (0.5 * (sweep.least_change + sweep.greatest_change)) / (1.0 - discount)
+
+  // The last factor makes up for the six roundings on the way to the bound itself.
+  bound = (spread + 2.0 * noise) / (1.0 - discount) * (1.0 + 4.0 * F64.epsilon())
+  has_overflowed =
+    not bound.is_finite() or not (sweep.largest_return + correction.abs()).is_finite()
+  Accuracy { bound: if has_overflowed { F64.infinity() } else { bound }, correction, spread, noise }
+}
+
+// The most by which rounding can have moved a state's return and its change.
+//
+// In units of one rounding, which is half of epsilon, a choice with k transitions and the return q
+// picks up these errors, where |v| is the largest value:
+//
+//     3 (|q| + |v|)   in its expected reward, whose size is at most |q| + |v|
+//     3 |v|           in its probabilities, which are merged, totaled and divided
+//     (k + 1) |v|     in the weighted sum of the values, and its product with the discount
+//     |q|             in adding the reward
+//     |q| + |v|       in subtracting the old value
+//
+// That makes 5 |q| + (k + 8) |v|. A worse choice's error can't lift it above the best one's return
+// and error, so only the best counts, and a huge penalty on an unused action costs no precision.
+// Counting in whole epsilons doubles the total, which covers the errors' products with each other,
+// and the rounding here. The last term covers underflow.
+fn rounding_allowance(sweep: Extremes, widest_choice: Size) -> F64 {
+  roundings = 5.0 * sweep.largest_return + (F64(widest_choice) + 8.0) * sweep.largest_value
+  roundings * F64.epsilon() + F64.smallest_normal()
+}
