@@ -1,0 +1,67 @@
+import planning { BadModel, Model, Outcome }
+
+type Move = rest | leap
+
+fn moves(_state: Str) -> List<Move> { [:rest, :leap] }
+
+// Every action stays where it is, apart from a leap from the ledge.
+fn with_leap(leap: [Outcome<Text>]) -> Model<Text, Move> fails BadModel<Text, Move> {
+  states: List<Text> = ["ground", "ledge"]
+  Model.new(
+    states,
+    state => moves(state),
+    (state, move) => {
+      if state == "ledge" and move == :leap { copy leap } else { [to(state, 1.0)] }
+    },
+  )
+}
+
+fn to(next: Str, probability: F64, reward: F64 = 0.0) -> Outcome<Text> {
+  Outcome { probability, next, reward }
+}
+
+fn refusal(leap: [Outcome<Text>]) -> Text {
+  _ = with_leap(leap) catch problem { return "{problem}" }
+  "accepted"
+}
+
+test "invalid probabilities are refused, naming the state and the action" {
+  expect with_leap([to("ground", 0.5)]) fails :bad_outcomes("ledge", :leap, :bad_total(_))
+  expect refusal([to("ground", 0.5), to("ledge", 0.25)])
+    == "in state ledge, action leap: the probabilities add up to 0.75, and not to 1"
+  expect refusal([]) == "in state ledge, action leap: the probabilities add up to 0, and not to 1"
+  expect refusal([to("ground", -0.5), to("ground", 1.5)])
+    == "in state ledge, action leap: -0.5 isn't a probability"
+  expect refusal([to("ground", F64.nan())])
+    == "in state ledge, action leap: NaN isn't a probability"
+}
+
+test "a reward that isn't finite is refused" {
+  expect refusal([to("ground", 1.0, -F64.infinity())])
+    == "in state ledge, action leap: the expected reward is -Infinity, which isn't finite"
+}
+
+test "an outcome outside the world is refused, unless it can't happen" {
+  expect refusal([to("moon", 1e-300), to("ground", 1.0)])
+    == "in state ledge, action leap: it leads to moon, which isn't one of the states"
+  expect refusal([to("moon", 0.0), to("ground", 1.0)]) == "accepted"
+}
+
+test "outcomes that lead to the same state are one transition" {
+  model = with_leap([to("ground", 0.25, 1.0), to("ledge", 0.5), to("ground", 0.25, 2.0)])
+  expect model.transition_count() == 5
+}
+
+test "a state that's listed twice counts once" {
+  model =
+    Model<Int, Int>.new([3, 1, 3], _ => [0], (next, _) => [Outcome { probability: 1.0, next }])
+  expect model.states() == [3, 1] and model.transition_count() == 2
+}
+
+data NoForecast {}
+
+fn forecast(_state: Int, _action: Int) -> List<Outcome<Int>> { fail NoForecast {} }
+
+test "the caller's own failure is passed on" {
+  expect Model<Int, Int>.new([0], _ => [0], forecast) fails NoForecast {}
+}
