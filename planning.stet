@@ -6,8 +6,10 @@
 
 pub module
 
-part model
+part model, solving
 
+import ./engine/bounds { Discount }
+import ./engine/iteration { Ending, Iteration }
 import ./engine/outcomes
 import ./engine/table { Table, Transition }
 

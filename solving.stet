@@ -1,0 +1,101 @@
+// Finds a policy for a Model.
+part of planning
+
+pub const default_max_sweeps = 100_000
+
+// How a run ended, with what it had found by then. The bound in that is true in all three cases.
+pub type Answer<T> =
+  | solved(T)            // The bound is within the tolerance.
+  | out_of_sweeps(T)     // More sweeps may lower the bound.
+  | out_of_precision(T)  // Rounding or overflow is holding the bound up.
+
+// Returns what was found, whether or not it's within the tolerance.
+pub fn Answer.best_effort(take self) -> T {
+  match take self {
+    :solved(found) | :out_of_sweeps(found) | :out_of_precision(found) => found
+  }
+}
+
+fn answer<T>(ending: Ending, take found: T) -> Answer<T> {
+  match ending {
+    :solved => :solved(found)
+    :out_of_sweeps => :out_of_sweeps(found)
+    :out_of_precision => :out_of_precision(found)
+  }
+}
+
+pub type BadSetting = bad_discount(F64) | bad_tolerance(F64)
+
+BadSetting is Shown {
+  fn text(self) -> Text {
+    match self {
+      :bad_discount(discount) => "the discount is {discount}, but must be at least 0 and below 1"
+      :bad_tolerance(tolerance) => "the tolerance is {tolerance}, but must be finite and at least 0"
+    }
+  }
+}
+
+fn checked_discount(discount: F64) -> Discount fails BadSetting {
+  if not 0.0 <= discount < 1.0 { fail :bad_discount(discount) }
+  discount
+}
+
+// An infinite tolerance would be met by the infinite bound that means "nothing is known".
+fn check_tolerance(tolerance: F64) fails BadSetting {
+  if not 0.0 <= tolerance < F64.infinity() { fail :bad_tolerance(tolerance) }
+}
+
+// A policy, with an estimate of what each state is worth.
+pub type Plan<S: Key + Copy + Owned, A: Equal + Copy + Owned> {
+  numbers: Frozen<Map<S, u32>>,
+  actions: Frozen<List<List<A>>>,
+  picks: List<Size>,
+  values: List<F64>,
+
+  // From any state, the policy's expected return is at most this far below the best possible, and
+  // the state's value is at most this far from both. It's infinite if nothing is known.
+  pub readonly bound: F64,
+  pub readonly sweeps: Int,
+}
+
+// What to do in a state. Returns none if it's terminal, or isn't in the model.
+pub fn Plan.action(self, state: S) -> A? {
+  number = try @numbers.get(state)
+  offered = @actions[number]
+  if offered.is_empty() { none } else { offered[@picks[number]] }
+}
+
+// The estimate of a state's expected return. Returns none if it isn't in the model.
+pub fn Plan.value(self, state: S) -> F64? { @values[try @numbers.get(state)] }
+
+// The action of each state that isn't terminal, in the model's order.
+pub fn Plan.policy(self) -> Map<S, A> {
+  var policy = Map<S, A>()
+  for state, _ in @numbers.value {
+    if @action(state) is some(action) { policy[state] = action }
+  }
+
+  policy
+}
+
+// Looks for a policy whose expected return from every state is within `tolerance` of the best. A
+// reward that's n steps after the first counts for discount^n of itself. Of the actions that come
+// out exactly equal, the one that was listed first is chosen.
+pub fn Model.solve(
+  self,
+  discount: F64,
+  tolerance: F64,
+  max_sweeps: Size = default_max_sweeps,
+) -> Answer<Plan<S, A>> fails BadSetting {
+  var iteration = Iteration.new(@table, checked_discount(discount))
+  check_tolerance(tolerance)
+  ending = iteration.run(tolerance, max_sweeps)
+  answer(ending, Plan {
+    numbers: @numbers,
+    actions: @actions,
+    picks: iteration.picks,
+    values: iteration.estimates(),
+    bound: iteration.bound,
+    sweeps: iteration.sweeps,
+  })
+}

@@ -1,0 +1,79 @@
+import planning { Answer, Model, Outcome }
+import ./worlds { Job, Machine, is_within, slot_machine, working_value, workshop, worn_value }
+
+fn solved<T>(take answer: Answer<T>) -> T {
+  expect answer is :solved(_)
+  answer.best_effort()
+}
+
+test "a patient owner repairs the machine" {
+  plan = solved(workshop().solve(discount: 0.9, tolerance: 1e-9))
+  expect plan.bound <= 1e-9
+  expect plan.policy() == Map.of_pairs([(Machine.working, Job.run), (Machine.worn, Job.repair)])
+  expect is_within(plan.value(:working), working_value, plan.bound)
+  expect is_within(plan.value(:worn), worn_value, plan.bound)
+}
+
+test "with no thought for the future, one sweep finds the best reward" {
+  plan = solved(workshop().solve(discount: 0.0, tolerance: 1e-9))
+  expect plan.action(:working) == :sell and plan.value(:working) == 12.0 and plan.sweeps == 1
+}
+
+test "a terminal state has no action, and is worth exactly 0" {
+  plan = workshop().solve(0.9, 1e-9, each(0, 1, 1000)).best_effort()
+  expect plan.action(:scrapped) is none and plan.value(:scrapped) == 0.0
+}
+
+test "a state that isn't in the model has no action and no value" {
+  plan = solved(slot_machine([1.0]).solve(0.5, 1e-9))
+  expect plan.action(7) is none and plan.value(7) is none
+}
+
+test "running out of sweeps is reported, with the bound that was reached" {
+  answer = workshop().solve(discount: 0.9, tolerance: 1e-9, max_sweeps: 20)
+  expect answer is :out_of_sweeps(_)
+  plan = answer.best_effort()
+  expect plan.sweeps == 20 and 1e-9 < plan.bound < 100.0
+  expect is_within(plan.value(:working), working_value, plan.bound)
+}
+
+test "running out of precision is reported, with the bound that was reached" {
+  answer = workshop().solve(discount: 0.9, tolerance: each(0.0, 1e-15))
+  expect answer is :out_of_precision(plan) and 1e-15 < plan.bound < 1e-11 and plan.sweeps < 400
+}
+
+test "a tie goes to the action that was listed first" {
+  expect solved(slot_machine([1.0, 3.0, 2.0, 3.0]).solve(0.9, 1e-9)).action(0) == 1
+}
+
+test "a huge penalty on an action that isn't used costs no precision" {
+  expect solved(slot_machine([-F64.max_value(), 1.0]).solve(0.9, 1e-12)).action(0) == 1
+}
+
+test "a world that mixes quickly is solved quickly, even with a discount near 1" {
+  coin = Model<Int, Int>.new(
+    [0, 1],
+    _ => [0],
+    (side, _) => [
+      Outcome { probability: 0.75, next: side, reward: F64(side) },
+      Outcome { probability: 0.25, next: 1 - side, reward: F64(side) },
+    ],
+  )
+
+  plan = solved(coin.solve(discount: 0.999999, tolerance: 1e-7))
+  expect plan.sweeps < 50 and is_within(plan.value(1), 500_001.0, 1e-3)
+}
+
+test "a world with no states, or only terminal ones, is solved" {
+  states = List.filled_by(each(0, 2), state => state)
+  plan = solved(Model<Int, Int>.new(states, _ => [], (_, _) => []).solve(0.9, 1e-300))
+  expect plan.policy().is_empty()
+}
+
+test "a discount has to be from 0 to below 1" {
+  expect workshop().solve(each(1.0, 1.5, -0.1, F64.nan()), 1e-6) fails :bad_discount(_)
+}
+
+test "a tolerance has to be finite, and can't be negative" {
+  expect workshop().solve(0.9, each(-1e-6, F64.nan(), F64.infinity())) fails :bad_tolerance(_)
+}

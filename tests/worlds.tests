@@ -1,0 +1,45 @@
+// Small worlds whose answers can be worked out by hand.
+import planning { Model, Outcome }
+
+pub type Machine = working | worn | scrapped
+pub type Job = run | repair | sell
+
+pub fn jobs(machine: Machine) -> List<Job> {
+  match machine {
+    :working => [:run, :sell]
+    :worn => [:run, :repair, :sell]
+    :scrapped => []
+  }
+}
+
+pub fn results(machine: Machine, job: Job) -> List<Outcome<Machine>> {
+  match (machine, job) {
+    (:working, :run) => [
+      Outcome { probability: 0.75, next: :working, reward: 10.0 },
+      Outcome { probability: 0.25, next: :worn, reward: 10.0 },
+    ]
+    (_, :run) => [Outcome { probability: 1.0, next: machine, reward: 4.0 }]
+    (_, :repair) => [Outcome { probability: 1.0, next: :working, reward: -5.0 }]
+    (_, :sell) => [Outcome { probability: 1.0, next: :scrapped, reward: 12.0 }]
+  }
+}
+
+pub fn workshop() -> Model<Machine, Job> { Model.new(Machine.all, jobs, results) }
+
+// At a discount of 0.9 it pays to repair. Then worn = 0.9 working - 5, and
+// working = 10 + 0.9 (0.75 working + 0.25 worn).
+pub const working_value = 8.875 / 0.1225
+pub const worn_value = 0.9 * working_value - 5.0
+
+// A world of one state, in which action i always pays rewards[i].
+pub fn slot_machine(rewards: [F64]) -> Model<Int, Int> {
+  Model<Int, Int>.new(
+    [0],
+    _ => List.filled_by(rewards.size, arm => arm),
+    (next, arm) => { [Outcome { probability: 1.0, next, reward: rewards[arm] }] },
+  )
+}
+
+pub fn is_within(value: F64?, expected: F64, bound: F64) -> Bool {
+  value is some(found) and (found - expected).abs() <= bound
+}
