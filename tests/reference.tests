@@ -1,0 +1,83 @@
+// The true returns of a small world. This shares no code or method with the package: it solves each
+// policy's linear equations in exact fractions, and finds the best by policy iteration.
+import planning { Model, Outcome }
+import ./fractions { Fraction, exactly }
+
+// The outcomes of action a in state s are outcomes[s][a].
+pub data World { outcomes: List<List<List<Outcome<Int>>>>, discount: F64 }
+
+pub fn World.model(self) -> Model<Int, Int> {
+  Model<Int, Int>.new(
+    List.filled_by(@outcomes.size, state => state),
+    state => List.filled_by(@outcomes[state].size, action => action),
+    (state, action) => @outcomes[state][action],
+  )
+}
+
+// An action's return is a sum of a coefficient times each state's value, and then a constant.
+fn World.terms(self, state: Int, action: Int?) -> List<Fraction> {
+  var terms = List.filled(@outcomes.size + 1, exactly(0.0)), total = exactly(0.0)
+  listed = @outcomes[state][action else return terms]
+  for outcome in listed { total = total.plus(exactly(outcome.probability)) }
+  for outcome in listed {
+    chance = exactly(outcome.probability).over(total)
+    terms[outcome.next] = terms[outcome.next].plus(chance.times(exactly(@discount)))
+    terms[@outcomes.size] = terms[@outcomes.size].plus(chance.times(exactly(outcome.reward)))
+  }
+
+  terms
+}
+
+// The expected return from each state. Each equation in turn is solved for its own state, and put
+// into the others.
+pub fn World.returns(self, policy: [Int?]) -> List<Fraction> {
+  count = @outcomes.size
+  var rows = List.filled_by(count, state => @terms(state, policy[state]))
+  for state in 0..count {
+    leaving = exactly(1.0).minus(rows[state][state])
+    rows[state][state] = exactly(0.0)
+    solved = rows[state].map(term => term.over(leaving))
+    rows[state] = solved
+    for edit row in rows {
+      weight = replace(edit row[state], exactly(0.0))
+      for at, edit term in row { term = term.plus(weight.times(solved[at])) }
+    }
+  }
+
+  rows.map(row => row[count])
+}
+
+pub fn World.best_returns(self) -> List<Fraction> {
+  var policy = List<Int?>()
+  for actions in @outcomes {
+    policy.push(if actions.is_empty() { none } else { 0 })
+  }
+
+  loop {
+    returns = @returns(policy)
+    var has_improved = false
+    for state, actions in @outcomes {
+      for action in 0..actions.size {
+        terms = @terms(state, action)
+        var worth = terms[returns.size]
+        for next, value in returns { worth = worth.plus(terms[next].times(value)) }
+        if worth.is_above(returns[state]) {
+          policy[state] = action
+          has_improved = true
+        }
+      }
+    }
+
+    if not has_improved { return returns }
+  }
+}
+
+test "the reference agrees with a world that was solved by hand" {
+  stay = Outcome { probability: 1.0, next: 0, reward: 1.0 }
+  cross = Outcome { probability: 1.0, next: 1, reward: 0.0 }
+  back = Outcome { probability: 0.5, next: 0, reward: 26.0 }
+  leave = Outcome { probability: 0.5, next: 2, reward: 2.0 }
+  world = World { outcomes: [[[stay], [cross]], [[back, leave]], []], discount: 0.5 }
+  expect world.returns([0, 0, none]) == [2.0, 14.5, 0.0].map(exactly)
+  expect world.best_returns() == [8.0, 16.0, 0.0].map(exactly)
+}
