@@ -1,0 +1,76 @@
+// Holds the package's bounds to the exact returns, with no tolerance of the tests' own.
+import planning { Outcome }
+import random
+import ./fractions
+import ./random_worlds { Rewards, random_world }
+import ./reference { World }
+
+fn expect_true_answer(world: World, tolerance: F64, max_sweeps: Size) {
+  answer = world.model().solve(world.discount, tolerance, max_sweeps)
+  plan = answer.best_effort()
+  expect (answer is :solved(_)) == (plan.bound <= tolerance)
+  expect if answer is :out_of_sweeps(_) {
+    plan.sweeps == max_sweeps
+  } else {
+    plan.sweeps <= max_sweeps
+  }
+
+  if plan.bound == F64.infinity() { return }
+
+  best = world.best_returns()
+  earned = world.returns(List.filled_by(best.size, state => plan.action(state)))
+  for state in 0..best.size {
+    value = fractions.exactly(plan.value(state) else panic("a state has no value"))
+    expect earned[state].is_within(best[state], plan.bound)
+    expect value.is_within(best[state], plan.bound) and value.is_within(earned[state], plan.bound)
+  }
+}
+
+test "the bound is true however the run ends" (seed: u32, rewards: Rewards) {
+  set_time_limit(120s)
+  var rng = random.new(seed)
+  world = random_world(edit rng, rewards)
+  tolerance = [0.0, 1e-13, 1e-6, 1.0][rng.below(4)]
+  expect_true_answer(world, tolerance, [1, 2, 5, 30, 5000][rng.below(5)])
+}
+
+test "the bound is true when nothing is left in it but rounding" {
+  set_time_limit(120s)
+  var rng = random.new(each(0..20))
+  expect_true_answer(random_world(edit rng, each(Rewards.all)), 0.0, 5000)
+}
+
+test "an ordinary tolerance is reached in an ordinary world" (seed: u32) {
+  var rng = random.new(seed)
+  model = random_world(edit rng, :ordinary).model()
+  expect model.solve(discount: 0.99, tolerance: 1e-8) is :solved(_)
+}
+
+fn surely(next: Int, reward: F64) -> List<Outcome<Int>> {
+  [Outcome { probability: 1.0, next, reward }]
+}
+
+test "the bound is true, and tight, when the greedy choice is as wrong as it can be" {
+  // State 0 picks between losing 1 forever and gaining 1 forever, and one sweep can't tell which.
+  outcomes: List<List<List<Outcome<Int>>>> = [
+    [surely(1, 0.0), surely(2, 0.0)],
+    [surely(1, -1.0)],
+    [surely(2, 1.0)],
+  ]
+  world = World { outcomes, discount: 0.75 }
+  plan = world.model().solve(world.discount, 0.0, 1).best_effort()
+  expect plan.action(0) == 0 and 6.0 <= plan.bound < 6.000001
+  expect_true_answer(world, 0.0, 1)
+}
+
+test "the bound covers a better action that rounding hides" {
+  // The two ways out of state 0 differ by 0.25, and floats this large are 2 apart.
+  outcomes: List<List<List<Outcome<Int>>>> = [
+    [surely(2, 1e16), surely(1, 1e16)],
+    [surely(2, 0.5)],
+    [],
+  ]
+  world = World { outcomes, discount: 0.5 }
+  expect world.model().solve(world.discount, 0.1) is :out_of_precision(plan) and plan.action(0) == 0
+  expect_true_answer(world, 0.1, 100)
+}

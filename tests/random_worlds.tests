@@ -1,0 +1,46 @@
+// Makes small worlds that are hard on rounding.
+import planning { Outcome }
+import random { Rng }
+import ./reference { World }
+
+pub type Rewards = whole | ordinary | nearly_equal | wide_ranging | penalties | subnormal | enormous
+
+const discounts = [0.0, 1e-9, 0.1, 0.5, 0.75, 0.9, 0.99, 0.999999, 0.9999999999999999]
+
+pub fn random_world(edit rng: Rng, rewards: Rewards) -> World {
+  count = 1 + rng.below(4)
+  outcomes = List.filled_by(count, _ => {
+    action_count = if rng.below(6) == 0 { 0 } else { 1 + rng.below(3) }
+    List.filled_by(action_count, _ => random_outcomes(edit rng, count, rewards))
+  })
+
+  World { outcomes, discount: discounts[rng.below(discounts.size)] }
+}
+
+fn random_outcomes(edit rng: Rng, state_count: Int, rewards: Rewards) -> List<Outcome<Int>> {
+  var weights: List<F64> = [0.01 + rng.float()]
+  for _ in 0..[0, 0, 1, 2, 5][rng.below(5)] {
+    weights.push(rng.float() * [1.0, 1.0, 1.0, 1e-12, 0.0][rng.below(5)])
+  }
+
+  // Some totals are nearly as far from 1 as is allowed.
+  total = weights.sum() * [1.0, 1.0, 1.0 + 9e-10, 1.0 - 9e-10][rng.below(4)]
+  weights.map(weight => Outcome {
+    probability: weight / total,
+    next: rng.below(state_count),
+    reward: random_reward(edit rng, rewards),
+  })
+}
+
+fn random_reward(edit rng: Rng, rewards: Rewards) -> F64 {
+  signed = 2.0 * rng.float() - 1.0
+  match rewards {
+    :whole => F64(rng.below(3) - 1)
+    :ordinary => 10.0 * signed
+    :nearly_equal => 1e6 + 1e-9 * signed
+    :wide_ranging => signed.ldexp(rng.below(120) - 60)
+    :penalties => if rng.below(6) == 0 { -1e30 } else { signed }
+    :subnormal => signed * 1e-320
+    :enormous => signed * [1e300, 1e306, 1.7e308][rng.below(3)]
+  }
+}
