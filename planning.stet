@@ -6,7 +6,7 @@
 
 pub module
 
-part model, solving
+part model, solving, evaluating
 
 import ./engine/bounds { Discount }
 import ./engine/iteration { Ending, Iteration }

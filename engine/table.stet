@@ -32,15 +32,18 @@ pub fn Table.choice_count(self, state: Size) -> Size {
 // each probability is divided by `total`.
 pub fn Table.add_choice(edit self, reward: F64, take transitions: List<Transition>, total: F64) {
   transitions.sort_by(transition => transition.target)
-  runs = transitions.chunks_by(transition => transition.target)
-  for run in runs {
+  for run in transitions.chunks_by(transition => transition.target) {
     @targets.push(run[0].target)
     @probabilities.push(combined_probability(run) / total)
   }
 
+  @end_choice(reward)
+}
+
+fn Table.end_choice(edit self, reward: F64) {
+  @widest_choice = max(@widest_choice, @targets.size - @transition_starts[@rewards.size])
   @rewards.push(reward)
   @transition_starts.push(@targets.size)
-  @widest_choice = max(@widest_choice, runs.size)
 }
 
 fn combined_probability(run: [Transition]) -> F64 {
@@ -50,6 +53,25 @@ fn combined_probability(run: [Transition]) -> F64 {
 
 // Ends the state that's being built. It has the choices that were added since the last one ended.
 pub fn Table.end_state(edit self) { @choice_starts.push(@rewards.size) }
+
+// The same world, with only the choice at position picks[s] left in each state s that has any.
+pub fn Table.restricted_to(self, picks: [Size]) -> Table {
+  var table = Table.new()
+  for state in 0..@state_count() {
+    if @choice_count(state) > 0 {
+      choice = @choice_starts[state] + picks[state]
+      start = @transition_starts[choice]
+      end = @transition_starts[choice + 1]
+      table.targets.extend(@targets[start..end])
+      table.probabilities.extend(@probabilities[start..end])
+      table.end_choice(@rewards[choice])
+    }
+
+    table.end_state()
+  }
+
+  table
+}
 
 // Looks one step ahead from every state, supposing that the states are then worth `values`. Writes
 // each state's best return to `returns`, and the position of the choice that earns it to `picks`.

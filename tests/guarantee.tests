@@ -40,6 +40,26 @@ test "the bound is true when nothing is left in it but rounding" {
   expect_true_answer(random_world(edit rng, each(Rewards.all)), 0.0, 5000)
 }
 
+test "the bound on a supplied policy's values is true" (seed: u32, rewards: Rewards) {
+  set_time_limit(120s)
+  var rng = random.new(seed)
+  world = random_world(edit rng, rewards)
+  policy = world.outcomes.map(actions => {
+    if actions.is_empty() { none } else { some(rng.below(actions.size)) }
+  })
+
+  tolerance = [0.0, 1e-6][rng.below(2)]
+  max_sweeps = [1, 5, 5000][rng.below(3)]
+  answer = world.model().evaluate(state => policy[state], world.discount, tolerance, max_sweeps)
+  evaluation = answer.best_effort()
+  expect (answer is :solved(_)) == (evaluation.bound <= tolerance)
+  if evaluation.bound == F64.infinity() { return }
+  for state, earned in world.returns(policy) {
+    value = fractions.exactly(evaluation.value(state) else panic("a state has no value"))
+    expect value.is_within(earned, evaluation.bound)
+  }
+}
+
 test "an ordinary tolerance is reached in an ordinary world" (seed: u32) {
   var rng = random.new(seed)
   model = random_world(edit rng, :ordinary).model()

@@ -1,0 +1,63 @@
+// Works out what the user's own policy earns.
+part of planning
+
+// Why a policy can't be followed.
+pub type BadPolicy<S, A> = no_action(S) | not_offered(S, A)
+
+BadPolicy<S: Shown, A: Shown> is Shown {
+  fn text(self) -> Text {
+    match self {
+      :no_action(state) => "in state {state}, the policy has no action"
+      :not_offered(state, action) => "in state {state}, the policy's action {action} isn't offered"
+    }
+  }
+}
+
+// Estimates of one policy's returns. It says nothing of how they compare with the best.
+pub type Evaluation<S: Key + Copy + Owned> {
+  numbers: Frozen<Map<S, u32>>,
+  values: List<F64>,
+
+  // Each state's value is at most this far from the policy's expected return. It's infinite if
+  // nothing is known.
+  pub readonly bound: F64,
+  pub readonly sweeps: Int,
+}
+
+// The estimate of a state's expected return. Returns none if it isn't in the model.
+pub fn Evaluation.value(self, state: S) -> F64? { @values[try @numbers.get(state)] }
+
+// Estimates the expected return of following `policy` from each state, to within `tolerance`.
+// `policy` is called once for each state that isn't terminal.
+pub fn Model.evaluate<S: Key + Copy + Owned, A: Equal + Copy + Owned, E>(
+  self,
+  policy: fn(S) -> A? fails E,
+  discount: F64,
+  tolerance: F64,
+  max_sweeps: Size = default_max_sweeps,
+) -> Answer<Evaluation<S>> fails BadSetting | BadPolicy<S, A> | E {
+  valid_discount = checked_discount(discount)
+  check_tolerance(tolerance)
+
+  var picks = List<Size>()
+  for state, number in @numbers.value {
+    offered = @actions[number]
+    picks.push(if offered.is_empty() { 0 } else { position_of(policy(state), offered, state) })
+  }
+
+  // Where there's only one thing to do, the best return is the policy's.
+  var iteration = Iteration.new(Frozen.of(@table.restricted_to(picks)), valid_discount)
+  ending = iteration.run(tolerance, max_sweeps)
+  answer(ending, Evaluation {
+    numbers: @numbers,
+    values: iteration.estimates(),
+    bound: iteration.bound,
+    sweeps: iteration.sweeps,
+  })
+}
+
+fn position_of<S: Copy + Owned, A: Equal + Copy + Owned>(chosen: A?, offered: [A], state: S) -> Size
+    fails BadPolicy<S, A> {
+  action = chosen else fail :no_action(state)
+  offered.find(action) else fail :not_offered(state, action)
+}
