@@ -55,7 +55,7 @@ pub type Plan<S: Key + Copy + Owned, A: Equal + Copy + Owned> {
   // From any state, the policy's expected return is at most this far below the best possible, and
   // the state's value is at most this far from both. It's infinite if nothing is known.
   pub readonly bound: F64,
-  pub readonly sweeps: Int,
+  pub readonly sweeps: Int,  // This includes a Solver's earlier runs.
 }
 
 // What to do in a state. Returns none if it's terminal, or isn't in the model.
@@ -87,15 +87,35 @@ pub fn Model.solve(
   tolerance: F64,
   max_sweeps: Size = default_max_sweeps,
 ) -> Answer<Plan<S, A>> fails BadSetting {
-  var iteration = Iteration.new(@table, checked_discount(discount))
+  var solver = Solver.new(self, discount)
+  solver.run(tolerance, max_sweeps)
+}
+
+// Solves a model in several runs, such as a few sweeps in each frame of a game. Splitting the work
+// up doesn't change the answer.
+pub type Solver<S: Key + Copy + Owned, A: Equal + Copy + Owned> {
+  model: Model<S, A>,
+  iteration: Iteration,
+}
+
+pub fn Solver.new(model: Model<S, A>, discount: F64) -> Solver<S, A> fails BadSetting {
+  Solver { model, iteration: Iteration.new(model.table, checked_discount(discount)) }
+}
+
+// Goes on from where the last run stopped, for at most `max_sweeps` more sweeps.
+pub fn Solver.run(
+  edit self,
+  tolerance: F64,
+  max_sweeps: Size = default_max_sweeps,
+) -> Answer<Plan<S, A>> fails BadSetting {
   check_tolerance(tolerance)
-  ending = iteration.run(tolerance, max_sweeps)
+  ending = @iteration.run(tolerance, max_sweeps)
   answer(ending, Plan {
-    numbers: @numbers,
-    actions: @actions,
-    picks: iteration.picks,
-    values: iteration.estimates(),
-    bound: iteration.bound,
-    sweeps: iteration.sweeps,
+    numbers: @model.numbers,
+    actions: @model.actions,
+    picks: @iteration.picks,
+    values: @iteration.estimates(),
+    bound: @iteration.bound,
+    sweeps: @iteration.sweeps,
   })
 }
