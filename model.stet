@@ -20,7 +20,7 @@ BadModel<S: Shown, A: Shown> is Shown {
       :bad_outcomes(state, action, flaw) => "in state {state}, action {action}: {flaw}"
       :unknown_state(state, action, next) =>
         "in state {state}, action {action}: it leads to {next}, which isn't one of the states"
-      :too_many_states(limit) => "the world has more than {limit} states"
+      :too_many_states(limit) => "the world has more states than the limit of {limit}"
     }
   }
 }
@@ -35,17 +35,44 @@ pub fn Model.new<S: Key + Copy + Owned, A: Equal + Copy + Owned, E>(
   actions: fn(S) -> List<A> fails E,
   outcomes_of: fn(S, A) -> List<Outcome<S>> fails E,
 ) -> Model<S, A> fails BadModel<S, A> | E {
-  var numbers = Map<S, u32>()
-  for state in states {
-    if numbers.has(state) { continue }
-    numbers[state] = u32.of(numbers.size) else fail BadModel<S, A>.too_many_states(most_states)
+  build(states, actions, outcomes_of, most_states, finds_states: false)
+}
+
+// Builds the world that can be reached from `starts`, as `new` does for a list of every state. It
+// fails once it has found more than `max_states`, since a slip can make a world endless.
+pub fn Model.explore<S: Key + Copy + Owned, A: Equal + Copy + Owned, E>(
+  starts: [S],
+  actions: fn(S) -> List<A> fails E,
+  outcomes_of: fn(S, A) -> List<Outcome<S>> fails E,
+  max_states: Size,
+) -> Model<S, A> fails BadModel<S, A> | E {
+  build(starts, actions, outcomes_of, min(max_states, most_states), finds_states: true)
+}
+
+fn build<S: Key + Copy + Owned, A: Equal + Copy + Owned, E>(
+  starts: [S],
+  actions: fn(S) -> List<A> fails E,
+  outcomes_of: fn(S, A) -> List<Outcome<S>> fails E,
+  max_states: Size,
+  finds_states: Bool,
+) -> Model<S, A> fails BadModel<S, A> | E {
+  var numbers = Map<S, u32>(), waiting = Deque<S>()
+  for state in starts {
+    add_state<S, A>(edit numbers, edit waiting, state, max_states)
   }
 
   var table = Table.new(), offered = List<List<A>>()
-  for state, _ in numbers {
+  while waiting.pop_front() is some(state) {
     choices = actions(state)
     for action in choices {
-      add_action(edit table, numbers, state, action, outcomes_of(state, action))
+      listed = outcomes_of(state, action)
+      for outcome in listed {
+        if finds_states and outcome.probability > 0.0 {
+          add_state<S, A>(edit numbers, edit waiting, outcome.next, max_states)
+        }
+      }
+
+      add_action(edit table, numbers, state, action, listed)
     }
 
     table.end_state()
@@ -53,6 +80,21 @@ pub fn Model.new<S: Key + Copy + Owned, A: Equal + Copy + Owned, E>(
   }
 
   Model { numbers: Frozen.of(numbers), actions: Frozen.of(offered), table: Frozen.of(table) }
+}
+
+// Numbers a state if it's new. States wait in the order of their numbers, which is the table's.
+fn add_state<S: Key + Copy + Owned, A: Copy + Owned>(
+  edit numbers: Map<S, u32>,
+  edit waiting: Deque<S>,
+  state: S,
+  max_states: Size,
+) fails BadModel<S, A> {
+  require max_states <= most_states
+
+  if numbers.has(state) { return }
+  if numbers.size >= max_states { fail :too_many_states(max_states) }
+  numbers[state] = u32(numbers.size)
+  waiting.push_back(state)
 }
 
 fn add_action<S: Key + Copy + Owned, A: Copy + Owned>(
@@ -78,7 +120,7 @@ fn add_action<S: Key + Copy + Owned, A: Copy + Owned>(
   table.add_choice(reward, transitions, total)
 }
 
-// The states, in the order that they were first listed.
+// The states, in the order that they were first listed or found.
 pub fn Model.states(self) -> List<S> { @numbers.keys() }
 
 // The number of transitions that a sweep reads. An action has one for each state that it may lead

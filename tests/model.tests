@@ -1,4 +1,5 @@
 import planning { BadModel, Model, Outcome }
+import ./worlds { Job, Machine, is_within, jobs, results, working_value }
 
 type Move = rest | leap
 
@@ -64,4 +65,37 @@ fn forecast(_state: Int, _action: Int) -> List<Outcome<Int>> { fail NoForecast {
 
 test "the caller's own failure is passed on" {
   expect Model<Int, Int>.new([0], _ => [0], forecast) fails NoForecast {}
+}
+
+test "exploring finds the states that can be reached, nearest first" {
+  expect Model<Machine, Job>.explore([:scrapped], jobs, results, 9).states() == [:scrapped]
+  model = Model<Machine, Job>.explore([:worn], jobs, results, max_states: 3)
+  expect model.states() == [:worn, :working, :scrapped]
+  expect model.solve(0.9, 1e-9) is :solved(plan)
+    and is_within(plan.value(:working), working_value, 1e-9)
+}
+
+test "exploring stops at its limit" {
+  expect Model<Machine, Job>.explore([:worn], jobs, results, max_states: 2) fails :too_many_states(
+    2
+  )
+}
+
+// Counts up with some probability, and otherwise stays.
+fn counter(up: F64, stay: F64) -> Model<Int, Int> fails BadModel<Int, Int> {
+  Model<Int, Int>.explore(
+    [0],
+    _ => [0],
+    (count, _) => [
+      Outcome { probability: up, next: count + 1 },
+      Outcome { probability: stay, next: count },
+    ],
+    max_states: 100,
+  )
+}
+
+test "exploring follows only what can happen, and checks the probabilities" {
+  expect counter(0.0, 1.0).states() == [0]
+  expect counter(1e-300, 1.0) fails :too_many_states(100)
+  expect counter(0.5, 0.25) fails :bad_outcomes(0, 0, :bad_total(_))
 }
