@@ -1,0 +1,9 @@
+#!/bin/sh
+# Solves a grid of 250,000 states in the optimized build. Work that grew with the square of that
+# would take hours, and so would run into the time limit.
+set -e
+stet build bench/main.stet -o tmp/bench
+timeout 120 tmp/bench 500 > tmp/bench.txt
+cat tmp/bench.txt
+grep -q '^built 250000 states and 2999982 transitions' tmp/bench.txt
+grep -q '^solved with 328 sweeps' tmp/bench.txt
