@@ -36,6 +36,14 @@ pub fn Model.evaluate<S: Key + Copy + Owned, A: Equal + Copy + Owned, E>(
   tolerance: F64,
   max_sweeps: Size = default_max_sweeps,
 ) -> Answer<Evaluation<S>> fails BadSetting | BadPolicy<S, A> | E {
+  claim if succeeds {
+    match result {
+      :solved(found) => found.bound <= tolerance and found.sweeps <= max_sweeps
+      :out_of_sweeps(found) => not found.bound <= tolerance and found.sweeps == max_sweeps
+      :out_of_precision(found) => not found.bound <= tolerance and found.sweeps <= max_sweeps
+    }
+  }
+
   valid_discount = checked_discount(discount)
   check_tolerance(tolerance)
 

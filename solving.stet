@@ -87,6 +87,17 @@ pub fn Model.solve(
   tolerance: F64,
   max_sweeps: Size = default_max_sweeps,
 ) -> Answer<Plan<S, A>> fails BadSetting {
+  claim succeeds == (0.0 <= discount < 1.0 and 0.0 <= tolerance < F64.infinity())
+  claim if succeeds {
+    match result {
+      :solved(plan) => plan.bound <= tolerance and plan.sweeps <= max_sweeps
+      :out_of_sweeps(plan) => not plan.bound <= tolerance and plan.sweeps == max_sweeps
+      :out_of_precision(plan) => not plan.bound <= tolerance and plan.sweeps <= max_sweeps
+    }
+  }
+
+  claim terminates
+
   var solver = Solver.new(self, discount)
   solver.run(tolerance, max_sweeps)
 }
@@ -108,6 +119,17 @@ pub fn Solver.run(
   tolerance: F64,
   max_sweeps: Size = default_max_sweeps,
 ) -> Answer<Plan<S, A>> fails BadSetting {
+  spec limit = old @iteration.sweeps + max_sweeps
+
+  claim succeeds == (0.0 <= tolerance < F64.infinity())
+  claim if succeeds {
+    match result {
+      :solved(plan) => plan.bound <= tolerance and plan.sweeps <= limit
+      :out_of_sweeps(plan) => not plan.bound <= tolerance and plan.sweeps == limit
+      :out_of_precision(plan) => not plan.bound <= tolerance and plan.sweeps <= limit
+    }
+  }
+
   check_tolerance(tolerance)
   ending = @iteration.run(tolerance, max_sweeps)
   answer(ending, Plan {

@@ -49,6 +49,8 @@ pub fn extremes_of(values: [F64], returns: [F64]) -> Extremes {
 }
 
 pub fn accuracy_of(sweep: Extremes, discount: Discount, widest_choice: Size) -> Accuracy {
+  claim not result.bound.is_nan()
+
   noise = rounding_allowance(sweep, widest_choice)
   spread = discount * (sweep.greatest_change - sweep.least_change)
   correction = discount * (0.5 * (sweep.least_change + sweep.greatest_change)) / (1.0 - discount)

@@ -39,7 +39,14 @@ fn first_terminal(table: Table) -> Size? {
 }
 
 pub fn Iteration.run(edit self, tolerance: F64, max_sweeps: Size) -> Ending {
-  for _ in 0..max_sweeps {
+  claim (result == :solved) == (@bound <= tolerance)
+  claim 0 <= @sweeps - old @sweeps <= max_sweeps
+  claim if result == :out_of_sweeps { @sweeps - old @sweeps == max_sweeps }
+  claim terminates
+
+  for done in 0..max_sweeps {
+    invariant @sweeps == old @sweeps + done
+
     if @bound <= tolerance or @progress.has_ended { break }
     @sweep()
   }
