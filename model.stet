@@ -104,6 +104,11 @@ fn add_action<S: Key + Copy + Owned, A: Copy + Owned>(
   action: A,
   listed: [Outcome<S>],
 ) fails BadModel<S, A> {
+  claim if not outcomes.are_probabilities(listed) { fails :bad_outcomes(_, _, :bad_probability(_)) }
+  claim if fails :bad_outcomes(named_state, named_action, _) {
+    identical(named_state, state) and identical(named_action, action)
+  }
+
   total = outcomes.total_probability(listed) catch flaw { fail :bad_outcomes(state, action, flaw) }
   reward = outcomes.expected_reward(listed, total) catch flaw {
     fail :bad_outcomes(state, action, flaw)

@@ -24,8 +24,15 @@ Flaw is Shown {
   }
 }
 
+pub spec fn are_probabilities<S>(outcomes: [Outcome<S>]) -> Bool {
+  every outcome in outcomes { 0.0 <= outcome.probability <= 1.0 + 1e-9 }
+}
+
 // Returns the sum of the probabilities, which each of them is then divided by.
 pub fn total_probability<S>(outcomes: [Outcome<S>]) -> F64 fails Flaw {
+  claim (fails :bad_probability(_)) == not are_probabilities(outcomes)
+  claim if succeeds { (result - 1.0).abs() <= 1e-9 }
+
   var sum = ExactSum.new()
   for outcome in outcomes {
     if not 0.0 <= outcome.probability <= 1.0 + probability_slack {
@@ -42,6 +49,8 @@ pub fn total_probability<S>(outcomes: [Outcome<S>]) -> F64 fails Flaw {
 
 // An outcome that can't happen is left out, since a formula may well give it an infinite reward.
 pub fn expected_reward<S>(outcomes: [Outcome<S>], total: F64) -> F64 fails Flaw {
+  claim if succeeds { result.is_finite() }
+
   var sum = ExactSum.new()
   for outcome in outcomes {
     if outcome.probability > 0.0 { sum.add_product(outcome.probability, outcome.reward) }
