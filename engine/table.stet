@@ -3,6 +3,7 @@
 // States are numbered from 0. A choice is one action of one state, and a transition is one state
 // that a choice may lead to. Each kind is stored in order in flat lists, so a sweep reads every
 // list once, from start to end.
+import cost
 import math
 
 pub data Transition { target: u32, probability: F64 }
@@ -16,6 +17,20 @@ pub type Table {
   targets: List<u32> = [],
   probabilities: List<F64> = [],
   pub readonly widest_choice: Size = 0,  // The most transitions that any choice has.
+}
+  claim are_starts(@choice_starts, @rewards.size)
+  claim are_starts(@transition_starts, @targets.size)
+  claim @transition_starts.size == @rewards.size + 1 and @probabilities.size == @targets.size
+
+  // The allowance for rounding would be too small if this were.
+  claim every choice in 0..@rewards.size {
+    @transition_starts[choice + 1] - @transition_starts[choice] <= @widest_choice
+  }
+
+spec fn are_starts(starts: [Size], item_count: Int) -> Bool {
+  starts.size > 0
+    and (every start in starts { start <= item_count })
+    and every i in 1..starts.size { starts[i - 1] <= starts[i] }
 }
 
 pub fn Table.new() -> Table { Table {} }
@@ -76,13 +91,47 @@ pub fn Table.restricted_to(self, picks: [Size]) -> Table {
 // Looks one step ahead from every state, supposing that the states are then worth `values`. Writes
 // each state's best return to `returns`, and the position of the choice that earns it to `picks`.
 pub fn Table.sweep(self, discount: F64, values: [F64], edit returns: [F64], edit picks: [Size]) {
+  require values.size == @state_count(), returns.size == values.size, picks.size == values.size
+
+  claim every state in 0..@state_count() {
+    identical((returns[state], picks[state]), @best_choice(state, discount, values))
+  }
+
+  claim cost.steps() <= @state_count() + @rewards.size + @targets.size
+
   for state in 0..@state_count() {
+    invariant cost.steps() <= state + @work_before(@choice_starts[state])
+
     (returns[state], picks[state]) = @best_choice(state, discount, values)
   }
 }
 
+// One step for each earlier choice, and one for each of their transitions.
+spec fn Table.work_before(self, choice: Int) -> Int {
+  choice + (@transition_starts.get(choice) else 0)
+}
+
 // Of choices that tie, the first wins.
 inline fn Table.best_choice(self, state: Size, discount: F64, values: [F64]) -> (F64, Size) {
+  require state < @state_count()
+
+  spec start = @choice_starts[state]
+
+  claim if @choice_count(state) > 0 {
+    result.1 < @choice_count(state)
+      and identical(result.0, @choice_return(start + result.1, discount, values))
+  }
+
+  claim every position in 0..@choice_count(state) {
+    not @choice_return(start + position, discount, values) > result.0
+  }
+
+  claim every position in 0..result.1 {
+    @choice_return(start + position, discount, values) != result.0
+  }
+
+  claim cost.steps() <= @work_before(@choice_starts[state + 1]) - @work_before(start)
+
   first = @choice_starts[state]
   count = @choice_count(state)
 
@@ -91,6 +140,8 @@ inline fn Table.best_choice(self, state: Size, discount: F64, values: [F64]) -> 
 
   var best = @choice_return(first, discount, values), pick = 0
   for position in 1..count {
+    invariant cost.steps() <= @work_before(first + position) - @work_before(first)
+
     candidate = @choice_return(first + position, discount, values)
     if candidate > best { (best, pick) = (candidate, position) }
   }
@@ -100,6 +151,10 @@ inline fn Table.best_choice(self, state: Size, discount: F64, values: [F64]) -> 
 
 // The rounding allowance in bounds.stet counts the operations here, so change the two together.
 inline fn Table.choice_return(self, choice: Size, discount: F64, values: [F64]) -> F64 {
+  require choice < @rewards.size
+
+  claim cost.steps() <= @transition_starts[choice + 1] - @transition_starts[choice]
+
   var future = 0.0
   for at in @transition_starts[choice]..@transition_starts[choice + 1] {
     future += @probabilities[at] * values[@targets[at]]
