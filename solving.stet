@@ -60,6 +60,15 @@ pub type Plan<S: Key + Copy + Owned, A: Equal + Copy + Owned> {
 
 // What to do in a state. Returns none if it's terminal, or isn't in the model.
 pub fn Plan.action(self, state: S) -> A? {
+  claim match @numbers.get(state) {
+    some(number) => if result is some(chosen) {
+      any action in @actions[number] { identical(action, chosen) }
+    } else {
+      @actions[number].is_empty()
+    }
+    none => result is none
+  }
+
   number = try @numbers.get(state)
   offered = @actions[number]
   if offered.is_empty() { none } else { offered[@picks[number]] }
