@@ -94,3 +94,13 @@ test "the bound covers a better action that rounding hides" {
   expect world.model().solve(world.discount, 0.1) is :out_of_precision(plan) and plan.action(0) == 0
   expect_true_answer(world, 0.1, 100)
 }
+
+test "the bound covers the rounding in a long sum" {
+  // State 1 leads to one of many states, each of which pays 0.3 and ends in state 0.
+  count = 10_000
+  var outcomes: List<List<List<Outcome<Int>>>> = [[], []]
+  outcomes[1].push(List.filled_by(count, at => Outcome { probability: 1e-4, next: 2 + at }))
+  outcomes.grow_by(count, [surely(0, 0.3)])
+  plan = World { outcomes, discount: 0.5 }.model().solve(0.5, 0.0).best_effort()
+  expect plan.value(1) is some(value) and 1e-14 < (value - 0.15).abs() <= plan.bound < 1e-11
+}
