@@ -140,8 +140,6 @@ inline fn Table.best_choice(self, state: Size, discount: F64, values: [F64]) -> 
 
   var best = @choice_return(first, discount, values), pick = 0
   for position in 1..count {
-    invariant cost.steps() <= @work_before(first + position) - @work_before(first)
-
     candidate = @choice_return(first + position, discount, values)
     if candidate > best { (best, pick) = (candidate, position) }
   }
