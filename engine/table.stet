@@ -22,7 +22,7 @@ pub type Table {
   claim are_starts(@transition_starts, @targets.size)
   claim @transition_starts.size == @rewards.size + 1 and @probabilities.size == @targets.size
 
-  // The allowance for rounding would be too small if this were.
+  // The allowance for rounding relies on no choice being wider than `widest_choice`.
   claim every choice in 0..@rewards.size {
     @transition_starts[choice + 1] - @transition_starts[choice] <= @widest_choice
   }

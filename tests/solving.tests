@@ -77,3 +77,13 @@ test "a discount has to be from 0 to below 1" {
 test "a tolerance has to be finite, and can't be negative" {
   expect workshop().solve(0.9, each(-1e-6, F64.nan(), F64.infinity())) fails :bad_tolerance(_)
 }
+
+fn refusal(discount: F64, tolerance: F64) -> Text {
+  _ = workshop().solve(discount, tolerance) catch problem { return "{problem}" }
+  "accepted"
+}
+
+test "a refusal says which setting is wrong" {
+  expect refusal(1.0, 0.1) == "the discount is 1, but must be at least 0 and below 1"
+  expect refusal(0.9, -0.1) == "the tolerance is -0.1, but must be finite and at least 0"
+}
