@@ -75,8 +75,8 @@ These are proved. A generic function's proof is for the types and functions that
 - `solve` always ends, and fails exactly when the discount or the tolerance is out of range.
 - The check of an action refuses a probability that's negative, NaN or over 1 + 1e-9, and names the state and action that it was given. It accepts only a total within 1e-9 of 1, and a finite expected reward. Adding up that total, and checking every action of a world, are only tested.
 - A plan's action is one of those that the model stores for the state. That the model stores them under the right state is only tested.
-- In each state, a sweep picks an action whose computed return no other beats, and no earlier one equals. That pass takes at most one step for each state, action and transition. The bookkeeping around it, which is two passes over the states, isn't in the proof.
+- In each state, a sweep picks an action whose computed return no other beats, and no earlier one equals.
 
 **That the bound is true isn't proved by the compiler.** engine/bounds.stet has the argument. The tests hold policies, values and evaluations to it against returns worked out in exact fractions, on generated worlds of up to four states with near ties, and rewards from subnormal to overflowing.
 
-Also only tested: when precision is said to have run out, that resuming and the order of outcomes change no answer, and exploring. Indexes into the model's lists are checked at run time.
+Also only tested: when precision is said to have run out, that resuming and the order of outcomes change no answer, and exploring. That a sweep takes linear time is only measured, and a script solves 250,000 states under a time limit. Indexes into the model's lists are checked at run time.

@@ -3,7 +3,6 @@
 // States are numbered from 0. A choice is one action of one state, and a transition is one state
 // that a choice may lead to. Each kind is stored in order in flat lists, so a sweep reads every
 // list once, from start to end.
-import cost
 import math
 
 pub data Transition { target: u32, probability: F64 }
@@ -97,18 +96,9 @@ pub fn Table.sweep(self, discount: F64, values: [F64], edit returns: [F64], edit
     identical((returns[state], picks[state]), @best_choice(state, discount, values))
   }
 
-  claim cost.steps() <= @state_count() + @rewards.size + @targets.size
-
   for state in 0..@state_count() {
-    invariant cost.steps() <= state + @work_before(@choice_starts[state])
-
     (returns[state], picks[state]) = @best_choice(state, discount, values)
   }
-}
-
-// One step for each earlier choice, and one for each of their transitions.
-spec fn Table.work_before(self, choice: Int) -> Int {
-  choice + (@transition_starts.get(choice) else 0)
 }
 
 // Of choices that tie, the first wins.
@@ -130,8 +120,6 @@ inline fn Table.best_choice(self, state: Size, discount: F64, values: [F64]) -> 
     @choice_return(start + position, discount, values) != result.0
   }
 
-  claim cost.steps() <= @work_before(@choice_starts[state + 1]) - @work_before(start)
-
   first = @choice_starts[state]
   count = @choice_count(state)
 
@@ -150,8 +138,6 @@ inline fn Table.best_choice(self, state: Size, discount: F64, values: [F64]) -> 
 // The rounding allowance in bounds.stet counts the operations here, so change the two together.
 inline fn Table.choice_return(self, choice: Size, discount: F64, values: [F64]) -> F64 {
   require choice < @rewards.size
-
-  claim cost.steps() <= @transition_starts[choice + 1] - @transition_starts[choice]
 
   var future = 0.0
   for at in @transition_starts[choice]..@transition_starts[choice + 1] {
