@@ -3,7 +3,15 @@ import planning { Outcome }
 import random { Rng }
 import ./reference { World }
 
-pub type Rewards = whole | ordinary | nearly_equal | wide_ranging | penalties | subnormal | enormous
+pub type Rewards =
+  | zero
+  | whole
+  | ordinary
+  | nearly_equal
+  | wide_ranging
+  | penalties
+  | subnormal
+  | enormous
 
 const discounts = [0.0, 1e-9, 0.1, 0.5, 0.75, 0.9, 0.99, 0.999999, 0.9999999999999999]
 
@@ -17,7 +25,7 @@ pub fn random_world(edit rng: Rng, rewards: Rewards) -> World {
   World { outcomes, discount: discounts[rng.below(discounts.size)] }
 }
 
-fn random_outcomes(edit rng: Rng, state_count: Int, rewards: Rewards) -> List<Outcome<Int>> {
+pub fn random_outcomes(edit rng: Rng, state_count: Int, rewards: Rewards) -> List<Outcome<Int>> {
   var weights: List<F64> = [0.01 + rng.float()]
   for _ in 0..[0, 0, 1, 2, 5][rng.below(5)] {
     weights.push(rng.float() * [1.0, 1.0, 1.0, 1e-12, 0.0][rng.below(5)])
@@ -35,6 +43,7 @@ fn random_outcomes(edit rng: Rng, state_count: Int, rewards: Rewards) -> List<Ou
 fn random_reward(edit rng: Rng, rewards: Rewards) -> F64 {
   signed = 2.0 * rng.float() - 1.0
   match rewards {
+    :zero => 0.0
     :whole => F64(rng.below(3) - 1)
     :ordinary => 10.0 * signed
     :nearly_equal => 1e6 + 1e-9 * signed

@@ -7,11 +7,36 @@ import ./fractions { Fraction, exactly }
 pub data World { outcomes: List<List<List<Outcome<Int>>>>, discount: F64 }
 
 pub fn World.model(self) -> Model<Int, Int> {
-  Model<Int, Int>.new(
-    List.filled_by(@outcomes.size, state => state),
-    state => List.filled_by(@outcomes[state].size, action => action),
+  @model_of(List.filled_by(@outcomes.size, state => state))
+}
+
+pub fn World.model_of(self, states: [Int]) -> Model<Int, Int> {
+  Model<Int, Int>.new(states, state => @actions(state), (state, action) => @outcomes[state][action])
+}
+
+pub fn World.explored(self, starts: [Int], max_states: Size) -> Model<Int, Int> {
+  Model<Int, Int>.explore(
+    starts,
+    state => @actions(state),
     (state, action) => @outcomes[state][action],
+    max_states,
   )
+}
+
+fn World.actions(self, state: Int) -> List<Int> {
+  List.filled_by(@outcomes[state].size, action => action)
+}
+
+// An action's expected return, if the states that it leads to are worth `values`.
+pub fn World.worth(self, state: Int, action: Int, values: [Fraction]) -> Fraction {
+  var sum = exactly(0.0), total = exactly(0.0)
+  for outcome in @outcomes[state][action] {
+    gain = exactly(outcome.reward).plus(exactly(@discount).times(values[outcome.next]))
+    sum = sum.plus(exactly(outcome.probability).times(gain))
+    total = total.plus(exactly(outcome.probability))
+  }
+
+  sum.over(total)
 }
 
 // An action's return is a sum of a coefficient times each state's value, and then a constant.
@@ -58,10 +83,7 @@ pub fn World.best_returns(self) -> List<Fraction> {
     var has_improved = false
     for state, actions in @outcomes {
       for action in 0..actions.size {
-        terms = @terms(state, action)
-        var worth = terms[returns.size]
-        for next, value in returns { worth = worth.plus(terms[next].times(value)) }
-        if worth.is_above(returns[state]) {
+        if @worth(state, action, returns).is_above(returns[state]) {
           policy[state] = action
           has_improved = true
         }
