@@ -97,6 +97,10 @@ fn add_state<S: Key + Copy + Owned, A: Copy + Owned>(
   waiting.push_back(state)
 }
 
+spec fn stays_within<S: Key + Copy + Owned>(listed: [Outcome<S>], numbers: Map<S, u32>) -> Bool {
+  every outcome in listed { outcome.probability == 0.0 or numbers.has(outcome.next) }
+}
+
 fn add_action<S: Key + Copy + Owned, A: Copy + Owned>(
   edit table: Table,
   numbers: Map<S, u32>,
@@ -108,6 +112,9 @@ fn add_action<S: Key + Copy + Owned, A: Copy + Owned>(
   claim if fails :bad_outcomes(named_state, named_action, _) {
     identical(named_state, state) and identical(named_action, action)
   }
+
+  claim (fails :bad_outcomes(_, _, _)) == not outcomes.are_valid(listed)
+  claim succeeds == (outcomes.are_valid(listed) and stays_within(listed, numbers))
 
   total = outcomes.total_probability(listed) catch flaw { fail :bad_outcomes(state, action, flaw) }
   reward = outcomes.expected_reward(listed, total) catch flaw {

@@ -28,13 +28,48 @@ pub spec fn are_probabilities<S>(outcomes: [Outcome<S>]) -> Bool {
   every outcome in outcomes { 0.0 <= outcome.probability <= 1.0 + 1e-9 }
 }
 
+// The sum of all of the probabilities, rounded once.
+pub spec fn total_of<S>(outcomes: [Outcome<S>]) -> F64 { probability_sum(outcomes).value() }
+
+spec fn probability_sum<S>(outcomes: [Outcome<S>]) -> ExactSum {
+  last = outcomes.last() else return ExactSum.new()
+  var sum = probability_sum(outcomes[..outcomes.size - 1])
+  sum.add(last.probability)
+  sum
+}
+
+// The mean of the rewards that can happen, weighted by their probabilities.
+pub spec fn reward_of<S>(outcomes: [Outcome<S>]) -> F64 {
+  reward_sum(outcomes).value() / total_of(outcomes)
+}
+
+spec fn reward_sum<S>(outcomes: [Outcome<S>]) -> ExactSum {
+  last = outcomes.last() else return ExactSum.new()
+  var sum = reward_sum(outcomes[..outcomes.size - 1])
+  if last.probability > 0.0 { sum.add_product(last.probability, last.reward) }
+  sum
+}
+
+pub spec fn is_distribution<S>(outcomes: [Outcome<S>]) -> Bool {
+  are_probabilities(outcomes) and (total_of(outcomes) - 1.0).abs() <= 1e-9
+}
+
+pub spec fn are_valid<S>(outcomes: [Outcome<S>]) -> Bool {
+  is_distribution(outcomes) and reward_of(outcomes).is_finite()
+}
+
 // Returns the sum of the probabilities, which each of them is then divided by.
 pub fn total_probability<S>(outcomes: [Outcome<S>]) -> F64 fails Flaw {
   claim (fails :bad_probability(_)) == not are_probabilities(outcomes)
-  claim if succeeds { (result - 1.0).abs() <= 1e-9 }
+  claim succeeds == is_distribution(outcomes)
+  claim if succeeds {
+    identical(result, total_of(outcomes)) and (result - 1.0).abs() <= 1e-9
+  }
 
   var sum = ExactSum.new()
-  for outcome in outcomes {
+  for at, outcome in outcomes {
+    invariant identical(sum, probability_sum(outcomes[..at]))
+
     if not 0.0 <= outcome.probability <= 1.0 + probability_slack {
       fail :bad_probability(outcome.probability)
     }
@@ -49,10 +84,17 @@ pub fn total_probability<S>(outcomes: [Outcome<S>]) -> F64 fails Flaw {
 
 // An outcome that can't happen is left out, since a formula may well give it an infinite reward.
 pub fn expected_reward<S>(outcomes: [Outcome<S>], total: F64) -> F64 fails Flaw {
-  claim if succeeds { result.is_finite() }
+  proved require identical(total, total_of(outcomes))
+
+  claim succeeds == reward_of(outcomes).is_finite()
+  claim if succeeds {
+    identical(result, reward_of(outcomes)) and result.is_finite()
+  }
 
   var sum = ExactSum.new()
-  for outcome in outcomes {
+  for at, outcome in outcomes {
+    invariant identical(sum, reward_sum(outcomes[..at]))
+
     if outcome.probability > 0.0 { sum.add_product(outcome.probability, outcome.reward) }
   }
 
