@@ -7,6 +7,18 @@ pub type Model<S: Key + Copy + Owned, A: Equal + Copy + Owned> {
   actions: Frozen<List<List<A>>>,  // The actions of each state, by its number.
   table: Frozen<Table>,
 }
+  claim are_numbered(@numbers) and @actions.size == @numbers.size
+  claim has_choices(@table, @actions)
+
+spec fn are_numbered<S: Key + Copy + Owned>(numbers: Map<S, u32>) -> Bool {
+  every at, entry in numbers.entry_list() { entry.value == at }
+}
+
+// The table has the same states, and a choice for each of their actions.
+spec fn has_choices<A: Copy + Owned>(table: Table, actions: [List<A>]) -> Bool {
+  table.state_count() == actions.size
+    and every number, offered in actions { table.choice_count(number) == offered.size }
+}
 
 // Why a world was refused.
 pub type BadModel<S, A> =
@@ -25,6 +37,43 @@ BadModel<S: Shown, A: Shown> is Shown {
   }
 }
 
+pub spec fn Model.has(self, state: S) -> Bool { @numbers.has(state) }
+
+// Each state of the model has just the actions that the user lists for it, in the same order. Each
+// of those has valid outcomes, and none that can happen leads outside the model.
+pub spec fn Model.follows<S: Key + Copy + Owned, A: Equal + Copy + Owned, E>(
+  self,
+  actions: fn(S) -> List<A> fails E,
+  outcomes_of: fn(S, A) -> List<Outcome<S>> fails E,
+) -> Bool {
+  every state, number in @numbers.value {
+    is_checked(state, @actions[number], @numbers, actions, outcomes_of)
+  }
+}
+
+spec fn is_checked<S: Key + Copy + Owned, A: Equal + Copy + Owned, E>(
+  state: S,
+  offered: [A],
+  numbers: Map<S, u32>,
+  actions: fn(S) -> List<A> fails E,
+  outcomes_of: fn(S, A) -> List<Outcome<S>> fails E,
+) -> Bool {
+  actions(state) returns choices
+    and identical(choices, offered)
+    and every action in offered { is_sound(state, action, numbers, outcomes_of) }
+}
+
+spec fn is_sound<S: Key + Copy + Owned, A: Equal + Copy + Owned, E>(
+  state: S,
+  action: A,
+  numbers: Map<S, u32>,
+  outcomes_of: fn(S, A) -> List<Outcome<S>> fails E,
+) -> Bool {
+  outcomes_of(state, action) returns listed
+    and outcomes.are_valid(listed)
+    and stays_within(listed, numbers)
+}
+
 // States are numbered in 32 bits, which leaves less memory for a sweep to read.
 const most_states = 1 << 32
 
@@ -35,6 +84,11 @@ pub fn Model.new<S: Key + Copy + Owned, A: Equal + Copy + Owned, E>(
   actions: fn(S) -> List<A> fails E,
   outcomes_of: fn(S, A) -> List<Outcome<S>> fails E,
 ) -> Model<S, A> fails BadModel<S, A> | E {
+  claim if succeeds { result.follows(actions, outcomes_of) }
+  claim if succeeds {
+    every state: S { result.has(state) == states.has(state) }
+  }
+
   build(states, actions, outcomes_of, most_states, finds_states: false)
 }
 
@@ -46,6 +100,11 @@ pub fn Model.explore<S: Key + Copy + Owned, A: Equal + Copy + Owned, E>(
   outcomes_of: fn(S, A) -> List<Outcome<S>> fails E,
   max_states: Size,
 ) -> Model<S, A> fails BadModel<S, A> | E {
+  claim if succeeds { result.follows(actions, outcomes_of) }
+  claim if succeeds {
+    every state in starts { result.has(state) }
+  }
+
   build(starts, actions, outcomes_of, min(max_states, most_states), finds_states: true)
 }
 
@@ -56,45 +115,139 @@ fn build<S: Key + Copy + Owned, A: Equal + Copy + Owned, E>(
   max_states: Size,
   finds_states: Bool,
 ) -> Model<S, A> fails BadModel<S, A> | E {
-  var numbers = Map<S, u32>(), waiting = Deque<S>()
-  for state in starts {
-    add_state<S, A>(edit numbers, edit waiting, state, max_states)
+  claim if succeeds { result.follows(actions, outcomes_of) }
+  claim if succeeds {
+    every state in starts { result.numbers.has(state) }
   }
 
-  var table = Table.new(), offered = List<List<A>>()
-  while waiting.pop_front() is some(state) {
-    choices = actions(state)
-    for action in choices {
-      listed = outcomes_of(state, action)
-      for outcome in listed {
-        if finds_states and outcome.probability > 0.0 {
-          add_state<S, A>(edit numbers, edit waiting, outcome.next, max_states)
-        }
-      }
+  claim if succeeds and not finds_states {
+    every state: S {
+      if result.has(state) { starts.has(state) }
+    }
+  }
 
-      add_action(edit table, numbers, state, action, listed)
+  var found = Found<S> { numbers: Map(), waiting: Deque() }
+  for at, state in starts {
+    invariant found.waiting.size == found.numbers.size
+    invariant every known: S { found.numbers.has(known) == starts[..at].has(known) }
+
+    found.add<A>(state, max_states)
+  }
+
+  spec listed = found.numbers
+
+  var table = Table.new(), offered = List<List<A>>()
+  while found.next() is some(state) {
+    invariant offered.size == found.numbers.size - found.waiting.size
+    invariant every start in starts { found.numbers.has(start) }
+    invariant finds_states or identical(found.numbers, listed)
+    invariant has_choices(table, offered) and table.open_choices() == 0
+    invariant every number, stored in offered {
+      is_checked(
+        found.numbers.entry_list()[number].key,
+        stored,
+        found.numbers,
+        actions,
+        outcomes_of,
+      )
     }
 
+    choices = actions(state)
+    add_actions(edit table, edit found, state, choices, outcomes_of, max_states, finds_states)
     table.end_state()
     offered.push(choices)
   }
 
-  Model { numbers: Frozen.of(numbers), actions: Frozen.of(offered), table: Frozen.of(table) }
+  Model { numbers: Frozen.of(found.numbers), actions: Frozen.of(offered), table: Frozen.of(table) }
 }
 
-// Numbers a state if it's new. States wait in the order of their numbers, which is the table's.
-fn add_state<S: Key + Copy + Owned, A: Copy + Owned>(
-  edit numbers: Map<S, u32>,
-  edit waiting: Deque<S>,
-  state: S,
-  max_states: Size,
-) fails BadModel<S, A> {
+// The states that are known so far, and those of them whose actions are still to be added.
+type Found<S: Key + Copy + Owned> { numbers: Map<S, u32>, waiting: Deque<S> }
+  claim are_numbered(@numbers)
+
+  // States wait in the order of their numbers, which is the table's.
+  claim @waiting.size <= @numbers.size and every at, state in @waiting.items() {
+    identical(state, @numbers.entry_list()[@numbers.size - @waiting.size + at].key)
+  }
+
+// No state was lost, renumbered or taken off the queue.
+spec fn Found.extends(self, earlier: Found<S>) -> Bool {
+  earlier.numbers.entry_list().is_prefix_of(@numbers.entry_list())
+    and (every state: S {
+      if earlier.numbers.has(state) { @numbers.has(state) }
+    })
+    and @numbers.size - @waiting.size == earlier.numbers.size - earlier.waiting.size
+}
+
+// Numbers a state if it's new.
+fn Found.add<S: Key + Copy + Owned, A: Copy + Owned>(edit self, state: S, max_states: Size)
+    fails BadModel<S, A> {
   require max_states <= most_states
 
-  if numbers.has(state) { return }
-  if numbers.size >= max_states { fail :too_many_states(max_states) }
-  numbers[state] = u32(numbers.size)
-  waiting.push_back(state)
+  claim @extends(old self)
+  claim if succeeds {
+    every known: S {
+      @numbers.has(known) == (known == state or (old @numbers).has(known))
+    }
+  }
+
+  if @numbers.has(state) { return }
+  if @numbers.size >= max_states { fail :too_many_states(max_states) }
+  @numbers[state] = u32(@numbers.size)
+  @waiting.push_back(state)
+}
+
+fn Found.next(edit self) -> S? {
+  claim identical(@numbers, old @numbers)
+  claim match result {
+    some(state) => @waiting.size == old @waiting.size - 1
+      and identical(state, @numbers.entry_list()[@numbers.size - old @waiting.size].key)
+    none => @waiting.size == 0 and old @waiting.size == 0
+  }
+
+  @waiting.pop_front()
+}
+
+fn add_actions<S: Key + Copy + Owned, A: Equal + Copy + Owned, E>(
+  edit table: Table,
+  edit found: Found<S>,
+  state: S,
+  choices: [A],
+  outcomes_of: fn(S, A) -> List<Outcome<S>> fails E,
+  max_states: Size,
+  finds_states: Bool,
+) fails BadModel<S, A> | E {
+  claim found.extends(old found) and (finds_states or identical(found, old found))
+  claim if succeeds { table.has_added(old table, choices.size) }
+  claim if succeeds {
+    every action in choices { is_sound(state, action, found.numbers, outcomes_of) }
+  }
+
+  for at, action in choices {
+    invariant found.extends(old found) and (finds_states or identical(found, old found))
+    invariant table.has_added(old table, at)
+    invariant every earlier in choices[..at] {
+      is_sound(state, earlier, found.numbers, outcomes_of)
+    }
+
+    listed = outcomes_of(state, action)
+    if finds_states { found.add_reached<A>(listed, max_states) }
+    add_action(edit table, found.numbers, state, action, listed)
+  }
+}
+
+fn Found.add_reached<S: Key + Copy + Owned, A: Copy + Owned>(
+  edit self,
+  listed: [Outcome<S>],
+  max_states: Size,
+) fails BadModel<S, A> {
+  claim @extends(old self)
+
+  for outcome in listed {
+    invariant @extends(old self)
+
+    if outcome.probability > 0.0 { @add<A>(outcome.next, max_states) }
+  }
 }
 
 spec fn stays_within<S: Key + Copy + Owned>(listed: [Outcome<S>], numbers: Map<S, u32>) -> Bool {
@@ -115,6 +268,7 @@ fn add_action<S: Key + Copy + Owned, A: Copy + Owned>(
 
   claim (fails :bad_outcomes(_, _, _)) == not outcomes.are_valid(listed)
   claim succeeds == (outcomes.are_valid(listed) and stays_within(listed, numbers))
+  claim if succeeds { table.has_added(old table, 1) }
 
   total = outcomes.total_probability(listed) catch flaw { fail :bad_outcomes(state, action, flaw) }
   reward = outcomes.expected_reward(listed, total) catch flaw {

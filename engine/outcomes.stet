@@ -55,6 +55,7 @@ pub spec fn is_distribution<S>(outcomes: [Outcome<S>]) -> Bool {
 }
 
 pub spec fn are_valid<S>(outcomes: [Outcome<S>]) -> Bool {
+  opaque
   is_distribution(outcomes) and reward_of(outcomes).is_finite()
 }
 

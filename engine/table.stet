@@ -42,9 +42,21 @@ pub fn Table.choice_count(self, state: Size) -> Size {
   @choice_starts[state + 1] - @choice_starts[state]
 }
 
+// The number of choices that the state that's being built has so far.
+pub spec fn Table.open_choices(self) -> Int {
+  @rewards.size - @choice_starts[@choice_starts.size - 1]
+}
+
+// That state has gained `count` choices, and the finished states have the ones that they had.
+pub spec fn Table.has_added(self, earlier: Table, count: Int) -> Bool {
+  @choice_starts == earlier.choice_starts and @rewards.size == earlier.rewards.size + count
+}
+
 // Adds a choice to the state that's being built. Transitions to the same state become one, and
 // each probability is divided by `total`.
 pub fn Table.add_choice(edit self, reward: F64, take transitions: List<Transition>, total: F64) {
+  claim @has_added(old self, 1)
+
   transitions.sort_by(transition => transition.target)
   for run in transitions.chunks_by(transition => transition.target) {
     @targets.push(run[0].target)
