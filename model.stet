@@ -74,6 +74,41 @@ spec fn is_sound<S: Key + Copy + Owned, A: Equal + Copy + Owned, E>(
     and stays_within(listed, numbers)
 }
 
+// The user lists this action for the state, and its outcomes aren't valid.
+pub spec fn is_flawed<S: Key + Copy + Owned, A: Equal + Copy + Owned, E>(
+  state: S,
+  action: A,
+  actions: fn(S) -> List<A> fails E,
+  outcomes_of: fn(S, A) -> List<Outcome<S>> fails E,
+) -> Bool {
+  actions(state) returns choices
+    and is_among(action, choices)
+    and outcomes_of(state, action) returns listed
+    and not outcomes.are_valid(listed)
+}
+
+// The user lists this action for the state, and it may lead to `next`.
+pub spec fn may_lead<S: Key + Copy + Owned, A: Equal + Copy + Owned, E>(
+  state: S,
+  action: A,
+  next: S,
+  actions: fn(S) -> List<A> fails E,
+  outcomes_of: fn(S, A) -> List<Outcome<S>> fails E,
+) -> Bool {
+  actions(state) returns choices
+    and is_among(action, choices)
+    and outcomes_of(state, action) returns listed
+    and reaches(listed, next)
+}
+
+spec fn is_among<A: Copy + Owned>(action: A, choices: [A]) -> Bool {
+  any choice in choices { identical(choice, action) }
+}
+
+spec fn reaches<S: Key + Copy + Owned>(listed: [Outcome<S>], next: S) -> Bool {
+  any outcome in listed { outcome.probability > 0.0 and outcome.next == next }
+}
+
 // States are numbered in 32 bits, which leaves less memory for a sweep to read.
 const most_states = 1 << 32
 
@@ -88,6 +123,19 @@ pub fn Model.new<S: Key + Copy + Owned, A: Equal + Copy + Owned, E>(
   claim if succeeds {
     every state: S { result.has(state) == states.has(state) }
   }
+
+  // A world is only refused for a fault that it has.
+  claim if fails :bad_outcomes(state, action, _) {
+    states.has(state) and is_flawed(state, action, actions, outcomes_of)
+  }
+
+  claim if fails :unknown_state(state, action, next) {
+    states.has(state)
+      and may_lead(state, action, next, actions, outcomes_of)
+      and not states.has(next)
+  }
+
+  claim if fails :too_many_states(_) { states.size > 1 << 32 }
 
   build(states, actions, outcomes_of, most_states, finds_states: false)
 }
@@ -104,6 +152,10 @@ pub fn Model.explore<S: Key + Copy + Owned, A: Equal + Copy + Owned, E>(
   claim if succeeds {
     every state in starts { result.has(state) }
   }
+
+  claim if succeeds { result.states().size <= max_states }
+  claim if fails :bad_outcomes(state, action, _) { is_flawed(state, action, actions, outcomes_of) }
+  claim never fails :unknown_state(_, _, _)
 
   build(starts, actions, outcomes_of, min(max_states, most_states), finds_states: true)
 }
@@ -126,9 +178,23 @@ fn build<S: Key + Copy + Owned, A: Equal + Copy + Owned, E>(
     }
   }
 
+  claim if succeeds { result.numbers.size <= max_states }
+  claim if fails :bad_outcomes(state, action, _) {
+    (finds_states or starts.has(state)) and is_flawed(state, action, actions, outcomes_of)
+  }
+
+  claim if fails :unknown_state(state, action, next) {
+    not finds_states
+      and starts.has(state)
+      and may_lead(state, action, next, actions, outcomes_of)
+      and not starts.has(next)
+  }
+
+  claim if fails :too_many_states(_) { finds_states or starts.size > max_states }
+
   var found = Found<S> { numbers: Map(), waiting: Deque() }
   for at, state in starts {
-    invariant found.waiting.size == found.numbers.size
+    invariant found.waiting.size == found.numbers.size <= min(at, max_states)
     invariant every known: S { found.numbers.has(known) == starts[..at].has(known) }
 
     found.add<A>(state, max_states)
@@ -139,6 +205,7 @@ fn build<S: Key + Copy + Owned, A: Equal + Copy + Owned, E>(
   var table = Table.new(), offered = List<List<A>>()
   while found.next() is some(state) {
     invariant offered.size == found.numbers.size - found.waiting.size
+    invariant found.numbers.size <= max_states
     invariant every start in starts { found.numbers.has(start) }
     invariant finds_states or identical(found.numbers, listed)
     invariant has_choices(table, offered) and table.open_choices() == 0
@@ -170,13 +237,14 @@ type Found<S: Key + Copy + Owned> { numbers: Map<S, u32>, waiting: Deque<S> }
     identical(state, @numbers.entry_list()[@numbers.size - @waiting.size + at].key)
   }
 
-// No state was lost, renumbered or taken off the queue.
-spec fn Found.extends(self, earlier: Found<S>) -> Bool {
+// No state was lost, renumbered or taken off the queue, and none was added past the limit.
+spec fn Found.extends(self, earlier: Found<S>, max_states: Int) -> Bool {
   earlier.numbers.entry_list().is_prefix_of(@numbers.entry_list())
     and (every state: S {
       if earlier.numbers.has(state) { @numbers.has(state) }
     })
     and @numbers.size - @waiting.size == earlier.numbers.size - earlier.waiting.size
+    and @numbers.size <= max(earlier.numbers.size, max_states)
 }
 
 // Numbers a state if it's new.
@@ -184,11 +252,16 @@ fn Found.add<S: Key + Copy + Owned, A: Copy + Owned>(edit self, state: S, max_st
     fails BadModel<S, A> {
   require max_states <= most_states
 
-  claim @extends(old self)
+  claim @extends(old self, max_states)
   claim if succeeds {
     every known: S {
       @numbers.has(known) == (known == state or (old @numbers).has(known))
     }
+  }
+
+  claim @numbers.size <= old @numbers.size + 1
+  claim if fails problem {
+    problem is :too_many_states(_) and old @numbers.size >= max_states
   }
 
   if @numbers.has(state) { return }
@@ -217,14 +290,32 @@ fn add_actions<S: Key + Copy + Owned, A: Equal + Copy + Owned, E>(
   max_states: Size,
   finds_states: Bool,
 ) fails BadModel<S, A> | E {
-  claim found.extends(old found) and (finds_states or identical(found, old found))
+  claim found.extends(old found, max_states) and (finds_states or identical(found, old found))
   claim if succeeds { table.has_added(old table, choices.size) }
   claim if succeeds {
     every action in choices { is_sound(state, action, found.numbers, outcomes_of) }
   }
 
+  claim if fails :bad_outcomes(named, action, _) {
+    named == state
+      and is_among(action, choices)
+      and outcomes_of(state, action) returns listed
+      and not outcomes.are_valid(listed)
+  }
+
+  claim if fails :unknown_state(named, action, next) {
+    named == state
+      and is_among(action, choices)
+      and outcomes_of(state, action) returns listed
+      and reaches(listed, next)
+      and not finds_states
+      and not found.numbers.has(next)
+  }
+
+  claim if fails :too_many_states(_) { finds_states }
+
   for at, action in choices {
-    invariant found.extends(old found) and (finds_states or identical(found, old found))
+    invariant found.extends(old found, max_states) and (finds_states or identical(found, old found))
     invariant table.has_added(old table, at)
     invariant every earlier in choices[..at] {
       is_sound(state, earlier, found.numbers, outcomes_of)
@@ -241,17 +332,21 @@ fn Found.add_reached<S: Key + Copy + Owned, A: Copy + Owned>(
   listed: [Outcome<S>],
   max_states: Size,
 ) fails BadModel<S, A> {
-  claim @extends(old self)
+  claim @extends(old self, max_states)
+  claim if succeeds { stays_within(listed, @numbers) }
+  claim if fails problem { problem is :too_many_states(_) }
 
-  for outcome in listed {
-    invariant @extends(old self)
+  for at, outcome in listed {
+    invariant @extends(old self, max_states) and stays_within(listed[..at], @numbers)
 
     if outcome.probability > 0.0 { @add<A>(outcome.next, max_states) }
   }
 }
 
 spec fn stays_within<S: Key + Copy + Owned>(listed: [Outcome<S>], numbers: Map<S, u32>) -> Bool {
-  every outcome in listed { outcome.probability == 0.0 or numbers.has(outcome.next) }
+  every outcome in listed {
+    if outcome.probability > 0.0 { numbers.has(outcome.next) }
+  }
 }
 
 fn add_action<S: Key + Copy + Owned, A: Copy + Owned>(
@@ -269,6 +364,14 @@ fn add_action<S: Key + Copy + Owned, A: Copy + Owned>(
   claim (fails :bad_outcomes(_, _, _)) == not outcomes.are_valid(listed)
   claim succeeds == (outcomes.are_valid(listed) and stays_within(listed, numbers))
   claim if succeeds { table.has_added(old table, 1) }
+  claim if fails :unknown_state(named_state, named_action, next) {
+    identical(named_state, state)
+      and identical(named_action, action)
+      and reaches(listed, next)
+      and not numbers.has(next)
+  }
+
+  claim never fails :too_many_states(_)
 
   total = outcomes.total_probability(listed) catch flaw { fail :bad_outcomes(state, action, flaw) }
   reward = outcomes.expected_reward(listed, total) catch flaw {

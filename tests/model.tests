@@ -1,4 +1,5 @@
 import planning { BadModel, Model, Outcome }
+import ./reference { World }
 import ./worlds { Job, Machine, is_within, jobs, results, working_value }
 
 type Move = rest | leap
@@ -98,4 +99,23 @@ test "exploring follows only what can happen, and checks the probabilities" {
   expect counter(0.0, 1.0).states() == [0]
   expect counter(1e-300, 1.0) fails :too_many_states(100)
   expect counter(0.5, 0.25) fails :bad_outcomes(0, 0, :bad_total(_))
+}
+
+test "a flaw is found and named wherever it is" {
+  // There are 40 states in a ring, and each has 20 actions.
+  flawed = (each(0, 17, 39), each(0, 9, 19))
+  probability = each(0.999, 1.001, -1.0, F64.nan())
+  outcomes = List.filled_by(40, state => List.filled_by(20, action => {
+    listed: List<Outcome<Int>> = [
+      Outcome {
+        probability: if (state, action) == flawed { probability } else { 1.0 },
+        next: (state + 1) % 40,
+      },
+    ]
+    listed
+  }))
+
+  world = World { outcomes, discount: 0.5 }
+  expect world.model() fails :bad_outcomes(state, action, _) and (state, action) == flawed
+  expect world.explored([5], 40) fails :bad_outcomes(state, action, _) and (state, action) == flawed
 }
