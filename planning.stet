@@ -6,7 +6,7 @@
 
 pub module
 
-part model, solving, evaluating
+part model, building, solving, evaluating
 
 import ./engine/bounds { Discount }
 import ./engine/iteration { Ending, Iteration }
