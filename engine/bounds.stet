@@ -22,6 +22,44 @@ pub data Extremes {
   largest_return: F64,
 }
 
+// No change is outside their range, and no value or return is larger than they say.
+pub spec fn Extremes.cover(self, values: [F64], returns: [F64]) -> Bool {
+  values.size == returns.size
+    and 0.0 <= @largest_value
+    and 0.0 <= @largest_return
+    and @least_change <= @greatest_change
+    and every state, value in values {
+      @least_change <= returns[state] - value <= @greatest_change
+        and value.abs() <= @largest_value
+        and returns[state].abs() <= @largest_return
+    }
+}
+
+// Each of them is some state's.
+pub spec fn Extremes.are_reached(self, values: [F64], returns: [F64]) -> Bool {
+  values.size == returns.size
+    and (any state, value in values { returns[state] - value == @least_change })
+    and (any state, value in values { returns[state] - value == @greatest_change })
+    and (any value in values { value.abs() == @largest_value })
+    and (any state in 0..values.size { returns[state].abs() == @largest_return })
+}
+
+pub spec fn Extremes.are_finite(self) -> Bool {
+  @largest_value.is_finite() and @largest_return.is_finite()
+}
+
+// The prover only follows rounding in numbers that are far from overflow.
+pub spec fn Extremes.is_moderate(self) -> Bool {
+  0.0 <= @largest_value <= 1e20
+    and 0.0 <= @largest_return <= 1e20
+    and -1e21 <= @least_change <= @greatest_change <= 1e21
+}
+
+// This much noise is only a few roundings of the largest return, and of each transition's value.
+pub spec fn Extremes.dwarf(self, noise: F64, widest_choice: Size) -> Bool {
+  noise <= 2.3e-16 * (5.0 * @largest_return + (F64(widest_choice) + 8.0) * @largest_value) + 1e-30
+}
+
 pub data Accuracy {
   bound: F64,  // This is infinite if anything overflowed.
   correction: F64,  // Adding this to a return gives the state's estimate.
@@ -32,12 +70,39 @@ pub data Accuracy {
 pub fn extremes_of(values: [F64], returns: [F64]) -> Extremes {
   require values.size == returns.size
 
+  claim result.are_finite() == (values.all(x => x.is_finite()) and returns.all(x => x.is_finite()))
+  claim if result.are_finite() { result.cover(values, returns[..]) }
+  claim if result.are_finite() and values.size > 0 { result.are_reached(values, returns[..]) }
+  claim if values.size == 0 { result.least_change == 0.0 and result.greatest_change == 0.0 }
+
   first_change = if values.is_empty() { 0.0 } else { returns[0] - values[0] }
   var least_change = first_change, greatest_change = first_change
   var largest_value = 0.0, largest_return = 0.0
 
   // min and max pass a NaN on, so one can't go unnoticed.
   for state, value in values {
+    spec so_far = Extremes { least_change, greatest_change, largest_value, largest_return }
+
+    invariant not largest_value < 0.0 and not largest_return < 0.0
+    invariant if state == 0 {
+      identical(so_far, Extremes {
+        least_change: first_change,
+        greatest_change: first_change,
+        largest_value: 0.0,
+        largest_return: 0.0,
+      })
+    }
+
+    invariant so_far.are_finite()
+      == every done in 0..state { values[done].is_finite() and returns[done].is_finite() }
+    invariant if so_far.are_finite() and state > 0 {
+      so_far.cover(values[..state], returns[..state])
+    }
+
+    invariant if so_far.are_finite() and state > 0 {
+      so_far.are_reached(values[..state], returns[..state])
+    }
+
     change = returns[state] - value
     least_change = min(least_change, change)
     greatest_change = max(greatest_change, change)
@@ -50,6 +115,15 @@ pub fn extremes_of(values: [F64], returns: [F64]) -> Extremes {
 
 pub fn accuracy_of(sweep: Extremes, discount: Discount, widest_choice: Size) -> Accuracy {
   claim not result.bound.is_nan()
+
+  // An infinite bound would be true, and no use. So would a huge allowance for rounding.
+  claim if sweep.is_moderate() {
+    result.bound <= 1.01 * ((result.spread + 2.0 * result.noise) / (1.0 - discount)) + 1e-30
+      and result.bound.is_finite()
+      and result.spread <= 1.01 * (sweep.greatest_change - sweep.least_change) + 1e-30
+  }
+
+  claim if sweep.is_moderate() { sweep.dwarf(result.noise, widest_choice) }
 
   noise = rounding_allowance(sweep, widest_choice)
   spread = discount * (sweep.greatest_change - sweep.least_change)
@@ -78,6 +152,8 @@ pub fn accuracy_of(sweep: Extremes, discount: Discount, widest_choice: Size) -> 
 // Counting in whole epsilons doubles the total, which covers the errors' products with each other,
 // and the rounding here. The last term covers underflow.
 fn rounding_allowance(sweep: Extremes, widest_choice: Size) -> F64 {
+  claim if sweep.is_moderate() { sweep.dwarf(result, widest_choice) and 0.0 <= result <= 1e22 }
+
   roundings = 5.0 * sweep.largest_return + (F64(widest_choice) + 8.0) * sweep.largest_value
   roundings * F64.epsilon() + F64.smallest_normal()
 }
