@@ -44,14 +44,28 @@ pub fn Model.evaluate<S: Key + Copy + Owned, A: Equal + Copy + Owned, E>(
     }
   }
 
+  spec has_discount = 0.0 <= discount < 1.0
+  spec has_tolerance = 0.0 <= tolerance < F64.infinity()
+
+  claim (fails :bad_discount(_)) == not has_discount
+  claim (fails :bad_tolerance(_)) == (has_discount and not has_tolerance)
+  claim succeeds == (has_discount and has_tolerance and @can_follow(policy))
+  claim if fails :no_action(state) {
+    not @actions_of(state).is_empty() and policy(state) returns none
+  }
+
+  claim if fails :not_offered(state, action) {
+    policy(state) returns some(chosen)
+      and identical(chosen, action)
+      and @has(state)
+      and not @actions_of(state).has(action)
+  }
+
+  claim terminates
+
   valid_discount = checked_discount(discount)
   check_tolerance(tolerance)
-
-  var picks = List<Size>()
-  for state, number in @numbers.value {
-    offered = @actions[number]
-    picks.push(if offered.is_empty() { 0 } else { position_of(policy(state), offered, state) })
-  }
+  picks = @picks_of(policy)
 
   // Where there's only one thing to do, the best return is the policy's.
   var iteration = Iteration.new(Frozen.of(@table.restricted_to(picks)), valid_discount)
@@ -64,8 +78,57 @@ pub fn Model.evaluate<S: Key + Copy + Owned, A: Equal + Copy + Owned, E>(
   })
 }
 
+// The position of the policy's action in each state.
+fn Model.picks_of<S: Key + Copy + Owned, A: Equal + Copy + Owned, E>(
+  self,
+  policy: fn(S) -> A? fails E,
+) -> List<Size> fails BadPolicy<S, A> | E {
+  claim succeeds == @can_follow(policy)
+  claim if succeeds { @table.offers(result) and @are_picks_of(result, policy) }
+  claim if fails :no_action(state) {
+    not @actions_of(state).is_empty() and policy(state) returns none
+  }
+
+  claim if fails :not_offered(state, action) {
+    policy(state) returns some(chosen)
+      and identical(chosen, action)
+      and @has(state)
+      and not @actions_of(state).has(action)
+  }
+
+  var picks = List<Size>()
+  for state, number in @numbers.value {
+    offered = @actions[number]
+    picks.push(if offered.is_empty() { 0 } else { position_of(policy(state), offered, state) })
+  }
+
+  picks
+}
+
 fn position_of<S: Copy + Owned, A: Equal + Copy + Owned>(chosen: A?, offered: [A], state: S) -> Size
     fails BadPolicy<S, A> {
   action = chosen else fail :no_action(state)
   offered.find(action) else fail :not_offered(state, action)
+}
+
+// In each state that isn't terminal, the policy has an action that's offered.
+pub spec fn Model.can_follow<S: Key + Copy + Owned, A: Equal + Copy + Owned, E>(
+  self,
+  policy: fn(S) -> A? fails E,
+) -> Bool {
+  every state, number in @numbers.value {
+    @actions[number].is_empty()
+      or (policy(state) returns some(action) and @actions[number].has(action))
+  }
+}
+
+spec fn Model.are_picks_of<S: Key + Copy + Owned, A: Equal + Copy + Owned, E>(
+  self,
+  picks: [Size],
+  policy: fn(S) -> A? fails E,
+) -> Bool {
+  picks.size == @numbers.size and every state, number in @numbers.value {
+    @actions[number].is_empty()
+      or (policy(state) returns some(action) and @actions[number].find(action) == picks[number])
+  }
 }

@@ -97,6 +97,11 @@ spec fn has_choices<A: Copy + Owned>(table: Table, actions: [List<A>]) -> Bool {
 
 pub spec fn Model.has(self, state: S) -> Bool { @numbers.has(state) }
 
+pub spec fn Model.actions_of(self, state: S) -> List<A> {
+  number = @numbers.get(state) else return []
+  @actions[number]
+}
+
 // Each state of the model has just the actions that the user lists for it, in the same order. Each
 // of those has valid outcomes, and none that can happen leads outside the model.
 pub spec fn Model.follows<S: Key + Copy + Owned, A: Equal + Copy + Owned, E>(

@@ -3,6 +3,8 @@
 // States are numbered from 0. A choice is one action of one state, and a transition is one state
 // that a choice may lead to. Each kind is stored in order in flat lists, so a sweep reads every
 // list once, from start to end.
+part table_terms
+
 import math
 
 pub data Transition { target: u32, probability: F64 }
@@ -42,16 +44,6 @@ pub fn Table.choice_count(self, state: Size) -> Size {
   @choice_starts[state + 1] - @choice_starts[state]
 }
 
-// The number of choices that the state that's being built has so far.
-pub spec fn Table.open_choices(self) -> Int {
-  @rewards.size - @choice_starts[@choice_starts.size - 1]
-}
-
-// That state has gained `count` choices, and the finished states have the ones that they had.
-pub spec fn Table.has_added(self, earlier: Table, count: Int) -> Bool {
-  @choice_starts == earlier.choice_starts and @rewards.size == earlier.rewards.size + count
-}
-
 // Adds a choice to the state that's being built. Transitions to the same state become one, and
 // each probability is divided by `total`.
 pub fn Table.add_choice(edit self, reward: F64, take transitions: List<Transition>, total: F64) {
@@ -82,15 +74,18 @@ pub fn Table.end_state(edit self) { @choice_starts.push(@rewards.size) }
 
 // The same world, with only the choice at position picks[s] left in each state s that has any.
 pub fn Table.restricted_to(self, picks: [Size]) -> Table {
+  proved require @offers(picks)
+
+  claim result.is_restriction(self, picks)
+
   var table = Table.new()
   for state in 0..@state_count() {
+    invariant table.state_count() == state and table.open_choices() == 0
+    invariant table.transition_starts[table.rewards.size] == table.targets.size
+    invariant every done in 0..state { table.keeps_only(self, done, picks[done]) }
+
     if @choice_count(state) > 0 {
-      choice = @choice_starts[state] + picks[state]
-      start = @transition_starts[choice]
-      end = @transition_starts[choice + 1]
-      table.targets.extend(@targets[start..end])
-      table.probabilities.extend(@probabilities[start..end])
-      table.end_choice(@rewards[choice])
+      table.copy_choice(self, @choice_starts[state] + picks[state])
     }
 
     table.end_state()
@@ -99,11 +94,29 @@ pub fn Table.restricted_to(self, picks: [Size]) -> Table {
   table
 }
 
+fn Table.copy_choice(edit self, from: Table, choice: Size) {
+  require choice < from.rewards.size
+  proved require @transition_starts[@rewards.size] == @targets.size
+
+  claim @has_added(old self, 1) and @transition_starts[@rewards.size] == @targets.size
+  claim identical(@choice_at(old @rewards.size), from.choice_at(choice))
+  claim every earlier in 0..old @rewards.size {
+    identical(@choice_at(earlier), (old self).choice_at(earlier))
+  }
+
+  start = from.transition_starts[choice]
+  end = from.transition_starts[choice + 1]
+  @targets.extend(from.targets[start..end])
+  @probabilities.extend(from.probabilities[start..end])
+  @end_choice(from.rewards[choice])
+}
+
 // Looks one step ahead from every state, supposing that the states are then worth `values`. Writes
 // each state's best return to `returns`, and the position of the choice that earns it to `picks`.
 pub fn Table.sweep(self, discount: F64, values: [F64], edit returns: [F64], edit picks: [Size]) {
   require values.size == @state_count(), returns.size == values.size, picks.size == values.size
 
+  claim @is_swept(discount, values, returns[..], picks)
   claim every state in 0..@state_count() {
     identical((returns[state], picks[state]), @best_choice(state, discount, values))
   }
@@ -119,6 +132,7 @@ inline fn Table.best_choice(self, state: Size, discount: F64, values: [F64]) -> 
 
   spec start = @choice_starts[state]
 
+  claim if values.size == @state_count() { @is_best(state, discount, values, result.0, result.1) }
   claim if @choice_count(state) > 0 {
     result.1 < @choice_count(state)
       and identical(result.0, @choice_return(start + result.1, discount, values))
@@ -151,8 +165,12 @@ inline fn Table.best_choice(self, state: Size, discount: F64, values: [F64]) -> 
 inline fn Table.choice_return(self, choice: Size, discount: F64, values: [F64]) -> F64 {
   require choice < @rewards.size
 
+  claim identical(result, @choice_at(choice).computed_return(discount, values))
+
   var future = 0.0
   for at in @transition_starts[choice]..@transition_starts[choice + 1] {
+    invariant identical(future, @choice_at(choice).future(values, at - @transition_starts[choice]))
+
     future += @probabilities[at] * values[@targets[at]]
   }
 

@@ -1,0 +1,102 @@
+// The terms that claims use to describe a Table. None of this is compiled.
+part of table
+
+// One choice, as the claims see it.
+pub spec data Choice { reward: F64, targets: List<u32>, probabilities: List<F64> }
+  where targets.size == probabilities.size
+
+// The weighted sum of the values of the first `count` targets, as floats work it out.
+pub spec fn Choice.future(self, values: [F64], count: Int) -> F64 {
+  if count <= 0 or count > @targets.size { return 0.0 }
+  value = values.get(@targets[count - 1]) else 0.0
+  @future(values, count - 1) + @probabilities[count - 1] * value
+}
+
+pub spec fn Choice.computed_return(self, discount: F64, values: [F64]) -> F64 {
+  @reward + discount * @future(values, @targets.size)
+}
+
+pub spec fn Table.choice(self, state: Int, position: Int) -> Choice {
+  require 0 <= state < @state_count(), 0 <= position < @choice_count(state)
+
+  claim result.targets.size <= @widest_choice
+
+  @choice_at(@choice_starts[state] + position)
+}
+
+spec fn Table.choice_at(self, choice: Int) -> Choice {
+  require 0 <= choice < @rewards.size
+
+  start = @transition_starts[choice]
+  end = @transition_starts[choice + 1]
+  Choice {
+    reward: @rewards[choice],
+    targets: @targets[start..end],
+    probabilities: @probabilities[start..end],
+  }
+}
+
+// The number of choices that the state that's being built has so far.
+pub spec fn Table.open_choices(self) -> Int {
+  @rewards.size - @choice_starts[@choice_starts.size - 1]
+}
+
+// That state has gained `count` choices, and the finished states have the ones that they had.
+pub spec fn Table.has_added(self, earlier: Table, count: Int) -> Bool {
+  @choice_starts == earlier.choice_starts and @rewards.size == earlier.rewards.size + count
+}
+
+// There's a pick for each state, which is one of its choices, or 0 if it has none.
+pub spec fn Table.offers(self, picks: [Size]) -> Bool {
+  picks.size == @state_count()
+    and every state, pick in picks { pick < max(@choice_count(state), 1) }
+}
+
+pub spec fn Table.is_restriction(self, whole: Table, picks: [Size]) -> Bool {
+  whole.offers(picks)
+    and @state_count() == picks.size
+    and every state, pick in picks { @keeps_only(whole, state, pick) }
+}
+
+spec fn Table.keeps_only(self, whole: Table, state: Int, pick: Int) -> Bool {
+  require 0 <= state < min(@state_count(), whole.state_count())
+
+  if whole.choice_count(state) == 0 { return @choice_count(state) == 0 }
+  @choice_count(state) == 1
+    and 0 <= pick < whole.choice_count(state)
+    and identical(@choice(state, 0), whole.choice(state, pick))
+}
+
+// `best` is the return of the choice at `pick`, and no other choice's is higher.
+pub spec fn Table.is_best(
+  self,
+  state: Int,
+  discount: F64,
+  values: [F64],
+  best: F64,
+  pick: Int,
+) -> Bool {
+  require 0 <= state < @state_count(), values.size == @state_count()
+
+  if @choice_count(state) == 0 {
+    return pick == 0 and identical(best, discount * values[state])
+  }
+
+  0 <= pick < @choice_count(state)
+    and identical(best, @choice(state, pick).computed_return(discount, values))
+    and every position in 0..@choice_count(state) {
+      not @choice(state, position).computed_return(discount, values) > best
+    }
+}
+
+pub spec fn Table.is_swept(
+  self,
+  discount: F64,
+  values: [F64],
+  bests: [F64],
+  picks: [Size],
+) -> Bool {
+  @state_count() == values.size == bests.size == picks.size and every state in 0..@state_count() {
+    @is_best(state, discount, values, bests[state], picks[state])
+  }
+}
