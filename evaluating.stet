@@ -22,6 +22,22 @@ pub type Evaluation<S: Key + Copy + Owned> {
   // nothing is known.
   pub readonly bound: F64,
   pub readonly sweeps: Int,
+  run: ProofOnly<Iteration>,
+  picks: ProofOnly<List<Size>>,
+}
+  claim @run.has_estimates(@values) and identical(@bound, @run.bound) and @sweeps == @run.sweeps
+
+// The run was over the model's table, with only the policy's choices left in it.
+pub spec fn Evaluation.is_for<S: Key + Copy + Owned, A: Equal + Copy + Owned, E>(
+  self,
+  model: Model<S, A>,
+  policy: fn(S) -> A? fails E,
+  discount: F64,
+) -> Bool {
+  identical(@numbers, model.numbers)
+    and model.are_picks_of(@picks, policy)
+    and @run.table.is_restriction(model.table, @picks)
+    and identical(F64(@run.discount), discount)
 }
 
 // The estimate of a state's expected return. Returns none if it isn't in the model.
@@ -61,6 +77,10 @@ pub fn Model.evaluate<S: Key + Copy + Owned, A: Equal + Copy + Owned, E>(
       and not @actions_of(state).has(action)
   }
 
+  claim if succeeds {
+    result.found().is_for(self, policy, discount) and result.is_explained_by(result.found().run)
+  }
+
   claim terminates
 
   valid_discount = checked_discount(discount)
@@ -75,6 +95,8 @@ pub fn Model.evaluate<S: Key + Copy + Owned, A: Equal + Copy + Owned, E>(
     values: iteration.estimates(),
     bound: iteration.bound,
     sweeps: iteration.sweeps,
+    run: proof_only(iteration),
+    picks: proof_only(picks),
   })
 }
 

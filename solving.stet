@@ -16,6 +16,17 @@ pub fn Answer.best_effort(take self) -> T {
   }
 }
 
+pub spec fn Answer.found(self) -> T {
+  match self {
+    :solved(found) | :out_of_sweeps(found) | :out_of_precision(found) => found
+  }
+}
+
+// A run that misses its tolerance blames precision exactly when that has run out.
+spec fn Answer.is_explained_by(self, run: Iteration) -> Bool {
+  self is :solved(_) or (self is :out_of_precision(_)) == run.is_out_of_precision()
+}
+
 fn answer<T>(ending: Ending, take found: T) -> Answer<T> {
   match ending {
     :solved => :solved(found)
@@ -55,7 +66,20 @@ pub type Plan<S: Key + Copy + Owned, A: Equal + Copy + Owned> {
   // From any state, the policy's expected return is at most this far below the best possible, and
   // the state's value is at most this far from both. It's infinite if nothing is known.
   pub readonly bound: F64,
-  pub readonly sweeps: Int,  // This includes a Solver's earlier runs.
+  pub readonly sweeps: Int,   // This includes a Solver's earlier runs.
+  run: ProofOnly<Iteration>,  // The run as it was when it made this plan.
+}
+  claim are_numbered(@numbers)
+    and @actions.size == @numbers.size
+    and has_choices(@run.table, @actions)
+  claim @picks == @run.picks and @run.has_estimates(@values)
+  claim identical(@bound, @run.bound) and @sweeps == @run.sweeps
+
+pub spec fn Plan.is_for(self, model: Model<S, A>, discount: F64) -> Bool {
+  identical(@numbers, model.numbers)
+    and identical(@actions, model.actions)
+    and identical(@run.table, model.table)
+    and identical(F64(@run.discount), discount)
 }
 
 // What to do in a state. Returns none if it's terminal, or isn't in the model.
@@ -69,6 +93,10 @@ pub fn Plan.action(self, state: S) -> A? {
     none => result is none
   }
 
+  claim if @numbers.get(state) is some(number) and result is some(chosen) {
+    identical(chosen, @actions[number][@picks[number]])
+  }
+
   number = try @numbers.get(state)
   offered = @actions[number]
   if offered.is_empty() { none } else { offered[@picks[number]] }
@@ -79,6 +107,8 @@ pub fn Plan.value(self, state: S) -> F64? { @values[try @numbers.get(state)] }
 
 // The action of each state that isn't terminal, in the model's order.
 pub fn Plan.policy(self) -> Map<S, A> {
+  claim every state: S { identical(result.get(state), @action(state)) }
+
   var policy = Map<S, A>()
   for state, _ in @numbers.value {
     if @action(state) is some(action) { policy[state] = action }
@@ -105,6 +135,10 @@ pub fn Model.solve(
     }
   }
 
+  claim if succeeds {
+    result.found().is_for(self, discount) and result.is_explained_by(result.found().run)
+  }
+
   claim terminates
 
   var solver = Solver.new(self, discount)
@@ -117,8 +151,14 @@ pub type Solver<S: Key + Copy + Owned, A: Equal + Copy + Owned> {
   model: Model<S, A>,
   iteration: Iteration,
 }
+  claim identical(@iteration.table, @model.table)
 
 pub fn Solver.new(model: Model<S, A>, discount: F64) -> Solver<S, A> fails BadSetting {
+  claim succeeds == (0.0 <= discount < 1.0)
+  claim if succeeds {
+    identical(result.model, model) and identical(F64(result.iteration.discount), discount)
+  }
+
   Solver { model, iteration: Iteration.new(model.table, checked_discount(discount)) }
 }
 
@@ -139,6 +179,14 @@ pub fn Solver.run(
     }
   }
 
+  claim if succeeds {
+    result.found().is_for(@model, @iteration.discount)
+      and result.is_explained_by(result.found().run)
+  }
+
+  claim identical(@model, old @model) and identical(@iteration.discount, old @iteration.discount)
+  claim terminates
+
   check_tolerance(tolerance)
   ending = @iteration.run(tolerance, max_sweeps)
   answer(ending, Plan {
@@ -148,5 +196,6 @@ pub fn Solver.run(
     values: @iteration.estimates(),
     bound: @iteration.bound,
     sweeps: @iteration.sweeps,
+    run: proof_only(@iteration),
   })
 }

@@ -6,8 +6,8 @@ pub type Ending = solved | out_of_sweeps | out_of_precision
 
 // The state of a run. `returns`, `picks` and `bound` all come from the latest sweep.
 pub type Iteration {
-  table: Frozen<Table>,
-  discount: Discount,
+  pub readonly table: Frozen<Table>,
+  pub readonly discount: Discount,
   anchor: Size,  // The state that `values` are measured from.
   values: List<F64>,
   returns: List<F64>,
@@ -17,8 +17,40 @@ pub type Iteration {
   pub readonly sweeps: Int = 0,
   progress: Progress = Progress {},
 }
+  claim @table.offers(@picks) and @values.size == @picks.size and @returns.size == @picks.size
+  claim @sweeps == @progress.spreads.size
+  claim if @sweeps == 0 {
+    @bound == F64.infinity() and not @progress.has_ended
+  } else {
+    spec accuracy = latest_accuracy(@table, @discount, @values, @returns)
+
+    @table.is_swept(@discount, @values, @returns, @picks)
+      and identical(@bound, accuracy.bound)
+      and identical(@correction, accuracy.correction)
+      and identical(@progress.spreads[@sweeps - 1], accuracy.spread)
+      and @progress.has_ended
+        == (not accuracy.spread > accuracy.noise or @progress.is_stalled(@discount))
+  }
+
+spec fn latest_accuracy(table: Table, discount: Discount, values: [F64], bests: [F64]) -> Accuracy {
+  require values.size == bests.size
+
+  bounds.accuracy_of(bounds.extremes_of(values, bests), discount, table.widest_choice)
+}
+
+// There has been a sweep. Either its bound is mostly the allowance for rounding, or the rest of the
+// bound hasn't halved for 1.4 / (1 - discount) sweeps.
+pub spec fn Iteration.is_out_of_precision(self) -> Bool {
+  if @sweeps == 0 { return false }
+  accuracy = latest_accuracy(@table, @discount, @values, @returns)
+  not accuracy.spread > accuracy.noise or @progress.is_stalled(@discount)
+}
 
 pub fn Iteration.new(take table: Frozen<Table>, discount: Discount) -> Iteration {
+  claim identical(result.table, table)
+    and identical(result.discount, discount)
+    and result.sweeps == 0
+
   count = table.state_count()
   Iteration {
     anchor: first_terminal(table) else 0,
@@ -42,6 +74,9 @@ pub fn Iteration.run(edit self, tolerance: F64, max_sweeps: Size) -> Ending {
   claim (result == :solved) == (@bound <= tolerance)
   claim 0 <= @sweeps - old @sweeps <= max_sweeps
   claim if result == :out_of_sweeps { @sweeps - old @sweeps == max_sweeps }
+  claim result == :solved or (result == :out_of_precision) == @is_out_of_precision()
+  claim if old @bound <= tolerance or (old self).is_out_of_precision() { identical(self, old self) }
+  claim identical(@table, old @table) and identical(@discount, old @discount)
   claim terminates
 
   for done in 0..max_sweeps {
@@ -56,6 +91,8 @@ pub fn Iteration.run(edit self, tolerance: F64, max_sweeps: Size) -> Ending {
 }
 
 fn Iteration.sweep(edit self) {
+  claim @sweeps == old @sweeps + 1
+
   // The bounds hold for any values, and shifting them all alike doesn't slow the run. So they're
   // kept near zero, where they round least. A terminal anchor is worth 0, and shifts nothing.
   for state, edit value in @values { value = @returns[state] - @returns[@anchor] }
@@ -71,9 +108,20 @@ fn Iteration.sweep(edit self) {
 
 // Each state's expected return, to within `bound`.
 pub fn Iteration.estimates(self) -> List<F64> {
+  claim @has_estimates(result)
+
   List.filled_by(@returns.size, state => {
     if @table.choice_count(state) == 0 { 0.0 } else { @returns[state] + @correction }
   })
+}
+
+pub spec fn Iteration.has_estimates(self, estimates: [F64]) -> Bool {
+  estimates.size == @returns.size and every state, estimate in estimates {
+    identical(
+      estimate,
+      if @table.choice_count(state) == 0 { 0.0 } else { @returns[state] + @correction },
+    )
+  }
 }
 
 // Watches for the point where rounding keeps more sweeps from helping.
@@ -81,9 +129,23 @@ type Progress {
   milestone: F64 = F64.infinity(),  // The spread when it had last halved.
   sweeps_since: Int = 0,
   has_ended: Bool = false,
+  spreads: ProofOnly<List<F64>> = proof_only([]),  // One for each sweep.
+}
+  claim 0 <= @sweeps_since <= @spreads.size
+  claim identical(@milestone, @spreads.get(@spreads.size - @sweeps_since - 1) else F64.infinity())
+  claim every spread in @spreads[@spreads.size - @sweeps_since..] { not spread <= 0.5 * @milestone }
+
+spec fn Progress.is_stalled(self, discount: F64) -> Bool {
+  F64(@sweeps_since) * (1.0 - discount) >= 1.4
 }
 
 fn Progress.record(edit self, accuracy: Accuracy, discount: Discount) {
+  claim identical(@spreads, old @spreads + [accuracy.spread])
+  claim (@sweeps_since == 0) == (accuracy.spread <= 0.5 * old @milestone)
+  claim @sweeps_since == 0 or @sweeps_since == old @sweeps_since + 1
+  claim @has_ended == (not accuracy.spread > accuracy.noise or @is_stalled(discount))
+
+  @spreads = proof_only(@spreads + [accuracy.spread])
   if accuracy.spread <= 0.5 * @milestone {
     @milestone = accuracy.spread
     @sweeps_since = 0

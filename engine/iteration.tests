@@ -1,3 +1,4 @@
+import random
 import ./table { Transition }
 
 // Each state has one choice, which pays a reward and leads to one state.
@@ -52,4 +53,29 @@ test "slow progress isn't mistaken for none" {
 test "precision runs out when the values overflow" {
   var iteration = Iteration.new(chain([(1e307, 0), (-1e307, 1)]), 0.999)
   expect iteration.run(1.0, 1000) == :out_of_precision and iteration.bound == F64.infinity()
+}
+
+test "when precision has run out, sweeping on gains little" (seed: u32) {
+  var rng = random.new(seed), table = Table.new()
+  count = 1 + rng.below(30)
+  for _ in 0..count {
+    for _ in 0..rng.below(4) {
+      transitions = List.filled_by(1 + rng.below(3), _ => {
+        Transition { target: u32(rng.below(count)), probability: 0.01 + rng.float() }
+      })
+
+      total = transitions.sum(transition => transition.probability)
+      table.add_choice(20.0 * rng.float() - 10.0, transitions, total)
+    }
+
+    table.end_state()
+  }
+
+  var iteration = Iteration.new(Frozen.of(table), [0.0, 0.1, 0.5, 0.9, 0.99][rng.below(5)])
+  expect iteration.run(0.0, 100_000) == :out_of_precision
+  reached = iteration.bound
+  for _ in 0..500 {
+    iteration.sweep()
+    expect iteration.bound >= 0.66 * reached
+  }
 }
