@@ -1,0 +1,188 @@
+// Worlds in exact arithmetic, and MacQueen's bounds on their returns. Nothing here has floats.
+//
+// Every number is a whole count of 1 / `one`. That loses nothing, since a world of fractions has
+// returns that are fractions, and `one` can be a common denominator of them all. A product of two
+// numbers counts in 1 / one^2, so the other side of its equation is multiplied by `one` to match.
+
+pub spec data Action { reward: Int, targets: List<u32>, chances: List<Int> }
+
+// The actions of state s are actions[s]. A state with none is terminal.
+pub spec data World { one: Int, discount: Int, actions: List<List<Action>> }
+
+// The sum of the first `count` chances.
+pub spec fn Action.mass(self, count: Int) -> Int {
+  if count <= 0 { 0 } else { @mass(count - 1) + (@chances.get(count - 1) else 0) }
+}
+
+// The sum of the first `count` chances, each times the value of its target.
+pub spec fn Action.future(self, values: [Int], count: Int) -> Int {
+  if count <= 0 { return 0 }
+  target = @targets.get(count - 1) else 0
+  @future(values, count - 1) + (@chances.get(count - 1) else 0) * (values.get(target) else 0)
+}
+
+pub spec fn Action.is_valid(self, one: Int, state_count: Int) -> Bool {
+  @targets.size == @chances.size
+    and (every target in @targets { target < state_count })
+    and (every chance in @chances { chance >= 0 })
+    and @mass(@chances.size) == one
+}
+
+pub spec fn World.is_valid(self) -> Bool {
+  0 <= @discount < @one and every offered in @actions {
+    every action in offered { action.is_valid(@one, @actions.size) }
+  }
+}
+
+// The action's reward, plus the discounted value of where it leads. This counts in 1 / one^3.
+pub spec fn World.worth(self, action: Action, values: [Int]) -> Int {
+  action.reward * @one * @one + @discount * action.future(values, action.chances.size)
+}
+
+// Taking the action at picks[s] in each state s has the expected returns `values`. These are
+// Bellman's equations for that policy, which have just one solution.
+pub spec fn World.earns(self, picks: [Size], values: [Int]) -> Bool {
+  picks.size == @actions.size
+    and values.size == @actions.size
+    and every state, offered in @actions {
+      if offered.is_empty() {
+        picks[state] == 0 and values[state] == 0
+      } else {
+        picks[state] < offered.size
+          and values[state] * @one * @one == @worth(offered[picks[state]], values)
+      }
+    }
+}
+
+// The worth of a state's pick. Like a sweep, this takes a terminal state to stay as it is.
+pub spec fn World.step(self, state: Int, pick: Int, values: [Int]) -> Int {
+  offered = @actions.get(state) else []
+  action = offered.get(pick) else return @discount * @one * (values.get(state) else 0)
+  @worth(action, values)
+}
+
+// MacQueen's bound on any policy, from any `values`. With a `sign` of 1 it's the upper bound: if no
+// step of the policy is over `noise` above `results`, or over `change + noise` above `values`, then
+// it earns at most results + (discount * change + noise) / (1 - discount). With -1 it's the lower.
+pub proof fn macqueen(
+  world: World,
+  picks: [Size],
+  earned: [Int],
+  values: [Int],
+  results: [Int],
+  change: Int,
+  noise: Int,
+  sign: Int,
+  state: Int,
+) {
+  spec one = world.one
+
+  require world.is_valid(), world.earns(picks, earned), sign == 1 or sign == -1
+  require values.size == earned.size, results.size == earned.size, 0 <= state < earned.size
+  require every s in 0..earned.size {
+    sign * (world.step(s, picks[s], values) - results[s] * one * one) <= noise * one * one
+      and sign * (world.step(s, picks[s], values) - (values[s] + change) * one * one)
+        <= noise * one * one
+  }
+
+  claim sign * (earned[state] - results[state]) * (one - world.discount)
+    <= sign * world.discount * change + noise * one
+
+  // Where the policy is furthest ahead of `values`, one step explains all but `discount` of that.
+  top = furthest(earned, values, sign, earned.size)
+  lead = sign * (earned[top] - values[top])
+  one_step(world, picks, earned, values, sign, lead, top)
+  cancel(lead * one, (sign * change + noise) * one + world.discount * lead, one)
+  prove lead * (one - world.discount) <= (sign * change + noise) * one
+
+  one_step(world, picks, earned, values, sign, lead, state)
+  gain = sign * (earned[state] - results[state])
+  cancel(gain * one, noise * one + world.discount * lead, one)
+  chain(gain, lead, sign * change, noise, world.discount, one)
+}
+
+// Of the first `count` states, one where sign * (a - b) is greatest.
+spec fn furthest(a: [Int], b: [Int], sign: Int, count: Int) -> Int {
+  require 1 <= count <= a.size, a.size == b.size
+
+  claim 0 <= result < count
+  claim every s in 0..count { sign * (a[s] - b[s]) <= sign * (a[result] - b[result]) }
+
+  if count == 1 { return 0 }
+  top = furthest(a, b, sign, count - 1)
+  last = count - 1
+  if sign * (a[last] - b[last]) > sign * (a[top] - b[top]) { last } else { top }
+}
+
+// If the returns lead `values` by at most `lead`, they lead a step from them by `discount` of it.
+proof fn one_step(
+  world: World,
+  picks: [Size],
+  earned: [Int],
+  values: [Int],
+  sign: Int,
+  lead: Int,
+  state: Int,
+) {
+  spec one = world.one
+
+  require world.is_valid(), world.earns(picks, earned), sign == 1 or sign == -1
+  require values.size == earned.size, 0 <= state < earned.size
+  require every s in 0..earned.size { sign * (earned[s] - values[s]) <= lead }
+
+  claim sign * (earned[state] * one * one - world.step(state, picks[state], values))
+    <= world.discount * lead * one
+
+  if world.actions[state].is_empty() {
+    mul_monotonic(sign * (earned[state] - values[state]), lead, world.discount * one)
+  } else {
+    action = world.actions[state][picks[state]]
+    count = action.chances.size
+    future_lead(action, one, earned, values, sign, lead, count)
+    mul_monotonic(
+      sign * (action.future(earned, count) - action.future(values, count)),
+      lead * one,
+      world.discount,
+    )
+  }
+}
+
+proof fn future_lead(
+  action: Action,
+  one: Int,
+  a: [Int],
+  b: [Int],
+  sign: Int,
+  lead: Int,
+  count: Int,
+) {
+  require action.is_valid(one, a.size), a.size == b.size, 0 <= count <= action.chances.size
+  require every s in 0..a.size { sign * (a[s] - b[s]) <= lead }
+  decreases count
+
+  claim sign * (action.future(a, count) - action.future(b, count)) <= lead * action.mass(count)
+
+  if count > 0 {
+    future_lead(action, one, a, b, sign, lead, count - 1)
+    target = action.targets[count - 1]
+    mul_monotonic(sign * (a[target] - b[target]), lead, action.chances[count - 1])
+  }
+}
+
+proof fn chain(gain: Int, lead: Int, change: Int, noise: Int, discount: Int, one: Int) {
+  require 0 <= discount < one
+  require lead * (one - discount) <= (change + noise) * one,
+    gain * one <= noise * one + discount * lead
+
+  claim gain * (one - discount) <= discount * change + noise * one
+
+  mul_monotonic(lead * (one - discount), (change + noise) * one, discount)
+  mul_monotonic(gain * one, noise * one + discount * lead, one - discount)
+  cancel(gain * (one - discount), discount * change + noise * one, one)
+}
+
+pub proof fn cancel(a: Int, b: Int, factor: Int) {
+  require a * factor <= b * factor, factor > 0
+
+  claim a <= b
+}
