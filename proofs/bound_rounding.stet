@@ -1,0 +1,317 @@
+// What the floats in an Accuracy are worth in exact arithmetic, whenever its bound is finite.
+import ../engine/bounds { Accuracy, Discount, Extremes }
+import ./exact_worlds { cancel }
+import ./floats { Scale, precision, size }
+import ./sweep_rounding { scaled }
+
+// A finite bound means that nothing overflowed on the way to it.
+pub proof fn nothing_overflowed(sweep: Extremes, discount: Discount, width: Size) {
+  spec accuracy = bounds.accuracy_of(sweep, discount, width)
+
+  require accuracy.bound.is_finite()
+
+  claim sweep.are_finite() and sweep.least_change.is_finite() and sweep.greatest_change.is_finite()
+  claim accuracy.noise.is_finite() and accuracy.spread.is_finite()
+  claim accuracy.correction.is_finite()
+    and (sweep.largest_return + accuracy.correction.abs()).is_finite()
+}
+
+// The noise is nearly twice the roundings that `rounding_allowance` counts, and covers underflow.
+pub spec fn is_ample(
+  scale: Scale,
+  noise: Int,
+  largest_return: Int,
+  largest_value: Int,
+  width: Int,
+) -> Bool {
+  19 * (5 * largest_return + (width + 8) * largest_value) + 9 * precision() * scale.tiny()
+      <= 10 * precision() * noise
+    and 0 <= 4 * largest_return <= scale.limit()
+    and 0 <= 4 * largest_value <= scale.limit()
+}
+
+pub proof fn noise_is_ample(scale: Scale, sweep: Extremes, discount: Discount, width: Size) {
+  spec accuracy = bounds.accuracy_of(sweep, discount, width)
+
+  require scale.is_ieee(), accuracy.bound.is_finite(), width <= 1 << 48
+  require sweep.largest_return >= 0.0, sweep.largest_value >= 0.0
+
+  claim is_ample(
+    scale,
+    scale.exact(accuracy.noise),
+    scale.exact(sweep.largest_return),
+    scale.exact(sweep.largest_value),
+    width,
+  )
+
+  nothing_overflowed(sweep, discount, width)
+  floats.constants(scale)
+  floats.order(scale, 0.0, sweep.largest_return)
+  floats.order(scale, 0.0, sweep.largest_value)
+
+  count = F64(width) + 8.0
+  for_returns = 5.0 * sweep.largest_return
+  for_values = count * sweep.largest_value
+  roundings = for_returns + for_values
+  prove identical(accuracy.noise, roundings * F64.epsilon() + F64.smallest_normal())
+  prove roundings.is_finite()
+    and for_returns.is_finite()
+    and for_values.is_finite()
+    and count.is_finite()
+
+  floats.conversion(scale, width)
+  floats.sum(scale, F64(width), 8.0)
+  mul_nonnegative(width, scale.one())
+  mul_nonnegative(width, scale.exact(sweep.largest_value))
+  multiple(scale, 5.0, 5, sweep.largest_return)
+  multiple(scale, count, width + 8, sweep.largest_value)
+  floats.sum(scale, for_returns, for_values)
+  by_epsilon(scale, roundings)
+  floats.sum(scale, roundings * F64.epsilon(), F64.smallest_normal())
+}
+
+// `factor` is nearly the whole number n, or more, so its product with x is nearly n times x.
+proof fn multiple(scale: Scale, factor: F64, n: Int, x: F64) {
+  spec whole = n * scale.exact(x)
+
+  require scale.is_ieee(), (factor * x).is_finite(), n >= 0, scale.exact(x) >= 0
+  require 1000 * scale.exact(factor) >= 999 * n * scale.one()
+
+  claim 1000 * scale.exact(factor * x) >= 998 * whole - scale.tiny()
+  claim 999 * whole <= 1000 * scale.limit()
+
+  floats.constants(scale)
+  floats.product(scale, factor, x)
+  mul_nonnegative(n, scale.exact(x))
+  mul_nonnegative(whole, scale.one())
+  mul_monotonic(999 * n * scale.one(), 1000 * scale.exact(factor), scale.exact(x))
+  cancel(998 * whole - scale.tiny(), 1000 * scale.exact(factor * x), scale.one())
+  cancel(999 * whole, 1000 * scale.limit(), scale.one())
+}
+
+proof fn by_epsilon(scale: Scale, x: F64) {
+  spec rounded = precision() * scale.exact(x * F64.epsilon())
+
+  require scale.is_ieee(), (x * F64.epsilon()).is_finite()
+
+  claim precision() * size(rounded - 2 * scale.exact(x))
+    <= 2 * size(scale.exact(x)) + precision() * scale.tiny()
+
+  floats.constants(scale)
+  floats.product(scale, x, F64.epsilon())
+  prove precision() * scale.exact(F64.epsilon()) * scale.exact(x)
+    == 2 * scale.one() * scale.exact(x)
+  unscaled(
+    precision() * (rounded - 2 * scale.exact(x)),
+    2 * size(scale.exact(x)) + precision() * scale.tiny(),
+    scale.one(),
+  )
+}
+
+proof fn unscaled(n: Int, most: Int, factor: Int) {
+  require size(n * factor) <= most * factor, factor > 0
+
+  claim size(n) <= most
+}
+
+// The bound is at least the width of MacQueen's interval, despite its own six roundings.
+pub proof fn bound_is_wide_enough(scale: Scale, sweep: Extremes, discount: Discount, width: Size) {
+  spec accuracy = bounds.accuracy_of(sweep, discount, width)
+  spec one = scale.one()
+  spec rate = scale.exact(discount)
+  spec range = scale.exact(sweep.greatest_change) - scale.exact(sweep.least_change)
+  spec noise = scale.exact(accuracy.noise)
+
+  require scale.is_ieee(), accuracy.bound.is_finite(), range >= 0, 10 * noise >= 9 * scale.tiny()
+
+  claim scale.exact(accuracy.bound) * (one - rate) >= rate * range + 2 * noise * one
+
+  nothing_overflowed(sweep, discount, width)
+  floats.constants(scale)
+  floats.order(scale, 0.0, discount)
+  floats.order(scale, discount, 1.0)
+  prove 0 <= rate < one
+
+  span = sweep.greatest_change - sweep.least_change
+  total = accuracy.spread + 2.0 * accuracy.noise
+  plain = total / (1.0 - discount)
+  prove identical(accuracy.spread, discount * span)
+  prove identical(accuracy.bound, plain * (1.0 + 4.0 * F64.epsilon()))
+  prove plain.is_finite()
+    and total.is_finite()
+    and span.is_finite()
+    and (2.0 * accuracy.noise).is_finite()
+
+  // In each line below, the number of roundings so far is what's taken from `precision()`.
+  exact = rate * range + 2 * noise * one
+  mul_nonnegative(rate, range)
+  mul_monotonic(9 * scale.tiny(), 10 * noise, one)
+  floats.difference(scale, sweep.greatest_change, sweep.least_change)
+  floats.product(scale, discount, span)
+  mul_monotonic((precision() - 1) * range, precision() * scale.exact(span), rate)
+  prove precision() * scale.exact(accuracy.spread) * one
+    >= (precision() - 2) * rate * range - scale.tiny() * one
+
+  floats.product(scale, 2.0, accuracy.noise)
+  prove scale.exact(2.0) * noise == 2 * one * noise
+  prove precision() * scale.exact(2.0 * accuracy.noise) * one >= (precision() - 1) * 2 * noise * one
+
+  floats.sum(scale, accuracy.spread, 2.0 * accuracy.noise)
+  parts = scale.exact(accuracy.spread) + scale.exact(2.0 * accuracy.noise)
+  prove precision() * parts * one >= (precision() - 2) * exact
+  cancel(3 * scale.tiny(), 2 * parts, one)
+  mul_monotonic((precision() - 1) * parts, precision() * scale.exact(total), one)
+  prove precision() * scale.exact(total) * one >= (precision() - 3) * exact
+
+  over_remainder(scale, total, discount)
+  prove precision() * scale.exact(plain) * (one - rate) >= (precision() - 6) * exact
+  mul_nonnegative(scale.exact(total), rate)
+  cancel(scale.tiny(), scale.exact(plain), one - rate)
+
+  floats.product(scale, plain, 1.0 + 4.0 * F64.epsilon())
+  prove precision() * scale.exact(1.0 + 4.0 * F64.epsilon()) * scale.exact(plain)
+    == (precision() + 8) * one * scale.exact(plain)
+  mul_monotonic(scale.tiny(), scale.exact(plain), one)
+  cancel(
+    (precision() * 2 + 13) * scale.exact(plain),
+    2 * precision() * scale.exact(accuracy.bound),
+    one,
+  )
+  mul_monotonic(
+    (precision() * 2 + 13) * scale.exact(plain),
+    2 * precision() * scale.exact(accuracy.bound),
+    one - rate,
+  )
+}
+
+// Dividing by 1 - discount takes two roundings, and a little for their product.
+proof fn over_remainder(scale: Scale, x: F64, discount: Discount) {
+  spec quotient = scale.exact(x / (1.0 - discount))
+  spec remainder = scale.one() - scale.exact(discount)
+  spec top = scale.exact(x) * scale.one()
+
+  require scale.is_ieee(), (x / (1.0 - discount)).is_finite()
+
+  claim 100 * precision() * size(quotient * remainder - top)
+    <= 201 * max(size(top), scale.tiny() * scale.one())
+
+  floats.constants(scale)
+  floats.order(scale, 0.0, discount)
+  floats.order(scale, discount, 1.0)
+  prove 0.0 < 1.0 - discount <= 1.0 and 0 < remainder
+  floats.difference(scale, 1.0, discount)
+  floats.order(scale, 1.0 - discount, 1.0)
+  floats.quotient(scale, x, 1.0 - discount)
+  divisor = scale.exact(1.0 - discount)
+  mul_monotonic(divisor, scale.one(), scale.tiny())
+  prove precision() * size(quotient * divisor - top) <= max(size(top), scale.tiny() * scale.one())
+  prove 1000 * precision() * size(divisor - remainder) <= 1001 * divisor
+  scaled(1000 * precision() * (divisor - remainder), 1001 * divisor, size(quotient), size(quotient))
+  prove 1000 * precision() * size(quotient * divisor - quotient * remainder)
+    <= 1001 * size(quotient * divisor)
+}
+
+// A return plus the correction is the middle of MacQueen's interval, to within what the noise adds
+// to each end.
+pub proof fn estimate_is_central(
+  scale: Scale,
+  sweep: Extremes,
+  discount: Discount,
+  width: Size,
+  best: F64,
+) {
+  spec accuracy = bounds.accuracy_of(sweep, discount, width)
+  spec one = scale.one()
+  spec rate = scale.exact(discount)
+  spec ends = scale.exact(sweep.least_change) + scale.exact(sweep.greatest_change)
+  spec largest = scale.exact(sweep.largest_return) + scale.exact(sweep.largest_value)
+  spec estimate = best + accuracy.correction
+
+  require scale.is_ieee(), accuracy.bound.is_finite(), best.abs() <= sweep.largest_return
+  require 100 * size(ends) <= 201 * largest
+  require is_ample(
+    scale,
+    scale.exact(accuracy.noise),
+    scale.exact(sweep.largest_return),
+    scale.exact(sweep.largest_value),
+    width,
+  )
+
+  claim estimate.is_finite()
+  claim size(2 * (scale.exact(estimate) - scale.exact(best)) * (one - rate) - rate * ends)
+    <= 2 * scale.exact(accuracy.noise) * one
+
+  nothing_overflowed(sweep, discount, width)
+  floats.constants(scale)
+  floats.order(scale, 0.0, discount)
+  floats.order(scale, discount, 1.0)
+  prove 0 <= rate < one
+  tiny = scale.tiny()
+
+  shift = discount * (0.5 * (sweep.least_change + sweep.greatest_change))
+  prove identical(accuracy.correction, shift / (1.0 - discount))
+  discounted_middle(scale, sweep.least_change, sweep.greatest_change, discount, largest)
+  over_remainder(scale, shift, discount)
+  correction = scale.exact(accuracy.correction)
+  scaled(10 * scale.exact(shift), 11 * largest + 10 * tiny, one, one)
+  mul_nonnegative(largest, one)
+  mul_nonnegative(tiny, one)
+  prove 10 * precision() * size(correction * (one - rate) - scale.exact(shift) * one)
+    <= (23 * largest + 30 * tiny) * one
+
+  floats.order(scale, best, accuracy.correction)
+  floats.order(scale, best.abs(), sweep.largest_return)
+  floats.sum(scale, sweep.largest_return, accuracy.correction.abs())
+  floats.sum(scale, best, accuracy.correction)
+  prove estimate.is_finite()
+  slip = precision() * (scale.exact(estimate) - scale.exact(best) - correction)
+  scaled(slip, scale.exact(sweep.largest_return) + size(correction), one - rate, one - rate)
+  mul_monotonic(one - rate, one, scale.exact(sweep.largest_return))
+  prove size(correction) * (one - rate) == size(correction * (one - rate))
+  prove 10 * size(slip * (one - rate))
+    <= (10 * scale.exact(sweep.largest_return) + 12 * largest + 20 * tiny) * one
+
+  mul_nonnegative(width, scale.exact(sweep.largest_value))
+  mul_monotonic(
+    14 * largest + 2 * scale.exact(sweep.largest_return) + 30 * tiny,
+    2 * precision() * scale.exact(accuracy.noise),
+    one,
+  )
+}
+
+// Three roundings go into discount * (least + greatest) / 2.
+proof fn discounted_middle(
+  scale: Scale,
+  least: F64,
+  greatest: F64,
+  discount: Discount,
+  largest: Int,
+) {
+  spec shift = discount * (0.5 * (least + greatest))
+  spec ends = scale.exact(least) + scale.exact(greatest)
+  spec one = scale.one()
+  spec rate = scale.exact(discount)
+  spec tiny = scale.tiny()
+
+  require scale.is_ieee(), shift.is_finite(), 0 <= rate < one, 100 * size(ends) <= 201 * largest
+
+  claim 10 * size(scale.exact(shift)) <= 11 * largest + 10 * tiny
+  claim 10 * precision() * size(2 * scale.exact(shift) * one - rate * ends)
+    <= (62 * largest + 50 * tiny) * one
+
+  floats.constants(scale)
+  both = least + greatest
+  prove both.is_finite() and (0.5 * both).is_finite()
+  floats.sum(scale, least, greatest)
+  floats.product(scale, 0.5, both)
+  middle = scale.exact(0.5 * both)
+  prove 2 * scale.exact(0.5) * scale.exact(both) == one * scale.exact(both)
+  unscaled(precision() * (2 * middle - scale.exact(both)), size(scale.exact(both)) + 2 * tiny, one)
+  scaled(10 * precision() * (2 * middle - ends), 41 * largest + 20 * tiny, rate, one)
+
+  floats.product(scale, discount, 0.5 * both)
+  scaled(100 * middle, 101 * largest + tiny, rate, one)
+  mul_nonnegative(largest, one)
+  mul_nonnegative(tiny, one)
+  unscaled(10 * scale.exact(shift), 11 * largest + 10 * tiny, one)
+}
