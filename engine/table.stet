@@ -28,6 +28,8 @@ pub type Table {
     @transition_starts[choice + 1] - @transition_starts[choice] <= @widest_choice
   }
 
+  claim @widest_choice <= @targets.size
+
 spec fn are_starts(starts: [Size], item_count: Int) -> Bool {
   starts.size > 0
     and (every start in starts { start <= item_count })
