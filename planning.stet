@@ -6,12 +6,15 @@
 
 pub module
 
-part model, building, solving, evaluating
+part model, building, solving, evaluating, guarantees
 
 import ./engine/bounds { Discount }
 import ./engine/iteration { Ending, Iteration }
 import ./engine/outcomes
 import ./engine/table { Table, Transition }
+import ./proofs/exact_worlds { World }
+import ./proofs/floats { Scale }
+import ./proofs/true_bound
 
 pub type Outcome<S> = outcomes.Outcome<S>
 pub type Flaw = outcomes.Flaw

@@ -114,7 +114,7 @@ pub fn extremes_of(values: [F64], returns: [F64]) -> Extremes {
 }
 
 pub fn accuracy_of(sweep: Extremes, discount: Discount, widest_choice: Size) -> Accuracy {
-  claim not result.bound.is_nan()
+  claim not result.bound.is_nan() and result.bound != -F64.infinity()
 
   // An infinite bound would be true, and no use. So would a huge allowance for rounding.
   claim if sweep.is_moderate() {

@@ -1,4 +1,7 @@
 // Repeats sweeps until the bound is small enough, or sweeps or precision run out.
+import ../proofs/exact_worlds { World }
+import ../proofs/floats { Scale }
+import ../proofs/true_bound { Sweep }
 import ./bounds { Accuracy, Discount }
 import ./table { Table }
 
@@ -122,6 +125,37 @@ pub spec fn Iteration.has_estimates(self, estimates: [F64]) -> Bool {
       if @table.choice_count(state) == 0 { 0.0 } else { @returns[state] + @correction },
     )
   }
+}
+
+// A finite bound is true of the run's picks and estimates, however many sweeps it has taken.
+pub proof fn bound_is_true(
+  run: Iteration,
+  estimates: [F64],
+  scale: Scale,
+  world: World,
+  earned: [Int],
+  rival_picks: [Size],
+  rival: [Int],
+  state: Int,
+) {
+  require scale.is_ieee(), true_bound.is_stored(scale, world, run.table, run.discount)
+  require run.bound.is_finite(), run.has_estimates(estimates), 0 <= state < estimates.size
+  require world.earns(run.picks, earned), world.earns(rival_picks, rival)
+
+  claim true_bound.is_true(scale, run.bound, estimates[state], earned[state], rival[state])
+
+  sweep = Sweep {
+    scale,
+    world,
+    table: run.table.value,
+    discount: run.discount,
+    values: run.values,
+    bests: run.returns,
+    picks: run.picks,
+    extremes: bounds.extremes_of(run.values, run.returns),
+  }
+
+  true_bound.bound_is_true(sweep, earned, rival_picks, rival, state)
 }
 
 // Watches for the point where rounding keeps more sweeps from helping.

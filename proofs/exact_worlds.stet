@@ -54,6 +54,20 @@ pub spec fn World.earns(self, picks: [Size], values: [Int]) -> Bool {
     }
 }
 
+// The same world, with only the action at picks[s] left in each state s that has any.
+pub spec fn World.restricted_to(self, picks: [Size]) -> World {
+  claim result.one == @one and result.discount == @discount and result.actions.size == @actions.size
+  claim every state in 0..@actions.size { result.actions[state] == @only(state, picks) }
+
+  World { ..self, actions: range_list(0, @actions.size).map(state => @only(state, picks)) }
+}
+
+pub spec fn World.only(self, state: Int, picks: [Size]) -> List<Action> {
+  offered = @actions.get(state) else []
+  action = offered.get(picks.get(state) else 0) else return []
+  [action]
+}
+
 // The worth of a state's pick. Like a sweep, this takes a terminal state to stay as it is.
 pub spec fn World.step(self, state: Int, pick: Int, values: [Int]) -> Int {
   offered = @actions.get(state) else []

@@ -1,0 +1,110 @@
+// The package's main promises, as lemmas about its public calls. None of this is compiled.
+//
+// They judge an answer by a `world` in exact arithmetic, which is any that the model stores up to
+// rounding. There the answer's policy earns `earned`, and the policy `rival_picks` earns `rival`.
+// That may be any policy, so it may be the best.
+part of planning
+
+// The model stores this world, and floats round as IEEE 754 says.
+spec fn Model.stands_for(self, scale: Scale, world: World, discount: F64) -> Bool {
+  scale.is_ieee() and true_bound.is_stored(scale, world, @table, discount)
+}
+
+// When it's solved, no policy earns over `tolerance` more than the plan's, from any state.
+internal proof fn solved_is_within_tolerance<S: Key + Copy + Owned, A: Equal + Copy + Owned>(
+  model: Model<S, A>,
+  discount: F64,
+  tolerance: F64,
+  max_sweeps: Size,
+  plan: Plan<S, A>,
+  scale: Scale,
+  world: World,
+  earned: [Int],
+  rival_picks: [Size],
+  rival: [Int],
+  state: S,
+) {
+  require model.solve(discount, tolerance, max_sweeps) returns :solved(found)
+    and identical(found, plan)
+  require model.stands_for(scale, world, discount)
+  require world.earns(plan.picks, earned), world.earns(rival_picks, rival)
+
+  claim if model.numbers.get(state) is some(number) {
+    rival[number] - earned[number] <= scale.exact(tolerance)
+  }
+
+  plan_bound_is_true(model, discount, plan, scale, world, earned, rival_picks, rival, state)
+  floats.order(scale, plan.bound, tolerance)
+}
+
+// This covers each plan that `solve` or a Solver gives, however its run ended.
+internal proof fn plan_bound_is_true<S: Key + Copy + Owned, A: Equal + Copy + Owned>(
+  model: Model<S, A>,
+  discount: F64,
+  plan: Plan<S, A>,
+  scale: Scale,
+  world: World,
+  earned: [Int],
+  rival_picks: [Size],
+  rival: [Int],
+  state: S,
+) {
+  require plan.is_for(model, discount), plan.bound != F64.infinity()
+  require model.stands_for(scale, world, discount)
+  require world.earns(plan.picks, earned), world.earns(rival_picks, rival)
+
+  claim if model.numbers.get(state) is some(number) {
+    plan.value(state) is some(value)
+      and true_bound.is_true(scale, plan.bound, value, earned[number], rival[number])
+  }
+
+  if model.numbers.get(state) is some(number) {
+    iteration.bound_is_true(plan.run, plan.values, scale, world, earned, rival_picks, rival, number)
+  }
+}
+
+// This covers each evaluation, however its run ended.
+internal proof fn evaluation_bound_is_true<S: Key + Copy + Owned, A: Equal + Copy + Owned>(
+  model: Model<S, A>,
+  policy: fn(S) -> A?,
+  discount: F64,
+  evaluation: Evaluation<S>,
+  scale: Scale,
+  world: World,
+  earned: [Int],
+  state: S,
+) {
+  require evaluation.is_for(model, policy, discount), evaluation.bound != F64.infinity()
+  require model.stands_for(scale, world, discount), world.earns(evaluation.picks, earned)
+
+  claim if model.numbers.get(state) is some(number) {
+    evaluation.value(state) is some(value)
+      and value.is_finite()
+      and floats.size(scale.exact(value) - earned[number]) <= scale.exact(evaluation.bound)
+  }
+
+  run = evaluation.run
+  restricted = world.restricted_to(evaluation.picks)
+  prove true_bound.is_stored(scale, restricted, run.table, discount)
+  prove restricted.earns(run.picks, earned)
+  if model.numbers.get(state) is some(number) {
+    iteration.bound_is_true(
+      run, evaluation.values, scale, restricted, earned, run.picks, earned, number,
+    )
+  }
+}
+
+// A plan's action is one of the state's own, which `Model.follows` says are those the user listed.
+internal proof fn plan_picks_a_listed_action<S: Key + Copy + Owned, A: Equal + Copy + Owned>(
+  model: Model<S, A>,
+  discount: F64,
+  plan: Plan<S, A>,
+  state: S,
+) {
+  require plan.is_for(model, discount)
+
+  claim match plan.action(state) {
+    some(action) => is_among(action, model.actions_of(state))
+    none => model.actions_of(state).is_empty()
+  }
+}
