@@ -200,3 +200,16 @@ pub proof fn cancel(a: Int, b: Int, factor: Int) {
 
   claim a <= b
 }
+
+// The definitions agree with the world that tests/reference.tests solves by hand, here in halves.
+// If no returns met them, everything above would be true of nothing.
+pub proof fn example() {
+  spec stay = Action { reward: 2, targets: [0], chances: [2] }
+  spec cross = Action { reward: 0, targets: [1], chances: [2] }
+  spec gamble = Action { reward: 28, targets: [0, 2], chances: [1, 1] }
+  spec world = World { one: 2, discount: 1, actions: [[stay, cross], [gamble], []] }
+
+  claim world.is_valid()
+  claim world.earns([0, 0, 0], [4, 29, 0]) and world.earns([1, 0, 0], [16, 32, 0])
+  claim not world.earns([1, 0, 0], [16, 33, 0])
+}
