@@ -1,3 +1,6 @@
+import random
+import ../tests/fractions { exactly }
+
 fn after(values: [F64], returns: [F64], discount: Discount) -> Accuracy {
   accuracy_of(extremes_of(values, returns), discount, 1)
 }
@@ -32,4 +35,18 @@ test "nothing is promised after an overflow" {
 
   // Here it's only the estimate that overflows.
   expect after([0.0], [1e306], 0.999).bound == F64.infinity()
+}
+
+test "the bound is never narrower than the interval, in exact fractions" (seed: u32) {
+  var rng = random.new(seed)
+  discount = [rng.float(), 1.0 - rng.float().ldexp(-40) - F64.epsilon()][rng.below(2)]
+  value = rng.float().ldexp(rng.below(2000) - 1070)
+
+  // The changes may be far apart, or so close that the bound is all noise.
+  gap = value * rng.float() * [0.0, 1e-15, 1.0][rng.below(3)]
+  sweep = extremes_of([value, 0.0], [value * 2.0, value - gap])
+  accuracy = accuracy_of(sweep, discount, 1)
+  range = exactly(sweep.greatest_change).minus(exactly(sweep.least_change))
+  width = exactly(discount).times(range).plus(exactly(2.0 * accuracy.noise))
+  expect not width.over(exactly(1.0).minus(exactly(discount))).is_above(exactly(accuracy.bound))
 }
