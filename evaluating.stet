@@ -28,7 +28,7 @@ pub type Evaluation<S: Key + Copy + Owned> {
   claim @run.has_estimates(@values) and identical(@bound, @run.bound) and @sweeps == @run.sweeps
 
 // The run was over the model's table, with only the policy's choices left in it.
-pub spec fn Evaluation.is_for<S: Key + Copy + Owned, A: Equal + Copy + Owned, E>(
+spec fn Evaluation.is_for<S: Key + Copy + Owned, A: Equal + Copy + Owned, E>(
   self,
   model: Model<S, A>,
   policy: fn(S) -> A? fails E,
@@ -134,7 +134,7 @@ fn position_of<S: Copy + Owned, A: Equal + Copy + Owned>(chosen: A?, offered: [A
 }
 
 // In each state that isn't terminal, the policy has an action that's offered.
-pub spec fn Model.can_follow<S: Key + Copy + Owned, A: Equal + Copy + Owned, E>(
+spec fn Model.can_follow<S: Key + Copy + Owned, A: Equal + Copy + Owned, E>(
   self,
   policy: fn(S) -> A? fails E,
 ) -> Bool {

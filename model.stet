@@ -95,16 +95,16 @@ spec fn has_choices<A: Copy + Owned>(table: Table, actions: [List<A>]) -> Bool {
     and every number, offered in actions { table.choice_count(number) == offered.size }
 }
 
-pub spec fn Model.has(self, state: S) -> Bool { @numbers.has(state) }
+spec fn Model.has(self, state: S) -> Bool { @numbers.has(state) }
 
-pub spec fn Model.actions_of(self, state: S) -> List<A> {
+spec fn Model.actions_of(self, state: S) -> List<A> {
   number = @numbers.get(state) else return []
   @actions[number]
 }
 
 // Each state of the model has just the actions that the user lists for it, in the same order. Each
 // of those has valid outcomes, and none that can happen leads outside the model.
-pub spec fn Model.follows<S: Key + Copy + Owned, A: Equal + Copy + Owned, E>(
+spec fn Model.follows<S: Key + Copy + Owned, A: Equal + Copy + Owned, E>(
   self,
   actions: fn(S) -> List<A> fails E,
   outcomes_of: fn(S, A) -> List<Outcome<S>> fails E,
@@ -144,7 +144,7 @@ spec fn stays_within<S: Key + Copy + Owned>(listed: [Outcome<S>], numbers: Map<S
 }
 
 // The user lists this action for the state, and its outcomes aren't valid.
-pub spec fn is_flawed<S: Key + Copy + Owned, A: Equal + Copy + Owned, E>(
+spec fn is_flawed<S: Key + Copy + Owned, A: Equal + Copy + Owned, E>(
   state: S,
   action: A,
   actions: fn(S) -> List<A> fails E,
@@ -157,7 +157,7 @@ pub spec fn is_flawed<S: Key + Copy + Owned, A: Equal + Copy + Owned, E>(
 }
 
 // The user lists this action for the state, and it may lead to `next`.
-pub spec fn may_lead<S: Key + Copy + Owned, A: Equal + Copy + Owned, E>(
+spec fn may_lead<S: Key + Copy + Owned, A: Equal + Copy + Owned, E>(
   state: S,
   action: A,
   next: S,

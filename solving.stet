@@ -11,12 +11,14 @@ pub type Answer<T> =
 
 // Returns what was found, whether or not it's within the tolerance.
 pub fn Answer.best_effort(take self) -> T {
+  claim identical(result, @found())
+
   match take self {
     :solved(found) | :out_of_sweeps(found) | :out_of_precision(found) => found
   }
 }
 
-pub spec fn Answer.found(self) -> T {
+spec fn Answer.found(self) -> T {
   match self {
     :solved(found) | :out_of_sweeps(found) | :out_of_precision(found) => found
   }
@@ -75,7 +77,7 @@ pub type Plan<S: Key + Copy + Owned, A: Equal + Copy + Owned> {
   claim @picks == @run.picks and @run.has_estimates(@values)
   claim identical(@bound, @run.bound) and @sweeps == @run.sweeps
 
-pub spec fn Plan.is_for(self, model: Model<S, A>, discount: F64) -> Bool {
+spec fn Plan.is_for(self, model: Model<S, A>, discount: F64) -> Bool {
   identical(@numbers, model.numbers)
     and identical(@actions, model.actions)
     and identical(@run.table, model.table)

@@ -11,6 +11,9 @@
 //     w + (discount * greatest + noise) / (1 - discount)
 //
 // The bound is the width of that interval, and the estimate is its middle.
+//
+// proofs/true_bound.stet proves this of the code here. proofs/bound_rounding.stet follows the float
+// operations one by one, so a change to a formula needs the same change there.
 
 pub type Discount = F64 where 0.0 <= it < 1.0
 
@@ -20,44 +23,6 @@ pub data Extremes {
   greatest_change: F64,
   largest_value: F64,
   largest_return: F64,
-}
-
-// No change is outside their range, and no value or return is larger than they say.
-pub spec fn Extremes.cover(self, values: [F64], returns: [F64]) -> Bool {
-  values.size == returns.size
-    and 0.0 <= @largest_value
-    and 0.0 <= @largest_return
-    and @least_change <= @greatest_change
-    and every state, value in values {
-      @least_change <= returns[state] - value <= @greatest_change
-        and value.abs() <= @largest_value
-        and returns[state].abs() <= @largest_return
-    }
-}
-
-// Each of them is some state's.
-pub spec fn Extremes.are_reached(self, values: [F64], returns: [F64]) -> Bool {
-  values.size == returns.size
-    and (any state, value in values { returns[state] - value == @least_change })
-    and (any state, value in values { returns[state] - value == @greatest_change })
-    and (any value in values { value.abs() == @largest_value })
-    and (any state in 0..values.size { returns[state].abs() == @largest_return })
-}
-
-pub spec fn Extremes.are_finite(self) -> Bool {
-  @largest_value.is_finite() and @largest_return.is_finite()
-}
-
-// The prover only follows rounding in numbers that are far from overflow.
-pub spec fn Extremes.is_moderate(self) -> Bool {
-  0.0 <= @largest_value <= 1e20
-    and 0.0 <= @largest_return <= 1e20
-    and -1e21 <= @least_change <= @greatest_change <= 1e21
-}
-
-// This much noise is only a few roundings of the largest return, and of each transition's value.
-pub spec fn Extremes.dwarf(self, noise: F64, widest_choice: Size) -> Bool {
-  noise <= 2.3e-16 * (5.0 * @largest_return + (F64(widest_choice) + 8.0) * @largest_value) + 1e-30
 }
 
 pub data Accuracy {
@@ -156,4 +121,42 @@ fn rounding_allowance(sweep: Extremes, widest_choice: Size) -> F64 {
 
   roundings = 5.0 * sweep.largest_return + (F64(widest_choice) + 8.0) * sweep.largest_value
   roundings * F64.epsilon() + F64.smallest_normal()
+}
+
+// No change is outside their range, and no value or return is larger than they say.
+pub spec fn Extremes.cover(self, values: [F64], returns: [F64]) -> Bool {
+  values.size == returns.size
+    and 0.0 <= @largest_value
+    and 0.0 <= @largest_return
+    and @least_change <= @greatest_change
+    and every state, value in values {
+      @least_change <= returns[state] - value <= @greatest_change
+        and value.abs() <= @largest_value
+        and returns[state].abs() <= @largest_return
+    }
+}
+
+// Each of them is some state's.
+pub spec fn Extremes.are_reached(self, values: [F64], returns: [F64]) -> Bool {
+  values.size == returns.size
+    and (any state, value in values { returns[state] - value == @least_change })
+    and (any state, value in values { returns[state] - value == @greatest_change })
+    and (any value in values { value.abs() == @largest_value })
+    and (any state in 0..values.size { returns[state].abs() == @largest_return })
+}
+
+pub spec fn Extremes.are_finite(self) -> Bool {
+  @largest_value.is_finite() and @largest_return.is_finite()
+}
+
+// The prover only follows rounding in numbers that are far from overflow.
+pub spec fn Extremes.is_moderate(self) -> Bool {
+  0.0 <= @largest_value <= 1e20
+    and 0.0 <= @largest_return <= 1e20
+    and -1e21 <= @least_change <= @greatest_change <= 1e21
+}
+
+// This much noise is only a few roundings of the largest return, and of each transition's value.
+pub spec fn Extremes.dwarf(self, noise: F64, widest_choice: Size) -> Bool {
+  noise <= 2.3e-16 * (5.0 * @largest_return + (F64(widest_choice) + 8.0) * @largest_value) + 1e-30
 }
