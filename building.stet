@@ -155,13 +155,7 @@ fn add_actions<S: Key + Copy + Owned, A: Equal + Copy + Owned, E>(
 
   claim if fails :too_many_states(_) { finds_states }
 
-  for at, action in choices {
-    invariant found.extends(old found, max_states) and (finds_states or identical(found, old found))
-    invariant table.has_added(old table, at)
-    invariant every earlier in choices[..at] {
-      is_sound(state, earlier, found.numbers, outcomes_of)
-    }
-
+  for action in choices {
     listed = outcomes_of(state, action)
     if finds_states { found.add_reached<A>(listed, max_states) }
     add_action(edit table, found.numbers, state, action, listed)
@@ -177,9 +171,7 @@ fn Found.add_reached<S: Key + Copy + Owned, A: Copy + Owned>(
   claim if succeeds { stays_within(listed, @numbers) }
   claim if fails problem { problem is :too_many_states(_) }
 
-  for at, outcome in listed {
-    invariant @extends(old self, max_states) and stays_within(listed[..at], @numbers)
-
+  for outcome in listed {
     if outcome.probability > 0.0 { @add<A>(outcome.next, max_states) }
   }
 }

@@ -85,6 +85,8 @@ internal proof fn evaluation_bound_is_true<S: Key + Copy + Owned, A: Equal + Cop
 
   run = evaluation.run
   restricted = world.restricted_to(evaluation.picks)
+
+  // The run's table stores the world in which the policy's action is the only one.
   prove true_bound.is_stored(scale, restricted, run.table, discount)
   prove restricted.earns(run.picks, earned)
   if model.numbers.get(state) is some(number) {

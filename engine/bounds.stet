@@ -58,8 +58,6 @@ pub fn extremes_of(values: [F64], returns: [F64]) -> Extremes {
       })
     }
 
-    invariant so_far.are_finite()
-      == every done in 0..state { values[done].is_finite() and returns[done].is_finite() }
     invariant if so_far.are_finite() and state > 0 {
       so_far.cover(values[..state], returns[..state])
     }

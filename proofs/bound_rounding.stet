@@ -61,10 +61,11 @@ pub proof fn noise_is_ample(scale: Scale, sweep: Extremes, discount: Discount, w
 
   floats.conversion(scale, width)
   floats.sum(scale, F64(width), 8.0)
-  mul_nonnegative(width, scale.one())
   mul_nonnegative(width, scale.exact(sweep.largest_value))
   multiple(scale, 5.0, 5, sweep.largest_return)
   multiple(scale, count, width + 8, sweep.largest_value)
+
+  // Adding the two, scaling by epsilon and adding the last term each round once.
   floats.sum(scale, for_returns, for_values)
   by_epsilon(scale, roundings)
   floats.sum(scale, roundings * F64.epsilon(), F64.smallest_normal())
@@ -80,13 +81,8 @@ proof fn multiple(scale: Scale, factor: F64, n: Int, x: F64) {
   claim 1000 * scale.exact(factor * x) >= 998 * whole - scale.tiny()
   claim 999 * whole <= 1000 * scale.limit()
 
-  floats.constants(scale)
   floats.product(scale, factor, x)
-  mul_nonnegative(n, scale.exact(x))
-  mul_nonnegative(whole, scale.one())
-  mul_monotonic(999 * n * scale.one(), 1000 * scale.exact(factor), scale.exact(x))
   cancel(998 * whole - scale.tiny(), 1000 * scale.exact(factor * x), scale.one())
-  cancel(999 * whole, 1000 * scale.limit(), scale.one())
 }
 
 proof fn by_epsilon(scale: Scale, x: F64) {
@@ -99,8 +95,6 @@ proof fn by_epsilon(scale: Scale, x: F64) {
 
   floats.constants(scale)
   floats.product(scale, x, F64.epsilon())
-  prove precision() * scale.exact(F64.epsilon()) * scale.exact(x)
-    == 2 * scale.one() * scale.exact(x)
   unscaled(
     precision() * (rounded - 2 * scale.exact(x)),
     2 * size(scale.exact(x)) + precision() * scale.tiny(),
@@ -128,7 +122,6 @@ pub proof fn bound_is_wide_enough(scale: Scale, sweep: Extremes, discount: Disco
 
   nothing_overflowed(sweep, discount, width)
   floats.constants(scale)
-  floats.order(scale, 0.0, discount)
   floats.order(scale, discount, 1.0)
   prove 0 <= rate < one
 
@@ -158,14 +151,14 @@ pub proof fn bound_is_wide_enough(scale: Scale, sweep: Extremes, discount: Disco
 
   floats.sum(scale, accuracy.spread, 2.0 * accuracy.noise)
   parts = scale.exact(accuracy.spread) + scale.exact(2.0 * accuracy.noise)
-  prove precision() * parts * one >= (precision() - 2) * exact
   cancel(3 * scale.tiny(), 2 * parts, one)
   mul_monotonic((precision() - 1) * parts, precision() * scale.exact(total), one)
+
+  // That's three roundings before the division.
   prove precision() * scale.exact(total) * one >= (precision() - 3) * exact
 
   over_remainder(scale, total, discount)
   prove precision() * scale.exact(plain) * (one - rate) >= (precision() - 6) * exact
-  mul_nonnegative(scale.exact(total), rate)
   cancel(scale.tiny(), scale.exact(plain), one - rate)
 
   floats.product(scale, plain, 1.0 + 4.0 * F64.epsilon())
@@ -195,8 +188,6 @@ proof fn over_remainder(scale: Scale, x: F64, discount: Discount) {
   claim 100 * precision() * size(quotient * remainder - top)
     <= 201 * max(size(top), scale.tiny() * scale.one())
 
-  floats.constants(scale)
-  floats.order(scale, 0.0, discount)
   floats.order(scale, discount, 1.0)
   prove 0.0 < 1.0 - discount <= 1.0 and 0 < remainder
   floats.difference(scale, 1.0, discount)
@@ -204,11 +195,7 @@ proof fn over_remainder(scale: Scale, x: F64, discount: Discount) {
   floats.quotient(scale, x, 1.0 - discount)
   divisor = scale.exact(1.0 - discount)
   mul_monotonic(divisor, scale.one(), scale.tiny())
-  prove precision() * size(quotient * divisor - top) <= max(size(top), scale.tiny() * scale.one())
-  prove 1000 * precision() * size(divisor - remainder) <= 1001 * divisor
   scaled(1000 * precision() * (divisor - remainder), 1001 * divisor, size(quotient), size(quotient))
-  prove 1000 * precision() * size(quotient * divisor - quotient * remainder)
-    <= 1001 * size(quotient * divisor)
 }
 
 // A return plus the correction is the middle of MacQueen's interval, to within what the noise adds
@@ -245,7 +232,6 @@ pub proof fn estimate_is_central(
   floats.constants(scale)
   floats.order(scale, 0.0, discount)
   floats.order(scale, discount, 1.0)
-  prove 0 <= rate < one
   tiny = scale.tiny()
 
   shift = discount * (0.5 * (sweep.least_change + sweep.greatest_change))
@@ -256,8 +242,6 @@ pub proof fn estimate_is_central(
   scaled(10 * scale.exact(shift), 11 * largest + 10 * tiny, one, one)
   mul_nonnegative(largest, one)
   mul_nonnegative(tiny, one)
-  prove 10 * precision() * size(correction * (one - rate) - scale.exact(shift) * one)
-    <= (23 * largest + 30 * tiny) * one
 
   floats.order(scale, best, accuracy.correction)
   floats.order(scale, best.abs(), sweep.largest_return)
@@ -268,10 +252,7 @@ pub proof fn estimate_is_central(
   scaled(slip, scale.exact(sweep.largest_return) + size(correction), one - rate, one - rate)
   mul_monotonic(one - rate, one, scale.exact(sweep.largest_return))
   prove size(correction) * (one - rate) == size(correction * (one - rate))
-  prove 10 * size(slip * (one - rate))
-    <= (10 * scale.exact(sweep.largest_return) + 12 * largest + 20 * tiny) * one
 
-  mul_nonnegative(width, scale.exact(sweep.largest_value))
   mul_monotonic(
     14 * largest + 2 * scale.exact(sweep.largest_return) + 30 * tiny,
     2 * precision() * scale.exact(accuracy.noise),
@@ -305,13 +286,11 @@ proof fn discounted_middle(
   floats.sum(scale, least, greatest)
   floats.product(scale, 0.5, both)
   middle = scale.exact(0.5 * both)
-  prove 2 * scale.exact(0.5) * scale.exact(both) == one * scale.exact(both)
   unscaled(precision() * (2 * middle - scale.exact(both)), size(scale.exact(both)) + 2 * tiny, one)
   scaled(10 * precision() * (2 * middle - ends), 41 * largest + 20 * tiny, rate, one)
 
   floats.product(scale, discount, 0.5 * both)
   scaled(100 * middle, 101 * largest + tiny, rate, one)
-  mul_nonnegative(largest, one)
   mul_nonnegative(tiny, one)
   unscaled(10 * scale.exact(shift), 11 * largest + 10 * tiny, one)
 }

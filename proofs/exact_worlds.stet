@@ -107,12 +107,14 @@ pub proof fn macqueen(
   lead = sign * (earned[top] - values[top])
   one_step(world, picks, earned, values, sign, lead, top)
   cancel(lead * one, (sign * change + noise) * one + world.discount * lead, one)
+
+  // So that lead is at most (change + noise) / (1 - discount).
   prove lead * (one - world.discount) <= (sign * change + noise) * one
 
+  // Any other state gains at most the noise, and `discount` of that lead.
   one_step(world, picks, earned, values, sign, lead, state)
   gain = sign * (earned[state] - results[state])
   cancel(gain * one, noise * one + world.discount * lead, one)
-  chain(gain, lead, sign * change, noise, world.discount, one)
 }
 
 // Of the first `count` states, one where sign * (a - b) is greatest.
@@ -147,9 +149,7 @@ proof fn one_step(
   claim sign * (earned[state] * one * one - world.step(state, picks[state], values))
     <= world.discount * lead * one
 
-  if world.actions[state].is_empty() {
-    mul_monotonic(sign * (earned[state] - values[state]), lead, world.discount * one)
-  } else {
+  if not world.actions[state].is_empty() {
     action = world.actions[state][picks[state]]
     count = action.chances.size
     future_lead(action, one, earned, values, sign, lead, count)
@@ -176,23 +176,7 @@ proof fn future_lead(
 
   claim sign * (action.future(a, count) - action.future(b, count)) <= lead * action.mass(count)
 
-  if count > 0 {
-    future_lead(action, one, a, b, sign, lead, count - 1)
-    target = action.targets[count - 1]
-    mul_monotonic(sign * (a[target] - b[target]), lead, action.chances[count - 1])
-  }
-}
-
-proof fn chain(gain: Int, lead: Int, change: Int, noise: Int, discount: Int, one: Int) {
-  require 0 <= discount < one
-  require lead * (one - discount) <= (change + noise) * one,
-    gain * one <= noise * one + discount * lead
-
-  claim gain * (one - discount) <= discount * change + noise * one
-
-  mul_monotonic(lead * (one - discount), (change + noise) * one, discount)
-  mul_monotonic(gain * one, noise * one + discount * lead, one - discount)
-  cancel(gain * (one - discount), discount * change + noise * one, one)
+  if count > 0 { future_lead(action, one, a, b, sign, lead, count - 1) }
 }
 
 pub proof fn cancel(a: Int, b: Int, factor: Int) {

@@ -56,7 +56,6 @@ pub proof fn discounted_future(
   ) <= drift(scale, largest, width) * one * one
 
   floats.constants(scale)
-  floats.order(scale, 0.0, discount)
   floats.order(scale, discount, 1.0)
   weighted_sum(scale, choice, action, values, exact, largest, count)
 
@@ -71,7 +70,6 @@ pub proof fn discounted_future(
 
   floats.product(scale, discount, future)
   scaled(sum, size(sum), rate, one)
-  mul_monotonic(2 * size(sum), scale.limit(), one)
   prove (discount * future).is_finite()
   product = scale.exact(discount * future)
   prove precision() * size(product * one - rate * sum) <= (size(sum) + tiny) * one
@@ -113,15 +111,12 @@ proof fn weighted_sum(
   if count > 0 {
     at = count - 1
     weighted_sum(scale, choice, action, values, exact, largest, at)
-    mass_grows(action, 0, at)
     mass_grows(action, count, action.chances.size)
     value = values[choice.targets[at]]
     term(scale, choice.probabilities[at], action.chances[at], value, largest)
     scaled(scale.exact(value), largest, action.chances[at], action.chances[at])
     mul_monotonic(action.mass(count), one, largest)
     mul_monotonic(at, 1 << 48, (3 * largest + 4 * scale.tiny()) * one)
-    mul_nonnegative(action.chances[at], largest)
-    mul_nonnegative(action.mass(at), largest)
     addition(scale, choice.future(values, at), choice.probabilities[at] * value, largest)
   }
 }
@@ -149,12 +144,7 @@ proof fn term(scale: Scale, probability: F64, chance: Int, value: F64, largest: 
   mul_monotonic(chance, one, largest)
   mul_monotonic((1 << 60) * scale.tiny(), one, largest)
   mul_monotonic(4 * largest, scale.limit(), one)
-  magnitudes(stored, 2 * one, scale.exact(value), largest)
   mul_monotonic(1, scale.limit(), one)
-  prove size(stored * scale.exact(value)) < scale.limit() * one
-  prove (probability * value).is_finite()
-  prove precision() * size(stored * scale.exact(value) - chance * scale.exact(value))
-    <= 4 * chance * largest + 4 * scale.tiny() * largest
   prove precision() * size(scale.exact(probability * value) * one - stored * scale.exact(value))
     <= size(stored * scale.exact(value)) + scale.tiny() * one
 }
@@ -196,6 +186,4 @@ proof fn magnitudes(a: Int, most_a: Int, b: Int, most_b: Int) {
   require size(a) <= most_a, size(b) <= most_b
 
   claim size(a * b) <= most_a * most_b
-
-  scaled(a, most_a, size(b), most_b)
 }

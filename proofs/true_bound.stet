@@ -80,7 +80,6 @@ pub proof fn bound_is_true(
   bound_rounding.nothing_overflowed(extremes, sweep.discount, width)
   bound_rounding.noise_is_ample(scale, extremes, sweep.discount, width)
   floats.constants(scale)
-  mul_nonnegative(width, scale.exact(extremes.largest_value))
 
   // Each step of either policy is where `macqueen` needs it to be.
   prove every s in 0..sweep.values.size {
@@ -89,7 +88,6 @@ pub proof fn bound_is_true(
     covered(scale, extremes, sweep.values[s], sweep.bests[s])
   }
 
-  prove sweep.has_room()
   prove every s in 0..sweep.values.size {
     sweep.is_near(s, sweep.picks[s], -1)
       and sweep.is_near(s, sweep.picks[s], 1)
@@ -211,7 +209,6 @@ proof fn ends_are_small(scale: Scale, sweep: Extremes, values: [F64], bests: [F6
   } by {
     covered(scale, sweep, values[s], bests[s])
     floats.order(scale, sweep.least_change, bests[s] - values[s])
-    floats.order(scale, sweep.greatest_change, bests[s] - values[s])
   }
 }
 
@@ -258,13 +255,10 @@ proof fn staying(scale: Scale, discount: Discount, value: F64, margin: Int) {
   claim size(scale.exact(discount) * one * scale.exact(value) - best * one * one)
     <= margin * one * one
 
-  floats.constants(scale)
-  floats.order(scale, 0.0, discount)
   floats.order(scale, discount, 1.0)
   floats.product(scale, discount, value)
   sweep_rounding.scaled(scale.exact(value), size(scale.exact(value)), scale.exact(discount), one)
   mul_monotonic(size(scale.exact(value)) + scale.tiny(), precision() * margin, one)
-  mul_nonnegative(scale.tiny(), one)
   sweep_rounding.scaled(
     scale.exact(discount) * scale.exact(value) - best * one,
     margin * one,
@@ -337,10 +331,4 @@ proof fn within_interval(
   require size(2 * middle * rest - discount * (least + greatest)) <= 2 * noise * one
 
   claim rival - earned <= bound and size(middle - earned) <= bound and rival - middle <= bound
-
-  mul_monotonic(least, greatest, discount)
-  exact_worlds.cancel(rival - earned, bound, rest)
-  exact_worlds.cancel(middle - earned, bound, rest)
-  exact_worlds.cancel(earned - middle, bound, rest)
-  exact_worlds.cancel(rival - middle, bound, rest)
 }
