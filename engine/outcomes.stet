@@ -85,11 +85,13 @@ pub fn total_probability<S>(outcomes: [Outcome<S>]) -> F64 fails Flaw {
 
 // An outcome that can't happen is left out, since a formula may well give it an infinite reward.
 pub fn expected_reward<S>(outcomes: [Outcome<S>], total: F64) -> F64 fails Flaw {
-  proved require identical(total, total_of(outcomes))
-
-  claim succeeds == reward_of(outcomes).is_finite()
-  claim if succeeds {
-    identical(result, reward_of(outcomes)) and result.is_finite()
+  claim if succeeds { result.is_finite() }
+  claim if identical(total, total_of(outcomes)) {
+    if succeeds {
+      identical(result, reward_of(outcomes))
+    } else {
+      not reward_of(outcomes).is_finite()
+    }
   }
 
   var sum = ExactSum.new()

@@ -76,15 +76,15 @@ pub fn Table.end_state(edit self) { @choice_starts.push(@rewards.size) }
 
 // The same world, with only the choice at position picks[s] left in each state s that has any.
 pub fn Table.restricted_to(self, picks: [Size]) -> Table {
-  proved require @offers(picks)
-
-  claim result.is_restriction(self, picks)
+  claim if @offers(picks) { result.is_restriction(self, picks) }
 
   var table = Table.new()
   for state in 0..@state_count() {
     invariant table.state_count() == state and table.open_choices() == 0
     invariant table.transition_starts[table.rewards.size] == table.targets.size
-    invariant every done in 0..state { table.keeps_only(self, done, picks[done]) }
+    invariant if @offers(picks) {
+      every done in 0..state { table.keeps_only(self, done, picks[done]) }
+    }
 
     if @choice_count(state) > 0 {
       table.copy_choice(self, @choice_starts[state] + picks[state])
@@ -97,8 +97,7 @@ pub fn Table.restricted_to(self, picks: [Size]) -> Table {
 }
 
 fn Table.copy_choice(edit self, from: Table, choice: Size) {
-  require choice < from.rewards.size
-  proved require @transition_starts[@rewards.size] == @targets.size
+  require choice < from.rewards.size, @transition_starts[@rewards.size] == @targets.size
 
   claim @has_added(old self, 1) and @transition_starts[@rewards.size] == @targets.size
   claim identical(@choice_at(old @rewards.size), from.choice_at(choice))
