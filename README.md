@@ -65,18 +65,32 @@ An answer is `:solved`, `:out_of_sweeps` or `:out_of_precision`. Each holds what
 ## Speed and precision
 A sweep is one pass over the transitions, on one core. At worst, each further digit of accuracy takes about 2.3 / (1 - discount) sweeps. A world that soon ends, or soon forgets where it started, needs far fewer.
 
-bench/main.stet times a slippery grid. With a million states and 12 million transitions, it took 1 second to build, 9 seconds to solve (328 sweeps) and 370 MB.
+bench/main.stet times a slippery grid. With a million states and 12 million transitions, it took 1 second to build, 9 seconds to solve (328 sweeps) and 370 MB. bench/shapes.stet times worlds with very many actions or outcomes.
 
 The least bound that can be reached is roughly 1e-14 / (1 - discount), times the gap between the values of the best and worst states plus the size of the rewards that the policy earns. It's higher if an action has hundreds of outcomes, or if the world runs in fixed cycles.
 
 ## What's proved, and what's tested
-These are proved. A generic function's proof is for the types and functions that this project's demo and benchmark give it.
-- An answer is `:solved` exactly when its bound is within the tolerance. A run never takes more sweeps than its budget, and is `:out_of_sweeps` only if it took them all.
-- `solve` always ends, and fails exactly when the discount or the tolerance is out of range.
-- The check of an action refuses a probability that's negative, NaN or over 1 + 1e-9, and names the state and action that it was given. It accepts only a total within 1e-9 of 1, and a finite expected reward. Adding up that total, and checking every action of a world, are only tested.
-- A plan's action is one of those that the model stores for the state. That the model stores them under the right state is only tested.
-- In each state, a sweep picks an action whose computed return no other beats, and no earlier one equals.
+### The bound
+**The bound is proved true of the real code, rounding included, given the two conditions below.** However a run ended, and from every state, no policy earns more than a finite `bound` above the plan's. The state's value is within `bound` of what the plan earns, and of the best. So a plan from `solve` that's `:solved` is within your tolerance of the best. An evaluation's values are within its bound of what your policy earns. guarantees.stet states these, and proofs/ has the argument.
 
-**That the bound is true isn't proved by the compiler.** engine/bounds.stet has the argument. The tests hold policies, values and evaluations to it against returns worked out in exact fractions, on generated worlds of up to four states with near ties, and rewards from subnormal to overflowing.
+The two conditions are only tested:
+1. **Floats follow IEEE 754.** Adding, subtracting, multiplying or dividing is off by at most one rounding, and comparing floats or converting a count is exact. proofs/floats.stet says just what's assumed.
+2. **The model stores your world.** Each action's stored targets are yours, and its stored probabilities and expected reward are within four roundings of the exact ones. That covers merging outcomes, dividing by their total, and std's exact sums.
 
-Also only tested: when precision is said to have run out, that resuming and the order of outcomes change no answer, and exploring. That a sweep takes linear time is only measured, and a script solves 250,000 states under a time limit. Indexes into the model's lists are checked at run time.
+In the proof, a policy has one fixed action for each state, and its return is the solution of Bellman's equations. It's a standard result, and not proved here, that this is its expected return and that no other kind of policy does better.
+
+### Also proved
+- **Building.** Each state of a model has just the actions that you listed for it, in your order. Every one of those has probabilities from 0 to 1 + 1e-9, whose sum is within 1e-9 of 1, and a finite expected reward, and can't lead outside the model. The sums are those of std's `ExactSum`, which is trusted to add. `Model.new` has exactly the states that you listed. `Model.explore` has your starts, and at most `max_states` states.
+- **Refusing.** A refusal for bad outcomes or an unknown state names a state and one of its actions that has such a fault. Otherwise `Model.new` only refuses a list of over 2^32 states, and `Model.explore` only refuses for too many states. That `explore` keeps just the states that can be reached, and doesn't refuse a world that's within its limit, is only tested.
+- **Actions.** A plan's action is one of those that you listed for the state, and it has none only in a terminal or unknown state. `plan.policy()` agrees with `plan.action`. In each state, a sweep picks an action whose computed return no other beats, and no earlier one equals.
+- **Endings.** An answer is `:solved` exactly when its bound is within the tolerance. A run never takes more sweeps than its budget, and is `:out_of_sweeps` only if it took them all.
+- **Precision.** An answer that isn't solved is `:out_of_precision` exactly when there has been a sweep, and either the allowance for rounding has overflowed or is at least two thirds of the bound, or the rest of the bound hasn't halved for 1.4 / (1 - discount) sweeps. While a sweep's values and returns are at most 1e20, that allowance is only a few roundings for each transition, and the bound is finite.
+- **Ending and failing.** `solve` and `solver.run` always end, and so does `evaluate` if your policy does. They fail exactly when a setting is out of range, or when the policy fails or has no offered action in a state that isn't terminal. An action that's missing or isn't offered is reported with its state.
+
+The proofs of generic code are for the types that this project uses, which are Ints and pairs of Ints. Those about your functions cover ones that have no effects. None says that a call can't panic: indexes into the model's lists are checked at run time.
+
+### Only tested
+- **That a run gets anywhere.** Ordinary worlds reach ordinary tolerances, and sweeping on after precision has run out gains little.
+- **The bound, from end to end,** with neither condition assumed. Policies, values and evaluations are held to returns worked out in exact fractions. The generated worlds have up to hundreds of states, are listed or explored, and have near ties and rewards from subnormal to overflowing.
+- **Repeating.** Resuming, and the order of an action's outcomes, change no answer.
+- **Linear time.** Under time limits, scripts solve a grid of 250,000 states, and build, sweep and evaluate worlds with a million states, a million actions in one state, and a million outcomes of one action. That catches work that grows with the square of any of those, but not a small slowdown.
