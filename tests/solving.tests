@@ -42,6 +42,18 @@ test "running out of precision is reported, with the bound that was reached" {
   expect answer is :out_of_precision(plan) and 1e-15 < plan.bound < 1e-11 and plan.sweeps < 400
 }
 
+test "precision isn't blamed for a tolerance that a few more sweeps would reach" {
+  // Each state stays where it is. Rounding alone leaves a bound of 6.2e-11.
+  islands = Model<Int, Int>.new(
+    [1, 2],
+    _ => [0],
+    (next, _) => [Outcome { probability: 1.0, next, reward: F64(next) }],
+  )
+
+  expect islands.solve(discount: 0.99, tolerance: 7e-11) is :solved(_)
+  expect islands.evaluate(_ => 0, discount: 0.99, tolerance: 7e-11) is :solved(_)
+}
+
 test "a tie goes to the action that was listed first" {
   expect solved(slot_machine([1.0, 3.0, 2.0, 3.0]).solve(0.9, 1e-9)).action(0) == 1
 }
