@@ -49,6 +49,13 @@ pub spec fn Iteration.is_out_of_precision(self) -> Bool {
   not accuracy.spread > accuracy.noise or @progress.is_stalled(@discount)
 }
 
+// The bound has overflowed, or would miss the tolerance even if only rounding were left in it.
+spec fn Iteration.is_too_coarse_for(self, tolerance: F64) -> Bool {
+  noise = latest_accuracy(@table, @discount, @values, @returns).noise
+  @bound == F64.infinity()
+    or not 2.0 * noise / (1.0 - @discount) * (1.0 + 4.0 * F64.epsilon()) <= tolerance
+}
+
 pub fn Iteration.new(take table: Frozen<Table>, discount: Discount) -> Iteration {
   claim identical(result.table, table)
     and identical(result.discount, discount)
@@ -81,6 +88,11 @@ pub fn Iteration.run(edit self, tolerance: F64, max_sweeps: Size) -> Ending {
   claim if old @bound <= tolerance or (old self).is_out_of_precision() { identical(self, old self) }
   claim identical(@table, old @table) and identical(@discount, old @discount)
   claim terminates
+
+  // A run that's still making progress never gives up on a tolerance that rounding leaves room for.
+  claim if result == :out_of_precision {
+    @is_too_coarse_for(tolerance) or @progress.is_stalled(@discount)
+  }
 
   for done in 0..max_sweeps {
     invariant @sweeps == old @sweeps + done

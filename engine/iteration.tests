@@ -55,7 +55,7 @@ test "precision runs out when the values overflow" {
   expect iteration.run(1.0, 1000) == :out_of_precision and iteration.bound == F64.infinity()
 }
 
-test "when precision has run out, sweeping on gains little" (seed: u32) {
+fn random_run(seed: u32) -> Iteration {
   var rng = random.new(seed), table = Table.new()
   count = 1 + rng.below(30)
   for _ in 0..count {
@@ -71,11 +71,27 @@ test "when precision has run out, sweeping on gains little" (seed: u32) {
     table.end_state()
   }
 
-  var iteration = Iteration.new(Frozen.of(table), [0.0, 0.1, 0.5, 0.9, 0.99][rng.below(5)])
+  Iteration.new(Frozen.of(table), [0.0, 0.1, 0.5, 0.9, 0.99][rng.below(5)])
+}
+
+test "when precision has run out, sweeping on gains little" (seed: u32) {
+  var iteration = random_run(seed)
   expect iteration.run(0.0, 100_000) == :out_of_precision
   reached = iteration.bound
   for _ in 0..500 {
     iteration.sweep()
     expect iteration.bound >= 0.66 * reached
   }
+}
+
+test "a run meets any tolerance that more sweeps would, unless it stalls" (seed: u32) {
+  var stubborn = random_run(seed)
+  _ = stubborn.run(0.0, 100_000)
+  for _ in 0..500 { stubborn.sweep() }
+
+  // The allowance for rounding moves in its last few digits from one sweep to the next.
+  tolerance = stubborn.bound * (1.0 + 1e-9)
+  var iteration = random_run(seed)
+  expect iteration.run(tolerance, 100_000) == :solved
+    or F64(iteration.progress.sweeps_since) * (1.0 - iteration.discount) >= 1.4
 }
