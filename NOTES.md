@@ -18,7 +18,7 @@
 - A probability below 0 is refused however small it is, as `1.0 - 0.9 - 0.1` is.
 - A state that's listed twice counts once. Outcomes of one action that lead to the same state are one transition.
 - A world with no states is accepted, and its policy is empty. A world can have at most 2^32 states.
-- Precision has run out once more sweeps couldn't take over a third off the bound, or once rounding has kept the rest of the bound from halving for 1.4 / (1 - discount) sweeps. So a tolerance just above the least possible bound may be missed. A Solver does no more sweeps after that.
+- A Solver that ran out of precision can go on to a looser tolerance that rounding leaves room for. One that has stalled does no more sweeps.
 - If precision and sweeps run out together, the answer is `:out_of_precision`.
 - The answer is always the last sweep's. After an overflow its values may be infinite or NaN. With a budget of 0, a new run's policy is each state's first action.
 - A policy that's evaluated needs an offered action in every state that isn't terminal, even one that it never reaches. An evaluation can't be resumed.

@@ -78,7 +78,8 @@ pub fn Model.evaluate<S: Key + Copy + Owned, A: Equal + Copy + Owned, E>(
   }
 
   claim if succeeds {
-    result.found().is_for(self, policy, discount) and result.is_explained_by(result.found().run)
+    result.found().is_for(self, policy, discount)
+      and result.is_explained_by(result.found().run, tolerance)
   }
 
   claim terminates

@@ -25,8 +25,8 @@ spec fn Answer.found(self) -> T {
 }
 
 // A run that misses its tolerance blames precision exactly when that has run out.
-spec fn Answer.is_explained_by(self, run: Iteration) -> Bool {
-  self is :solved(_) or (self is :out_of_precision(_)) == run.is_out_of_precision()
+spec fn Answer.is_explained_by(self, run: Iteration, tolerance: F64) -> Bool {
+  self is :solved(_) or (self is :out_of_precision(_)) == run.is_out_of_precision(tolerance)
 }
 
 fn answer<T>(ending: Ending, take found: T) -> Answer<T> {
@@ -138,7 +138,7 @@ pub fn Model.solve(
   }
 
   claim if succeeds {
-    result.found().is_for(self, discount) and result.is_explained_by(result.found().run)
+    result.found().is_for(self, discount) and result.is_explained_by(result.found().run, tolerance)
   }
 
   claim terminates
@@ -183,7 +183,7 @@ pub fn Solver.run(
 
   claim if succeeds {
     result.found().is_for(@model, @iteration.discount)
-      and result.is_explained_by(result.found().run)
+      and result.is_explained_by(result.found().run, tolerance)
   }
 
   claim identical(@model, old @model) and identical(@iteration.discount, old @iteration.discount)

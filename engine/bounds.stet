@@ -27,6 +27,7 @@ pub data Extremes {
 
 pub data Accuracy {
   bound: F64,  // This is infinite if anything overflowed.
+  floor: F64,  // What the bound would be with no spread. It's infinite if the bound is.
   correction: F64,  // Adding this to a return gives the state's estimate.
   spread: F64,  // The part of the bound that more sweeps would shrink,
   noise: F64,  // and the part that they wouldn't. Both are before the division by 1 - discount.
@@ -92,11 +93,22 @@ pub fn accuracy_of(sweep: Extremes, discount: Discount, widest_choice: Size) -> 
   spread = discount * (sweep.greatest_change - sweep.least_change)
   correction = discount * (0.5 * (sweep.least_change + sweep.greatest_change)) / (1.0 - discount)
 
-  // The last factor makes up for the six roundings on the way to the bound itself.
-  bound = (spread + 2.0 * noise) / (1.0 - discount) * (1.0 + 4.0 * F64.epsilon())
+  bound = over_all_steps(spread + 2.0 * noise, discount)
   has_overflowed =
     not bound.is_finite() or not (sweep.largest_return + correction.abs()).is_finite()
-  Accuracy { bound: if has_overflowed { F64.infinity() } else { bound }, correction, spread, noise }
+  Accuracy {
+    bound: if has_overflowed { F64.infinity() } else { bound },
+    floor: if has_overflowed { F64.infinity() } else { over_all_steps(2.0 * noise, discount) },
+    correction,
+    spread,
+    noise,
+  }
+}
+
+// What an error in each step adds up to. The last factor makes up for the six roundings on the way
+// to the bound itself.
+fn over_all_steps(error: F64, discount: Discount) -> F64 {
+  error / (1.0 - discount) * (1.0 + 4.0 * F64.epsilon())
 }
 
 // The most by which rounding can have moved a state's return and its change.

@@ -23,7 +23,7 @@ pub type Iteration {
   claim @table.offers(@picks) and @values.size == @picks.size and @returns.size == @picks.size
   claim @sweeps == @progress.spreads.size
   claim if @sweeps == 0 {
-    @bound == F64.infinity() and not @progress.has_ended
+    @bound == F64.infinity() and not @progress.is_mostly_noise
   } else {
     spec accuracy = latest_accuracy(@table, @discount, @values, @returns)
 
@@ -31,8 +31,8 @@ pub type Iteration {
       and identical(@bound, accuracy.bound)
       and identical(@correction, accuracy.correction)
       and identical(@progress.spreads[@sweeps - 1], accuracy.spread)
-      and @progress.has_ended
-        == (not accuracy.spread > accuracy.noise or @progress.is_stalled(@discount))
+      and identical(@progress.floor, accuracy.floor)
+      and @progress.is_mostly_noise == not accuracy.spread > accuracy.noise
   }
 
 spec fn latest_accuracy(table: Table, discount: Discount, values: [F64], bests: [F64]) -> Accuracy {
@@ -41,12 +41,13 @@ spec fn latest_accuracy(table: Table, discount: Discount, values: [F64], bests: 
   bounds.accuracy_of(bounds.extremes_of(values, bests), discount, table.widest_choice)
 }
 
-// There has been a sweep. Either its bound is mostly the allowance for rounding, or the rest of the
-// bound hasn't halved for 1.4 / (1 - discount) sweeps.
-pub spec fn Iteration.is_out_of_precision(self) -> Bool {
+// There has been a sweep. Either the allowance for rounding is most of its bound and is too much
+// for the tolerance, or the rest of the bound hasn't halved for 1.4 / (1 - discount) sweeps.
+pub spec fn Iteration.is_out_of_precision(self, tolerance: F64) -> Bool {
   if @sweeps == 0 { return false }
   accuracy = latest_accuracy(@table, @discount, @values, @returns)
-  not accuracy.spread > accuracy.noise or @progress.is_stalled(@discount)
+  (not accuracy.spread > accuracy.noise and @is_too_coarse_for(tolerance))
+    or @progress.is_stalled(@discount)
 }
 
 // The bound has overflowed, or would miss the tolerance even if only rounding were left in it.
@@ -84,8 +85,11 @@ pub fn Iteration.run(edit self, tolerance: F64, max_sweeps: Size) -> Ending {
   claim (result == :solved) == (@bound <= tolerance)
   claim 0 <= @sweeps - old @sweeps <= max_sweeps
   claim if result == :out_of_sweeps { @sweeps - old @sweeps == max_sweeps }
-  claim result == :solved or (result == :out_of_precision) == @is_out_of_precision()
-  claim if old @bound <= tolerance or (old self).is_out_of_precision() { identical(self, old self) }
+  claim result == :solved or (result == :out_of_precision) == @is_out_of_precision(tolerance)
+  claim if old @bound <= tolerance or (old self).is_out_of_precision(tolerance) {
+    identical(self, old self)
+  }
+
   claim identical(@table, old @table) and identical(@discount, old @discount)
   claim terminates
 
@@ -97,12 +101,12 @@ pub fn Iteration.run(edit self, tolerance: F64, max_sweeps: Size) -> Ending {
   for done in 0..max_sweeps {
     invariant @sweeps == old @sweeps + done
 
-    if @bound <= tolerance or @progress.has_ended { break }
+    if @bound <= tolerance or @progress.has_ended(tolerance, @discount) { break }
     @sweep()
   }
 
   if @bound <= tolerance { return :solved }
-  if @progress.has_ended { :out_of_precision } else { :out_of_sweeps }
+  if @progress.has_ended(tolerance, @discount) { :out_of_precision } else { :out_of_sweeps }
 }
 
 fn Iteration.sweep(edit self) {
@@ -118,7 +122,7 @@ fn Iteration.sweep(edit self) {
   @bound = accuracy.bound
   @correction = accuracy.correction
   @sweeps += 1
-  @progress.record(accuracy, @discount)
+  @progress.record(accuracy)
 }
 
 // Each state's expected return, to within `bound`.
@@ -174,7 +178,8 @@ pub proof fn bound_is_true(
 type Progress {
   milestone: F64 = F64.infinity(),  // The spread when it had last halved.
   sweeps_since: Int = 0,
-  has_ended: Bool = false,
+  is_mostly_noise: Bool = false,
+  floor: F64 = 0.0,
   spreads: ProofOnly<List<F64>> = proof_only([]),  // One for each sweep.
 }
   claim 0 <= @sweeps_since <= @spreads.size
@@ -185,11 +190,12 @@ spec fn Progress.is_stalled(self, discount: F64) -> Bool {
   F64(@sweeps_since) * (1.0 - discount) >= 1.4
 }
 
-fn Progress.record(edit self, accuracy: Accuracy, discount: Discount) {
+fn Progress.record(edit self, accuracy: Accuracy) {
   claim identical(@spreads, old @spreads + [accuracy.spread])
   claim (@sweeps_since == 0) == (accuracy.spread <= 0.5 * old @milestone)
   claim @sweeps_since == 0 or @sweeps_since == old @sweeps_since + 1
-  claim @has_ended == (not accuracy.spread > accuracy.noise or @is_stalled(discount))
+  claim @is_mostly_noise == not accuracy.spread > accuracy.noise
+  claim identical(@floor, accuracy.floor)
 
   @spreads = proof_only(@spreads + [accuracy.spread])
   if accuracy.spread <= 0.5 * @milestone {
@@ -201,10 +207,13 @@ fn Progress.record(edit self, accuracy: Accuracy, discount: Discount) {
 
   // No number of sweeps could take more than a third off the bound. It's written with `not` so as
   // to be true of the NaN that an overflow leaves.
-  is_mostly_noise = not accuracy.spread > accuracy.noise
+  @is_mostly_noise = not accuracy.spread > accuracy.noise
+  @floor = accuracy.floor
+}
 
+fn Progress.has_ended(self, tolerance: F64, discount: Discount) -> Bool {
   // In a world with cycles, rounding can keep the values swinging forever. Exact sweeps shrink the
   // spread by the discount, so this many would have quartered it, since 1.4 is more than ln 4.
   has_stalled = F64(@sweeps_since) * (1.0 - discount) >= 1.4
-  @has_ended = is_mostly_noise or has_stalled
+  has_stalled or (@is_mostly_noise and not @floor <= tolerance)
 }

@@ -55,6 +55,11 @@ test "precision runs out when the values overflow" {
   expect iteration.run(1.0, 1000) == :out_of_precision and iteration.bound == F64.infinity()
 }
 
+test "precision runs out when only the estimates overflow, however loose the tolerance" {
+  var iteration = Iteration.new(chain([(1e306, 0)]), 0.999)
+  expect iteration.run(1e300, 1000) == :out_of_precision and iteration.sweeps == 1
+}
+
 fn random_run(seed: u32) -> Iteration {
   var rng = random.new(seed), table = Table.new()
   count = 1 + rng.below(30)

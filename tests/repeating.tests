@@ -55,3 +55,10 @@ test "a solver that has nothing to gain does no more sweeps" {
   sweeps = solver.run(tolerance).best_effort().sweeps
   expect solver.run(tolerance).best_effort().sweeps == sweeps
 }
+
+test "a solver that ran out of precision can go on to a tolerance that's in reach" {
+  var solver = Solver.new(workshop(), discount: 0.9)
+  tolerance = 0.9 * solver.run(0.0).best_effort().bound
+  expect solver.run(tolerance) is :solved(plan)
+    and plan.sweeps == workshop().solve(0.9, tolerance).best_effort().sweeps
+}
