@@ -88,3 +88,9 @@ test "a model stores an action with many outcomes just as closely" (seed: u32) {
   world = reference.World { outcomes: [[listed], []], discount: 0.5 }
   expect is_checked_against(world.model(), world.outcomes, world.discount)
 }
+
+test "the proof covers an action whose many rewards each underflow when they're weighted" {
+  listed = List.filled(100, Outcome { probability: 0.01, next: 1, reward: 2e-322 })
+  world = reference.World { outcomes: [[listed], []], discount: 0.5 }
+  expect is_checked_against(world.model(), world.outcomes, world.discount)
+}
