@@ -94,3 +94,21 @@ test "the proof covers an action whose many rewards each underflow when they're 
   world = reference.World { outcomes: [[listed], []], discount: 0.5 }
   expect is_checked_against(world.model(), world.outcomes, world.discount)
 }
+
+test "the proof covers many outcomes with any rewards" (seed: u32, rewards: Rewards) {
+  set_time_limit(120s)
+  var rng = random.new(seed)
+
+  // The rewards repeat, so that their roundings pile up, and two of them cancel.
+  (a, b) =
+    (random_worlds.random_reward(edit rng, rewards), random_worlds.random_reward(edit rng, rewards))
+  count = 1 + rng.below(200)
+  listed = List.filled_by(count, at => Outcome {
+    probability: 1.0 / F64(count),
+    next: rng.below(2),
+    reward: [a, b, -a][at % 3],
+  })
+
+  world = reference.World { outcomes: [[listed], []], discount: 0.5 }
+  expect is_checked_against(world.model(), world.outcomes, world.discount)
+}

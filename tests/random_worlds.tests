@@ -40,7 +40,7 @@ pub fn random_outcomes(edit rng: Rng, state_count: Int, rewards: Rewards) -> Lis
   })
 }
 
-fn random_reward(edit rng: Rng, rewards: Rewards) -> F64 {
+pub fn random_reward(edit rng: Rng, rewards: Rewards) -> F64 {
   signed = 2.0 * rng.float() - 1.0
   match rewards {
     :zero => 0.0
