@@ -75,7 +75,7 @@ The least bound that can be reached is roughly 1e-14 / (1 - discount), times the
 
 The two conditions are only tested:
 1. **Floats follow IEEE 754.** Adding, subtracting, multiplying or dividing is off by at most one rounding, and comparing floats or converting a count is exact. proofs/floats.stet says just what's assumed.
-2. **The model stores your world.** Each action's stored targets are yours, and its stored probabilities and expected reward are within four roundings of the exact ones. That covers merging outcomes, dividing by their total, and std's exact sums.
+2. **The model stores your world.** Each action's stored targets are yours, and its stored probabilities and expected reward are within four roundings of the exact ones. The reward may be off by a further 2^-1025, for products that underflow. That covers merging outcomes, dividing by their total, and std's exact sums.
 
 In the proof, a policy has one fixed action for each state, and its return is the solution of Bellman's equations. It's a standard result, and not proved here, that this is its expected return and that no other kind of policy does better.
 

@@ -1,7 +1,8 @@
 // Checks the outcomes of one action, and reduces them to the numbers that a sweep needs.
 //
-// Every sum here is exact until its one rounding. So the order of the outcomes doesn't matter, and
-// large rewards that cancel leave no error behind. The error bound counts on both roundings.
+// Every sum here is exact until its one rounding, apart from products that underflow. So the order
+// of the outcomes doesn't matter, and large rewards that cancel leave no error behind. The error
+// bound counts on both roundings.
 import math { ExactSum }
 
 // How far from 1 an action's probabilities may add up. It's room for the rounding in the caller's

@@ -9,11 +9,19 @@ pub spec fn is_close(scale: Scale, stored: F64, exact: Int) -> Bool {
     and precision() * size(scale.exact(stored) - exact) <= 4 * max(size(exact), scale.tiny())
 }
 
+// An expected reward may be further off, since each of its products may underflow before it's
+// added. That loses at most 2^-52 of `tiny` for each outcome, and a list has at most 2^48.
+spec fn is_close_reward(scale: Scale, stored: F64, exact: Int) -> Bool {
+  stored.is_finite()
+    and precision() * size(scale.exact(stored) - exact)
+      <= 4 * size(exact) + precision() / 8 * scale.tiny()
+}
+
 // The choice stores this action, up to rounding.
 pub spec fn stores(scale: Scale, choice: Choice, action: Action) -> Bool {
   choice.targets == action.targets
     and choice.probabilities.size == action.chances.size
-    and is_close(scale, choice.reward, action.reward)
+    and is_close_reward(scale, choice.reward, action.reward)
     and every at, chance in action.chances { is_close(scale, choice.probabilities[at], chance) }
 }
 

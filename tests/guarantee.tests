@@ -95,6 +95,11 @@ test "the bound covers a better action that rounding hides" {
   expect_true_answer(world, 0.1, 100)
 }
 
+test "the bound covers rewards that are lost to underflow" {
+  listed = List.filled(100, Outcome { probability: 0.01, next: 0, reward: 2e-322 })
+  expect_true_answer(World { outcomes: [[surely(0, 0.0), listed]], discount: 0.5 }, 0.0, 100)
+}
+
 test "the bound covers the rounding in a long sum" {
   // State 1 leads to one of many states, each of which pays 0.3 and ends in state 0.
   count = 10_000
