@@ -43,6 +43,11 @@ test "a reward that isn't finite is refused" {
     == "in state ledge, action leap: the expected reward is -Infinity, which isn't finite"
 }
 
+test "the greatest penalty is accepted, even if its probabilities add up to just over 1" {
+  chances = [0.1, 0.3, 1.0 - 0.1 - 0.3]
+  expect refusal(chances.map(chance => to("ground", chance, -F64.max_value()))) == "accepted"
+}
+
 test "an outcome outside the world is refused, unless it can't happen" {
   expect refusal([to("moon", 1e-300), to("ground", 1.0)])
     == "in state ledge, action leap: it leads to moon, which isn't one of the states"
