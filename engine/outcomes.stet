@@ -55,9 +55,15 @@ pub spec fn is_distribution<S>(outcomes: [Outcome<S>]) -> Bool {
   are_probabilities(outcomes) and (total_of(outcomes) - 1.0).abs() <= 1e-9
 }
 
+spec fn have_finite_rewards<S>(outcomes: [Outcome<S>]) -> Bool {
+  every outcome in outcomes {
+    if outcome.probability > 0.0 { outcome.reward.is_finite() }
+  }
+}
+
 pub spec fn are_valid<S>(outcomes: [Outcome<S>]) -> Bool {
   opaque
-  is_distribution(outcomes) and reward_of(outcomes).is_finite()
+  is_distribution(outcomes) and have_finite_rewards(outcomes)
 }
 
 // Returns the sum of the probabilities, which each of them is then divided by.

@@ -12,6 +12,7 @@ pub type Rewards =
   | penalties
   | subnormal
   | enormous
+  | greatest
 
 const discounts = [0.0, 1e-9, 0.1, 0.5, 0.75, 0.9, 0.99, 0.999999, 0.9999999999999999]
 
@@ -51,5 +52,6 @@ pub fn random_reward(edit rng: Rng, rewards: Rewards) -> F64 {
     :penalties => if rng.below(6) == 0 { -1e30 } else { signed }
     :subnormal => signed * 1e-320
     :enormous => signed * [1e300, 1e306, 1.7e308][rng.below(3)]
+    :greatest => [-F64.max_value(), -F64.max_value(), F64.max_value(), signed][rng.below(4)]
   }
 }
