@@ -12,6 +12,8 @@ pub const probability_slack = 1e-9
 // One thing that may happen after an action. The reward is paid as the world moves to `next`.
 pub data Outcome<S> { probability: F64, next: S, reward: F64 = 0.0 }
 
+pub type Finite = F64 where it.is_finite()
+
 // What's wrong with an action's outcomes, and the number at fault.
 pub type Flaw = bad_probability(F64) | bad_total(F64) | bad_reward(F64)
 
@@ -20,7 +22,7 @@ Flaw is Shown {
     match self {
       :bad_probability(probability) => "{probability} isn't a probability"
       :bad_total(total) => "the probabilities add up to {total}, and not to 1"
-      :bad_reward(reward) => "the expected reward is {reward}, which isn't finite"
+      :bad_reward(reward) => "a reward is {reward}, which isn't finite"
     }
   }
 }
@@ -41,13 +43,14 @@ spec fn probability_sum<S>(outcomes: [Outcome<S>]) -> ExactSum {
 
 // The mean of the rewards that can happen, weighted by their probabilities.
 pub spec fn reward_of<S>(outcomes: [Outcome<S>]) -> F64 {
-  reward_sum(outcomes).value() / total_of(outcomes)
+  mean = half_reward_sum(outcomes).value() / total_of(outcomes) * 2.0
+  mean.clamp(-F64.max_value(), F64.max_value())
 }
 
-spec fn reward_sum<S>(outcomes: [Outcome<S>]) -> ExactSum {
+spec fn half_reward_sum<S>(outcomes: [Outcome<S>]) -> ExactSum {
   last = outcomes.last() else return ExactSum.new()
-  var sum = reward_sum(outcomes[..outcomes.size - 1])
-  if last.probability > 0.0 { sum.add_product(last.probability, last.reward) }
+  var sum = half_reward_sum(outcomes[..outcomes.size - 1])
+  if last.probability > 0.0 { sum.add_product(last.probability, 0.5 * last.reward) }
   sum
 }
 
@@ -91,24 +94,23 @@ pub fn total_probability<S>(outcomes: [Outcome<S>]) -> F64 fails Flaw {
 }
 
 // An outcome that can't happen is left out, since a formula may well give it an infinite reward.
-pub fn expected_reward<S>(outcomes: [Outcome<S>], total: F64) -> F64 fails Flaw {
-  claim if succeeds { result.is_finite() }
-  claim if identical(total, total_of(outcomes)) {
-    if succeeds {
-      identical(result, reward_of(outcomes))
-    } else {
-      not reward_of(outcomes).is_finite()
+pub fn expected_reward<S>(outcomes: [Outcome<S>], total: F64) -> Finite fails Flaw {
+  claim succeeds == have_finite_rewards(outcomes)
+  claim if succeeds and identical(total, total_of(outcomes)) {
+    identical(F64(result), reward_of(outcomes))
+  }
+
+  // The rewards are halved, since probabilities that add up to just over 1 could overflow the sum.
+  var sum = ExactSum.new()
+  for at, outcome in outcomes {
+    invariant identical(sum, half_reward_sum(outcomes[..at]))
+
+    if outcome.probability > 0.0 {
+      if not outcome.reward.is_finite() { fail :bad_reward(outcome.reward) }
+      sum.add_product(outcome.probability, 0.5 * outcome.reward)
     }
   }
 
-  var sum = ExactSum.new()
-  for at, outcome in outcomes {
-    invariant identical(sum, reward_sum(outcomes[..at]))
-
-    if outcome.probability > 0.0 { sum.add_product(outcome.probability, outcome.reward) }
-  }
-
-  reward = sum.value() / total
-  if not reward.is_finite() { fail :bad_reward(reward) }
-  reward
+  // The exact mean is within these limits, so only rounding can have taken it past one.
+  (sum.value() / total * 2.0).clamp(-F64.max_value(), F64.max_value())
 }

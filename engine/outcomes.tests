@@ -41,3 +41,9 @@ test "a reward has to be finite, unless it can't happen" {
   expect expected_reward(paying([(1.0, 1.0), (1e-300, reward)]), 1.0) fails :bad_reward(_)
   expect expected_reward(paying([(1.0, 1.0), (0.0, reward)]), 1.0) == 1.0
 }
+
+test "the mean of the greatest rewards doesn't overflow" {
+  reward = each(1.0, -1.0) * F64.max_value()
+  chance = each(1.0, 1.0000000005, 0.9999999995)
+  expect (expected_reward(paying([(chance, reward)]), chance) / reward - 1.0).abs() <= F64.epsilon()
+}

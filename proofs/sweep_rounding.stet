@@ -10,7 +10,7 @@ pub spec fn is_close(scale: Scale, stored: F64, exact: Int) -> Bool {
 }
 
 // An expected reward may be further off, since each of its products may underflow before it's
-// added. That loses at most 2^-52 of `tiny` for each outcome, and a list has at most 2^48.
+// added. That loses about 2^-52 of `tiny` for each outcome, and a list has at most 2^48.
 spec fn is_close_reward(scale: Scale, stored: F64, exact: Int) -> Bool {
   stored.is_finite()
     and precision() * size(scale.exact(stored) - exact)

@@ -40,7 +40,7 @@ test "invalid probabilities are refused, naming the state and the action" {
 
 test "a reward that isn't finite is refused" {
   expect refusal([to("ground", 1.0, -F64.infinity())])
-    == "in state ledge, action leap: the expected reward is -Infinity, which isn't finite"
+    == "in state ledge, action leap: a reward is -Infinity, which isn't finite"
 }
 
 test "the greatest penalty is accepted, even if its probabilities add up to just over 1" {
