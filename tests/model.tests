@@ -106,6 +106,17 @@ test "exploring follows only what can happen, and checks the probabilities" {
   expect counter(0.5, 0.25) fails :bad_outcomes(0, 0, :bad_total(_))
 }
 
+test "exploring names invalid probabilities, and doesn't blame its limit for where they lead" {
+  // These are weights, which the caller forgot to divide by their total.
+  scattered = List.filled_by(10, next => Outcome { probability: 2.0, next })
+  expect Model<Int, Int>.explore(
+    [0],
+    _ => [7],
+    (_, _) => scattered,
+    max_states: 5,
+  ) fails :bad_outcomes(0, 7, :bad_probability(_))
+}
+
 test "a flaw is found and named wherever it is" {
   // There are 40 states in a ring, and each has 20 actions.
   flawed = (each(0, 17, 39), each(0, 9, 19))
