@@ -32,6 +32,12 @@ fn build<S: Key + Copy + Owned, A: Equal + Copy + Owned, E>(
   }
 
   claim if fails :too_many_states(_) { finds_states or starts.size > max_states }
+  claim every region: List<S> {
+    if encloses(region, starts, actions, outcomes_of) {
+      (if succeeds { are_within(result.numbers, region) })
+        and (if fails :too_many_states(_) { region.size > max_states })
+    }
+  }
 
   var found = Found<S> { numbers: Map(), waiting: Deque() }
   for at, state in starts {
@@ -58,6 +64,10 @@ fn build<S: Key + Copy + Owned, A: Equal + Copy + Owned, E>(
         actions,
         outcomes_of,
       )
+    }
+
+    invariant every region: List<S> {
+      if encloses(region, starts, actions, outcomes_of) { are_within(found.numbers, region) }
     }
 
     choices = actions(state)
@@ -105,7 +115,19 @@ fn Found.add<S: Key + Copy + Owned, A: Copy + Owned>(edit self, state: S, max_st
     problem is :too_many_states(_) and old @numbers.size >= max_states
   }
 
+  claim every region: List<S> {
+    if are_within(old @numbers, region) and region.has(state) {
+      are_within(@numbers, region) and (succeeds or region.size > max_states)
+    }
+  }
+
   if @numbers.has(state) { return }
+  prove every region: List<S> {
+    if are_within(@numbers, region) and region.has(state) { region.size > @numbers.size }
+  } by {
+    pigeonhole(@numbers.keys(), known => known, region)
+  }
+
   if @numbers.size >= max_states { fail :too_many_states(max_states) }
   @numbers[state] = u32(@numbers.size)
   @waiting.push_back(state)
@@ -154,6 +176,12 @@ fn add_actions<S: Key + Copy + Owned, A: Equal + Copy + Owned, E>(
   }
 
   claim if fails :too_many_states(_) { finds_states }
+  claim every region: List<S> {
+    if are_within(old found.numbers, region) and keep_to(region, state, choices, outcomes_of) {
+      are_within(found.numbers, region)
+        and (if fails :too_many_states(_) { region.size > max_states })
+    }
+  }
 
   for action in choices {
     listed = outcomes_of(state, action)
@@ -170,6 +198,11 @@ fn Found.add_reached<S: Key + Copy + Owned, A: Copy + Owned>(
   claim @extends(old self, max_states)
   claim if succeeds { stays_within(listed, @numbers) }
   claim if fails problem { problem is :too_many_states(_) }
+  claim every region: List<S> {
+    if are_within(old @numbers, region) and lead_into(listed, region) {
+      are_within(@numbers, region) and (succeeds or region.size > max_states)
+    }
+  }
 
   for outcome in listed {
     if outcome.probability > 0.0 { @add<A>(outcome.next, max_states) }

@@ -75,6 +75,15 @@ pub fn Model.explore<S: Key + Copy + Owned, A: Equal + Copy + Owned, E>(
   claim if fails :bad_outcomes(state, action, _) { is_flawed(state, action, actions, outcomes_of) }
   claim never fails :unknown_state(_, _, _)
 
+  // The states that can be reached are the smallest region that encloses the starts. The model has
+  // no others, and a world is only too large if they're over the limit.
+  claim every region: List<S> {
+    if encloses(region, starts, actions, outcomes_of) {
+      (if succeeds { are_within(result.numbers, region) })
+        and (if fails :too_many_states(_) { region.size > min(max_states, 1 << 32) })
+    }
+  }
+
   build(starts, actions, outcomes_of, min(max_states, most_states), finds_states: true)
 }
 
@@ -141,6 +150,41 @@ spec fn stays_within<S: Key + Copy + Owned>(listed: [Outcome<S>], numbers: Map<S
   every outcome in listed {
     if outcome.probability > 0.0 { numbers.has(outcome.next) }
   }
+}
+
+// The region has the starts, and no action whose outcomes are valid can lead out of it.
+spec fn encloses<S: Key + Copy + Owned, A: Equal + Copy + Owned, E>(
+  region: [S],
+  starts: [S],
+  actions: fn(S) -> List<A> fails E,
+  outcomes_of: fn(S, A) -> List<Outcome<S>> fails E,
+) -> Bool {
+  (every start in starts { region.has(start) }) and every state in region {
+    if actions(state) returns choices { keep_to(region, state, choices, outcomes_of) }
+  }
+}
+
+spec fn keep_to<S: Key + Copy + Owned, A: Equal + Copy + Owned, E>(
+  region: [S],
+  state: S,
+  choices: [A],
+  outcomes_of: fn(S, A) -> List<Outcome<S>> fails E,
+) -> Bool {
+  every action in choices {
+    if outcomes_of(state, action) returns listed and outcomes.are_valid(listed) {
+      lead_into(listed, region)
+    }
+  }
+}
+
+spec fn lead_into<S: Key + Copy + Owned>(listed: [Outcome<S>], region: [S]) -> Bool {
+  every outcome in listed {
+    if outcome.probability > 0.0 { region.has(outcome.next) }
+  }
+}
+
+spec fn are_within<S: Key + Copy + Owned>(numbers: Map<S, u32>, region: [S]) -> Bool {
+  every state, _ in numbers { region.has(state) }
 }
 
 // The user lists this action for the state, and its outcomes aren't valid.
