@@ -80,8 +80,8 @@ The two conditions are only tested:
 In the proof, a policy has one fixed action for each state, and its return is the solution of Bellman's equations. It's a standard result, and not proved here, that this is its expected return and that no other kind of policy does better.
 
 ### Also proved
-- **Building.** Each state of a model has just the actions that you listed for it, in your order. Every one of those has probabilities from 0 to 1 + 1e-9, whose sum is within 1e-9 of 1, and no outcome that can happen has a reward that isn't finite or leads outside the model. The sums are those of std's `ExactSum`, which is trusted to add. `Model.new` has exactly the states that you listed. `Model.explore` has your starts, and at most `max_states` states.
-- **Refusing.** A refusal for bad outcomes or an unknown state names a state and one of its actions that has such a fault. Otherwise `Model.new` only refuses a list of over 2^32 states, and `Model.explore` only refuses for too many states. That `explore` keeps just the states that can be reached, and doesn't refuse a world that's within its limit, is only tested.
+- **Building.** Each state of a model has just the actions that you listed for it, in your order. Every one of those has probabilities from 0 to 1 + 1e-9, whose sum is within 1e-9 of 1, and no outcome that can happen has a reward that isn't finite or leads outside the model. The sums are those of std's `ExactSum`, which is trusted to add. `Model.new` has exactly the states that you listed. `Model.explore` has exactly the states that can be reached from your starts, and at most `max_states` of them.
+- **Refusing.** A refusal for bad outcomes or an unknown state names a state and one of its actions that has such a fault. Otherwise `Model.new` only refuses a list of over 2^32 states, and `Model.explore` only refuses if valid actions reach more states than that or than `max_states`.
 - **Actions.** A plan's action is one of those that you listed for the state, and it has none only in a terminal or unknown state. `plan.policy()` agrees with `plan.action`. In each state, a sweep picks an action whose computed return no other beats, and no earlier one equals.
 - **Endings.** An answer is `:solved` exactly when its bound is within the tolerance. A run never takes more sweeps than its budget, and is `:out_of_sweeps` only if it took them all.
 - **Precision.** An answer that isn't solved is `:out_of_precision` exactly when there has been a sweep, and either the allowance for rounding is at least two thirds of the bound and by itself misses the tolerance (as any overflow does), or the run has stalled, which means that the rest of the bound hasn't halved for 1.4 / (1 - discount) sweeps. While a sweep's values and returns are at most 1e20, that allowance is only a few roundings for each transition, and the bound is finite.

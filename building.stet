@@ -185,8 +185,9 @@ fn add_actions<S: Key + Copy + Owned, A: Equal + Copy + Owned, E>(
 
   for action in choices {
     listed = outcomes_of(state, action)
+    (total, reward) = check_outcomes(state, action, listed)
     if finds_states { found.add_reached<A>(listed, max_states) }
-    add_action(edit table, found.numbers, state, action, listed)
+    table.add_choice(reward, transitions_of(state, action, listed, found.numbers), total)
   }
 }
 
@@ -209,42 +210,50 @@ fn Found.add_reached<S: Key + Copy + Owned, A: Copy + Owned>(
   }
 }
 
-fn add_action<S: Key + Copy + Owned, A: Copy + Owned>(
-  edit table: Table,
-  numbers: Map<S, u32>,
+// Returns the total of an action's probabilities, and its expected reward.
+fn check_outcomes<S: Key + Copy + Owned, A: Copy + Owned>(
   state: S,
   action: A,
   listed: [Outcome<S>],
-) fails BadModel<S, A> {
+) -> (F64, F64) fails BadModel<S, A> {
+  claim succeeds == outcomes.are_valid(listed)
   claim if not outcomes.are_probabilities(listed) { fails :bad_outcomes(_, _, :bad_probability(_)) }
-  claim if fails :bad_outcomes(named_state, named_action, _) {
-    identical(named_state, state) and identical(named_action, action)
-  }
-
-  claim (fails :bad_outcomes(_, _, _)) == not outcomes.are_valid(listed)
-  claim succeeds == (outcomes.are_valid(listed) and stays_within(listed, numbers))
-  claim if succeeds { table.has_added(old table, 1) }
-  claim if fails :unknown_state(named_state, named_action, next) {
-    identical(named_state, state)
+  claim if fails problem {
+    problem is :bad_outcomes(named_state, named_action, _)
+      and identical(named_state, state)
       and identical(named_action, action)
-      and reaches(listed, next)
-      and not numbers.has(next)
   }
-
-  claim never fails :too_many_states(_)
 
   total = outcomes.total_probability(listed) catch flaw { fail :bad_outcomes(state, action, flaw) }
   reward = outcomes.expected_reward(listed, total) catch flaw {
     fail :bad_outcomes(state, action, flaw)
   }
 
+  (total, reward)
+}
+
+fn transitions_of<S: Key + Copy + Owned, A: Copy + Owned>(
+  state: S,
+  action: A,
+  listed: [Outcome<S>],
+  numbers: Map<S, u32>,
+) -> List<Transition> fails BadModel<S, A> {
+  claim succeeds == stays_within(listed, numbers)
+  claim if fails problem {
+    problem is :unknown_state(named_state, named_action, next)
+      and identical(named_state, state)
+      and identical(named_action, action)
+      and reaches(listed, next)
+      and not numbers.has(next)
+  }
+
   var transitions = List<Transition>()
   for outcome in listed {
     // What can't happen may lead anywhere, as a formula's does at the edge of its world.
-    if outcome.probability == 0.0 { continue }
+    if not outcome.probability > 0.0 { continue }
     target = numbers.get(outcome.next) else fail :unknown_state(state, action, outcome.next)
     transitions.push(Transition { target, probability: outcome.probability })
   }
 
-  table.add_choice(reward, transitions, total)
+  transitions
 }
