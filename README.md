@@ -84,7 +84,7 @@ In the proof, a policy has one fixed action for each state, and its return is th
 - **Refusing.** A refusal for bad outcomes or an unknown state names a state and one of its actions that has such a fault. Otherwise `Model.new` only refuses a list of over 2^32 states, and `Model.explore` only refuses if valid actions reach more states than that or than `max_states`.
 - **Actions.** A plan's action is one of those that you listed for the state, and it has none only in a terminal or unknown state. `plan.policy()` agrees with `plan.action`. In each state, a sweep picks an action whose computed return no other beats, and no earlier one equals.
 - **Endings.** An answer is `:solved` exactly when its bound is within the tolerance. A run never takes more sweeps than its budget, and is `:out_of_sweeps` only if it took them all.
-- **Precision.** An answer that isn't solved is `:out_of_precision` exactly when there has been a sweep, and either the allowance for rounding is at least two thirds of the bound and by itself misses the tolerance (as any overflow does), or the run has stalled, which means that the rest of the bound hasn't halved for 1.4 / (1 - discount) sweeps. While a sweep's values and returns are at most 1e20, that allowance is only a few roundings for each transition, and the bound is finite.
+- **Precision.** An answer that isn't solved is `:out_of_precision` exactly when there has been a sweep, and either the allowance for rounding is at least two thirds of the bound and by itself misses the tolerance (as any overflow does), or the run has stalled, which means that the rest of the bound hasn't halved for 1.4 / (1 - discount) sweeps. While a sweep's values and returns are at most 1e20, that allowance is only a few roundings for each transition of the action that has the most, and the bound is finite.
 - **Ending and failing.** `solve` and `solver.run` always end, and so does `evaluate` if your policy does. They fail exactly when a setting is out of range, or when the policy fails or has no offered action in a state that isn't terminal. An action that's missing or isn't offered is reported with its state.
 
 The proofs of generic code are for the types that this project uses, which are Ints and pairs of Ints. Those about your functions cover ones that have no effects. None says that a call can't panic: indexes into the model's lists are checked at run time.

@@ -28,7 +28,11 @@ pub type Table {
     @transition_starts[choice + 1] - @transition_starts[choice] <= @widest_choice
   }
 
+  // If it were wider than every choice, a large world would lose precision for nothing.
   claim @widest_choice <= @targets.size
+  claim @widest_choice == 0 or any choice in 0..@rewards.size {
+    @transition_starts[choice + 1] - @transition_starts[choice] == @widest_choice
+  }
 
 spec fn are_starts(starts: [Size], item_count: Int) -> Bool {
   starts.size > 0
