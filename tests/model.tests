@@ -65,6 +65,30 @@ test "a state that's listed twice counts once" {
   expect model.states() == [3, 1] and model.transition_count() == 2
 }
 
+test "the caller's functions are each asked once" {
+  var states = List<Machine>(), pairs = List<(Machine, Job)>(), decided = List<Machine>()
+  model = Model<Machine, Job>.explore(
+    [:working, :working],
+    machine => {
+      states.push(machine)
+      jobs(machine)
+    },
+    (machine, job) => {
+      pairs.push((machine, job))
+      results(machine, job)
+    },
+    max_states: 3,
+  )
+
+  _ = model.evaluate(machine => {
+    decided.push(machine)
+    Job.run
+  }, discount: 0.9, tolerance: 1e-6)
+
+  expect states == [:working, :worn, :scrapped] and decided == [:working, :worn]
+  expect pairs.size == 5 and Set.of(pairs).size == 5
+}
+
 data NoForecast {}
 
 fn forecast(_state: Int, _action: Int) -> List<Outcome<Int>> { fail NoForecast {} }
