@@ -42,7 +42,7 @@ fn main() {
 demo/main.stet plans a warehouse's restocking, and compares the plan with a rule of thumb.
 
 ## The calls
-A state is any type that can be a Map's key, such as a number, a text, a variant, or a tuple or record of those. An action is any type that has `==`.
+A state is any type that can be a Map's key, such as a number, a text, a variant, or a tuple or record of those. It can't hold a float or a borrow, so use `x.bits()` for a float, and a Text for a Str. An action is any type that has `==` and holds no borrow.
 
 | Call | What it does |
 |-|-|
@@ -59,7 +59,7 @@ An answer is `:solved`, `:out_of_sweeps` or `:out_of_precision`. Each holds what
 - **The bound** is true in all three cases. From every state, the policy's expected return is at most `bound` below the best possible, and the state's value is within `bound` of both. An evaluation's bound is only about its values. An infinite bound means that nothing is known, because there has been no sweep or the numbers overflowed.
 - **The discount** is at least 0 and below 1. An action's own reward counts in full, the next is multiplied by the discount, and so on.
 - **The tolerance** is in the units of the rewards. A tolerance of 0 runs until sweeps or precision run out.
-- **Probabilities** can't be negative, and an action's have to add up to within 1e-9 of 1. Each is then divided by their total. A refusal reads like `in state worn, action repair: the probabilities add up to 0.75, and not to 1`.
+- **Probabilities** can't be negative, and an action's have to add up to within 1e-9 of 1. Each is then divided by their total. A refusal reads like `in state worn, action repair: the probabilities add up to 0.75, and not to 1`. It always holds the state and the action, but only prints them if both can be printed. So declare a record with `data`, or give it a line for `Shown`.
 - **Ties** go to the action that you listed first. That's for returns that come out exactly equal, so rounding can decide a tie, but it does so in the same way each time.
 
 ## Speed and precision
@@ -67,7 +67,10 @@ A sweep is one pass over the transitions, on one core. At worst, each further di
 
 bench/main.stet times a slippery grid. With a million states and 12 million transitions, it took 1 second to build, 9 seconds to solve (328 sweeps) and 370 MB. bench/shapes.stet times worlds with very many actions or outcomes.
 
-The least bound that can be reached is roughly 1e-14 / (1 - discount), times the gap between the values of the best and worst states plus the size of the rewards that the policy earns. It's higher if an action has hundreds of outcomes, or if the world runs in fixed cycles.
+The least bound that can be reached is roughly 1e-14 / (1 - discount), times the gap between the values of the best and worst states plus the size of the rewards that the policy earns. These raise it:
+- **A state that's worth a huge penalty,** even if the policy avoids it. One that's worth -1e9 keeps the bound near 1e-4 at a discount of 0.9. Put the penalty on the actions that lead there, since an action that isn't picked costs no precision.
+- **An action with many outcomes.** Past about a hundred, the least bound grows in step with their number.
+- **Fixed cycles,** in which rounding keeps the values swinging. Two states that take turns to pay 1 and -1 stall near 2e-10 at a discount of 0.999, and near 2e-6 at 0.99999.
 
 ## What's proved, and what's tested
 ### The bound
@@ -84,13 +87,13 @@ In the proof, a policy has one fixed action for each state, and its return is th
 - **Refusing.** A refusal for bad outcomes or an unknown state names a state and one of its actions that has such a fault. Otherwise `Model.new` only refuses a list of over 2^32 states, and `Model.explore` only refuses if valid actions reach more states than that or than `max_states`.
 - **Actions.** A plan's action is one of those that you listed for the state, and it has none only in a terminal or unknown state. `plan.policy()` agrees with `plan.action`. In each state, a sweep picks an action whose computed return no other beats, and no earlier one equals.
 - **Endings.** An answer is `:solved` exactly when its bound is within the tolerance. A run never takes more sweeps than its budget, and is `:out_of_sweeps` only if it took them all.
-- **Precision.** An answer that isn't solved is `:out_of_precision` exactly when there has been a sweep, and either the allowance for rounding is at least two thirds of the bound and by itself misses the tolerance (as any overflow does), or the run has stalled, which means that the rest of the bound hasn't halved for 1.4 / (1 - discount) sweeps. While a sweep's values and returns are at most 1e20, that allowance is only a few roundings for each transition of the action that has the most, and the bound is finite.
+- **Precision.** An answer that isn't solved is `:out_of_precision` exactly when there has been a sweep, and the allowance for rounding has overflowed, or it's at least two thirds of the bound and either misses the tolerance by itself or the bound has overflowed, or the run has stalled. A run has stalled once the rest of the bound hasn't halved for 1.4 / (1 - discount) sweeps. While a sweep's values and returns are at most 1e20, that allowance is only a few roundings for each transition of the action that has the most, and the bound is finite.
 - **Ending and failing.** `solve` and `solver.run` always end, and so does `evaluate` if your policy does. They fail exactly when a setting is out of range, or when the policy fails or has no offered action in a state that isn't terminal. An action that's missing or isn't offered is reported with its state.
 
 The proofs of generic code are for the types that this project uses, which are Ints and pairs of Ints. Those about your functions cover ones that have no effects. None says that a call can't panic: indexes into the model's lists are checked at run time.
 
 ### Only tested
-- **That a run gets anywhere.** Ordinary worlds reach ordinary tolerances, and sweeping on after precision has run out gains little.
+- **That a run gets anywhere.** Ordinary worlds reach ordinary tolerances, and in those, sweeping on after precision has run out takes at most a third off the bound. That isn't so of every run that stalls in a world with fixed cycles.
 - **The bound, from end to end,** with neither condition assumed. Policies, values and evaluations are held to returns worked out in exact fractions. The generated worlds have up to hundreds of states, are listed or explored, and have near ties and rewards from subnormal to overflowing.
 - **Repeating.** Resuming, and the order of an action's outcomes, change no answer.
 - **Linear time.** Under time limits, scripts solve a grid of 250,000 states, and build, sweep and evaluate worlds with a million states, a million actions in one state, and a million outcomes of one action. That catches work that grows with the square of any of those, but not a small slowdown.
