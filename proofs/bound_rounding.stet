@@ -46,6 +46,8 @@ pub proof fn noise_is_ample(scale: Scale, sweep: Extremes, discount: Discount, w
 
   nothing_overflowed(sweep, discount, width)
   floats.constants(scale)
+
+  // Neither size is negative in exact terms.
   floats.order(scale, 0.0, sweep.largest_return)
   floats.order(scale, 0.0, sweep.largest_value)
 
@@ -61,7 +63,6 @@ pub proof fn noise_is_ample(scale: Scale, sweep: Extremes, discount: Discount, w
 
   floats.conversion(scale, width)
   floats.sum(scale, F64(width), 8.0)
-  mul_nonnegative(width, scale.exact(sweep.largest_value))
   multiple(scale, 5.0, 5, sweep.largest_return)
   multiple(scale, count, width + 8, sweep.largest_value)
 

@@ -106,9 +106,9 @@ pub proof fn macqueen(
   top = furthest(earned, values, sign, earned.size)
   lead = sign * (earned[top] - values[top])
   one_step(world, picks, earned, values, sign, lead, top)
-  cancel(lead * one, (sign * change + noise) * one + world.discount * lead, one)
 
   // So that lead is at most (change + noise) / (1 - discount).
+  cancel(lead * one, (sign * change + noise) * one + world.discount * lead, one)
   prove lead * (one - world.discount) <= (sign * change + noise) * one
 
   // Any other state gains at most the noise, and `discount` of that lead.

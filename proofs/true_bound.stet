@@ -304,6 +304,11 @@ proof fn choosing(sweep: Sweep, state: Int, position: Int) {
 
   center = action.reward + scale.exact(future)
   drift = sweep_rounding.drift(scale, largest, width)
+
+  // The margin covers the drift, the reward's own roundings, and what underflow took from it.
+  spec largest_return = scale.exact(sweep.extremes.largest_return)
+  prove precision() * (margin - drift)
+    >= 7 * largest_return + 6 * largest + precision() / 2 * scale.tiny()
   mul_monotonic(center + drift, best + margin, square)
   if position == sweep.picks[state] { mul_monotonic(best - margin, center - drift, square) }
 }
