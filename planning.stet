@@ -1,16 +1,18 @@
 // Works out what to do in each state of a finite world whose actions have uncertain results (a
 // Markov decision process), by value iteration.
 //
-// Build a Model from your own states and actions, and then solve it or evaluate a policy in it.
-// Each answer comes with a bound that allows for rounding.
+// Build a Model from your own states and actions, and then solve it or evaluate a policy in it,
+// either forever or over a season with a fixed number of steps. Each answer comes with a bound that
+// allows for rounding.
 
 pub module
 
-part model, building, solving, evaluating, guarantees
+part model, building, solving, evaluating, seasons, guarantees
 
 import ./engine/bounds { Discount }
 import ./engine/iteration { Ending, Iteration }
 import ./engine/outcomes
+import ./engine/stages { SeasonDiscount, Stage }
 import ./engine/table { Table, Transition }
 import ./proofs/exact_worlds { World }
 import ./proofs/floats { Scale }

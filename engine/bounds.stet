@@ -126,7 +126,7 @@ fn over_all_steps(error: F64, discount: Discount) -> F64 {
 // and error, so only the best counts, and a huge penalty on an unused action costs no precision.
 // Counting in whole epsilons doubles the total, which covers the errors' products with each other,
 // and the rounding here. The last term covers underflow.
-fn rounding_allowance(sweep: Extremes, widest_choice: Size) -> F64 {
+pub fn rounding_allowance(sweep: Extremes, widest_choice: Size) -> F64 {
   claim if sweep.is_moderate() { sweep.dwarf(result, widest_choice) and 0.0 <= result <= 1e22 }
 
   roundings = 5.0 * sweep.largest_return + (F64(widest_choice) + 8.0) * sweep.largest_value

@@ -31,6 +31,15 @@ pub fn workshop() -> Model<Machine, Job> { Model.new(Machine.all, jobs, results)
 pub const working_value = 8.875 / 0.1225
 pub const worn_value = 0.9 * working_value - 5.0
 
+// The README's machine, which can't be run once it's worn.
+pub fn readme_machine() -> Model<Machine, Job> {
+  Model<Machine, Job>.new(
+    Machine.all,
+    machine => jobs(machine).filter(job => machine != :worn or job != :run),
+    results,
+  )
+}
+
 // A world of one state, in which action i always pays rewards[i].
 pub fn slot_machine(rewards: [F64]) -> Model<Int, Int> {
   Model<Int, Int>.new(
