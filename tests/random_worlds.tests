@@ -26,6 +26,15 @@ pub fn random_world(edit rng: Rng, rewards: Rewards) -> World {
   World { outcomes, discount: discounts[rng.below(discounts.size)] }
 }
 
+// A world whose discount may be 1, and a closing value for each state.
+pub fn random_season(edit rng: Rng, rewards: Rewards) -> (World, List<F64>) {
+  var world = random_world(edit rng, rewards)
+  if rng.below(2) == 0 { world.discount = 1.0 }
+  kind = if rng.below(2) == 0 { rewards } else { Rewards.all[rng.below(Rewards.all.size)] }
+  closing = List.filled_by(world.outcomes.size, _ => random_reward(edit rng, kind))
+  (world, closing)
+}
+
 pub fn random_outcomes(edit rng: Rng, state_count: Int, rewards: Rewards) -> List<Outcome<Int>> {
   var weights: List<F64> = [0.01 + rng.float()]
   for _ in 0..[0, 0, 1, 2, 5][rng.below(5)] {

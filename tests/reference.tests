@@ -23,7 +23,7 @@ pub fn World.explored(self, starts: [Int], max_states: Size) -> Model<Int, Int> 
   )
 }
 
-fn World.actions(self, state: Int) -> List<Int> {
+pub fn World.actions(self, state: Int) -> List<Int> {
   List.filled_by(@outcomes[state].size, action => action)
 }
 
@@ -94,6 +94,30 @@ pub fn World.best_returns(self) -> List<Fraction> {
   }
 }
 
+// Each state's expected return with n steps left is at [n][state]. It's that of the best among the
+// actions that are `allowed` in a state with some steps left.
+pub fn World.season_returns(
+  self,
+  steps: Int,
+  closing: [F64],
+  allowed: fn(Int, Int) -> List<Int>,
+) -> List<List<Fraction>> {
+  var returns = List<List<Fraction>>()
+  for left in 0..=steps {
+    stage = List.filled_by(@outcomes.size, state => {
+      if @outcomes[state].is_empty() { return exactly(0.0) }
+      if left == 0 { return exactly(closing[state]) }
+      var worths = allowed(state, left).map(action => @worth(state, action, returns[left - 1]))
+      worths.sort_with((a, b) => a.is_above(b))
+      worths[0]
+    })
+
+    returns.push(stage)
+  }
+
+  returns
+}
+
 test "the reference agrees with a world that was solved by hand" {
   stay = Outcome { probability: 1.0, next: 0, reward: 1.0 }
   cross = Outcome { probability: 1.0, next: 1, reward: 0.0 }
@@ -102,4 +126,7 @@ test "the reference agrees with a world that was solved by hand" {
   world = World { outcomes: [[[stay], [cross]], [[back, leave]], []], discount: 0.5 }
   expect world.returns([0, 0, none]) == [2.0, 14.5, 0.0].map(exactly)
   expect world.best_returns() == [8.0, 16.0, 0.0].map(exactly)
+
+  season = world.season_returns(2, [4.0, 0.0, 99.0], (state, _) => world.actions(state))
+  expect season[1] == [3.0, 15.0, 0.0].map(exactly) and season[2] == [7.5, 14.75, 0.0].map(exactly)
 }

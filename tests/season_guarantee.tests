@@ -1,0 +1,71 @@
+// Holds a season's bounds to the exact returns, with no tolerance of the tests' own.
+import planning { Outcome }
+import random
+import ./fractions { exactly }
+import ./random_worlds { Rewards, random_season, random_world }
+import ./reference { World }
+
+fn expect_true_season(world: World, closing: [F64], steps: Size) {
+  answer = world.model().plan_season(steps, world.discount, 1e-9, state => closing[state])
+  season = answer.best_effort()
+  expect if season.bound <= 1e-9 { answer is :solved(_) } else { answer is :out_of_precision(_) }
+  for left in 1..=steps {
+    for state, actions in world.outcomes {
+      expect match season.action(state, left) {
+        some(action) => 0 <= action < actions.size
+        none => actions.is_empty() and season.value(state, left) == 0.0
+      }
+    }
+  }
+
+  if season.bound == F64.infinity() { return }
+
+  best = world.season_returns(steps, closing, (state, _) => world.actions(state))
+  earned = world.season_returns(steps, closing, (state, left) => {
+    [season.action(state, left) else panic("a state has no action")]
+  })
+
+  for left in 0..=steps {
+    for state in 0..closing.size {
+      value = exactly(season.value(state, left) else panic("a state has no value"))
+      expect earned[left][state].is_within(best[left][state], season.bound)
+      expect value.is_within(best[left][state], season.bound)
+      expect value.is_within(earned[left][state], season.bound)
+    }
+  }
+}
+
+test "a season's bound is true with any number of steps left" (seed: u32, rewards: Rewards) {
+  set_time_limit(120s)
+  var rng = random.new(seed)
+  (world, closing) = random_season(edit rng, rewards)
+  expect_true_season(world, closing, rng.below(7))
+}
+
+test "a season's bound is true with every kind of reward" {
+  set_time_limit(120s)
+  var rng = random.new(each(0..10))
+  (world, closing) = random_season(edit rng, each(Rewards.all))
+  expect_true_season(world, closing, 3)
+}
+
+test "an ordinary tolerance is reached in an ordinary season" (seed: u32) {
+  var rng = random.new(seed)
+  expect random_world(edit rng, :ordinary).model().plan_season(365, 1.0, 1e-8) is :solved(_)
+}
+
+fn surely(next: Int, reward: F64) -> List<Outcome<Int>> {
+  [Outcome { probability: 1.0, next, reward }]
+}
+
+test "a season's bound covers its last steps, when the discount has shrunk their error since" {
+  expect_true_season(World { outcomes: [[surely(0, 0.1)]], discount: 0.0625 }, [1e20], 30)
+}
+
+test "a season's bound covers a better action that rounding hides in every step" {
+  // Floats this large are 2 apart, so neither reward changes the value.
+  world = World { outcomes: [[surely(0, -0.875), surely(0, 0.875)]], discount: 1.0 }
+  season = world.model().plan_season(200, 1.0, 0.0, _ => 1e16).best_effort()
+  expect season.action(0, 200) == 0 and season.value(0, 200) == 1e16
+  expect_true_season(world, [1e16], 200)
+}
