@@ -10,7 +10,7 @@ pub module
 part model, building, solving, evaluating, seasons, guarantees
 
 import ./engine/bounds { Discount }
-import ./engine/iteration { Ending, Iteration }
+import ./engine/iteration { Iteration }
 import ./engine/outcomes
 import ./engine/stages { SeasonDiscount, Stage }
 import ./engine/table { Table, Transition }
@@ -20,6 +20,9 @@ import ./proofs/true_bound
 
 pub type Outcome<S> = outcomes.Outcome<S>
 pub type Flaw = outcomes.Flaw
+
+// An Answer's three cases, with nothing in them.
+pub type Ending = iteration.Ending
 
 // How far from 1 an action's probabilities may add up.
 pub const probability_slack = outcomes.probability_slack

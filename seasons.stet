@@ -1,13 +1,18 @@
 // Plans a season, which ends after a fixed number of steps.
 part of planning
 
-pub type BadSeasonSetting = bad_discount(F64) | bad_tolerance(F64)
+pub type BadSeasonSetting =
+  | bad_discount(F64)
+  | bad_tolerance(F64)
+  | too_few_steps(Size, Size)  // The steps that were asked for, and those that the season has.
 
 BadSeasonSetting is Shown {
   fn text(self) -> Text {
     match self {
       :bad_discount(discount) => "the discount is {discount}, but must be at least 0 and at most 1"
       :bad_tolerance(tolerance) => "{BadSetting.bad_tolerance(tolerance)}"
+      :too_few_steps(asked, planned) =>
+        "the season's length is already {planned}, so it can't be lengthened to {asked}"
     }
   }
 }
@@ -29,6 +34,7 @@ BadClosingValue<S: Shown> is Shown {
 pub type Season<S: Key + Copy + Owned, A: Equal + Copy + Owned> {
   model: Model<S, A>,
   discount: SeasonDiscount,
+  tolerance: F64,
   stages: List<Stage>,  // By the number of steps left.
 
   // From any state with any number of steps left, the policy's expected return is at most this far
@@ -78,10 +84,23 @@ pub fn Model.plan_season<S: Key + Copy + Owned, A: Equal + Copy + Owned, E>(
   closing_value: fn(S) -> F64 fails E = worth_nothing,
 ) -> Answer<Season<S, A>> fails BadSeasonSetting | BadClosingValue<S> | E {
   check_season_settings(discount, tolerance)
-  var stages: List<Stage> = [Stage.closing(@closing_values(closing_value))]
-  for done in 0..steps { stages.push(stages[done].planned_back(@table, discount)) }
-  bound = stages[steps].bound
-  answer(season_ending(bound, tolerance), Season { model: self, discount, stages, bound })
+  closing = Stage.closing(@closing_values(closing_value))
+  var season = Season { model: self, discount, tolerance, stages: [closing], bound: closing.bound }
+  ending = season.lengthen_to(steps)
+  answer(ending, season)
+}
+
+// Makes this the season that `plan_season` would give for `steps`, with the same settings and
+// closing values, and says whether that's solved. It takes one sweep for each step that's added.
+pub fn Season.lengthen_to(edit self, steps: Size) -> Ending fails BadSeasonSetting {
+  planned = @steps()
+  if steps < planned { fail :too_few_steps(steps, planned) }
+  for left in planned..steps {
+    @stages.push(@stages[left].planned_back(@model.table, @discount))
+  }
+
+  @bound = @stages[steps].bound
+  season_ending(@bound, @tolerance)
 }
 
 // The closing value of a season that isn't given any.

@@ -1,0 +1,81 @@
+// A lengthened season is the one that was planned at that length, to the last bit.
+import planning { Model, Outcome, Season }
+import random
+import ./random_worlds { Rewards, random_season }
+import ./reference { World }
+import ./worlds { Machine, readme_machine, slot_machine }
+
+// A float prints with enough digits to tell it from every other.
+fn described(season: Season<Int, Int>, world: World) -> Text {
+  stages = List.filled_by(season.steps() + 1, left => {
+    values = List.filled_by(world.outcomes.size, state => season.value(state, left))
+    "{season.policy(left)} {values}"
+  })
+
+  "within {season.bound}: {stages}"
+}
+
+type Growth = List<u8> where it.size <= 8
+
+test "lengthening a season changes nothing" (seed: u32, rewards: Rewards, growth: Growth) {
+  var rng = random.new(seed)
+  (world, closing) = random_season(edit rng, rewards)
+  model = world.model()
+  var season =
+    model.plan_season(rng.below(3), world.discount, 1e-12, state => closing[state]).best_effort()
+  for more in growth {
+    steps = season.steps() + more % 16
+    ending = season.lengthen_to(steps)
+    at_once = model.plan_season(steps, world.discount, 1e-12, state => closing[state])
+    expect (ending == :solved) == (at_once is :solved(_))
+    expect described(season, world) == described(at_once.best_effort(), world)
+  }
+}
+
+test "the machine's season can grow from nothing, with or without a huge penalty on offer" {
+  run: List<Outcome<Int>> = [
+    Outcome { probability: 0.75, next: 0, reward: 10.0 },
+    Outcome { probability: 0.25, next: 1, reward: 10.0 },
+  ]
+  repair = Outcome { probability: 1.0, next: 0, reward: -5.0 }
+  sell = Outcome { probability: 1.0, next: 2, reward: 12.0 }
+  var world = World { outcomes: [[run, [sell]], [[repair], [sell]], []], discount: 1.0 }
+  at_once = described(world.model().plan_season(4, 1.0, 1e-9).best_effort(), world)
+
+  if each(false, true) {
+    world.outcomes[0].push([Outcome { ..repair, reward: -1e30 }])
+  }
+
+  var season = world.model().plan_season(0, 1.0, 1e-9).best_effort()
+  expect season.lengthen_to(1) == :solved
+  expect season.lengthen_to(4) == :solved
+  expect described(season, world) == at_once and season.value(0, 4) == 36.375
+}
+
+test "lengthening asks for no closing value again, and leaves a copy as it was" {
+  var asked = List<Machine>()
+  month = readme_machine().plan_season(30, 1.0, 1e-9, machine => {
+    asked.push(machine)
+    1.0
+  })
+
+  var season = month.best_effort()
+  expect season.lengthen_to(45) == :solved
+  expect season.steps() == 45 and asked == [:working, :worn]
+  expect month.best_effort().steps() == 30
+}
+
+test "a season that's lengthened past its precision says so, and still has every step" {
+  var season = slot_machine([0.1]).plan_season(10, 1.0, 1e-12).best_effort()
+  expect season.lengthen_to(10) == :solved
+  expect season.lengthen_to(1000) == :out_of_precision
+  expect season.action(0, 1000) == 0
+}
+
+test "a season can't be shortened" {
+  var season = readme_machine().plan_season(4, 1.0, 1e-9).best_effort()
+  expect season.lengthen_to(3) fails :too_few_steps(3, 4)
+  expect season.steps() == 4
+  expect "{planning.BadSeasonSetting.too_few_steps(3, 4)}"
+    == "the season's length is already 4, so it can't be lengthened to 3"
+}
