@@ -7,7 +7,7 @@
 
 pub module
 
-part model, building, solving, evaluating, seasons, guarantees
+part model, building, solving, evaluating, seasons, evaluating_seasons, guarantees
 
 import ./engine/bounds { Discount }
 import ./engine/iteration { Iteration }

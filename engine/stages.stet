@@ -29,6 +29,27 @@ pub fn Stage.closing(take values: List<F64>) -> Stage {
 pub fn Stage.planned_back(self, table: Table, discount: SeasonDiscount) -> Stage {
   var values = List.filled(@values.size, 0.0), picks = List<Size>.filled(@values.size, 0)
   table.sweep(discount, @values, edit values, edit picks)
+  @back_to(values, picks, table, discount)
+}
+
+// The stage with one more step left, in which each state takes the choice that it's given.
+pub fn Stage.followed_back(
+  self,
+  table: Table,
+  discount: SeasonDiscount,
+  take picks: List<Size>,
+) -> Stage {
+  values = table.follow(discount, @values, picks)
+  @back_to(values, picks, table, discount)
+}
+
+fn Stage.back_to(
+  self,
+  take values: List<F64>,
+  take picks: List<Size>,
+  table: Table,
+  discount: SeasonDiscount,
+) -> Stage {
   noise = bounds.rounding_allowance(bounds.extremes_of(@values, values), table.widest_choice)
   gap = widened(@gap, discount, noise)
   Stage { values, picks, gap, bound: max(@bound, gap) }

@@ -131,6 +131,16 @@ pub fn Table.sweep(self, discount: F64, values: [F64], edit returns: [F64], edit
   }
 }
 
+// The returns of a sweep in which each state s has to take the choice at position picks[s].
+pub fn Table.follow(self, discount: F64, values: [F64], picks: [Size]) -> List<F64> {
+  require values.size == @state_count(), picks.size == values.size
+
+  List.filled_by(values.size, state => {
+    if @choice_count(state) == 0 { return discount * values[state] }
+    @choice_return(@choice_starts[state] + picks[state], discount, values)
+  })
+}
+
 // Of choices that tie, the first wins.
 inline fn Table.best_choice(self, state: Size, discount: F64, values: [F64]) -> (F64, Size) {
   require state < @state_count()

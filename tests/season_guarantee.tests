@@ -49,6 +49,34 @@ test "a season's bound is true with every kind of reward" {
   expect_true_season(world, closing, 3)
 }
 
+test "the bound on a supplied policy's season is true" (seed: u32, rewards: Rewards) {
+  set_time_limit(120s)
+  var rng = random.new(seed)
+  (world, closing) = random_season(edit rng, rewards)
+  steps = rng.below(7)
+  policy = List.filled_by(steps + 1, _ => {
+    world.outcomes.map(actions => rng.below(max(actions.size, 1)))
+  })
+
+  answer = world.model().evaluate_season(
+    (state, left) => policy[left][state],
+    steps,
+    world.discount,
+    1e-9,
+    state => closing[state],
+  )
+
+  found = answer.best_effort()
+  expect if found.bound <= 1e-9 { answer is :solved(_) } else { answer is :out_of_precision(_) }
+  if found.bound == F64.infinity() { return }
+  for left, stage in world.season_returns(steps, closing, (state, n) => [policy[n][state]]) {
+    for state, earned in stage {
+      value = exactly(found.value(state, left) else panic("a state has no value"))
+      expect value.is_within(earned, found.bound)
+    }
+  }
+}
+
 test "an ordinary tolerance is reached in an ordinary season" (seed: u32) {
   var rng = random.new(seed)
   expect random_world(edit rng, :ordinary).model().plan_season(365, 1.0, 1e-8) is :solved(_)
