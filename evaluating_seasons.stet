@@ -65,6 +65,7 @@ fn Model.season_picks<S: Key + Copy + Owned, A: Equal + Copy + Owned, E>(
   left: Size,
 ) -> List<Size> fails BadSeasonPolicy<S, A> | E {
   var picks = List<Size>()
+  picks.reserve(@numbers.size)
   for state, number in @numbers.value {
     offered = @actions[number]
     if offered.is_empty() {
