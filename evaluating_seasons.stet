@@ -26,6 +26,21 @@ pub type SeasonEvaluation<S: Key + Copy + Owned> {
   // expected return. It's infinite if the numbers overflowed.
   pub readonly bound: F64,
 }
+  claim @stages.size > 0 and identical(@bound, @stages[@stages.size - 1].bound)
+
+spec fn SeasonEvaluation.is_for<S: Key + Copy + Owned, A: Equal + Copy + Owned, E>(
+  self,
+  model: Model<S, A>,
+  policy: fn(S, Int) -> A? fails E,
+  discount: F64,
+  closing_value: fn(S) -> F64 fails E,
+) -> Bool {
+  identical(@numbers, model.numbers)
+    and 0.0 <= discount <= 1.0
+    and stages.are_linked(@stages, model.table, discount)
+    and model.are_closing_values(@stages[0].values, closing_value)
+    and every left in 1..@stages.size { model.are_season_picks(@stages[left].picks, policy, left) }
+}
 
 // The season's length.
 pub fn SeasonEvaluation.steps(self) -> Size { @stages.size - 1 }
@@ -48,14 +63,39 @@ pub fn Model.evaluate_season<S: Key + Copy + Owned, A: Equal + Copy + Owned, E>(
   closing_value: fn(S) -> F64 fails E = worth_nothing,
 ) -> Answer<SeasonEvaluation<S>>
     fails BadSeasonSetting | BadClosingValue<S> | BadSeasonPolicy<S, A> | E {
-  check_season_settings(discount, tolerance)
-  var stages: List<Stage> = [Stage.closing(@closing_values(closing_value))]
-  for left in 0..steps {
-    stages.push(stages[left].followed_back(@table, discount, @season_picks(policy, left + 1)))
+  spec has_discount = 0.0 <= discount <= 1.0
+  spec has_tolerance = 0.0 <= tolerance < F64.infinity()
+
+  claim (fails :bad_discount(_)) == not has_discount
+  claim (fails :bad_tolerance(_)) == (has_discount and not has_tolerance)
+  claim succeeds
+    == (has_discount
+      and has_tolerance
+      and @can_close_with(closing_value)
+      and every left in 1..=steps { @can_follow_with(policy, left) })
+  claim if succeeds {
+    result.found().is_for(self, policy, discount, closing_value)
+      and result.found().steps() == steps
+      and result.is_decided_by(result.found().bound, tolerance)
   }
 
-  bound = stages[steps].bound
-  answer(season_ending(bound, tolerance), SeasonEvaluation { numbers: @numbers, stages, bound })
+  claim terminates
+
+  check_season_settings(discount, tolerance)
+  var found: List<Stage> = [Stage.closing(@closing_values(closing_value))]
+  for left in 0..steps {
+    invariant found.size == left + 1 and stages.are_linked(found, @table, discount)
+    invariant @are_closing_values(found[0].values, closing_value)
+    invariant every done in 1..=left {
+      @can_follow_with(policy, done) and @are_season_picks(found[done].picks, policy, done)
+    }
+
+    found.push(found[left].followed_back(@table, discount, @season_picks(policy, left + 1)))
+  }
+
+  bound = found[steps].bound
+  evaluation = SeasonEvaluation { numbers: @numbers, stages: found, bound }
+  answer(season_ending(bound, tolerance), evaluation)
 }
 
 // The position of the policy's action in each state, with this many steps left.
@@ -64,6 +104,23 @@ fn Model.season_picks<S: Key + Copy + Owned, A: Equal + Copy + Owned, E>(
   policy: fn(S, Int) -> A? fails E,
   left: Size,
 ) -> List<Size> fails BadSeasonPolicy<S, A> | E {
+  claim succeeds == @can_follow_with(policy, left)
+  claim if succeeds {
+    @table.offers(result) and @are_season_picks(result, policy, left)
+  }
+
+  claim if fails :no_action(state, named) {
+    named == left and not @actions_of(state).is_empty() and policy(state, left) returns none
+  }
+
+  claim if fails :not_offered(state, named, action) {
+    named == left
+      and policy(state, left) returns some(chosen)
+      and identical(chosen, action)
+      and @has(state)
+      and not @actions_of(state).has(action)
+  }
+
   var picks = List<Size>()
   picks.reserve(@numbers.size)
   for state, number in @numbers.value {
@@ -77,4 +134,29 @@ fn Model.season_picks<S: Key + Copy + Owned, A: Equal + Copy + Owned, E>(
   }
 
   picks
+}
+
+// With this many steps left, the policy has an offered action in each state that isn't terminal.
+spec fn Model.can_follow_with<S: Key + Copy + Owned, A: Equal + Copy + Owned, E>(
+  self,
+  policy: fn(S, Int) -> A? fails E,
+  left: Size,
+) -> Bool {
+  every state, number in @numbers.value {
+    @actions[number].is_empty()
+      or (policy(state, left) returns some(action) and @actions[number].has(action))
+  }
+}
+
+spec fn Model.are_season_picks<S: Key + Copy + Owned, A: Equal + Copy + Owned, E>(
+  self,
+  picks: [Size],
+  policy: fn(S, Int) -> A? fails E,
+  left: Size,
+) -> Bool {
+  picks.size == @numbers.size and every state, number in @numbers.value {
+    @actions[number].is_empty()
+      or (policy(state, left) returns some(action)
+        and @actions[number].find(action) == picks[number])
+  }
 }

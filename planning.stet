@@ -7,7 +7,8 @@
 
 pub module
 
-part model, building, solving, evaluating, seasons, evaluating_seasons, guarantees
+part model, building, solving, evaluating, guarantees
+part seasons, evaluating_seasons, season_guarantees
 
 import ./engine/bounds { Discount }
 import ./engine/iteration { Iteration }

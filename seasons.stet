@@ -42,6 +42,19 @@ pub type Season<S: Key + Copy + Owned, A: Equal + Copy + Owned> {
   // numbers overflowed.
   pub readonly bound: F64,
 }
+  claim stages.are_planned(@stages, @model.table, @discount)
+  claim identical(@bound, @stages[@stages.size - 1].bound)
+
+spec fn Season.is_for<S: Key + Copy + Owned, A: Equal + Copy + Owned, E>(
+  self,
+  model: Model<S, A>,
+  discount: F64,
+  closing_value: fn(S) -> F64 fails E,
+) -> Bool {
+  identical(@model, model)
+    and identical(F64(@discount), discount)
+    and model.are_closing_values(@stages[0].values, closing_value)
+}
 
 // The season's length.
 pub fn Season.steps(self) -> Size { @stages.size - 1 }
@@ -49,6 +62,15 @@ pub fn Season.steps(self) -> Size { @stages.size - 1 }
 // What to do in a state. Returns none if it's terminal or isn't in the model, or if `steps_left`
 // isn't from 1 to the season's length.
 pub fn Season.action(self, state: S, steps_left: Int) -> A? {
+  claim match result {
+    some(action) => 1 <= steps_left <= @steps() and is_among(action, @model.actions_of(state))
+    none => not 1 <= steps_left <= @steps() or @model.actions_of(state).is_empty()
+  }
+
+  claim if @model.numbers.get(state) is some(number) and result is some(action) {
+    identical(action, @model.actions[number][@stages[steps_left].picks[number]])
+  }
+
   if not 1 <= steps_left <= @steps() { return none }
   number = try @model.numbers.get(state)
   offered = @model.actions[number]
@@ -63,6 +85,8 @@ pub fn Season.value(self, state: S, steps_left: Int) -> F64? {
 
 // The action of each state that has one with this many steps left, in the model's order.
 pub fn Season.policy(self, steps_left: Int) -> Map<S, A> {
+  claim every state: S { identical(result.get(state), @action(state, steps_left)) }
+
   var policy = Map<S, A>()
   for state, _ in @model.numbers.value {
     if @action(state, steps_left) is some(action) { policy[state] = action }
@@ -83,6 +107,21 @@ pub fn Model.plan_season<S: Key + Copy + Owned, A: Equal + Copy + Owned, E>(
   tolerance: F64,
   closing_value: fn(S) -> F64 fails E = worth_nothing,
 ) -> Answer<Season<S, A>> fails BadSeasonSetting | BadClosingValue<S> | E {
+  spec has_discount = 0.0 <= discount <= 1.0
+  spec has_tolerance = 0.0 <= tolerance < F64.infinity()
+
+  claim (fails :bad_discount(_)) == not has_discount
+  claim (fails :bad_tolerance(_)) == (has_discount and not has_tolerance)
+  claim succeeds == (has_discount and has_tolerance and @can_close_with(closing_value))
+  claim if succeeds {
+    result.found().is_for(self, discount, closing_value)
+      and result.found().steps() == steps
+      and identical(result.found().tolerance, tolerance)
+      and result.is_decided_by(result.found().bound, tolerance)
+  }
+
+  claim terminates
+
   check_season_settings(discount, tolerance)
   closing = Stage.closing(@closing_values(closing_value))
   var season = Season { model: self, discount, tolerance, stages: [closing], bound: closing.bound }
@@ -93,9 +132,25 @@ pub fn Model.plan_season<S: Key + Copy + Owned, A: Equal + Copy + Owned, E>(
 // Makes this the season that `plan_season` would give for `steps`, with the same settings and
 // closing values, and says whether that's solved. It takes one sweep for each step that's added.
 pub fn Season.lengthen_to(edit self, steps: Size) -> Ending fails BadSeasonSetting {
+  claim succeeds == (steps >= (old self).steps())
+  claim if fails { identical(self, old self) }
+  claim if succeeds {
+    @steps() == steps and result == if @bound <= @tolerance { :solved } else { :out_of_precision }
+  }
+
+  claim identical(@model, old @model)
+    and identical(@discount, old @discount)
+    and identical(@tolerance, old @tolerance)
+    and identical(@stages[0], old @stages[0])
+  claim if succeeds { Stage.planned_back.calls.size == steps - (old self).steps() }
+  claim terminates
+
   planned = @steps()
   if steps < planned { fail :too_few_steps(steps, planned) }
   for left in planned..steps {
+    invariant @stages.size == left + 1 and identical(@stages[0], old @stages[0])
+    invariant stages.are_planned(@stages, @model.table, @discount)
+
     @stages.push(@stages[left].planned_back(@model.table, @discount))
   }
 
@@ -115,6 +170,18 @@ fn Model.closing_values<S: Key + Copy + Owned, A: Equal + Copy + Owned, E>(
   self,
   closing_value: fn(S) -> F64 fails E,
 ) -> List<F64> fails BadClosingValue<S> | E {
+  claim succeeds == @can_close_with(closing_value)
+  claim if succeeds {
+    @are_closing_values(result, closing_value) and stages.can_close(result, @table)
+  }
+
+  claim if fails BadClosingValue { state, value } {
+    not @actions_of(state).is_empty()
+      and closing_value(state) returns given
+      and identical(given, value)
+      and not value.is_finite()
+  }
+
   var values = List<F64>()
   for state, number in @numbers.value {
     value = if @actions[number].is_empty() { 0.0 } else { closing_value(state) }
@@ -123,4 +190,33 @@ fn Model.closing_values<S: Key + Copy + Owned, A: Equal + Copy + Owned, E>(
   }
 
   values
+}
+
+// In each state that isn't terminal, there's a finite closing value.
+spec fn Model.can_close_with<S: Key + Copy + Owned, A: Equal + Copy + Owned, E>(
+  self,
+  closing_value: fn(S) -> F64 fails E,
+) -> Bool {
+  every state, number in @numbers.value {
+    @actions[number].is_empty() or (closing_value(state) returns value and value.is_finite())
+  }
+}
+
+spec fn Model.are_closing_values<S: Key + Copy + Owned, A: Equal + Copy + Owned, E>(
+  self,
+  values: [F64],
+  closing_value: fn(S) -> F64 fails E,
+) -> Bool {
+  values.size == @numbers.size and every state, number in @numbers.value {
+    if @actions[number].is_empty() {
+      identical(values[number], 0.0)
+    } else {
+      closing_value(state) returns value and identical(values[number], value)
+    }
+  }
+}
+
+// A season is solved exactly when its bound is within the tolerance, and is never out of sweeps.
+spec fn Answer.is_decided_by(self, bound: F64, tolerance: F64) -> Bool {
+  if bound <= tolerance { self is :solved(_) } else { self is :out_of_precision(_) }
 }

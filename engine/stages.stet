@@ -27,6 +27,11 @@ pub fn Stage.closing(take values: List<F64>) -> Stage {
 
 // The stage with one more step left, in which each state takes its best choice.
 pub fn Stage.planned_back(self, table: Table, discount: SeasonDiscount) -> Stage {
+  require @values.size == table.state_count()
+
+  claim result.is_back_from(self, table, discount)
+  claim table.is_swept(discount, @values, result.values, result.picks)
+
   var values = List.filled(@values.size, 0.0), picks = List<Size>.filled(@values.size, 0)
   table.sweep(discount, @values, edit values, edit picks)
   @back_to(values, picks, table, discount)
@@ -39,6 +44,11 @@ pub fn Stage.followed_back(
   discount: SeasonDiscount,
   take picks: List<Size>,
 ) -> Stage {
+  require @values.size == table.state_count(), picks.size == @values.size
+
+  claim result.picks == picks
+  claim if table.offers(picks) { result.is_back_from(self, table, discount) }
+
   values = table.follow(discount, @values, picks)
   @back_to(values, picks, table, discount)
 }
@@ -59,4 +69,60 @@ fn Stage.back_to(
 fn widened(gap: F64, discount: SeasonDiscount, noise: F64) -> F64 {
   wider = (discount * gap + 2.0 * noise) * (1.0 + 4.0 * F64.epsilon())
   if wider.is_finite() { wider } else { F64.infinity() }
+}
+
+// This has one more step left than `last`, in which each state takes its pick.
+pub spec fn Stage.is_back_from(self, last: Stage, table: Table, discount: SeasonDiscount) -> Bool {
+  table.is_followed(discount, last.values, @values, @picks)
+    and identical(@gap, widened(last.gap, discount, @noise(last, table)))
+    and identical(@bound, max(last.bound, @gap))
+}
+
+pub spec fn Stage.noise(self, last: Stage, table: Table) -> F64 {
+  require @values.size == last.values.size
+
+  bounds.rounding_allowance(bounds.extremes_of(last.values, @values), table.widest_choice)
+}
+
+// There's a finite value for each state, and a terminal state's is 0.
+pub spec fn can_close(values: [F64], table: Table) -> Bool {
+  values.size == table.state_count() and every state, value in values {
+    value.is_finite() and (table.choice_count(state) > 0 or value == 0.0)
+  }
+}
+
+// These are the stages of one season, from no steps left up, whatever their picks are.
+pub spec fn are_linked(stages: [Stage], table: Table, discount: SeasonDiscount) -> Bool {
+  stages.size > 0
+    and can_close(stages[0].values, table)
+    and identical(stages[0], Stage.closing(stages[0].values))
+    and (every stage in stages { stage.values.size == table.state_count() })
+    and every left in 1..stages.size {
+      stages[left].is_back_from(stages[left - 1], table, discount)
+    }
+}
+
+// Each stage's picks are also the best, and depend on nothing but the stage below it.
+pub spec fn are_planned(stages: [Stage], table: Table, discount: SeasonDiscount) -> Bool {
+  are_linked(stages, table, discount) and every left in 1..stages.size {
+    identical(stages[left], stages[left - 1].planned_back(table, discount))
+      and table.is_swept(discount, stages[left - 1].values, stages[left].values, stages[left].picks)
+  }
+}
+
+// Two plans with the same closing values agree for as long as they both last.
+pub proof fn plans_agree(
+  a: [Stage],
+  b: [Stage],
+  table: Table,
+  discount: SeasonDiscount,
+  left: Int,
+) {
+  require are_planned(a, table, discount), are_planned(b, table, discount)
+  require identical(a[0].values, b[0].values), 0 <= left < min(a.size, b.size)
+  decreases left
+
+  claim identical(a[left], b[left])
+
+  if left > 0 { plans_agree(a, b, table, discount, left - 1) }
 }

@@ -135,6 +135,9 @@ pub fn Table.sweep(self, discount: F64, values: [F64], edit returns: [F64], edit
 pub fn Table.follow(self, discount: F64, values: [F64], picks: [Size]) -> List<F64> {
   require values.size == @state_count(), picks.size == values.size
 
+  claim result.size == values.size
+  claim if @offers(picks) { @is_followed(discount, values, result, picks) }
+
   List.filled_by(values.size, state => {
     if @choice_count(state) == 0 { return discount * values[state] }
     @choice_return(@choice_starts[state] + picks[state], discount, values)

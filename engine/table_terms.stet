@@ -100,3 +100,23 @@ pub spec fn Table.is_swept(
     @is_best(state, discount, values, bests[state], picks[state])
   }
 }
+
+// Each result is the return of the state's pick, which needn't be its best choice.
+pub spec fn Table.is_followed(
+  self,
+  discount: F64,
+  values: [F64],
+  results: [F64],
+  picks: [Size],
+) -> Bool {
+  @offers(picks) and values.size == results.size == picks.size and every state, pick in picks {
+    identical(
+      results[state],
+      if @choice_count(state) == 0 {
+        discount * values[state]
+      } else {
+        @choice(state, pick).computed_return(discount, values)
+      },
+    )
+  }
+}
