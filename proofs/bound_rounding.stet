@@ -30,21 +30,21 @@ pub spec fn is_ample(
     and 0 <= 4 * largest_value <= scale.limit()
 }
 
-pub proof fn noise_is_ample(scale: Scale, sweep: Extremes, discount: Discount, width: Size) {
-  spec accuracy = bounds.accuracy_of(sweep, discount, width)
+pub proof fn noise_is_ample(scale: Scale, sweep: Extremes, width: Size) {
+  spec noise = bounds.rounding_allowance(sweep, width)
 
-  require scale.is_ieee(), accuracy.bound.is_finite(), width <= 1 << 48
+  require scale.is_ieee(), noise.is_finite(), width <= 1 << 48
   require sweep.largest_return >= 0.0, sweep.largest_value >= 0.0
 
+  claim sweep.are_finite()
   claim is_ample(
     scale,
-    scale.exact(accuracy.noise),
+    scale.exact(noise),
     scale.exact(sweep.largest_return),
     scale.exact(sweep.largest_value),
     width,
   )
 
-  nothing_overflowed(sweep, discount, width)
   floats.constants(scale)
 
   // Neither size is negative in exact terms.
@@ -55,7 +55,7 @@ pub proof fn noise_is_ample(scale: Scale, sweep: Extremes, discount: Discount, w
   for_returns = 5.0 * sweep.largest_return
   for_values = count * sweep.largest_value
   roundings = for_returns + for_values
-  prove identical(accuracy.noise, roundings * F64.epsilon() + F64.smallest_normal())
+  prove identical(noise, roundings * F64.epsilon() + F64.smallest_normal())
   prove roundings.is_finite()
     and for_returns.is_finite()
     and for_values.is_finite()

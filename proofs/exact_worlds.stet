@@ -29,7 +29,7 @@ pub spec fn Action.is_valid(self, one: Int, state_count: Int) -> Bool {
 }
 
 pub spec fn World.is_valid(self) -> Bool {
-  0 <= @discount < @one and every offered in @actions {
+  0 <= @discount <= @one and every offered in @actions {
     every action in offered { action.is_valid(@one, @actions.size) }
   }
 }
@@ -92,6 +92,7 @@ pub proof fn macqueen(
   spec one = world.one
 
   require world.is_valid(), world.earns(picks, earned), sign == 1 or sign == -1
+  require world.discount < one
   require values.size == earned.size, results.size == earned.size, 0 <= state < earned.size
   require every s in 0..earned.size {
     sign * (world.step(s, picks[s], values) - results[s] * one * one) <= noise * one * one

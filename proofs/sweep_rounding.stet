@@ -53,7 +53,7 @@ pub proof fn discounted_future(
   spec count = choice.targets.size
   spec future = choice.future(values, count)
 
-  require scale.is_ieee(), 0.0 <= discount < 1.0, count <= width <= 1 << 48
+  require scale.is_ieee(), 0.0 <= discount <= 1.0, count <= width <= 1 << 48
   require action.is_valid(one, values.size), stores(scale, choice, action)
   require are_values(scale, values, exact, largest)
 

@@ -1,8 +1,8 @@
 // Puts the other proofs together: the bound that one sweep gives is true, rounding included.
 import ../engine/bounds { Accuracy, Discount, Extremes }
-import ../engine/table { Table }
+import ../engine/table { Choice, Table }
 import ./bound_rounding { is_ample }
-import ./exact_worlds { World }
+import ./exact_worlds { Action, World }
 import ./floats { Scale, precision, size }
 import ./sweep_rounding { are_values, stores }
 
@@ -78,8 +78,9 @@ pub proof fn bound_is_true(
 
   width = sweep.table.widest_choice
   bound_rounding.nothing_overflowed(extremes, sweep.discount, width)
-  bound_rounding.noise_is_ample(scale, extremes, sweep.discount, width)
+  bound_rounding.noise_is_ample(scale, extremes, width)
   floats.constants(scale)
+  floats.order(scale, sweep.discount, 1.0)
 
   // Each step of either policy is where `macqueen` needs it to be.
   prove every s in 0..sweep.values.size {
@@ -156,7 +157,7 @@ spec fn Sweep.is_near(self, state: Int, position: Int, sign: Int) -> Bool {
 }
 
 // The most that rounding adds to a state's change.
-spec fn slack(scale: Scale, sweep: Extremes) -> Int {
+pub spec fn slack(scale: Scale, sweep: Extremes) -> Int {
   (scale.exact(sweep.largest_return) + scale.exact(sweep.largest_value)) / precision()
 }
 
@@ -267,8 +268,6 @@ proof fn staying(scale: Scale, discount: Discount, value: F64, margin: Int) {
   )
 }
 
-// This counts the roundings that the comment on `rounding_allowance` lists. A choice that isn't the
-// best may have a huge penalty, and even a return that overflows downward.
 proof fn choosing(sweep: Sweep, state: Int, position: Int) {
   spec scale = sweep.scale
   spec world = sweep.world
@@ -286,17 +285,59 @@ proof fn choosing(sweep: Sweep, state: Int, position: Int) {
   claim world.worth(action, exact) <= (best + margin) * square
   claim position != sweep.picks[state] or world.worth(action, exact) >= (best - margin) * square
 
-  floats.constants(scale)
-  choice = sweep.table.choice(state, position)
-  (largest, width) = (scale.exact(sweep.extremes.largest_value), sweep.table.widest_choice)
-  sweep_rounding.discounted_future(
-    scale, choice, action, sweep.discount, sweep.values, exact, largest, width,
+  choice_is_near(
+    scale,
+    world,
+    sweep.table.choice(state, position),
+    action,
+    sweep.discount,
+    sweep.values,
+    exact,
+    sweep.extremes,
+    sweep.table.widest_choice,
+    sweep.noise(),
+    sweep.bests[state],
   )
-  future = sweep.discount * choice.future(sweep.values, choice.targets.size)
+}
+
+// This counts the roundings that the comment on `rounding_allowance` lists. `kept` is the return of
+// the state's pick. Another choice may have a huge penalty, and even a return that overflows
+// downward.
+pub proof fn choice_is_near(
+  scale: Scale,
+  world: World,
+  choice: Choice,
+  action: Action,
+  discount: F64,
+  values: [F64],
+  exact: [Int],
+  extremes: Extremes,
+  width: Int,
+  noise: Int,
+  kept: F64,
+) {
+  spec largest = scale.exact(extremes.largest_value)
+  spec largest_return = scale.exact(extremes.largest_return)
+  spec computed = choice.computed_return(discount, values)
+  spec square = world.one * world.one
+  spec best = scale.exact(kept)
+  spec margin = noise - slack(scale, extremes)
+
+  require scale.is_ieee(), 0.0 <= discount <= 1.0, choice.targets.size <= width <= 1 << 48
+  require world.one == scale.one(), world.discount == scale.exact(discount)
+  require action.is_valid(world.one, values.size), stores(scale, choice, action)
+  require are_values(scale, values, exact, largest)
+  require is_ample(scale, noise, largest_return, largest, width)
+  require kept.is_finite(), size(best) <= largest_return, not computed > kept
+
+  claim world.worth(action, exact) <= (best + margin) * square
+  claim not identical(computed, kept) or world.worth(action, exact) >= (best - margin) * square
+
+  floats.constants(scale)
+  sweep_rounding.discounted_future(scale, choice, action, discount, values, exact, largest, width)
+  future = discount * choice.future(values, choice.targets.size)
   floats.sum(scale, choice.reward, future)
-  computed = choice.computed_return(sweep.discount, sweep.values)
-  prove not computed > sweep.bests[state]
-  if computed.is_finite() { floats.order(scale, computed, sweep.bests[state]) }
+  if computed.is_finite() { floats.order(scale, computed, kept) }
   mul_nonnegative(width, largest)
   mul_monotonic(width, 1 << 48, scale.tiny())
   mul_monotonic(width, 1 << 48, largest)
@@ -306,11 +347,10 @@ proof fn choosing(sweep: Sweep, state: Int, position: Int) {
   drift = sweep_rounding.drift(scale, largest, width)
 
   // The margin covers the drift, the reward's own roundings, and what underflow took from it.
-  spec largest_return = scale.exact(sweep.extremes.largest_return)
   prove precision() * (margin - drift)
     >= 7 * largest_return + 6 * largest + precision() / 2 * scale.tiny()
   mul_monotonic(center + drift, best + margin, square)
-  if position == sweep.picks[state] { mul_monotonic(best - margin, center - drift, square) }
+  if identical(computed, kept) { mul_monotonic(best - margin, center - drift, square) }
 }
 
 // Two returns in MacQueen's interval are within its width of each other, and of its middle. The
