@@ -17,6 +17,7 @@ import ./engine/stages { SeasonDiscount, Stage }
 import ./engine/table { Table, Transition }
 import ./proofs/exact_worlds { World }
 import ./proofs/floats { Scale }
+import ./proofs/season_bound
 import ./proofs/true_bound
 
 pub type Outcome<S> = outcomes.Outcome<S>

@@ -1,5 +1,86 @@
 // The package's main promises about seasons, in terms of its public calls.
+//
+// As in guarantees.stet, they judge an answer by an exact `world` that the model stores. There the
+// answer's policy earns earned[n] with n steps left. The rival takes rival_picks[n] and earns
+// rival[n]. It may be any policy that goes by the state and the steps left, so it may be the best.
 part of planning
+
+// This covers each season that `plan_season` gives, however it's been lengthened.
+internal proof fn season_bound_is_true<S: Key + Copy + Owned, A: Equal + Copy + Owned>(
+  model: Model<S, A>,
+  discount: F64,
+  closing_value: fn(S) -> F64,
+  season: Season<S, A>,
+  scale: Scale,
+  world: World,
+  earned: [List<Int>],
+  rival_picks: [List<Size>],
+  rival: [List<Int>],
+  state: S,
+  left: Size,
+) {
+  spec closing = season.stages[0].values
+
+  require season.is_for(model, discount, closing_value), season.bound != F64.infinity()
+  require model.stands_for(scale, world, discount), left <= season.steps()
+  require season_bound.earns(scale, world, closing, season_bound.picks_of(season.stages), earned)
+  require season_bound.earns(scale, world, closing, rival_picks, rival), left < rival.size
+
+  claim if model.numbers.get(state) is some(number) {
+    season.value(state, left) is some(value)
+      and true_bound.is_true(scale, season.bound, value, earned[left][number], rival[left][number])
+  }
+
+  if model.numbers.get(state) is some(number) {
+    run = season_bound.Run {
+      scale,
+      world,
+      table: model.table.value,
+      discount,
+      stages: season.stages,
+    }
+
+    season_bound.plan_is_true(run, earned, rival_picks, rival, left, number)
+  }
+}
+
+// This covers each answer of `evaluate_season`.
+internal proof fn season_evaluation_is_true<S: Key + Copy + Owned, A: Equal + Copy + Owned>(
+  model: Model<S, A>,
+  policy: fn(S, Int) -> A?,
+  discount: F64,
+  closing_value: fn(S) -> F64,
+  found: SeasonEvaluation<S>,
+  scale: Scale,
+  world: World,
+  earned: [List<Int>],
+  state: S,
+  left: Size,
+) {
+  spec closing = found.stages[0].values
+
+  require found.is_for(model, policy, discount, closing_value), found.bound != F64.infinity()
+  require model.stands_for(scale, world, discount), left <= found.steps()
+  require season_bound.earns(scale, world, closing, season_bound.picks_of(found.stages), earned)
+
+  claim if model.numbers.get(state) is some(number) {
+    found.value(state, left) is some(value)
+      and value.is_finite()
+      and floats.size(scale.exact(value) - earned[left][number]) <= scale.exact(found.bound)
+  }
+
+  if model.numbers.get(state) is some(number) {
+    run = season_bound.Run {
+      scale,
+      world,
+      table: model.table.value,
+      discount,
+      stages: found.stages,
+    }
+
+    season_bound.value_is_true(run, earned, left, number)
+  }
+}
 
 // A lengthened season is, in every part, the one that would have been planned at that length. A
 // claim can't make a call that edits, so this is a function. Nothing calls it.

@@ -128,6 +128,7 @@ fn over_all_steps(error: F64, discount: Discount) -> F64 {
 // and the rounding here. The last term covers underflow.
 pub fn rounding_allowance(sweep: Extremes, widest_choice: Size) -> F64 {
   claim if sweep.is_moderate() { sweep.dwarf(result, widest_choice) and 0.0 <= result <= 1e22 }
+  claim if result.is_finite() { sweep.are_finite() }
 
   roundings = 5.0 * sweep.largest_return + (F64(widest_choice) + 8.0) * sweep.largest_value
   roundings * F64.epsilon() + F64.smallest_normal()

@@ -7,6 +7,8 @@
 //     gap = discount * the last gap + 2 * noise
 //
 // is the most by which it can fall short. The season's bound is the greatest of those gaps.
+//
+// proofs/season_bound.stet proves this, and follows the float operations one by one.
 import ./bounds
 import ./table { Table }
 
@@ -66,7 +68,10 @@ fn Stage.back_to(
 }
 
 // The last factor makes up for the roundings here. An overflow can leave a NaN, which is no bound.
-fn widened(gap: F64, discount: SeasonDiscount, noise: F64) -> F64 {
+pub fn widened(gap: F64, discount: SeasonDiscount, noise: F64) -> F64 {
+  claim result.is_finite() or result == F64.infinity()
+  claim if result.is_finite() { gap.is_finite() and noise.is_finite() }
+
   wider = (discount * gap + 2.0 * noise) * (1.0 + 4.0 * F64.epsilon())
   if wider.is_finite() { wider } else { F64.infinity() }
 }
@@ -125,4 +130,21 @@ pub proof fn plans_agree(
   claim identical(a[left], b[left])
 
   if left > 0 { plans_agree(a, b, table, discount, left - 1) }
+}
+
+// This holds even after an overflow.
+pub proof fn terminal_is_zero(
+  stages: [Stage],
+  table: Table,
+  discount: SeasonDiscount,
+  left: Int,
+  state: Size,
+) {
+  require are_linked(stages, table, discount), 0 <= left < stages.size
+  require state < table.state_count(), table.choice_count(state) == 0
+  decreases left
+
+  claim stages[left].values[state] == 0.0
+
+  if left > 0 { terminal_is_zero(stages, table, discount, left - 1, state) }
 }

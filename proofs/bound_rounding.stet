@@ -36,7 +36,6 @@ pub proof fn noise_is_ample(scale: Scale, sweep: Extremes, width: Size) {
   require scale.is_ieee(), noise.is_finite(), width <= 1 << 48
   require sweep.largest_return >= 0.0, sweep.largest_value >= 0.0
 
-  claim sweep.are_finite()
   claim is_ample(
     scale,
     scale.exact(noise),

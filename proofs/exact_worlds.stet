@@ -54,6 +54,19 @@ pub spec fn World.earns(self, picks: [Size], values: [Int]) -> Bool {
     }
 }
 
+// Taking the action at picks[s] in each state s, and then earning `later`, has the expected returns
+// `values`.
+pub spec fn World.earns_before(self, picks: [Size], later: [Int], values: [Int]) -> Bool {
+  @actions.size == picks.size == later.size == values.size and every state, offered in @actions {
+    if offered.is_empty() {
+      values[state] == 0
+    } else {
+      picks[state] < offered.size
+        and values[state] * @one * @one == @worth(offered[picks[state]], later)
+    }
+  }
+}
+
 // The same world, with only the action at picks[s] left in each state s that has any.
 pub spec fn World.restricted_to(self, picks: [Size]) -> World {
   claim result.one == @one and result.discount == @discount and result.actions.size == @actions.size
@@ -151,15 +164,25 @@ proof fn one_step(
     <= world.discount * lead * one
 
   if not world.actions[state].is_empty() {
-    action = world.actions[state][picks[state]]
-    count = action.chances.size
-    future_lead(action, one, earned, values, sign, lead, count)
-    mul_monotonic(
-      sign * (action.future(earned, count) - action.future(values, count)),
-      lead * one,
-      world.discount,
-    )
+    worth_lead(world, world.actions[state][picks[state]], earned, values, sign, lead)
   }
+}
+
+// If `a` leads `b` by at most `lead`, an action's worth leads by at most `discount` of that.
+pub proof fn worth_lead(world: World, action: Action, a: [Int], b: [Int], sign: Int, lead: Int) {
+  require action.is_valid(world.one, a.size), a.size == b.size, world.discount >= 0
+  require every s in 0..a.size { sign * (a[s] - b[s]) <= lead }
+
+  claim sign * (world.worth(action, a) - world.worth(action, b))
+    <= world.discount * lead * world.one
+
+  count = action.chances.size
+  future_lead(action, world.one, a, b, sign, lead, count)
+  mul_monotonic(
+    sign * (action.future(a, count) - action.future(b, count)),
+    lead * world.one,
+    world.discount,
+  )
 }
 
 proof fn future_lead(
@@ -197,4 +220,6 @@ pub proof fn example() {
   claim world.is_valid()
   claim world.earns([0, 0, 0], [4, 29, 0]) and world.earns([1, 0, 0], [16, 32, 0])
   claim not world.earns([1, 0, 0], [16, 33, 0])
+  claim world.earns_before([0, 0, 0], [8, 0, 0], [6, 30, 0])
+  claim not world.earns_before([1, 0, 0], [8, 0, 0], [6, 30, 0])
 }

@@ -1,0 +1,321 @@
+// A season's bound is true, rounding included. By induction on the steps left, each value is within
+// half of its stage's gap of what the policy earns, and at most that far below any rival's return.
+import ../engine/bounds
+import ../engine/stages { SeasonDiscount, Stage }
+import ../engine/table { Table }
+import ./bound_rounding { is_ample }
+import ./exact_worlds { World, cancel }
+import ./floats { Scale, precision, size }
+import ./sweep_rounding { are_values }
+import ./true_bound
+
+// With these closing values, a policy that takes picks[n] with n steps left then earns expected[n].
+pub spec fn earns(
+  scale: Scale,
+  world: World,
+  closing: [F64],
+  picks: [List<Size>],
+  expected: [List<Int>],
+) -> Bool {
+  expected.size == picks.size > 0
+    and expected[0] == exact_values(scale, closing)
+    and every left in 1..picks.size {
+      world.earns_before(picks[left], expected[left - 1], expected[left])
+    }
+}
+
+pub spec fn picks_of(season: [Stage]) -> [List<Size>] { season.map(stage => stage.picks) }
+
+spec fn exact_values(scale: Scale, values: [F64]) -> [Int] {
+  values.map(value => scale.exact(value))
+}
+
+// The stages of a season, and the exact world that they're judged by.
+pub spec data Run {
+  scale: Scale,
+  world: World,
+  table: Table,
+  discount: SeasonDiscount,
+  stages: List<Stage>,
+}
+
+pub spec fn Run.is_valid(self) -> Bool {
+  @scale.is_ieee()
+    and true_bound.is_stored(@scale, @world, @table, @discount)
+    and stages.are_linked(@stages, @table, @discount)
+}
+
+pub proof fn plan_is_true(
+  run: Run,
+  earned: [List<Int>],
+  rival_picks: [List<Size>],
+  rival: [List<Int>],
+  left: Int,
+  state: Int,
+) {
+  require run.is_valid(), stages.are_planned(run.stages, run.table, run.discount)
+
+  spec bound = run.stages[run.stages.size - 1].bound
+
+  require bound != F64.infinity()
+  require earns(run.scale, run.world, run.stages[0].values, picks_of(run.stages), earned)
+  require earns(run.scale, run.world, run.stages[0].values, rival_picks, rival)
+  require 0 <= left < min(run.stages.size, rival.size), 0 <= state < run.table.state_count()
+
+  spec value = run.stages[left].values[state]
+
+  claim true_bound.is_true(run.scale, bound, value, earned[left][state], rival[left][state])
+
+  value_is_true(run, earned, left, state)
+  bound_covers(run, left, run.stages.size - 1)
+  stays_near(run, rival_picks, rival, 1, left)
+}
+
+// Whatever the stages' picks are, their values are within half of the bound of what they earn.
+pub proof fn value_is_true(run: Run, earned: [List<Int>], left: Int, state: Int) {
+  require run.is_valid()
+
+  spec bound = run.stages[run.stages.size - 1].bound
+
+  require bound != F64.infinity()
+  require earns(run.scale, run.world, run.stages[0].values, picks_of(run.stages), earned)
+  require 0 <= left < run.stages.size, 0 <= state < run.table.state_count()
+
+  spec value = run.stages[left].values[state]
+
+  claim value.is_finite() and bound.is_finite()
+  claim 2 * size(run.scale.exact(value) - earned[left][state]) <= run.scale.exact(bound)
+
+  bound_covers(run, left, run.stages.size - 1)
+  stays_near(run, picks_of(run.stages), earned, 1, left)
+  stays_near(run, picks_of(run.stages), earned, -1, left)
+}
+
+// A stage's bound is at least the gap of each stage up to it.
+proof fn bound_covers(run: Run, left: Int, top: Int) {
+  require run.is_valid(), 0 <= left <= top < run.stages.size
+  require run.stages[top].bound != F64.infinity()
+  decreases top
+
+  claim run.stages[top].bound.is_finite() and run.stages[left].gap.is_finite()
+  claim run.scale.exact(run.stages[left].gap) <= run.scale.exact(run.stages[top].bound)
+
+  if top > 0 {
+    prove run.stages[top].is_back_from(run.stages[top - 1], run.table, run.discount)
+    bound_covers(run, min(left, top - 1), top - 1)
+    floats.order(run.scale, run.stages[top - 1].bound, run.stages[top].bound)
+    floats.order(run.scale, run.stages[top].gap, run.stages[top].bound)
+  }
+}
+
+// On the side that `sign` gives, no return is over half of the stage's gap from its value.
+spec fn is_near(scale: Scale, stage: Stage, expected: [Int], sign: Int) -> Bool {
+  expected.size == stage.values.size
+    and scale.exact(stage.gap) >= 0
+    and every state, value in stage.values {
+      value.is_finite()
+        and 2 * sign * (expected[state] - scale.exact(value)) <= scale.exact(stage.gap)
+    }
+}
+
+// The stages' own picks stay near on both sides. If those are the best, no others get far above.
+proof fn stays_near(run: Run, picks: [List<Size>], expected: [List<Int>], sign: Int, left: Int) {
+  require run.is_valid(), earns(run.scale, run.world, run.stages[0].values, picks, expected)
+  require 0 <= left < min(run.stages.size, picks.size), run.stages[left].gap.is_finite()
+  require sign == 1 or sign == -1
+  require picks == picks_of(run.stages)
+    or (sign == 1 and stages.are_planned(run.stages, run.table, run.discount))
+  decreases left
+
+  claim is_near(run.scale, run.stages[left], expected[left], sign)
+
+  floats.constants(run.scale)
+  if left > 0 {
+    (stage, last) = (run.stages[left], run.stages[left - 1])
+    has_room(run, left)
+    stays_near(run, picks, expected, sign, left - 1)
+    gap_is_wide_enough(run.scale, last.gap, run.discount, stage.noise(last, run.table))
+    prove every state, value in stage.values {
+      2 * sign * (expected[left][state] - run.scale.exact(value)) <= run.scale.exact(stage.gap)
+    } by {
+      state_stays_near(run, picks[left], expected[left - 1], expected[left], sign, left, state)
+    }
+  }
+}
+
+proof fn state_stays_near(
+  run: Run,
+  picks: [Size],
+  later: [Int],
+  expected: [Int],
+  sign: Int,
+  left: Int,
+  state: Int,
+) {
+  require run.is_valid(), 0 < left < run.stages.size, 0 <= state < run.table.state_count()
+
+  spec scale = run.scale
+  spec stage = run.stages[left]
+  spec last = run.stages[left - 1]
+
+  require run.world.earns_before(picks, later, expected), sign == 1 or sign == -1
+  require stage.gap.is_finite(), is_near(scale, last, later, sign)
+  require picks == stage.picks
+    or (sign == 1 and run.table.is_swept(run.discount, last.values, stage.values, stage.picks))
+
+  claim 2 * sign * (expected[state] - scale.exact(stage.values[state])) <= scale.exact(stage.gap)
+
+  floats.constants(scale)
+  has_room(run, left)
+  noise = stage.noise(last, run.table)
+  gap_is_wide_enough(scale, last.gap, run.discount, noise)
+  if run.table.choice_count(state) == 0 {
+    stages.terminal_is_zero(run.stages, run.table, run.discount, left, state)
+    floats.order(scale, stage.values[state], 0.0)
+  } else {
+    action = run.world.actions[state][picks[state]]
+    exact = exact_values(scale, last.values)
+    true_bound.choice_is_near(
+      scale,
+      run.world,
+      run.table.choice(state, picks[state]),
+      action,
+      run.discount,
+      last.values,
+      exact,
+      bounds.extremes_of(last.values, stage.values),
+      run.table.widest_choice,
+      scale.exact(noise),
+      stage.values[state],
+    )
+
+    lead = scale.exact(last.gap) / 2
+    exact_worlds.worth_lead(run.world, action, later, exact, sign, lead)
+    errors_add_up(
+      run.world,
+      sign * expected[state],
+      sign * run.world.worth(action, exact),
+      sign * scale.exact(stage.values[state]),
+      scale.exact(noise) - true_bound.slack(scale, bounds.extremes_of(last.values, stage.values)),
+      scale.exact(noise),
+      scale.exact(last.gap),
+      scale.exact(stage.gap),
+    )
+  }
+}
+
+// The error that's passed on, and the sweep's own, come to at most half of the new gap.
+proof fn errors_add_up(
+  world: World,
+  expected: Int,
+  worth: Int,
+  value: Int,
+  margin: Int,
+  noise: Int,
+  last_gap: Int,
+  gap: Int,
+) {
+  spec one = world.one
+
+  require one > 0, world.discount >= 0, last_gap >= 0, margin <= noise
+  require expected * one * one - worth <= world.discount * (last_gap / 2) * one
+  require worth <= (value + margin) * one * one
+  require world.discount * last_gap + 2 * noise * one <= gap * one
+
+  claim 2 * (expected - value) <= gap
+
+  cancel((expected - value - margin) * one, world.discount * (last_gap / 2), one)
+  mul_monotonic(2 * (last_gap / 2), last_gap, world.discount)
+  mul_monotonic(margin, noise, one)
+  cancel(2 * (expected - value), gap, one)
+}
+
+// A finite gap means that nothing overflowed, and that the noise is ample for the sweep.
+proof fn has_room(run: Run, left: Int) {
+  require run.is_valid(), 0 < left < run.stages.size, run.stages[left].gap.is_finite()
+
+  spec scale = run.scale
+  spec stage = run.stages[left]
+  spec last = run.stages[left - 1]
+  spec noise = stage.noise(last, run.table)
+  spec extremes = bounds.extremes_of(last.values, stage.values)
+  spec largest_value = scale.exact(extremes.largest_value)
+  spec largest_return = scale.exact(extremes.largest_return)
+
+  claim last.gap.is_finite() and noise.is_finite() and 10 * scale.exact(noise) >= 9 * scale.tiny()
+  claim is_ample(scale, scale.exact(noise), largest_return, largest_value, run.table.widest_choice)
+  claim are_values(scale, last.values, exact_values(scale, last.values), largest_value)
+  claim are_values(scale, stage.values, exact_values(scale, stage.values), largest_return)
+
+  prove stage.is_back_from(last, run.table, run.discount)
+  prove noise.is_finite()
+  prove extremes.are_finite()
+  bound_rounding.noise_is_ample(scale, extremes, run.table.widest_choice)
+  mul_nonnegative(run.table.widest_choice, largest_value)
+  none_is_larger(scale, last.values, extremes.largest_value)
+  none_is_larger(scale, stage.values, extremes.largest_return)
+}
+
+proof fn none_is_larger(scale: Scale, values: [F64], largest: F64) {
+  require scale.is_ieee(), largest.is_finite(), 0 <= 4 * scale.exact(largest) <= scale.limit()
+  require every value in values { value.abs() <= largest }
+
+  claim are_values(scale, values, exact_values(scale, values), scale.exact(largest))
+
+  prove every value in values { size(scale.exact(value)) <= scale.exact(largest) } by {
+    floats.order(scale, value, largest)
+    floats.order(scale, value.abs(), largest)
+  }
+}
+
+// The new gap is at least discount * gap + 2 * noise, despite its own roundings.
+proof fn gap_is_wide_enough(scale: Scale, gap: F64, discount: SeasonDiscount, noise: F64) {
+  spec wider = stages.widened(gap, discount, noise)
+  spec one = scale.one()
+  spec exact = scale.exact(discount) * scale.exact(gap) + 2 * scale.exact(noise) * one
+
+  require scale.is_ieee(), wider.is_finite()
+  require scale.exact(gap) >= 0, 10 * scale.exact(noise) >= 9 * scale.tiny()
+
+  claim scale.exact(wider) * one >= exact and scale.exact(wider) >= 0
+
+  floats.constants(scale)
+  floats.order(scale, 0.0, discount)
+  total = discount * gap + 2.0 * noise
+  prove identical(wider, total * (1.0 + 4.0 * F64.epsilon()))
+  prove total.is_finite() and (discount * gap).is_finite() and (2.0 * noise).is_finite()
+
+  // In each line below, the number of roundings so far is what's taken from `precision()`.
+  mul_nonnegative(scale.exact(discount), scale.exact(gap))
+  mul_monotonic(9 * scale.tiny(), 10 * scale.exact(noise), one)
+  mul_nonnegative(scale.tiny(), one)
+  floats.product(scale, discount, gap)
+  floats.product(scale, 2.0, noise)
+  prove scale.exact(2.0) * scale.exact(noise) == 2 * one * scale.exact(noise)
+  parts = scale.exact(discount * gap) + scale.exact(2.0 * noise)
+  prove precision() * parts * one >= (precision() - 2) * exact
+
+  floats.sum(scale, discount * gap, 2.0 * noise)
+  cancel(3 * scale.tiny(), 2 * parts, one)
+  mul_monotonic((precision() - 1) * parts, precision() * scale.exact(total), one)
+  prove precision() * scale.exact(total) * one >= (precision() - 3) * exact
+
+  rounded_up(scale, total)
+  mul_monotonic((precision() + 6) * scale.exact(total), precision() * scale.exact(wider), one)
+}
+
+// The last factor adds eight roundings' worth, and its own takes back less than two.
+proof fn rounded_up(scale: Scale, x: F64) {
+  spec factor = 1.0 + 4.0 * F64.epsilon()
+
+  require scale.is_ieee(), (x * factor).is_finite(), scale.exact(x) >= scale.tiny()
+
+  claim precision() * scale.exact(x * factor) >= (precision() + 6) * scale.exact(x)
+
+  floats.constants(scale)
+  floats.product(scale, x, factor)
+  prove precision() * scale.exact(factor) * scale.exact(x)
+    == (precision() + 8) * scale.one() * scale.exact(x)
+  mul_monotonic(scale.tiny(), scale.exact(x), scale.one())
+  cancel((precision() + 6) * scale.exact(x), precision() * scale.exact(x * factor), scale.one())
+}
