@@ -39,4 +39,5 @@ None.
 - An unknown state, or steps left outside the season, has no action and no value. The whole policy is empty with 0 steps left, and outside the season.
 - A season keeps its discount and tolerance when it's lengthened, and its bound never falls. Lengthening it to its own length changes nothing. A shorter length is refused, and changes nothing either.
 - My own policy is asked once for each state that isn't terminal and each number of steps left, from 1 up. An action that's missing or isn't offered is refused, naming the state, the steps left and any action. An evaluation can't be lengthened.
+- A season has one bound too, so one huge value, such as a closing value of -1e30, raises it for every state, even if the policy avoids that one.
 - The first fault is the one that's refused: the discount, the tolerance, the closing values, and then the policy from 1 step left up. States go in the model's order.
