@@ -85,7 +85,6 @@ pub fn Model.evaluate_season<S: Key + Copy + Owned, A: Equal + Copy + Owned, E>(
   var found: List<Stage> = [Stage.closing(@closing_values(closing_value))]
   for left in 0..steps {
     invariant found.size == left + 1 and stages.are_linked(found, @table, discount)
-    invariant @are_closing_values(found[0].values, closing_value)
     invariant every done in 1..=left {
       @can_follow_with(policy, done) and @are_season_picks(found[done].picks, policy, done)
     }

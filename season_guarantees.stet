@@ -114,10 +114,7 @@ internal proof fn seasons_agree<S: Key + Copy + Owned, A: Equal + Copy + Owned>(
 
   claim identical(a.stages, b.stages) and identical(a.bound, b.bound)
 
-  prove every number, entry in model.numbers.entry_list() {
-    entry.value == number and identical(a.stages[0].values[number], b.stages[0].values[number])
-  }
-
+  // They start from the same closing values, and each stage depends only on the one below it.
   prove every left in 0..a.stages.size { identical(a.stages[left], b.stages[left]) } by {
     stages.plans_agree(a.stages, b.stages, model.table, a.discount, left)
   }

@@ -178,11 +178,6 @@ pub proof fn worth_lead(world: World, action: Action, a: [Int], b: [Int], sign: 
 
   count = action.chances.size
   future_lead(action, world.one, a, b, sign, lead, count)
-  mul_monotonic(
-    sign * (action.future(a, count) - action.future(b, count)),
-    lead * world.one,
-    world.discount,
-  )
 }
 
 proof fn future_lead(

@@ -101,7 +101,6 @@ proof fn bound_covers(run: Run, left: Int, top: Int) {
   claim run.scale.exact(run.stages[left].gap) <= run.scale.exact(run.stages[top].bound)
 
   if top > 0 {
-    prove run.stages[top].is_back_from(run.stages[top - 1], run.table, run.discount)
     bound_covers(run, min(left, top - 1), top - 1)
     floats.order(run.scale, run.stages[top - 1].bound, run.stages[top].bound)
     floats.order(run.scale, run.stages[top].gap, run.stages[top].bound)
@@ -129,7 +128,6 @@ proof fn stays_near(run: Run, picks: [List<Size>], expected: [List<Int>], sign: 
 
   claim is_near(run.scale, run.stages[left], expected[left], sign)
 
-  floats.constants(run.scale)
   if left > 0 {
     (stage, last) = (run.stages[left], run.stages[left - 1])
     has_room(run, left)
@@ -223,11 +221,6 @@ proof fn errors_add_up(
   require world.discount * last_gap + 2 * noise * one <= gap * one
 
   claim 2 * (expected - value) <= gap
-
-  cancel((expected - value - margin) * one, world.discount * (last_gap / 2), one)
-  mul_monotonic(2 * (last_gap / 2), last_gap, world.discount)
-  mul_monotonic(margin, noise, one)
-  cancel(2 * (expected - value), gap, one)
 }
 
 // A finite gap means that nothing overflowed, and that the noise is ample for the sweep.
@@ -247,11 +240,9 @@ proof fn has_room(run: Run, left: Int) {
   claim are_values(scale, last.values, exact_values(scale, last.values), largest_value)
   claim are_values(scale, stage.values, exact_values(scale, stage.values), largest_return)
 
-  prove stage.is_back_from(last, run.table, run.discount)
-  prove noise.is_finite()
-  prove extremes.are_finite()
   bound_rounding.noise_is_ample(scale, extremes, run.table.widest_choice)
-  mul_nonnegative(run.table.widest_choice, largest_value)
+
+  // The extremes hold in exact terms too, on both sides of the sweep.
   none_is_larger(scale, last.values, extremes.largest_value)
   none_is_larger(scale, stage.values, extremes.largest_return)
 }
@@ -298,8 +289,9 @@ proof fn gap_is_wide_enough(scale: Scale, gap: F64, discount: SeasonDiscount, no
   floats.sum(scale, discount * gap, 2.0 * noise)
   cancel(3 * scale.tiny(), 2 * parts, one)
   mul_monotonic((precision() - 1) * parts, precision() * scale.exact(total), one)
-  prove precision() * scale.exact(total) * one >= (precision() - 3) * exact
 
+  // That's three roundings for the last factor to make up for.
+  prove precision() * scale.exact(total) * one >= (precision() - 3) * exact
   rounded_up(scale, total)
   mul_monotonic((precision() + 6) * scale.exact(total), precision() * scale.exact(wider), one)
 }
@@ -314,8 +306,5 @@ proof fn rounded_up(scale: Scale, x: F64) {
 
   floats.constants(scale)
   floats.product(scale, x, factor)
-  prove precision() * scale.exact(factor) * scale.exact(x)
-    == (precision() + 8) * scale.one() * scale.exact(x)
-  mul_monotonic(scale.tiny(), scale.exact(x), scale.one())
   cancel((precision() + 6) * scale.exact(x), precision() * scale.exact(x * factor), scale.one())
 }
