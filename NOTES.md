@@ -1,7 +1,8 @@
 # Notes
 
 ## Open questions
-None.
+1. Should a margin that costs more than the tolerance have an ending of its own? The ticket doesn't say what happens then. Rules 1, 2 and 8 stand, so the bound counts what the margin gave up, and the answer is `:out_of_precision`. A fourth ending would say more, but would break every match on an Answer.
+2. Is a new case in `BadSetting` and `BadSeasonSetting` acceptable? Calls work as they were written, but a `match` that lists every case of either needs an arm for `:bad_tie_margin`. Only separate calls for planning with a margin would avoid that.
 
 ## Rules that must always hold
 1. When I'm told that it's solved, following the policy from any state earns within my tolerance of the best possible, rounding included.
@@ -16,6 +17,8 @@ None.
 10. A season's plan only picks actions that the state offers.
 11. A season is solved exactly when its bound is within my tolerance. Otherwise it's out of precision, and I still get all of it.
 12. Each step of a season takes one sweep, even when it's added later. Beyond the model, its memory grows only with states times steps.
+13. No action is picked over one that I listed before it and whose return is within my tie margin of the best.
+14. With no tie margin, or one of 0, every answer is exactly what it was before there were margins.
 
 ## Other rules
 - States and actions needn't be `Ordered`, and take their order from the lists that I give. A state has to be able to be a Map's key, so it can't hold a float. An action needs `==`. Neither can hold a borrow, such as a Str.
@@ -24,7 +27,7 @@ None.
 - A probability below 0 is refused however small it is, as `1.0 - 0.9 - 0.1` is.
 - A state that's listed twice counts once. Outcomes of one action that lead to the same state are one transition.
 - A world with no states is accepted, and its policy is empty. A world can have at most 2^32 states.
-- An endless run's answer is its last sweep's, though an earlier one may have had a lower bound. Near the limit of precision the last has been seen to be 1.6 times the least.
+- An endless run's answer is its last sweep's, though an earlier one may have had a lower bound. Near the limit of precision, with no tie margin, the last has been seen to be 1.6 times the least.
 - There's one bound for all states, and an endless run stops once that can't improve. With a state that's worth -1e30, it says `:out_of_precision` after two sweeps, and its policy may be poor in states that never go there.
 - An endless run stalls, and stops, once rounding has kept it from halving its error in the time that should have quartered it. In about one in a thousand random worlds with fixed cycles, sweeping on would have taken over a third off the bound, and at most five sixths in those that were tried.
 - A Solver that ran out of precision can go on to a looser tolerance that rounding leaves room for. One that has stalled does no more sweeps.
@@ -40,4 +43,12 @@ None.
 - A season keeps its discount and tolerance when it's lengthened, and its bound never falls. Lengthening it to its own length changes nothing. A shorter length is refused, and changes nothing either.
 - My own policy is asked once for each state that isn't terminal and each number of steps left, from 1 up. An action that's missing or isn't offered is refused, naming the state, the steps left and any action. An evaluation can't be lengthened.
 - A season has one bound too, so one huge value, such as a closing value of -1e30, raises it for every state, even if the policy avoids that one.
-- The first fault is the one that's refused: the discount, the tolerance, the closing values, and then the policy from 1 step left up. States go in the model's order.
+- The first fault is the one that's refused: the discount, the tolerance, the tie margin, the closing values, and then the policy from 1 step left up. States go in the model's order.
+
+### Tie margins
+- In each state, and with each number of steps left, the plan picks the first listed action whose return is at most the margin below the best there. That's the best return minus the action's, as floats work it out in the sweep.
+- A return counts where the action leads at its best worth, and not at the worth of what the margin picks there. So near ties don't chain from step to step either, and a margin changes no sweep's values.
+- The bound counts the most that any state's pick gave up in a sweep, as if I met that state at every step. A margin that changes no pick changes nothing.
+- If that keeps the bound over my tolerance, I still get the margin's picks, and the answer isn't solved. An endless run first sweeps on until precision or sweeps run out, since its picks may still change.
+- A margin that's negative or isn't finite is refused, even for a season of 0 steps, giving the value and the right range. A bad discount or tolerance in the same call is reported first.
+- A Solver keeps its margin in every run, and a season keeps its own when it's lengthened. An evaluation takes none.
