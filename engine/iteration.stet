@@ -27,7 +27,7 @@ pub type Iteration {
   } else {
     spec accuracy = latest_accuracy(@table, @discount, @values, @returns)
 
-    @table.is_swept(@discount, @values, @returns, @picks)
+    @table.is_swept(@discount, 0.0, @values, @returns, @picks)
       and identical(@bound, accuracy.bound)
       and identical(@correction, accuracy.correction)
       and identical(@progress.spreads[@sweeps - 1], accuracy.spread)
@@ -116,7 +116,7 @@ fn Iteration.sweep(edit self) {
   // kept near zero, where they round least. A terminal anchor is worth 0, and shifts nothing.
   for state, edit value in @values { value = @returns[state] - @returns[@anchor] }
 
-  @table.sweep(@discount, @values, edit @returns, edit @picks)
+  _ = @table.sweep(@discount, 0.0, @values, edit @returns, edit @picks)
   accuracy =
     bounds.accuracy_of(bounds.extremes_of(@values, @returns), @discount, @table.widest_choice)
   @bound = accuracy.bound

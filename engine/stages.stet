@@ -32,10 +32,10 @@ pub fn Stage.planned_back(self, table: Table, discount: SeasonDiscount) -> Stage
   require @values.size == table.state_count()
 
   claim result.is_back_from(self, table, discount)
-  claim table.is_swept(discount, @values, result.values, result.picks)
+  claim table.is_swept(discount, 0.0, @values, result.values, result.picks)
 
   var values = List.filled(@values.size, 0.0), picks = List<Size>.filled(@values.size, 0)
-  table.sweep(discount, @values, edit values, edit picks)
+  _ = table.sweep(discount, 0.0, @values, edit values, edit picks)
   @back_to(values, picks, table, discount)
 }
 
@@ -78,7 +78,7 @@ pub fn widened(gap: F64, discount: SeasonDiscount, noise: F64) -> F64 {
 
 // This has one more step left than `last`, in which each state takes its pick.
 pub spec fn Stage.is_back_from(self, last: Stage, table: Table, discount: SeasonDiscount) -> Bool {
-  table.is_followed(discount, last.values, @values, @picks)
+  table.is_followed(discount, last.values, @values, @picks, 0.0)
     and identical(@gap, widened(last.gap, discount, @noise(last, table)))
     and identical(@bound, max(last.bound, @gap))
 }
@@ -111,7 +111,13 @@ pub spec fn are_linked(stages: [Stage], table: Table, discount: SeasonDiscount) 
 pub spec fn are_planned(stages: [Stage], table: Table, discount: SeasonDiscount) -> Bool {
   are_linked(stages, table, discount) and every left in 1..stages.size {
     identical(stages[left], stages[left - 1].planned_back(table, discount))
-      and table.is_swept(discount, stages[left - 1].values, stages[left].values, stages[left].picks)
+      and table.is_swept(
+        discount,
+        0.0,
+        stages[left - 1].values,
+        stages[left].values,
+        stages[left].picks,
+      )
   }
 }
 

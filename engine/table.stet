@@ -1,11 +1,14 @@
 // A world as plain numbers, and the sweep over it.
 //
 // States are numbered from 0. A choice is one action of one state, and a transition is one state
-// that a choice may lead to. Each kind is stored in order in flat lists, so a sweep reads every
-// list once, from start to end.
+// that a choice may lead to. Each kind is stored in order in flat lists, so a sweep goes through
+// every list once, from start to end.
 part table_terms
 
 import math
+
+// How far below the best return a choice's may be, and still tie with it.
+pub type TieMargin = F64 where 0.0 <= it < F64.infinity()
 
 pub data Transition { target: u32, probability: F64 }
 
@@ -117,18 +120,38 @@ fn Table.copy_choice(edit self, from: Table, choice: Size) {
 }
 
 // Looks one step ahead from every state, supposing that the states are then worth `values`. Writes
-// each state's best return to `returns`, and the position of the choice that earns it to `picks`.
-pub fn Table.sweep(self, discount: F64, values: [F64], edit returns: [F64], edit picks: [Size]) {
+// each state's best return to `returns`, and the position of the first choice that ties with it to
+// `picks`. Returns the sweep's sacrifice, which is the most that any pick is below its state's
+// best.
+pub fn Table.sweep(
+  self,
+  discount: F64,
+  margin: TieMargin,
+  values: [F64],
+  edit returns: [F64],
+  edit picks: [Size],
+) -> F64 {
   require values.size == @state_count(), returns.size == values.size, picks.size == values.size
 
-  claim @is_swept(discount, values, returns[..], picks)
+  claim @is_swept(discount, margin, values, returns[..], picks)
+  claim @is_followed(discount, values, returns[..], picks, result)
+  claim 0.0 <= result <= margin
+
+  // The margin changes no return, and a margin of 0 changes no pick.
   claim every state in 0..@state_count() {
-    identical((returns[state], picks[state]), @best_choice(state, discount, values))
+    identical(returns[state], @best_choice(state, discount, values).0)
+      and (margin > 0.0 or picks[state] == @best_choice(state, discount, values).1)
   }
 
+  var sacrifice = 0.0
   for state in 0..@state_count() {
-    (returns[state], picks[state]) = @best_choice(state, discount, values)
+    (best, winner) = @best_choice(state, discount, values)
+    (pick, shortfall) = @first_tie(state, discount, margin, values, best, winner)
+    (returns[state], picks[state]) = (best, pick)
+    if shortfall > sacrifice { sacrifice = shortfall }
   }
+
+  sacrifice
 }
 
 // The returns of a sweep in which each state s has to take the choice at position picks[s].
@@ -136,7 +159,7 @@ pub fn Table.follow(self, discount: F64, values: [F64], picks: [Size]) -> List<F
   require values.size == @state_count(), picks.size == values.size
 
   claim result.size == values.size
-  claim if @offers(picks) { @is_followed(discount, values, result, picks) }
+  claim if @offers(picks) { @is_followed(discount, values, result, picks, 0.0) }
 
   List.filled_by(values.size, state => {
     if @choice_count(state) == 0 { return discount * values[state] }
@@ -150,7 +173,8 @@ inline fn Table.best_choice(self, state: Size, discount: F64, values: [F64]) -> 
 
   spec start = @choice_starts[state]
 
-  claim if values.size == @state_count() { @is_best(state, discount, values, result.0, result.1) }
+  claim if values.size == @state_count() { @is_best(state, discount, values, result.0) }
+  claim if @choice_count(state) == 0 { result.1 == 0 }
   claim if @choice_count(state) > 0 {
     result.1 < @choice_count(state)
       and identical(result.0, @choice_return(start + result.1, discount, values))
@@ -177,6 +201,29 @@ inline fn Table.best_choice(self, state: Size, discount: F64, values: [F64]) -> 
   }
 
   (best, pick)
+}
+
+// The first choice that's within `margin` of `best`, which is the return of the choice at `winner`,
+// and how far below that it is.
+inline fn Table.first_tie(
+  self,
+  state: Size,
+  discount: F64,
+  margin: TieMargin,
+  values: [F64],
+  best: F64,
+  winner: Size,
+) -> (Size, F64) {
+  // The winner is already the first of those that are exactly equal.
+  if margin == 0.0 { return (winner, 0.0) }
+
+  for position in 0..winner {
+    // Nearby floats subtract exactly, where `best - margin` could round to a wider margin.
+    shortfall = best - @choice_return(@choice_starts[state] + position, discount, values)
+    if shortfall <= margin { return (position, shortfall) }
+  }
+
+  (winner, 0.0)
 }
 
 // The rounding allowance in bounds.stet counts the operations here, so change the two together.

@@ -67,56 +67,78 @@ spec fn Table.keeps_only(self, whole: Table, state: Int, pick: Int) -> Bool {
     and identical(@choice(state, 0), whole.choice(state, pick))
 }
 
-// `best` is the return of the choice at `pick`, and no other choice's is higher.
-pub spec fn Table.is_best(
+pub spec fn Table.return_of(self, state: Int, position: Int, discount: F64, values: [F64]) -> F64 {
+  require 0 <= state < @state_count(), 0 <= position < @choice_count(state)
+
+  @choice(state, position).computed_return(discount, values)
+}
+
+// `best` is the return of one of the state's choices, and no other's is higher.
+pub spec fn Table.is_best(self, state: Int, discount: F64, values: [F64], best: F64) -> Bool {
+  require 0 <= state < @state_count(), values.size == @state_count()
+
+  count = @choice_count(state)
+  if count == 0 { return identical(best, discount * values[state]) }
+  (any position in 0..count {
+    identical(best, @return_of(state, position, discount, values))
+  }) and every position in 0..count { not @return_of(state, position, discount, values) > best }
+}
+
+// A return is the best one, or is at most `distance` below it.
+pub spec fn is_within(found: F64, best: F64, distance: F64) -> Bool {
+  identical(found, best) or 0.0 < best - found <= distance
+}
+
+// The choice at `pick` is within the margin of `best`, and none before it is.
+pub spec fn Table.is_first_tie(
   self,
   state: Int,
   discount: F64,
+  margin: F64,
   values: [F64],
   best: F64,
   pick: Int,
 ) -> Bool {
-  require 0 <= state < @state_count(), values.size == @state_count()
+  require 0 <= state < @state_count()
 
-  if @choice_count(state) == 0 {
-    return pick == 0 and identical(best, discount * values[state])
-  }
-
+  if @choice_count(state) == 0 { return pick == 0 }
   0 <= pick < @choice_count(state)
-    and identical(best, @choice(state, pick).computed_return(discount, values))
-    and every position in 0..@choice_count(state) {
-      not @choice(state, position).computed_return(discount, values) > best
+    and is_within(@return_of(state, pick, discount, values), best, margin)
+    and every position in 0..pick {
+      @return_of(state, position, discount, values) != best
+        and not best - @return_of(state, position, discount, values) <= margin
     }
 }
 
 pub spec fn Table.is_swept(
   self,
   discount: F64,
+  margin: F64,
   values: [F64],
   bests: [F64],
   picks: [Size],
 ) -> Bool {
   @state_count() == values.size == bests.size == picks.size and every state in 0..@state_count() {
-    @is_best(state, discount, values, bests[state], picks[state])
+    @is_best(state, discount, values, bests[state])
+      and @is_first_tie(state, discount, margin, values, bests[state], picks[state])
   }
 }
 
-// Each result is the return of the state's pick, which needn't be its best choice.
+// Each result is the return of the state's pick, or at most `sacrifice` above it. The pick needn't
+// be its best choice.
 pub spec fn Table.is_followed(
   self,
   discount: F64,
   values: [F64],
   results: [F64],
   picks: [Size],
+  sacrifice: F64,
 ) -> Bool {
   @offers(picks) and values.size == results.size == picks.size and every state, pick in picks {
-    identical(
-      results[state],
-      if @choice_count(state) == 0 {
-        discount * values[state]
-      } else {
-        @choice(state, pick).computed_return(discount, values)
-      },
-    )
+    if @choice_count(state) == 0 {
+      identical(results[state], discount * values[state])
+    } else {
+      is_within(@return_of(state, pick, discount, values), results[state], sacrifice)
+    }
   }
 }

@@ -159,7 +159,7 @@ proof fn state_stays_near(
   require run.world.earns_before(picks, later, expected), sign == 1 or sign == -1
   require stage.gap.is_finite(), is_near(scale, last, later, sign)
   require picks == stage.picks
-    or (sign == 1 and run.table.is_swept(run.discount, last.values, stage.values, stage.picks))
+    or (sign == 1 and run.table.is_swept(run.discount, 0.0, last.values, stage.values, stage.picks))
 
   claim 2 * sign * (expected[state] - scale.exact(stage.values[state])) <= scale.exact(stage.gap)
 

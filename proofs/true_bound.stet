@@ -48,7 +48,7 @@ pub spec fn Sweep.accuracy(self) -> Accuracy {
 pub spec fn Sweep.is_bounded(self) -> Bool {
   @scale.is_ieee()
     and is_stored(@scale, @world, @table, @discount)
-    and @table.is_swept(@discount, @values, @bests, @picks)
+    and @table.is_swept(@discount, 0.0, @values, @bests, @picks)
     and identical(@extremes, bounds.extremes_of(@values, @bests))
     and @accuracy().bound.is_finite()
 }
