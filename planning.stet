@@ -14,7 +14,7 @@ import ./engine/bounds { Discount }
 import ./engine/iteration { Iteration }
 import ./engine/outcomes
 import ./engine/stages { SeasonDiscount, Stage }
-import ./engine/table { Table, Transition }
+import ./engine/table { Table, TieMargin, Transition }
 import ./proofs/exact_worlds { World }
 import ./proofs/floats { Scale }
 import ./proofs/season_bound

@@ -7,7 +7,7 @@ pub const default_max_sweeps = 100_000
 pub type Answer<T> =
   | solved(T)            // The bound is within the tolerance.
   | out_of_sweeps(T)     // More sweeps may lower the bound.
-  | out_of_precision(T)  // Rounding or overflow is holding the bound up.
+  | out_of_precision(T)  // Rounding, overflow or the tie margin is holding the bound up.
 
 // Returns what was found, whether or not it's within the tolerance.
 pub fn Answer.best_effort(take self) -> T {
@@ -37,13 +37,14 @@ fn answer<T>(ending: Ending, take found: T) -> Answer<T> {
   }
 }
 
-pub type BadSetting = bad_discount(F64) | bad_tolerance(F64)
+pub type BadSetting = bad_discount(F64) | bad_tolerance(F64) | bad_tie_margin(F64)
 
 BadSetting is Shown {
   fn text(self) -> Text {
     match self {
       :bad_discount(discount) => "the discount is {discount}, but must be at least 0 and below 1"
       :bad_tolerance(tolerance) => "the tolerance is {tolerance}, but must be finite and at least 0"
+      :bad_tie_margin(margin) => "the tie margin is {margin}, but must be finite and at least 0"
     }
   }
 }
@@ -56,6 +57,11 @@ fn checked_discount(discount: F64) -> Discount fails BadSetting {
 // An infinite tolerance would be met by the infinite bound that means "nothing is known".
 fn check_tolerance(tolerance: F64) fails BadSetting {
   if not 0.0 <= tolerance < F64.infinity() { fail :bad_tolerance(tolerance) }
+}
+
+fn checked_tie_margin(margin: F64) -> TieMargin fails BadSetting {
+  if not 0.0 <= margin < F64.infinity() { fail :bad_tie_margin(margin) }
+  margin
 }
 
 // A policy, with an estimate of what each state is worth.
@@ -120,15 +126,25 @@ pub fn Plan.policy(self) -> Map<S, A> {
 }
 
 // Looks for a policy whose expected return from every state is within `tolerance` of the best. A
-// reward that's n steps after the first counts for discount^n of itself. Of the actions that come
-// out exactly equal, the one that was listed first is chosen.
+// reward that's n steps after the first counts for discount^n of itself.
+//
+// Each state takes the first listed action whose return is at most `tie_margin` below the best.
+// What that gives up counts toward the bound, so keep the margin well under tolerance * (1 -
+// discount).
 pub fn Model.solve(
   self,
   discount: F64,
   tolerance: F64,
   max_sweeps: Size = default_max_sweeps,
+  tie_margin: F64 = 0.0,
 ) -> Answer<Plan<S, A>> fails BadSetting {
-  claim succeeds == (0.0 <= discount < 1.0 and 0.0 <= tolerance < F64.infinity())
+  spec has_discount = 0.0 <= discount < 1.0
+  spec has_tolerance = 0.0 <= tolerance < F64.infinity()
+  spec has_margin = 0.0 <= tie_margin < F64.infinity()
+
+  claim succeeds == (has_discount and has_tolerance and has_margin)
+  claim (fails :bad_discount(_)) == not has_discount
+  claim (fails :bad_tie_margin(_)) == (has_discount and has_tolerance and not has_margin)
   claim if succeeds {
     match result {
       :solved(plan) => plan.bound <= tolerance and plan.sweeps <= max_sweeps
@@ -141,9 +157,13 @@ pub fn Model.solve(
     result.found().is_for(self, discount) and result.is_explained_by(result.found().run, tolerance)
   }
 
+  claim if succeeds { identical(F64(result.found().run.margin), tie_margin) }
   claim terminates
 
-  var solver = Solver.new(self, discount)
+  // Left to itself, a Solver would refuse the margin before it saw the tolerance.
+  valid_discount = checked_discount(discount)
+  check_tolerance(tolerance)
+  var solver = Solver.new(self, valid_discount, tie_margin)
   solver.run(tolerance, max_sweeps)
 }
 
@@ -155,13 +175,19 @@ pub type Solver<S: Key + Copy + Owned, A: Equal + Copy + Owned> {
 }
   claim identical(@iteration.table, @model.table)
 
-pub fn Solver.new(model: Model<S, A>, discount: F64) -> Solver<S, A> fails BadSetting {
-  claim succeeds == (0.0 <= discount < 1.0)
+// `tie_margin` is as in `solve`, and holds for every run.
+pub fn Solver.new(model: Model<S, A>, discount: F64, tie_margin: F64 = 0.0) -> Solver<S, A>
+    fails BadSetting {
+  claim succeeds == (0.0 <= discount < 1.0 and 0.0 <= tie_margin < F64.infinity())
+  claim (fails :bad_discount(_)) == not 0.0 <= discount < 1.0
   claim if succeeds {
-    identical(result.model, model) and identical(F64(result.iteration.discount), discount)
+    identical(result.model, model)
+      and identical(F64(result.iteration.discount), discount)
+      and identical(F64(result.iteration.margin), tie_margin)
   }
 
-  Solver { model, iteration: Iteration.new(model.table, checked_discount(discount)) }
+  iteration = Iteration.new(model.table, checked_discount(discount), checked_tie_margin(tie_margin))
+  Solver { model, iteration }
 }
 
 // Goes on from where the last run stopped, for at most `max_sweeps` more sweeps.
@@ -187,6 +213,8 @@ pub fn Solver.run(
   }
 
   claim identical(@model, old @model) and identical(@iteration.discount, old @iteration.discount)
+  claim identical(@iteration.margin, old @iteration.margin)
+  claim if succeeds { identical(result.found().run.margin, @iteration.margin) }
   claim terminates
 
   check_tolerance(tolerance)

@@ -12,6 +12,10 @@
 //
 // The bound is the width of that interval, and the estimate is its middle.
 //
+// With a tie margin, w is still the best returns, but a pick's may be up to `sacrifice` lower. The
+// policy may give that up at every step, so it adds sacrifice / (1 - discount) to the bound. The
+// estimate stays where it is.
+//
 // proofs/true_bound.stet proves this of the code here. proofs/bound_rounding.stet follows the float
 // operations one by one, so a change to a formula needs the same change there.
 
@@ -26,11 +30,11 @@ pub data Extremes {
 }
 
 pub data Accuracy {
-  bound: F64,  // This is infinite if anything overflowed.
-  floor: F64,  // What the bound would be with no spread. It's infinite if the bound is.
+  bound: F64,       // This is infinite if anything overflowed.
+  floor: F64,       // What the bound would be with no spread. It's infinite if the bound is.
   correction: F64,  // Adding this to a return gives the state's estimate.
-  spread: F64,  // The part of the bound that more sweeps would shrink,
-  noise: F64,  // and the part that they wouldn't. Both are before the division by 1 - discount.
+  spread: F64,      // The part of the bound that more sweeps would shrink,
+  noise: F64,       // and the part that's rounding. Both are before the division by 1 - discount.
 }
 
 pub fn extremes_of(values: [F64], returns: [F64]) -> Extremes {
@@ -77,12 +81,20 @@ pub fn extremes_of(values: [F64], returns: [F64]) -> Extremes {
   Extremes { least_change, greatest_change, largest_value, largest_return }
 }
 
-pub fn accuracy_of(sweep: Extremes, discount: Discount, widest_choice: Size) -> Accuracy {
+pub fn accuracy_of(
+  sweep: Extremes,
+  discount: Discount,
+  widest_choice: Size,
+  sacrifice: F64,
+) -> Accuracy {
   claim not result.bound.is_nan() and result.bound != -F64.infinity()
 
   // An infinite bound would be true, and no use. So would a huge allowance for rounding.
-  claim if sweep.is_moderate() {
-    result.bound <= 1.01 * ((result.spread + 2.0 * result.noise) / (1.0 - discount)) + 1e-30
+  claim if sweep.is_moderate() and 0.0 <= sacrifice <= 1e20 {
+    result.bound
+        <= 1.01 * (
+          (result.spread + 2.0 * with_sacrifice(result.noise, sacrifice)) / (1.0 - discount)
+        ) + 1e-30
       and result.bound.is_finite()
       and result.spread <= 1.01 * (sweep.greatest_change - sweep.least_change) + 1e-30
   }
@@ -93,16 +105,30 @@ pub fn accuracy_of(sweep: Extremes, discount: Discount, widest_choice: Size) -> 
   spread = discount * (sweep.greatest_change - sweep.least_change)
   correction = discount * (0.5 * (sweep.least_change + sweep.greatest_change)) / (1.0 - discount)
 
-  bound = over_all_steps(spread + 2.0 * noise, discount)
+  allowance = with_sacrifice(noise, sacrifice)
+  bound = over_all_steps(spread + 2.0 * allowance, discount)
   has_overflowed =
     not bound.is_finite() or not (sweep.largest_return + correction.abs()).is_finite()
   Accuracy {
     bound: if has_overflowed { F64.infinity() } else { bound },
-    floor: if has_overflowed { F64.infinity() } else { over_all_steps(2.0 * noise, discount) },
+    floor: if has_overflowed { F64.infinity() } else { over_all_steps(2.0 * allowance, discount) },
     correction,
     spread,
     noise,
   }
+}
+
+// A bound counts its allowance twice, once for each end of the interval. The sacrifice only lowers
+// one end, so half of it goes in. The last factor makes up for the roundings here, and for those in
+// a pick's return, which may be larger in size than any that the noise was worked out for.
+pub fn with_sacrifice(noise: F64, sacrifice: F64) -> F64 {
+  claim if sacrifice == 0.0 { identical(result, noise) }
+  claim if result.is_finite() { noise.is_finite() and sacrifice.is_finite() }
+  claim if 0.0 <= noise <= 1e22 and 0.0 <= sacrifice <= 1e20 {
+    0.0 <= result <= 1.01 * (noise + 0.5 * sacrifice) + 1e-30
+  }
+
+  if sacrifice == 0.0 { noise } else { (noise + 0.5 * sacrifice) * (1.0 + 8.0 * F64.epsilon()) }
 }
 
 // What an error in each step adds up to. The last factor makes up for the six roundings on the way

@@ -2,7 +2,7 @@ import random
 import ../tests/fractions { exactly }
 
 fn after(values: [F64], returns: [F64], discount: Discount) -> Accuracy {
-  accuracy_of(extremes_of(values, returns), discount, 1)
+  accuracy_of(extremes_of(values, returns), discount, 1, 0.0)
 }
 
 test "the extremes are over every state" {
@@ -26,7 +26,7 @@ test "when every state changes alike, only rounding is left in the bound" {
 
 test "the allowance for rounding grows with the number of transitions" {
   sweep = extremes_of([1.0], [1.0])
-  expect accuracy_of(sweep, 0.0, 1_000_000).noise > 1_000_000.0 * F64.epsilon()
+  expect accuracy_of(sweep, 0.0, 1_000_000, 0.0).noise > 1_000_000.0 * F64.epsilon()
 }
 
 test "nothing is promised after an overflow" {
@@ -45,8 +45,10 @@ test "the bound is never narrower than the interval, in exact fractions" (seed: 
   // The changes may be far apart, or so close that the bound is all noise.
   gap = value * rng.float() * [0.0, 1e-15, 1.0][rng.below(3)]
   sweep = extremes_of([value, 0.0], [value * 2.0, value - gap])
-  accuracy = accuracy_of(sweep, discount, 1)
+  sacrifice = value * rng.float() * each(0.0, 1e-15, 1.0)
+  accuracy = accuracy_of(sweep, discount, 1, sacrifice)
   range = exactly(sweep.greatest_change).minus(exactly(sweep.least_change))
-  width = exactly(discount).times(range).plus(exactly(2.0 * accuracy.noise))
+  width =
+    exactly(discount).times(range).plus(exactly(2.0 * accuracy.noise)).plus(exactly(sacrifice))
   expect not width.over(exactly(1.0).minus(exactly(discount))).is_above(exactly(accuracy.bound))
 }

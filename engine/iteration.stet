@@ -3,7 +3,7 @@ import ../proofs/exact_worlds { World }
 import ../proofs/floats { Scale }
 import ../proofs/true_bound { Sweep }
 import ./bounds { Accuracy, Discount }
-import ./table { Table }
+import ./table { Table, TieMargin }
 
 pub type Ending = solved | out_of_sweeps | out_of_precision
 
@@ -11,10 +11,12 @@ pub type Ending = solved | out_of_sweeps | out_of_precision
 pub type Iteration {
   pub readonly table: Frozen<Table>,
   pub readonly discount: Discount,
+  pub readonly margin: TieMargin,
   anchor: Size,  // The state that `values` are measured from.
   values: List<F64>,
   returns: List<F64>,
   pub readonly picks: List<Size>,
+  sacrifice: ProofOnly<F64> = proof_only(0.0),
   correction: F64 = 0.0,
   pub readonly bound: F64 = F64.infinity(),
   pub readonly sweeps: Int = 0,
@@ -25,9 +27,11 @@ pub type Iteration {
   claim if @sweeps == 0 {
     @bound == F64.infinity() and not @progress.is_mostly_noise
   } else {
-    spec accuracy = latest_accuracy(@table, @discount, @values, @returns)
+    spec accuracy = latest_accuracy(@table, @discount, @values, @returns, @sacrifice)
 
-    @table.is_swept(@discount, 0.0, @values, @returns, @picks)
+    @table.is_swept(@discount, @margin, @values, @returns, @picks)
+      and @table.is_followed(@discount, @values, @returns, @picks, @sacrifice)
+      and 0.0 <= @sacrifice <= @margin
       and identical(@bound, accuracy.bound)
       and identical(@correction, accuracy.correction)
       and identical(@progress.spreads[@sweeps - 1], accuracy.spread)
@@ -35,31 +39,44 @@ pub type Iteration {
       and @progress.is_mostly_noise == not accuracy.spread > accuracy.noise
   }
 
-spec fn latest_accuracy(table: Table, discount: Discount, values: [F64], bests: [F64]) -> Accuracy {
+spec fn latest_accuracy(
+  table: Table,
+  discount: Discount,
+  values: [F64],
+  bests: [F64],
+  sacrifice: F64,
+) -> Accuracy {
   require values.size == bests.size
 
-  bounds.accuracy_of(bounds.extremes_of(values, bests), discount, table.widest_choice)
+  bounds.accuracy_of(bounds.extremes_of(values, bests), discount, table.widest_choice, sacrifice)
 }
 
-// There has been a sweep. Either the allowance for rounding is most of its bound and is too much
-// for the tolerance, or the rest of the bound hasn't halved for 1.4 / (1 - discount) sweeps.
+// There has been a sweep. Either its spread is down to rounding and the rest of its bound is too
+// much for the tolerance, or the spread hasn't halved for 1.4 / (1 - discount) sweeps.
 pub spec fn Iteration.is_out_of_precision(self, tolerance: F64) -> Bool {
   if @sweeps == 0 { return false }
-  accuracy = latest_accuracy(@table, @discount, @values, @returns)
+  accuracy = latest_accuracy(@table, @discount, @values, @returns, @sacrifice)
   (not accuracy.spread > accuracy.noise and @is_too_coarse_for(tolerance))
     or @progress.is_stalled(@discount)
 }
 
-// The bound has overflowed, or would miss the tolerance even if only rounding were left in it.
+// The bound has overflowed, or would miss the tolerance even if only rounding and the sacrifice
+// were left in it.
 spec fn Iteration.is_too_coarse_for(self, tolerance: F64) -> Bool {
-  noise = latest_accuracy(@table, @discount, @values, @returns).noise
+  noise = latest_accuracy(@table, @discount, @values, @returns, @sacrifice).noise
+  allowance = bounds.with_sacrifice(noise, @sacrifice)
   @bound == F64.infinity()
-    or not 2.0 * noise / (1.0 - @discount) * (1.0 + 4.0 * F64.epsilon()) <= tolerance
+    or not 2.0 * allowance / (1.0 - @discount) * (1.0 + 4.0 * F64.epsilon()) <= tolerance
 }
 
-pub fn Iteration.new(take table: Frozen<Table>, discount: Discount) -> Iteration {
+pub fn Iteration.new(
+  take table: Frozen<Table>,
+  discount: Discount,
+  margin: TieMargin = 0.0,
+) -> Iteration {
   claim identical(result.table, table)
     and identical(result.discount, discount)
+    and identical(result.margin, margin)
     and result.sweeps == 0
 
   count = table.state_count()
@@ -67,6 +84,7 @@ pub fn Iteration.new(take table: Frozen<Table>, discount: Discount) -> Iteration
     anchor: first_terminal(table) else 0,
     table,
     discount,
+    margin,
     values: List.filled(count, 0.0),
     returns: List.filled(count, 0.0),
     picks: List<Size>.filled(count, 0),
@@ -91,6 +109,7 @@ pub fn Iteration.run(edit self, tolerance: F64, max_sweeps: Size) -> Ending {
   }
 
   claim identical(@table, old @table) and identical(@discount, old @discount)
+  claim identical(@margin, old @margin)
   claim terminates
 
   // A run that's still making progress never gives up on a tolerance that rounding leaves room for.
@@ -116,9 +135,10 @@ fn Iteration.sweep(edit self) {
   // kept near zero, where they round least. A terminal anchor is worth 0, and shifts nothing.
   for state, edit value in @values { value = @returns[state] - @returns[@anchor] }
 
-  _ = @table.sweep(@discount, 0.0, @values, edit @returns, edit @picks)
-  accuracy =
-    bounds.accuracy_of(bounds.extremes_of(@values, @returns), @discount, @table.widest_choice)
+  sacrifice = @table.sweep(@discount, @margin, @values, edit @returns, edit @picks)
+  extremes = bounds.extremes_of(@values, @returns)
+  accuracy = bounds.accuracy_of(extremes, @discount, @table.widest_choice, sacrifice)
+  @sacrifice = proof_only(sacrifice)
   @bound = accuracy.bound
   @correction = accuracy.correction
   @sweeps += 1
@@ -165,9 +185,11 @@ pub proof fn bound_is_true(
     world,
     table: run.table.value,
     discount: run.discount,
+    margin: run.margin,
     values: run.values,
     bests: run.returns,
     picks: run.picks,
+    sacrifice: run.sacrifice,
     extremes: bounds.extremes_of(run.values, run.returns),
   }
 

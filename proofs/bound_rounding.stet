@@ -5,8 +5,8 @@ import ./floats { Scale, precision, size }
 import ./sweep_rounding { scaled }
 
 // A finite bound means that nothing overflowed on the way to it.
-pub proof fn nothing_overflowed(sweep: Extremes, discount: Discount, width: Size) {
-  spec accuracy = bounds.accuracy_of(sweep, discount, width)
+pub proof fn nothing_overflowed(sweep: Extremes, discount: Discount, width: Size, sacrifice: F64) {
+  spec accuracy = bounds.accuracy_of(sweep, discount, width, sacrifice)
 
   require accuracy.bound.is_finite()
 
@@ -109,8 +109,14 @@ proof fn unscaled(n: Int, most: Int, factor: Int) {
 }
 
 // The bound is at least the width of MacQueen's interval, despite its own six roundings.
-pub proof fn bound_is_wide_enough(scale: Scale, sweep: Extremes, discount: Discount, width: Size) {
-  spec accuracy = bounds.accuracy_of(sweep, discount, width)
+pub proof fn bound_is_wide_enough(
+  scale: Scale,
+  sweep: Extremes,
+  discount: Discount,
+  width: Size,
+  sacrifice: F64,
+) {
+  spec accuracy = bounds.accuracy_of(sweep, discount, width, sacrifice)
   spec one = scale.one()
   spec rate = scale.exact(discount)
   spec range = scale.exact(sweep.greatest_change) - scale.exact(sweep.least_change)
@@ -120,7 +126,7 @@ pub proof fn bound_is_wide_enough(scale: Scale, sweep: Extremes, discount: Disco
 
   claim scale.exact(accuracy.bound) * (one - rate) >= rate * range + 2 * noise * one
 
-  nothing_overflowed(sweep, discount, width)
+  nothing_overflowed(sweep, discount, width, sacrifice)
   floats.constants(scale)
   floats.order(scale, discount, 1.0)
   prove 0 <= rate < one
@@ -205,9 +211,10 @@ pub proof fn estimate_is_central(
   sweep: Extremes,
   discount: Discount,
   width: Size,
+  sacrifice: F64,
   best: F64,
 ) {
-  spec accuracy = bounds.accuracy_of(sweep, discount, width)
+  spec accuracy = bounds.accuracy_of(sweep, discount, width, sacrifice)
   spec one = scale.one()
   spec rate = scale.exact(discount)
   spec ends = scale.exact(sweep.least_change) + scale.exact(sweep.greatest_change)
@@ -228,7 +235,7 @@ pub proof fn estimate_is_central(
   claim size(2 * (scale.exact(estimate) - scale.exact(best)) * (one - rate) - rate * ends)
     <= 2 * scale.exact(accuracy.noise) * one
 
-  nothing_overflowed(sweep, discount, width)
+  nothing_overflowed(sweep, discount, width, sacrifice)
   floats.constants(scale)
   floats.order(scale, 0.0, discount)
   floats.order(scale, discount, 1.0)

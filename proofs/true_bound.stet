@@ -35,20 +35,24 @@ pub spec data Sweep {
   world: World,
   table: Table,
   discount: Discount,
+  margin: F64,
   values: List<F64>,
   bests: List<F64>,
   picks: List<Size>,
+  sacrifice: F64,
   extremes: Extremes,
 }
 
 pub spec fn Sweep.accuracy(self) -> Accuracy {
-  bounds.accuracy_of(@extremes, @discount, @table.widest_choice)
+  bounds.accuracy_of(@extremes, @discount, @table.widest_choice, @sacrifice)
 }
 
 pub spec fn Sweep.is_bounded(self) -> Bool {
   @scale.is_ieee()
     and is_stored(@scale, @world, @table, @discount)
-    and @table.is_swept(@discount, 0.0, @values, @bests, @picks)
+    and @table.is_swept(@discount, @margin, @values, @bests, @picks)
+    and @table.is_followed(@discount, @values, @bests, @picks, @sacrifice)
+    and @sacrifice >= 0.0
     and identical(@extremes, bounds.extremes_of(@values, @bests))
     and @accuracy().bound.is_finite()
 }
@@ -77,7 +81,7 @@ pub proof fn bound_is_true(
   claim is_true(scale, accuracy.bound, estimate, earned[state], rival[state])
 
   width = sweep.table.widest_choice
-  bound_rounding.nothing_overflowed(extremes, sweep.discount, width)
+  bound_rounding.nothing_overflowed(extremes, sweep.discount, width, sweep.sacrifice)
   bound_rounding.noise_is_ample(scale, extremes, width)
   floats.constants(scale)
   floats.order(scale, sweep.discount, 1.0)
@@ -108,8 +112,15 @@ pub proof fn bound_is_true(
   // The bound is that interval's width, and the estimate is near its middle.
   ends_are_small(scale, extremes, sweep.values, sweep.bests)
   floats.order(scale, extremes.least_change, extremes.greatest_change)
-  bound_rounding.bound_is_wide_enough(scale, extremes, sweep.discount, width)
-  bound_rounding.estimate_is_central(scale, extremes, sweep.discount, width, sweep.bests[state])
+  bound_rounding.bound_is_wide_enough(scale, extremes, sweep.discount, width, sweep.sacrifice)
+  bound_rounding.estimate_is_central(
+    scale,
+    extremes,
+    sweep.discount,
+    width,
+    sweep.sacrifice,
+    sweep.bests[state],
+  )
   bound = scale.exact(accuracy.bound)
   middle = scale.exact(sweep.bests[state] + accuracy.correction)
   within_interval(

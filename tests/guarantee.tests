@@ -2,11 +2,11 @@
 import planning { Outcome }
 import random
 import ./fractions
-import ./random_worlds { Rewards, random_world }
+import ./random_worlds { Rewards, random_margin, random_world }
 import ./reference { World }
 
-fn expect_true_answer(world: World, tolerance: F64, max_sweeps: Size) {
-  answer = world.model().solve(world.discount, tolerance, max_sweeps)
+fn expect_true_answer(world: World, tolerance: F64, max_sweeps: Size, tie_margin: F64 = 0.0) {
+  answer = world.model().solve(world.discount, tolerance, max_sweeps, tie_margin)
   plan = answer.best_effort()
   expect (answer is :solved(_)) == (plan.bound <= tolerance)
   expect if answer is :out_of_sweeps(_) {
@@ -32,6 +32,15 @@ test "the bound is true however the run ends" (seed: u32, rewards: Rewards) {
   world = random_world(edit rng, rewards)
   tolerance = [0.0, 1e-13, 1e-6, 1.0][rng.below(4)]
   expect_true_answer(world, tolerance, [1, 2, 5, 30, 5000][rng.below(5)])
+}
+
+test "the bound is true whatever a tie margin gives up" (seed: u32, rewards: Rewards) {
+  set_time_limit(120s)
+  var rng = random.new(seed)
+  world = random_world(edit rng, rewards)
+  tolerance = [0.0, 1e-6, 1.0][rng.below(3)]
+  max_sweeps = [1, 2, 30, 5000][rng.below(4)]
+  expect_true_answer(world, tolerance, max_sweeps, random_margin(edit rng, rewards))
 }
 
 test "the bound is true when nothing is left in it but rounding" {
@@ -93,6 +102,18 @@ test "the bound covers a better action that rounding hides" {
   world = World { outcomes, discount: 0.5 }
   expect world.model().solve(world.discount, 0.1) is :out_of_precision(plan) and plan.action(0) == 0
   expect_true_answer(world, 0.1, 100)
+}
+
+test "the bound covers the rounding in a huge penalty that a tie margin lets in" (seed: u32) {
+  var rng = random.new(seed)
+  penalty = [0.1, 0.2, 0.7].map(probability => Outcome {
+    probability,
+    next: 0,
+    reward: -1e30 * rng.float(),
+  })
+
+  world = World { outcomes: [[penalty, surely(0, 1.0)]], discount: each(0.0, 0.9) }
+  expect_true_answer(world, 0.0, 100, 1e30)
 }
 
 test "the bound covers rewards that are lost to underflow" {

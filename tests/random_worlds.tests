@@ -64,3 +64,9 @@ pub fn random_reward(edit rng: Rng, rewards: Rewards) -> F64 {
     :greatest => [-F64.max_value(), -F64.max_value(), F64.max_value(), signed][rng.below(4)]
   }
 }
+
+// A tie margin on the scale of the rewards, or of their rounding, or one that lets everything tie.
+pub fn random_margin(edit rng: Rng, rewards: Rewards) -> F64 {
+  size = random_reward(edit rng, rewards).abs()
+  [size, 0.1 * size, 1e-15 * size, 1.0, F64.max_value()][rng.below(5)]
+}

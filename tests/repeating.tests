@@ -1,7 +1,7 @@
 // The same world and settings give the same answer, to the last bit.
 import planning { Answer, Plan, Solver }
 import random
-import ./random_worlds { Rewards, random_world }
+import ./random_worlds { Rewards, random_margin, random_world }
 import ./reference { World }
 import ./worlds { workshop }
 
@@ -23,9 +23,10 @@ test "stopping and resuming changes nothing" (seed: u32, rewards: Rewards, budge
   world = random_world(edit rng, rewards)
   model = world.model()
   tolerance = [0.0, 1e-6][rng.below(2)]
-  var solver = Solver.new(model, world.discount)
+  margin = [0.0, random_margin(edit rng, rewards)][each(0, 1)]
+  var solver = Solver.new(model, world.discount, margin)
   for budget in budgets { _ = solver.run(tolerance, budget) }
-  at_once = model.solve(world.discount, tolerance, budgets.sum(budget => Int(budget)) + 1)
+  at_once = model.solve(world.discount, tolerance, budgets.sum(budget => Int(budget)) + 1, margin)
   expect described(solver.run(tolerance, 1), world) == described(at_once, world)
 }
 

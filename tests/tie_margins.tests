@@ -1,0 +1,101 @@
+// A tie margin prefers the action that's listed first. The files about bounds, resuming and
+// lengthening try margins in generated worlds too.
+import planning { Model, Outcome, Plan, Solver }
+import ./reference { World }
+import ./worlds { slot_machine }
+
+// In state s, action a pays moves[s][a].0 and leads to moves[s][a].1.
+fn certain(moves: [List<(F64, Int)>]) -> Model<Int, Int> {
+  outcomes = moves.map(offered => offered.map(((reward, next)) => List.filled(1, Outcome {
+    probability: 1.0,
+    next,
+    reward,
+  })))
+
+  World { outcomes, discount: 0.9 }.model()
+}
+
+const keep = 0
+const change = 1
+
+fn pricing() -> Model<Int, Int> { slot_machine([0.3, 0.30000000000000004]) }
+
+fn ladder() -> Model<Int, Int> { certain([[(0.0, 1), (1e-6, 1), (2e-6, 1)], []]) }
+
+// Each margin, and the rung of the ladder that it picks.
+const rungs = [(5e-7, 2), (1e-6, 1), (1.5e-6, 1), (2e-6, 0)]
+
+const green = 0
+const ripe = 1
+const harvest = 0
+const wait = 1
+
+fn orchard() -> Model<Int, Int> { certain([[(4.4999995, 2), (0.0, ripe)], [(5.0, 2)], []]) }
+
+fn plan_of(model: Model<Int, Int>, tie_margin: F64) -> Plan<Int, Int> {
+  answer = model.solve(0.9, 0.001, tie_margin: tie_margin)
+  expect answer is :solved(_)
+  answer.best_effort()
+}
+
+test "a margin keeps rounding from overruling the first action" {
+  expect pricing().solve(0.9, 0.001) is :solved(plan) and plan.action(0) == change
+  expect plan_of(pricing(), each(0.0, -0.0)).action(0) == change
+  expect plan_of(pricing(), 1e-9).action(0) == keep
+}
+
+test "a margin is measured from the best action, so near ties don't chain" {
+  (margin, rung) = each(rungs)
+  expect plan_of(ladder(), margin).action(0) == rung
+}
+
+test "a margin compares returns, and not just rewards" {
+  expect plan_of(orchard(), 1e-7).action(green) == wait
+  expect plan_of(orchard(), 1e-6).action(green) == harvest
+}
+
+test "a solver keeps its margin when it's resumed" {
+  at_once = plan_of(orchard(), 1e-6)
+  var solver = Solver.new(orchard(), 0.9, tie_margin: 1e-6)
+  for _ in 1..at_once.sweeps { expect solver.run(0.001, 1) is :out_of_sweeps(_) }
+  :solved(plan) = solver.run(0.001, 1) else panic("the last sweep didn't solve it")
+  expect plan.policy() == at_once.policy() and plan.bound == at_once.bound
+  expect plan.sweeps == at_once.sweeps
+  for state in 0..3 { expect plan.value(state) == at_once.value(state) }
+}
+
+test "a margin that gives up more than the tolerance isn't called solved" {
+  // A cent in every step comes to ten cents.
+  answer = slot_machine([1.0, 1.01]).solve(0.9, 0.05, tie_margin: 0.02)
+  expect answer is :out_of_precision(plan)
+    and plan.action(0) == 0
+    and 0.1 <= plan.bound < 0.100001
+    and plan.sweeps == 1
+  expect slot_machine([1.0, 1.01]).solve(0.9, 0.100001, tie_margin: 0.02) is :solved(_)
+}
+
+test "a wide margin costs nothing if it only ties actions in the early sweeps" {
+  // Staying in state 1 comes to 9, but it takes a few sweeps to pull ahead by the margin.
+  model = certain([[(0.0, 2), (0.0, 1)], [(1.0, 1)], []])
+  expect model.solve(0.9, 0.001, 5, tie_margin: 8.0) is :out_of_sweeps(early)
+    and early.action(0) == 0
+  (plan, plain) = (plan_of(model, 8.0), plan_of(model, 0.0))
+  expect plan.action(0) == 1 and plan.bound == plain.bound and plan.value(0) == plain.value(0)
+}
+
+const bad_margins = [-1e-9, F64.nan(), F64.infinity(), -F64.infinity()]
+
+test "a margin has to be finite, and can't be negative" {
+  margin = each(bad_margins)
+  expect pricing().solve(0.9, 0.001, each(0, 9), margin) fails :bad_tie_margin(_)
+  expect Solver.new(pricing(), 0.9, margin) fails :bad_tie_margin(_)
+  _ = pricing().solve(0.9, 0.001, tie_margin: margin) catch problem {
+    expect "{problem}" == "the tie margin is {margin}, but must be finite and at least 0"
+  }
+}
+
+test "a bad discount or tolerance is reported before a bad margin" {
+  expect pricing().solve(2.0, each(0.001, -1.0), tie_margin: -1.0) fails :bad_discount(_)
+  expect pricing().solve(0.9, -1.0, tie_margin: -1.0) fails :bad_tolerance(_)
+  expect Solver.new(pricing(), 2.0, -1.0) fails :bad_discount(_)
+}
