@@ -40,7 +40,7 @@ internal proof fn season_bound_is_true<S: Key + Copy + Owned, A: Equal + Copy + 
       stages: season.stages,
     }
 
-    season_bound.plan_is_true(run, earned, rival_picks, rival, left, number)
+    season_bound.plan_is_true(run, season.margin, earned, rival_picks, rival, left, number)
   }
 }
 
@@ -91,12 +91,14 @@ internal fn lengthening_is_planning<S: Key + Copy + Owned, A: Equal + Copy + Own
   discount: F64,
   tolerance: F64,
   closing_value: pure fn(S) -> F64,
+  tie_margin: F64,
 ) -> ProofOnly<Bool> fails BadSeasonSetting | BadClosingValue<S> {
   claim if succeeds { result }
 
-  var season = model.plan_season(short, discount, tolerance, closing_value).best_effort()
+  var season =
+    model.plan_season(short, discount, tolerance, closing_value, tie_margin).best_effort()
   _ = season.lengthen_to(long)
-  at_once = model.plan_season(long, discount, tolerance, closing_value).best_effort()
+  at_once = model.plan_season(long, discount, tolerance, closing_value, tie_margin).best_effort()
   proof seasons_agree(model, discount, closing_value, season, at_once)
   proof_only(identical(season, at_once))
 }
@@ -110,12 +112,12 @@ internal proof fn seasons_agree<S: Key + Copy + Owned, A: Equal + Copy + Owned>(
   b: Season<S, A>,
 ) {
   require a.is_for(model, discount, closing_value), b.is_for(model, discount, closing_value)
-  require a.steps() == b.steps()
+  require a.steps() == b.steps(), identical(a.margin, b.margin)
 
   claim identical(a.stages, b.stages) and identical(a.bound, b.bound)
 
   // They start from the same closing values, and each stage depends only on the one below it.
   prove every left in 0..a.stages.size { identical(a.stages[left], b.stages[left]) } by {
-    stages.plans_agree(a.stages, b.stages, model.table, a.discount, left)
+    stages.plans_agree(a.stages, b.stages, model.table, a.discount, a.margin, left)
   }
 }

@@ -5,6 +5,7 @@ pub type BadSeasonSetting =
   | bad_discount(F64)
   | bad_tolerance(F64)
   | too_few_steps(Size, Size)  // The steps that were asked for, and those that the season has.
+  | bad_tie_margin(F64)
 
 BadSeasonSetting is Shown {
   fn text(self) -> Text {
@@ -13,6 +14,7 @@ BadSeasonSetting is Shown {
       :bad_tolerance(tolerance) => "{BadSetting.bad_tolerance(tolerance)}"
       :too_few_steps(asked, planned) =>
         "the season's length is already {planned}, so it can't be lengthened to {asked}"
+      :bad_tie_margin(margin) => "{BadSetting.bad_tie_margin(margin)}"
     }
   }
 }
@@ -35,6 +37,7 @@ pub type Season<S: Key + Copy + Owned, A: Equal + Copy + Owned> {
   model: Model<S, A>,
   discount: SeasonDiscount,
   tolerance: F64,
+  margin: TieMargin,
   stages: List<Stage>,  // By the number of steps left.
 
   // From any state with any number of steps left, the policy's expected return is at most this far
@@ -42,7 +45,7 @@ pub type Season<S: Key + Copy + Owned, A: Equal + Copy + Owned> {
   // numbers overflowed.
   pub readonly bound: F64,
 }
-  claim stages.are_planned(@stages, @model.table, @discount)
+  claim stages.are_planned(@stages, @model.table, @discount, @margin)
   claim identical(@bound, @stages[@stages.size - 1].bound)
 
 spec fn Season.is_for<S: Key + Copy + Owned, A: Equal + Copy + Owned, E>(
@@ -95,8 +98,10 @@ pub fn Season.policy(self, steps_left: Int) -> Map<S, A> {
   policy
 }
 
-// Works out what to do in each state with up to `steps` steps left, in one sweep for each step. Of
-// the actions that come out exactly equal, the one that was listed first is chosen.
+// Works out what to do in each state with up to `steps` steps left, in one sweep for each step.
+//
+// Each state takes the first listed action whose return is at most `tie_margin` below the best.
+// What that gives up in each step counts toward the bound.
 //
 // `closing_value` is what a state is worth when the steps run out, and with n steps left it counts
 // for discount^n of itself. It's called once for each state that isn't terminal.
@@ -106,25 +111,42 @@ pub fn Model.plan_season<S: Key + Copy + Owned, A: Equal + Copy + Owned, E>(
   discount: F64,
   tolerance: F64,
   closing_value: fn(S) -> F64 fails E = worth_nothing,
+  tie_margin: F64 = 0.0,
 ) -> Answer<Season<S, A>> fails BadSeasonSetting | BadClosingValue<S> | E {
   spec has_discount = 0.0 <= discount <= 1.0
   spec has_tolerance = 0.0 <= tolerance < F64.infinity()
+  spec has_margin = 0.0 <= tie_margin < F64.infinity()
 
   claim (fails :bad_discount(_)) == not has_discount
   claim (fails :bad_tolerance(_)) == (has_discount and not has_tolerance)
-  claim succeeds == (has_discount and has_tolerance and @can_close_with(closing_value))
+  claim (fails :bad_tie_margin(_)) == (has_discount and has_tolerance and not has_margin)
+  claim succeeds
+    == (has_discount and has_tolerance and has_margin and @can_close_with(closing_value))
   claim if succeeds {
     result.found().is_for(self, discount, closing_value)
       and result.found().steps() == steps
       and identical(result.found().tolerance, tolerance)
+      and identical(F64(result.found().margin), tie_margin)
       and result.is_decided_by(result.found().bound, tolerance)
   }
 
   claim terminates
 
   check_season_settings(discount, tolerance)
+  margin = checked_tie_margin(tie_margin) catch _ {
+    fail BadSeasonSetting.bad_tie_margin(tie_margin)
+  }
+
   closing = Stage.closing(@closing_values(closing_value))
-  var season = Season { model: self, discount, tolerance, stages: [closing], bound: closing.bound }
+  var season = Season {
+    model: self,
+    discount,
+    tolerance,
+    margin,
+    stages: [closing],
+    bound: closing.bound,
+  }
+
   ending = season.lengthen_to(steps)
   answer(ending, season)
 }
@@ -141,6 +163,7 @@ pub fn Season.lengthen_to(edit self, steps: Size) -> Ending fails BadSeasonSetti
   claim identical(@model, old @model)
     and identical(@discount, old @discount)
     and identical(@tolerance, old @tolerance)
+    and identical(@margin, old @margin)
     and identical(@stages[0], old @stages[0])
   claim if succeeds { Stage.planned_back.calls.size == steps - (old self).steps() }
   claim terminates
@@ -149,9 +172,9 @@ pub fn Season.lengthen_to(edit self, steps: Size) -> Ending fails BadSeasonSetti
   if steps < planned { fail :too_few_steps(steps, planned) }
   for left in planned..steps {
     invariant @stages.size == left + 1 and identical(@stages[0], old @stages[0])
-    invariant stages.are_planned(@stages, @model.table, @discount)
+    invariant stages.are_planned(@stages, @model.table, @discount, @margin)
 
-    @stages.push(@stages[left].planned_back(@model.table, @discount))
+    @stages.push(@stages[left].planned_back(@model.table, @discount, @margin))
   }
 
   @bound = @stages[steps].bound

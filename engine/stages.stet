@@ -1,16 +1,19 @@
 // Works a season out backward from its end, with one sweep for each step.
 //
-// In exact arithmetic that would give the true returns, so the bound is all rounding. A sweep adds
-// at most `noise` to the error in its values, and passes on `discount` of the error that it's
+// In exact arithmetic that would give the true returns, so all that's lost is rounding. A sweep
+// adds at most `noise` to the error in its values, and passes on `discount` of the error that it's
 // given. The policy may earn that much less than a value, and the best policy that much more, so
 //
 //     gap = discount * the last gap + 2 * noise
 //
 // is the most by which it can fall short. The season's bound is the greatest of those gaps.
 //
+// With a tie margin, the values are still the best returns. A pick's may be up to the sweep's
+// sacrifice lower, so that's added to the gap.
+//
 // proofs/season_bound.stet proves this, and follows the float operations one by one.
 import ./bounds
-import ./table { Table }
+import ./table { Table, TieMargin }
 
 pub type SeasonDiscount = F64 where 0.0 <= it <= 1.0
 
@@ -20,6 +23,7 @@ pub data Stage {
   picks: List<Size>,  // This is empty with no steps left.
   gap: F64,           // The bound for this stage alone.
   bound: F64,         // The bound for this stage, and all of those with fewer steps left.
+  sacrifice: ProofOnly<F64> = proof_only(0.0),
 }
 
 // The stage with no steps left. Its values are given, so they have no error.
@@ -27,16 +31,23 @@ pub fn Stage.closing(take values: List<F64>) -> Stage {
   Stage { values, picks: [], gap: 0.0, bound: 0.0 }
 }
 
-// The stage with one more step left, in which each state takes its best choice.
-pub fn Stage.planned_back(self, table: Table, discount: SeasonDiscount) -> Stage {
+// The stage with one more step left, in which each state takes the first choice that ties with its
+// best.
+pub fn Stage.planned_back(
+  self,
+  table: Table,
+  discount: SeasonDiscount,
+  margin: TieMargin,
+) -> Stage {
   require @values.size == table.state_count()
 
   claim result.is_back_from(self, table, discount)
-  claim table.is_swept(discount, 0.0, @values, result.values, result.picks)
+  claim table.is_swept(discount, margin, @values, result.values, result.picks)
+  claim result.sacrifice <= margin
 
   var values = List.filled(@values.size, 0.0), picks = List<Size>.filled(@values.size, 0)
-  _ = table.sweep(discount, 0.0, @values, edit values, edit picks)
-  @back_to(values, picks, table, discount)
+  sacrifice = table.sweep(discount, margin, @values, edit values, edit picks)
+  @back_to(values, picks, sacrifice, table, discount)
 }
 
 // The stage with one more step left, in which each state takes the choice that it's given.
@@ -52,19 +63,20 @@ pub fn Stage.followed_back(
   claim if table.offers(picks) { result.is_back_from(self, table, discount) }
 
   values = table.follow(discount, @values, picks)
-  @back_to(values, picks, table, discount)
+  @back_to(values, picks, 0.0, table, discount)
 }
 
 fn Stage.back_to(
   self,
   take values: List<F64>,
   take picks: List<Size>,
+  sacrifice: F64,
   table: Table,
   discount: SeasonDiscount,
 ) -> Stage {
   noise = bounds.rounding_allowance(bounds.extremes_of(@values, values), table.widest_choice)
-  gap = widened(@gap, discount, noise)
-  Stage { values, picks, gap, bound: max(@bound, gap) }
+  gap = widened(@gap, discount, bounds.with_sacrifice(noise, sacrifice))
+  Stage { values, picks, gap, bound: max(@bound, gap), sacrifice: proof_only(sacrifice) }
 }
 
 // The last factor makes up for the roundings here. An overflow can leave a NaN, which is no bound.
@@ -78,8 +90,9 @@ pub fn widened(gap: F64, discount: SeasonDiscount, noise: F64) -> F64 {
 
 // This has one more step left than `last`, in which each state takes its pick.
 pub spec fn Stage.is_back_from(self, last: Stage, table: Table, discount: SeasonDiscount) -> Bool {
-  table.is_followed(discount, last.values, @values, @picks, 0.0)
-    and identical(@gap, widened(last.gap, discount, @noise(last, table)))
+  table.is_followed(discount, last.values, @values, @picks, @sacrifice)
+    and @sacrifice >= 0.0
+    and identical(@gap, widened(last.gap, discount, @allowance(last, table)))
     and identical(@bound, max(last.bound, @gap))
 }
 
@@ -87,6 +100,12 @@ pub spec fn Stage.noise(self, last: Stage, table: Table) -> F64 {
   require @values.size == last.values.size
 
   bounds.rounding_allowance(bounds.extremes_of(last.values, @values), table.widest_choice)
+}
+
+pub spec fn Stage.allowance(self, last: Stage, table: Table) -> F64 {
+  require @values.size == last.values.size
+
+  bounds.with_sacrifice(@noise(last, table), @sacrifice)
 }
 
 // There's a finite value for each state, and a terminal state's is 0.
@@ -107,13 +126,18 @@ pub spec fn are_linked(stages: [Stage], table: Table, discount: SeasonDiscount) 
     }
 }
 
-// Each stage's picks are also the best, and depend on nothing but the stage below it.
-pub spec fn are_planned(stages: [Stage], table: Table, discount: SeasonDiscount) -> Bool {
+// Each stage's picks also tie with the best, and depend on nothing but the stage below it.
+pub spec fn are_planned(
+  stages: [Stage],
+  table: Table,
+  discount: SeasonDiscount,
+  margin: TieMargin,
+) -> Bool {
   are_linked(stages, table, discount) and every left in 1..stages.size {
-    identical(stages[left], stages[left - 1].planned_back(table, discount))
+    identical(stages[left], stages[left - 1].planned_back(table, discount, margin))
       and table.is_swept(
         discount,
-        0.0,
+        margin,
         stages[left - 1].values,
         stages[left].values,
         stages[left].picks,
@@ -127,15 +151,16 @@ pub proof fn plans_agree(
   b: [Stage],
   table: Table,
   discount: SeasonDiscount,
+  margin: TieMargin,
   left: Int,
 ) {
-  require are_planned(a, table, discount), are_planned(b, table, discount)
+  require are_planned(a, table, discount, margin), are_planned(b, table, discount, margin)
   require identical(a[0].values, b[0].values), 0 <= left < min(a.size, b.size)
   decreases left
 
   claim identical(a[left], b[left])
 
-  if left > 0 { plans_agree(a, b, table, discount, left - 1) }
+  if left > 0 { plans_agree(a, b, table, discount, margin, left - 1) }
 }
 
 // This holds even after an overflow.

@@ -2,7 +2,7 @@
 // half of its stage's gap of what the policy earns, and at most that far below any rival's return.
 import ../engine/bounds
 import ../engine/stages { SeasonDiscount, Stage }
-import ../engine/table { Table }
+import ../engine/table { Table, TieMargin }
 import ./bound_rounding { is_ample }
 import ./exact_worlds { World, cancel }
 import ./floats { Scale, precision, size }
@@ -45,15 +45,25 @@ pub spec fn Run.is_valid(self) -> Bool {
     and stages.are_linked(@stages, @table, @discount)
 }
 
+// With this many steps left, each value is its state's best return.
+spec fn Run.is_best(self, left: Int) -> Bool {
+  require @is_valid(), 0 < left < @stages.size
+
+  every state, value in @stages[left].values {
+    @table.is_best(state, @discount, @stages[left - 1].values, value)
+  }
+}
+
 pub proof fn plan_is_true(
   run: Run,
+  margin: TieMargin,
   earned: [List<Int>],
   rival_picks: [List<Size>],
   rival: [List<Int>],
   left: Int,
   state: Int,
 ) {
-  require run.is_valid(), stages.are_planned(run.stages, run.table, run.discount)
+  require run.is_valid(), stages.are_planned(run.stages, run.table, run.discount, margin)
 
   spec bound = run.stages[run.stages.size - 1].bound
 
@@ -117,13 +127,14 @@ spec fn is_near(scale: Scale, stage: Stage, expected: [Int], sign: Int) -> Bool 
     }
 }
 
-// The stages' own picks stay near on both sides. If those are the best, no others get far above.
+// The stages' own picks stay near on both sides. If their values are the best, no others get far
+// above.
 proof fn stays_near(run: Run, picks: [List<Size>], expected: [List<Int>], sign: Int, left: Int) {
   require run.is_valid(), earns(run.scale, run.world, run.stages[0].values, picks, expected)
   require 0 <= left < min(run.stages.size, picks.size), run.stages[left].gap.is_finite()
   require sign == 1 or sign == -1
   require picks == picks_of(run.stages)
-    or (sign == 1 and stages.are_planned(run.stages, run.table, run.discount))
+    or (sign == 1 and every n in 1..run.stages.size { run.is_best(n) })
   decreases left
 
   claim is_near(run.scale, run.stages[left], expected[left], sign)
@@ -158,8 +169,7 @@ proof fn state_stays_near(
 
   require run.world.earns_before(picks, later, expected), sign == 1 or sign == -1
   require stage.gap.is_finite(), is_near(scale, last, later, sign)
-  require picks == stage.picks
-    or (sign == 1 and run.table.is_swept(run.discount, 0.0, last.values, stage.values, stage.picks))
+  require picks == stage.picks or (sign == 1 and run.is_best(left))
 
   claim 2 * sign * (expected[state] - scale.exact(stage.values[state])) <= scale.exact(stage.gap)
 

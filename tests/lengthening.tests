@@ -1,7 +1,7 @@
 // A lengthened season is the one that was planned at that length, to the last bit.
 import planning { Model, Outcome, Season }
 import random
-import ./random_worlds { Rewards, random_season }
+import ./random_worlds { Rewards, random_margin, random_season }
 import ./reference { World }
 import ./worlds { Machine, readme_machine, slot_machine }
 
@@ -21,12 +21,14 @@ test "lengthening a season changes nothing" (seed: u32, rewards: Rewards, growth
   var rng = random.new(seed)
   (world, closing) = random_season(edit rng, rewards)
   model = world.model()
-  var season =
-    model.plan_season(rng.below(3), world.discount, 1e-12, state => closing[state]).best_effort()
+  margin = [0.0, random_margin(edit rng, rewards)][each(0, 1)]
+  var season = model
+    .plan_season(rng.below(3), world.discount, 1e-12, state => closing[state], margin)
+    .best_effort()
   for more in growth {
     steps = season.steps() + more % 16
     ending = season.lengthen_to(steps)
-    at_once = model.plan_season(steps, world.discount, 1e-12, state => closing[state])
+    at_once = model.plan_season(steps, world.discount, 1e-12, state => closing[state], margin)
     expect (ending == :solved) == (at_once is :solved(_))
     expect described(season, world) == described(at_once.best_effort(), world)
   }

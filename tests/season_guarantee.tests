@@ -2,11 +2,12 @@
 import planning { Outcome }
 import random
 import ./fractions { exactly }
-import ./random_worlds { Rewards, random_season, random_world }
+import ./random_worlds { Rewards, random_margin, random_season, random_world }
 import ./reference { World }
 
-fn expect_true_season(world: World, closing: [F64], steps: Size) {
-  answer = world.model().plan_season(steps, world.discount, 1e-9, state => closing[state])
+fn expect_true_season(world: World, closing: [F64], steps: Size, tie_margin: F64 = 0.0) {
+  answer =
+    world.model().plan_season(steps, world.discount, 1e-9, state => closing[state], tie_margin)
   season = answer.best_effort()
   expect if season.bound <= 1e-9 { answer is :solved(_) } else { answer is :out_of_precision(_) }
   for left in 1..=steps {
@@ -40,6 +41,14 @@ test "a season's bound is true with any number of steps left" (seed: u32, reward
   var rng = random.new(seed)
   (world, closing) = random_season(edit rng, rewards)
   expect_true_season(world, closing, rng.below(7))
+}
+
+test "a season's bound is true whatever a tie margin gives up" (seed: u32, rewards: Rewards) {
+  set_time_limit(120s)
+  var rng = random.new(seed)
+  (world, closing) = random_season(edit rng, rewards)
+  steps = rng.below(7)
+  expect_true_season(world, closing, steps, random_margin(edit rng, rewards))
 }
 
 test "a season's bound is true with every kind of reward" {

@@ -1,8 +1,8 @@
 // A tie margin prefers the action that's listed first. The files about bounds, resuming and
 // lengthening try margins in generated worlds too.
-import planning { Model, Outcome, Plan, Solver }
+import planning { Model, Outcome, Plan, Season, Solver }
 import ./reference { World }
-import ./worlds { slot_machine }
+import ./worlds { Machine, readme_machine, slot_machine }
 
 // In state s, action a pays moves[s][a].0 and leads to moves[s][a].1.
 fn certain(moves: [List<(F64, Int)>]) -> Model<Int, Int> {
@@ -38,20 +38,34 @@ fn plan_of(model: Model<Int, Int>, tie_margin: F64) -> Plan<Int, Int> {
   answer.best_effort()
 }
 
+fn season_of(model: Model<Int, Int>, steps: Size, tie_margin: F64) -> Season<Int, Int> {
+  answer = model.plan_season(steps, 0.9, 0.001, tie_margin: tie_margin)
+  expect answer is :solved(_)
+  answer.best_effort()
+}
+
 test "a margin keeps rounding from overruling the first action" {
   expect pricing().solve(0.9, 0.001) is :solved(plan) and plan.action(0) == change
   expect plan_of(pricing(), each(0.0, -0.0)).action(0) == change
   expect plan_of(pricing(), 1e-9).action(0) == keep
+
+  expect pricing().plan_season(1, 0.9, 0.001) is :solved(season) and season.action(0, 1) == change
+  for left in 1..=5 { expect season_of(pricing(), 5, 1e-9).action(0, left) == keep }
 }
 
 test "a margin is measured from the best action, so near ties don't chain" {
   (margin, rung) = each(rungs)
   expect plan_of(ladder(), margin).action(0) == rung
+  expect season_of(ladder(), 1, margin).action(0, 1) == rung
 }
 
 test "a margin compares returns, and not just rewards" {
   expect plan_of(orchard(), 1e-7).action(green) == wait
   expect plan_of(orchard(), 1e-6).action(green) == harvest
+
+  expect season_of(orchard(), 2, 1e-7).action(green, 2) == wait
+  expect season_of(orchard(), 2, 1e-6).action(green, 2) == harvest
+  expect season_of(orchard(), 2, each(1e-7, 1e-6)).action(green, 1) == harvest
 }
 
 test "a solver keeps its margin when it's resumed" {
@@ -83,6 +97,44 @@ test "a wide margin costs nothing if it only ties actions in the early sweeps" {
   expect plan.action(0) == 1 and plan.bound == plain.bound and plan.value(0) == plain.value(0)
 }
 
+fn resale(machine: Machine) -> F64 {
+  if machine == :working { 16.9999995 } else { 0.0 }
+}
+
+test "a season's margin holds with each number of steps left, and when it's lengthened" {
+  model = readme_machine()
+  :solved(plain) = model.plan_season(4, 1.0, 0.001, resale) else panic("it isn't solved")
+  :solved(at_once) = model.plan_season(4, 1.0, 0.001, resale, 1e-6) else panic("it isn't solved")
+  var grown = model.plan_season(0, 1.0, 0.001, resale, 1e-6).best_effort()
+  expect grown.lengthen_to(1) == :solved
+  expect grown.lengthen_to(4) == :solved
+  expect grown.bound == at_once.bound
+  for left in 1..=4 {
+    expect plain.action(:worn, left) == if left == 1 { :sell } else { :repair }
+    expect at_once.action(:worn, left) == :repair
+    expect plain.action(:working, left) == :run and at_once.action(:working, left) == :run
+    expect grown.policy(left) == at_once.policy(left)
+    for machine in Machine.all {
+      expect grown.value(machine, left) == at_once.value(machine, left)
+    }
+  }
+}
+
+test "a season's bound adds up what its margin gives up in each step" {
+  var season = slot_machine([1.0, 1.01]).plan_season(0, 1.0, 0.055, tie_margin: 0.02).best_effort()
+  expect season.lengthen_to(5) == :solved
+  expect season.lengthen_to(6) == :out_of_precision
+  expect season.action(0, 6) == 0 and 0.06 <= season.bound < 0.060001
+}
+
+test "near ties don't chain from one step to the next" {
+  // State 1 gives up 0.75. If that lowered its worth, state 0 would give up 1.5 in all.
+  model = certain([[(7.5, 2), (0.0, 1)], [(9.25, 2), (10.0, 2)], []])
+  policy = Map.of_pairs([(0, 1), (1, 0)])
+  expect model.solve(0.9, 0.0, tie_margin: 1.0).best_effort().policy() == policy
+  expect model.plan_season(2, 0.9, 0.0, tie_margin: 1.0).best_effort().policy(2) == policy
+}
+
 const bad_margins = [-1e-9, F64.nan(), F64.infinity(), -F64.infinity()]
 
 test "a margin has to be finite, and can't be negative" {
@@ -94,8 +146,18 @@ test "a margin has to be finite, and can't be negative" {
   }
 }
 
+test "a season refuses a bad margin even for no steps, and before its closing values" {
+  margin = each(bad_margins)
+  expect pricing().plan_season(each(0, 2), 0.9, 0.001, tie_margin: margin) fails :bad_tie_margin(_)
+  _ = pricing().plan_season(0, 0.9, 0.001, _ => F64.nan(), margin) catch problem {
+    expect "{problem}" == "the tie margin is {margin}, but must be finite and at least 0"
+  }
+}
+
 test "a bad discount or tolerance is reported before a bad margin" {
   expect pricing().solve(2.0, each(0.001, -1.0), tie_margin: -1.0) fails :bad_discount(_)
   expect pricing().solve(0.9, -1.0, tie_margin: -1.0) fails :bad_tolerance(_)
   expect Solver.new(pricing(), 2.0, -1.0) fails :bad_discount(_)
+  expect pricing().plan_season(0, 2.0, 0.001, tie_margin: -1.0) fails :bad_discount(_)
+  expect pricing().plan_season(0, 0.9, -1.0, tie_margin: -1.0) fails :bad_tolerance(_)
 }
