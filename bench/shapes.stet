@@ -1,5 +1,5 @@
-// Times the package on worlds that are each large in a different way. Its one argument is how many
-// of the plentiful thing each world has.
+// Times the package on worlds that are each large in a different way. Its arguments are how many
+// of the plentiful thing each world has, and a tie margin, which may be left out.
 import planning { Model, Outcome }
 
 const discount = 0.99
@@ -36,7 +36,7 @@ fn Shape.results(self, state: Int, action: Int) -> List<Outcome<Int>> {
   })
 }
 
-fn Shape.time(self) {
+fn Shape.time(self, tie_margin: F64) {
   started = Clock.monotonic()
   model = Model<Int, Int>.explore(
     List.filled_by(@states, state => state),
@@ -46,7 +46,7 @@ fn Shape.time(self) {
   )
 
   built = Clock.monotonic()
-  plan = model.solve(discount, 0.0, sweeps).best_effort()
+  plan = model.solve(discount, 0.0, sweeps, tie_margin).best_effort()
   solved = Clock.monotonic()
   policy = plan.policy()
   evaluation = model.evaluate(state => policy.get(state), discount, 0.0, sweeps).best_effort()
@@ -64,6 +64,14 @@ fn main() -> u8 {
     return 2
   }
 
-  for shape in shapes(many) { shape.time() }
+  var tie_margin = 0.0
+  if Env.args().get(1) is some(given) {
+    tie_margin = given.to_float() else {
+      Log.line("the tie margin isn't a number")
+      return 2
+    }
+  }
+
+  for shape in shapes(many) { shape.time(tie_margin) }
   0
 }

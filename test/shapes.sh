@@ -4,9 +4,13 @@
 # of those would take many minutes at least, and so would run into the time limit.
 set -e
 stet build bench/shapes.stet -o tmp/shapes
-timeout 60 tmp/shapes 1000000 > tmp/shapes.txt
-cat tmp/shapes.txt
-grep -q '^many states: 2000000 transitions, 20 + 20 sweeps' tmp/shapes.txt
-grep -q '^many actions: 2000002 transitions, 20 + 20 sweeps' tmp/shapes.txt
-grep -q '^many outcomes: 2999998 transitions, 20 + 20 sweeps' tmp/shapes.txt
-grep -q '^many merged outcomes: 10 transitions, 20 + 20 sweeps' tmp/shapes.txt
+
+# With this margin, a sweep looks at every action again before it settles on the last.
+for margin in 0 0.5; do
+  timeout 60 tmp/shapes 1000000 $margin > tmp/shapes.txt
+  cat tmp/shapes.txt
+  grep -q '^many states: 2000000 transitions, 20 + 20 sweeps' tmp/shapes.txt
+  grep -q '^many actions: 2000002 transitions, 20 + 20 sweeps' tmp/shapes.txt
+  grep -q '^many outcomes: 2999998 transitions, 20 + 20 sweeps' tmp/shapes.txt
+  grep -q '^many merged outcomes: 10 transitions, 20 + 20 sweeps' tmp/shapes.txt
+done

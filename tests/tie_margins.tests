@@ -1,6 +1,9 @@
 // A tie margin prefers the action that's listed first. The files about bounds, resuming and
 // lengthening try margins in generated worlds too.
 import planning { Model, Outcome, Plan, Season, Solver }
+import random
+import ./fractions { Fraction, exactly }
+import ./random_worlds { Rewards, random_margin, random_season, random_world }
 import ./reference { World }
 import ./worlds { Machine, readme_machine, slot_machine }
 
@@ -133,6 +136,92 @@ test "near ties don't chain from one step to the next" {
   policy = Map.of_pairs([(0, 1), (1, 0)])
   expect model.solve(0.9, 0.0, tie_margin: 1.0).best_effort().policy() == policy
   expect model.plan_season(2, 0.9, 0.0, tie_margin: 1.0).best_effort().policy(2) == policy
+}
+
+// The grid of bench/main.stet, 20 by 20. Headings 0 and 1 both lead toward the goal.
+fn slippery_grid() -> Model<(Int, Int), Int> {
+  Model<(Int, Int), Int>.new(
+    List.filled_by(400, at => (at / 20, at % 20)),
+    cell => if cell == (19, 19) { [] } else { [0, 1, 2, 3] },
+    (cell, heading) => [(0, 0.8), (1, 0.1), (3, 0.1)].map(((turn, probability)) => {
+      (dx, dy) = [(0, 1), (1, 0), (0, -1), (-1, 0)][(heading + turn) % 4]
+      next = ((cell.0 + dx).clamp(0, 19), (cell.1 + dy).clamp(0, 19))
+      Outcome { probability, next, reward: -1.0 }
+    }),
+  )
+}
+
+fn changes_in_corner(tie_margin: F64) -> Int {
+  season = slippery_grid().plan_season(60, 0.95, 0.001, tie_margin: tie_margin).best_effort()
+  actions = List.filled_by(60, at => season.action((0, 0), at + 1) else panic("there's no action"))
+  actions.chunks_by(action => action).size - 1
+}
+
+test "a margin steadies the action in the corner of a slippery grid" {
+  expect changes_in_corner(0.0) > 0 and changes_in_corner(1e-9) == 0
+}
+
+test "a margin of 0 gives the numbers that the package gave before it had margins" {
+  plan = readme_machine().solve(0.9, 0.001, tie_margin: 0.0).best_effort()
+  expect plan.sweeps == 105 and plan.bound == 0.000986751723752373
+  expect plan.value(:worn) == 60.203588256793694
+
+  season = readme_machine().plan_season(4, 0.9, 0.001, tie_margin: 0.0).best_effort()
+  expect season.bound == 4.2445713610561674e-13 and season.value(:worn, 4) == 19.066000000000003
+}
+
+// The rule for ties, in exact fractions, where the states that actions lead to are worth `later`.
+// The package's own returns may each be off by `error`.
+fn expect_first_tie(
+  world: World,
+  later: [Fraction],
+  policy: Map<Int, Int>,
+  margin: F64,
+  error: F64,
+) {
+  doubt = exactly(error).times(exactly(2.0))
+  for state, pick in policy {
+    worths = world.actions(state).map(action => world.worth(state, action, later))
+    expect not worths.any(worth => worth.minus(worths[pick]).is_above(exactly(margin).plus(doubt)))
+    for earlier in worths[..pick] {
+      expect worths.any(worth => worth.minus(earlier).is_above(exactly(margin).minus(doubt)))
+    }
+  }
+}
+
+test "a plan picks the first action within the margin" (seed: u32, rewards: Rewards) {
+  set_time_limit(120s)
+  var rng = random.new(seed)
+  world = random_world(edit rng, rewards)
+  margin = random_margin(edit rng, rewards)
+  plain = world.model().solve(world.discount, 0.0, 5000).best_effort()
+  plan = world.model().solve(world.discount, 0.0, 5000, margin).best_effort()
+  expect plan.sweeps == plain.sweeps
+  if plain.bound == F64.infinity() { return }
+
+  expect_first_tie(world, world.best_returns(), plan.policy(), margin, plain.bound)
+  expect plan.policy() != plain.policy() or plan.bound == plain.bound
+  for state in 0..world.outcomes.size { expect plan.value(state) == plain.value(state) }
+}
+
+test "a season picks the first action within the margin" (seed: u32, rewards: Rewards) {
+  set_time_limit(120s)
+  var rng = random.new(seed)
+  (world, closing) = random_season(edit rng, rewards)
+  margin = random_margin(edit rng, rewards)
+  model = world.model()
+  plain = model.plan_season(4, world.discount, 0.0, state => closing[state]).best_effort()
+  season = model.plan_season(4, world.discount, 0.0, state => closing[state], margin).best_effort()
+  if plain.bound == F64.infinity() { return }
+
+  best = world.season_returns(3, closing, (state, _) => world.actions(state))
+  for left in 1..=4 {
+    expect_first_tie(world, best[left - 1], season.policy(left), margin, plain.bound)
+    for state in 0..closing.size { expect season.value(state, left) == plain.value(state, left) }
+  }
+
+  expect [1, 2, 3, 4].any(left => season.policy(left) != plain.policy(left))
+    or season.bound == plain.bound
 }
 
 const bad_margins = [-1e-9, F64.nan(), F64.infinity(), -F64.infinity()]
