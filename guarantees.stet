@@ -16,6 +16,7 @@ internal proof fn solved_is_within_tolerance<S: Key + Copy + Owned, A: Equal + C
   discount: F64,
   tolerance: F64,
   max_sweeps: Size,
+  tie_margin: F64,
   plan: Plan<S, A>,
   scale: Scale,
   world: World,
@@ -24,7 +25,7 @@ internal proof fn solved_is_within_tolerance<S: Key + Copy + Owned, A: Equal + C
   rival: [Int],
   state: S,
 ) {
-  require model.solve(discount, tolerance, max_sweeps) returns :solved(found)
+  require model.solve(discount, tolerance, max_sweeps, tie_margin) returns :solved(found)
     and identical(found, plan)
   require model.stands_for(scale, world, discount)
   require world.earns(plan.picks, earned), world.earns(rival_picks, rival)
@@ -108,5 +109,21 @@ internal proof fn plan_picks_a_listed_action<S: Key + Copy + Owned, A: Equal + C
   claim match plan.action(state) {
     some(action) => is_among(action, model.actions_of(state))
     none => model.actions_of(state).is_empty()
+  }
+}
+
+// `solve` never passes over an earlier action that's within the tie margin of the best, and never
+// picks one that isn't. The returns are those of its last sweep.
+internal proof fn solve_picks_the_first_tie<S: Key + Copy + Owned, A: Equal + Copy + Owned>(
+  model: Model<S, A>,
+  discount: F64,
+  tolerance: F64,
+  max_sweeps: Size,
+  tie_margin: F64,
+) {
+  claim if model.solve(discount, tolerance, max_sweeps, tie_margin) returns given {
+    spec plan = given.found()
+
+    plan.sweeps == 0 or plan.run.has_picked(model.table, discount, tie_margin, plan.picks)
   }
 }

@@ -82,6 +82,22 @@ internal proof fn season_evaluation_is_true<S: Key + Copy + Owned, A: Equal + Co
   }
 }
 
+// With any number of steps left, a season never passes over an earlier action that's within its tie
+// margin of the best, and never picks one that isn't.
+internal proof fn season_picks_the_first_tie<S: Key + Copy + Owned, A: Equal + Copy + Owned>(
+  season: Season<S, A>,
+  left: Size,
+) {
+  require 1 <= left <= season.steps()
+
+  spec stage = season.stages[left]
+  spec later = season.stages[left - 1].values
+
+  claim season.model.table.is_swept(
+    season.discount, season.margin, later, stage.values, stage.picks,
+  )
+}
+
 // A lengthened season is, in every part, the one that would have been planned at that length. A
 // claim can't make a call that edits, so this is a function. Nothing calls it.
 internal fn lengthening_is_planning<S: Key + Copy + Owned, A: Equal + Copy + Owned>(

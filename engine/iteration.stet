@@ -163,6 +163,18 @@ pub spec fn Iteration.has_estimates(self, estimates: [F64]) -> Bool {
   }
 }
 
+// Each pick is the first within `margin` of the best, by the values that the latest sweep was
+// given.
+pub spec fn Iteration.has_picked(
+  self,
+  table: Table,
+  discount: F64,
+  margin: F64,
+  picks: [Size],
+) -> Bool {
+  table.is_swept(discount, margin, @values, @returns, picks)
+}
+
 // A finite bound is true of the run's picks and estimates, however many sweeps it has taken.
 pub proof fn bound_is_true(
   run: Iteration,
@@ -185,7 +197,7 @@ pub proof fn bound_is_true(
     world,
     table: run.table.value,
     discount: run.discount,
-    margin: run.margin,
+    tie_margin: run.margin,
     values: run.values,
     bests: run.returns,
     picks: run.picks,

@@ -59,7 +59,7 @@ pub fn Stage.followed_back(
 ) -> Stage {
   require @values.size == table.state_count(), picks.size == @values.size
 
-  claim result.picks == picks
+  claim result.picks == picks and result.sacrifice == 0.0
   claim if table.offers(picks) { result.is_back_from(self, table, discount) }
 
   values = table.follow(discount, @values, picks)

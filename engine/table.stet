@@ -136,6 +136,9 @@ pub fn Table.sweep(
   claim @is_swept(discount, margin, values, returns[..], picks)
   claim @is_followed(discount, values, returns[..], picks, result)
   claim 0.0 <= result <= margin
+  claim result == 0.0 or any state in 0..@state_count() {
+    @gives_up(state, discount, values, returns[state], picks[state], result)
+  }
 
   // The margin changes no return, and a margin of 0 changes no pick.
   claim every state in 0..@state_count() {
@@ -145,6 +148,17 @@ pub fn Table.sweep(
 
   var sacrifice = 0.0
   for state in 0..@state_count() {
+    invariant 0.0 <= sacrifice <= margin
+    invariant every done in 0..state {
+      @is_first_tie(done, discount, margin, values, returns[done], picks[done])
+        and (@choice_count(done) == 0
+          or is_within(@return_of(done, picks[done], discount, values), returns[done], sacrifice))
+    }
+
+    invariant sacrifice == 0.0 or any done in 0..state {
+      @gives_up(done, discount, values, returns[done], picks[done], sacrifice)
+    }
+
     (best, winner) = @best_choice(state, discount, values)
     (pick, shortfall) = @first_tie(state, discount, margin, values, best, winner)
     (returns[state], picks[state]) = (best, pick)
@@ -171,21 +185,23 @@ pub fn Table.follow(self, discount: F64, values: [F64], picks: [Size]) -> List<F
 inline fn Table.best_choice(self, state: Size, discount: F64, values: [F64]) -> (F64, Size) {
   require state < @state_count()
 
-  spec start = @choice_starts[state]
-
   claim if values.size == @state_count() { @is_best(state, discount, values, result.0) }
   claim if @choice_count(state) == 0 { result.1 == 0 }
   claim if @choice_count(state) > 0 {
     result.1 < @choice_count(state)
-      and identical(result.0, @choice_return(start + result.1, discount, values))
+      and identical(result.0, @return_of(state, result.1, discount, values))
   }
 
   claim every position in 0..@choice_count(state) {
-    not @choice_return(start + position, discount, values) > result.0
+    not @return_of(state, position, discount, values) > result.0
   }
 
+  claim every position in 0..result.1 { @return_of(state, position, discount, values) != result.0 }
+
   claim every position in 0..result.1 {
-    @choice_return(start + position, discount, values) != result.0
+    not result.0 - @return_of(state, position, discount, values) <= 0.0
+  } by {
+    shortfall_is_positive(@return_of(state, position, discount, values), result.0)
   }
 
   first = @choice_starts[state]
@@ -214,12 +230,27 @@ inline fn Table.first_tie(
   best: F64,
   winner: Size,
 ) -> (Size, F64) {
+  proved require state < @state_count(), @is_first_tie(state, discount, 0.0, values, best, winner)
+
+  claim @is_first_tie(state, discount, margin, values, best, result.0)
+  claim 0.0 <= result.1 <= margin
+  claim if result.1 == 0.0 {
+    result.0 == winner
+  } else {
+    @gives_up(state, discount, values, best, result.0, result.1)
+  }
+
   // The winner is already the first of those that are exactly equal.
   if margin == 0.0 { return (winner, 0.0) }
 
   for position in 0..winner {
+    invariant every earlier in 0..position {
+      not best - @return_of(state, earlier, discount, values) <= margin
+    }
+
     // Nearby floats subtract exactly, where `best - margin` could round to a wider margin.
     shortfall = best - @choice_return(@choice_starts[state] + position, discount, values)
+    prove identical(shortfall, best - @return_of(state, position, discount, values))
     if shortfall <= margin { return (position, shortfall) }
   }
 

@@ -86,7 +86,14 @@ pub spec fn Table.is_best(self, state: Int, discount: F64, values: [F64], best: 
 
 // A return is the best one, or is at most `distance` below it.
 pub spec fn is_within(found: F64, best: F64, distance: F64) -> Bool {
+  claim if result { not found > best }
+
   identical(found, best) or 0.0 < best - found <= distance
+}
+
+// Floats that differ never subtract to 0, however close they are.
+proof fn shortfall_is_positive(found: F64, best: F64) {
+  claim found > best or found == best or not best - found <= 0.0
 }
 
 // The choice at `pick` is within the margin of `best`, and none before it is.
@@ -108,6 +115,22 @@ pub spec fn Table.is_first_tie(
       @return_of(state, position, discount, values) != best
         and not best - @return_of(state, position, discount, values) <= margin
     }
+}
+
+// The choice at `pick` is exactly this far below `best`.
+pub spec fn Table.gives_up(
+  self,
+  state: Int,
+  discount: F64,
+  values: [F64],
+  best: F64,
+  pick: Int,
+  shortfall: F64,
+) -> Bool {
+  require 0 <= state < @state_count()
+
+  0 <= pick < @choice_count(state)
+    and identical(best - @return_of(state, pick, discount, values), shortfall)
 }
 
 pub spec fn Table.is_swept(

@@ -12,6 +12,7 @@ pub proof fn nothing_overflowed(sweep: Extremes, discount: Discount, width: Size
 
   claim sweep.are_finite() and sweep.least_change.is_finite() and sweep.greatest_change.is_finite()
   claim accuracy.noise.is_finite() and accuracy.spread.is_finite()
+  claim bounds.with_sacrifice(accuracy.noise, sacrifice).is_finite()
   claim accuracy.correction.is_finite()
     and (sweep.largest_return + accuracy.correction.abs()).is_finite()
 }
@@ -108,6 +109,68 @@ proof fn unscaled(n: Int, most: Int, factor: Int) {
   claim size(n) <= most
 }
 
+// What a sacrifice adds to a bound in one step, which counts the allowance twice.
+pub spec fn cost_of(scale: Scale, noise: F64, sacrifice: F64) -> Int {
+  2 * (scale.exact(bounds.with_sacrifice(noise, sacrifice)) - scale.exact(noise))
+}
+
+// The cost is at least the sacrifice, and ten roundings of it.
+pub spec fn pays_for(scale: Scale, cost: Int, sacrifice: F64) -> Bool {
+  sacrifice.is_finite() and 0 <= (precision() + 10) * scale.exact(sacrifice) <= precision() * cost
+}
+
+pub proof fn sacrifice_is_paid_for(scale: Scale, noise: F64, sacrifice: F64) {
+  require scale.is_ieee(), bounds.with_sacrifice(noise, sacrifice).is_finite()
+  require sacrifice >= 0.0, 10 * scale.exact(noise) >= 9 * scale.tiny()
+
+  claim pays_for(scale, cost_of(scale, noise, sacrifice), sacrifice)
+
+  floats.constants(scale)
+  floats.order(scale, 0.0, sacrifice)
+  if sacrifice != 0.0 {
+    half = 0.5 * sacrifice
+    total = noise + half
+    prove identical(bounds.with_sacrifice(noise, sacrifice), total * (1.0 + 8.0 * F64.epsilon()))
+    prove total.is_finite() and half.is_finite()
+    halved(scale, sacrifice)
+    floats.sum(scale, noise, half)
+    padded(scale, total)
+  }
+}
+
+proof fn halved(scale: Scale, x: F64) {
+  require scale.is_ieee(), x.is_finite()
+
+  claim precision() * size(2 * scale.exact(0.5 * x) - scale.exact(x))
+    <= size(scale.exact(x)) + 2 * scale.tiny()
+
+  floats.constants(scale)
+  floats.product(scale, 0.5, x)
+  prove (0.5 * x).is_finite()
+  unscaled(
+    precision() * (2 * scale.exact(0.5 * x) - scale.exact(x)),
+    size(scale.exact(x)) + 2 * scale.tiny(),
+    scale.one(),
+  )
+}
+
+// The last factor of `with_sacrifice` adds sixteen roundings' worth, and its own takes back under
+// two.
+proof fn padded(scale: Scale, x: F64) {
+  spec factor = 1.0 + 8.0 * F64.epsilon()
+
+  require scale.is_ieee(), (x * factor).is_finite(), 10 * scale.exact(x) >= 8 * scale.tiny()
+
+  claim precision() * scale.exact(x * factor) >= (precision() + 14) * scale.exact(x)
+
+  floats.constants(scale)
+  floats.product(scale, x, factor)
+  prove precision() * scale.exact(factor) * scale.exact(x)
+    == (precision() + 16) * scale.one() * scale.exact(x)
+  mul_monotonic(8 * scale.tiny(), 10 * scale.exact(x), scale.one())
+  cancel((precision() + 14) * scale.exact(x), precision() * scale.exact(x * factor), scale.one())
+}
+
 // The bound is at least the width of MacQueen's interval, despite its own six roundings.
 pub proof fn bound_is_wide_enough(
   scale: Scale,
@@ -120,7 +183,8 @@ pub proof fn bound_is_wide_enough(
   spec one = scale.one()
   spec rate = scale.exact(discount)
   spec range = scale.exact(sweep.greatest_change) - scale.exact(sweep.least_change)
-  spec noise = scale.exact(accuracy.noise)
+  spec allowance = bounds.with_sacrifice(accuracy.noise, sacrifice)
+  spec noise = scale.exact(allowance)
 
   require scale.is_ieee(), accuracy.bound.is_finite(), range >= 0, 10 * noise >= 9 * scale.tiny()
 
@@ -132,14 +196,14 @@ pub proof fn bound_is_wide_enough(
   prove 0 <= rate < one
 
   span = sweep.greatest_change - sweep.least_change
-  total = accuracy.spread + 2.0 * accuracy.noise
+  total = accuracy.spread + 2.0 * allowance
   plain = total / (1.0 - discount)
   prove identical(accuracy.spread, discount * span)
   prove identical(accuracy.bound, plain * (1.0 + 4.0 * F64.epsilon()))
   prove plain.is_finite()
     and total.is_finite()
     and span.is_finite()
-    and (2.0 * accuracy.noise).is_finite()
+    and (2.0 * allowance).is_finite()
 
   // In each line below, the number of roundings so far is what's taken from `precision()`.
   exact = rate * range + 2 * noise * one
@@ -151,12 +215,12 @@ pub proof fn bound_is_wide_enough(
   prove precision() * scale.exact(accuracy.spread) * one
     >= (precision() - 2) * rate * range - scale.tiny() * one
 
-  floats.product(scale, 2.0, accuracy.noise)
+  floats.product(scale, 2.0, allowance)
   prove scale.exact(2.0) * noise == 2 * one * noise
-  prove precision() * scale.exact(2.0 * accuracy.noise) * one >= (precision() - 1) * 2 * noise * one
+  prove precision() * scale.exact(2.0 * allowance) * one >= (precision() - 1) * 2 * noise * one
 
-  floats.sum(scale, accuracy.spread, 2.0 * accuracy.noise)
-  parts = scale.exact(accuracy.spread) + scale.exact(2.0 * accuracy.noise)
+  floats.sum(scale, accuracy.spread, 2.0 * allowance)
+  parts = scale.exact(accuracy.spread) + scale.exact(2.0 * allowance)
   cancel(3 * scale.tiny(), 2 * parts, one)
   mul_monotonic((precision() - 1) * parts, precision() * scale.exact(total), one)
 
@@ -291,9 +355,8 @@ proof fn discounted_middle(
   both = least + greatest
   prove both.is_finite() and (0.5 * both).is_finite()
   floats.sum(scale, least, greatest)
-  floats.product(scale, 0.5, both)
+  halved(scale, both)
   middle = scale.exact(0.5 * both)
-  unscaled(precision() * (2 * middle - scale.exact(both)), size(scale.exact(both)) + 2 * tiny, one)
   scaled(10 * precision() * (2 * middle - ends), 41 * largest + 20 * tiny, rate, one)
 
   floats.product(scale, discount, 0.5 * both)

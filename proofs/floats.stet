@@ -139,4 +139,5 @@ pub proof fn constants(scale: Scale) {
     and scale.exact(8.0) == 8 * scale.one()
   claim precision() * scale.exact(F64.epsilon()) == 2 * scale.one()
   claim precision() * scale.exact(1.0 + 4.0 * F64.epsilon()) == (precision() + 8) * scale.one()
+  claim precision() * scale.exact(1.0 + 8.0 * F64.epsilon()) == (precision() + 16) * scale.one()
 }

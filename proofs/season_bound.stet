@@ -1,9 +1,10 @@
-// A season's bound is true, rounding included. By induction on the steps left, each value is within
-// half of its stage's gap of what the policy earns, and at most that far below any rival's return.
+// A season's bound is true, rounding included. By induction on the steps left, no policy
+// earns more than a certain lead above a value, and the season's own earns at most another below
+// it. Together, those two leads are within the stage's gap.
 import ../engine/bounds
 import ../engine/stages { SeasonDiscount, Stage }
-import ../engine/table { Table, TieMargin }
-import ./bound_rounding { is_ample }
+import ../engine/table { Table, TieMargin, is_within }
+import ./bound_rounding { is_ample, pays_for }
 import ./exact_worlds { World, cancel }
 import ./floats { Scale, precision, size }
 import ./sweep_rounding { are_values }
@@ -78,10 +79,12 @@ pub proof fn plan_is_true(
 
   value_is_true(run, earned, left, state)
   bound_covers(run, left, run.stages.size - 1)
+  leads_fit(run, left)
+  stays_near(run, picks_of(run.stages), earned, -1, left)
   stays_near(run, rival_picks, rival, 1, left)
 }
 
-// Whatever the stages' picks are, their values are within half of the bound of what they earn.
+// Whatever the stages' picks are, their values are within the bound of what they earn.
 pub proof fn value_is_true(run: Run, earned: [List<Int>], left: Int, state: Int) {
   require run.is_valid()
 
@@ -94,9 +97,10 @@ pub proof fn value_is_true(run: Run, earned: [List<Int>], left: Int, state: Int)
   spec value = run.stages[left].values[state]
 
   claim value.is_finite() and bound.is_finite()
-  claim 2 * size(run.scale.exact(value) - earned[left][state]) <= run.scale.exact(bound)
+  claim size(run.scale.exact(value) - earned[left][state]) <= run.scale.exact(bound)
 
   bound_covers(run, left, run.stages.size - 1)
+  leads_fit(run, left)
   stays_near(run, picks_of(run.stages), earned, 1, left)
   stays_near(run, picks_of(run.stages), earned, -1, left)
 }
@@ -117,14 +121,95 @@ proof fn bound_covers(run: Run, left: Int, top: Int) {
   }
 }
 
-// On the side that `sign` gives, no return is over half of the stage's gap from its value.
-spec fn is_near(scale: Scale, stage: Stage, expected: [Int], sign: Int) -> Bool {
-  expected.size == stage.values.size
-    and scale.exact(stage.gap) >= 0
-    and every state, value in stage.values {
-      value.is_finite()
-        and 2 * sign * (expected[state] - scale.exact(value)) <= scale.exact(stage.gap)
-    }
+spec fn Run.noise(self, left: Int) -> F64 {
+  require @is_valid(), 0 < left < @stages.size
+
+  @stages[left].noise(@stages[left - 1], @table)
+}
+
+spec fn Run.cost(self, left: Int) -> Int {
+  require @is_valid(), 0 < left < @stages.size
+
+  bound_rounding.cost_of(@scale, @noise(left), @stages[left].sacrifice)
+}
+
+// What one sweep adds to the lead on the side that `sign` gives. A sacrifice only lowers returns.
+spec fn Run.reach(self, left: Int, sign: Int) -> Int {
+  require @is_valid(), 0 < left < @stages.size
+
+  @scale.exact(@noise(left)) + if sign > 0 { 0 } else { @cost(left) }
+}
+
+// How far a return can be above its value, if `sign` is 1, or below it, if it's -1.
+spec fn Run.lead(self, left: Int, sign: Int) -> Int {
+  require @is_valid(), 0 <= left < @stages.size
+  decreases left
+
+  if left == 0 {
+    0
+  } else {
+    discounted(@world, @lead(left - 1, sign)) + @reach(left, sign)
+  }
+}
+
+// Rounding down loses nothing, since returns and values are whole.
+spec fn discounted(world: World, lead: Int) -> Int {
+  opaque
+
+  claim if world.one > 0 and world.discount >= 0 and lead >= 0 {
+    0 <= result and result * world.one <= world.discount * lead < (result + 1) * world.one
+  }
+
+  world.discount * lead / max(world.one, 1)
+}
+
+proof fn leads_fit(run: Run, left: Int) {
+  require run.is_valid(), 0 <= left < run.stages.size, run.stages[left].gap.is_finite()
+  decreases left
+
+  claim run.lead(left, 1) >= 0 and run.lead(left, -1) >= 0
+  claim run.lead(left, 1) + run.lead(left, -1) <= run.scale.exact(run.stages[left].gap)
+
+  floats.constants(run.scale)
+  if left > 0 {
+    (stage, last) = (run.stages[left], run.stages[left - 1])
+    allowance = stage.allowance(last, run.table)
+    has_room(run, left)
+    leads_fit(run, left - 1)
+    gap_is_wide_enough(run.scale, last.gap, run.discount, allowance)
+    leads_add_up(
+      run.world,
+      run.lead(left - 1, 1),
+      run.lead(left - 1, -1),
+      run.scale.exact(allowance),
+      run.scale.exact(last.gap),
+      run.scale.exact(stage.gap),
+    )
+  }
+}
+
+proof fn leads_add_up(
+  world: World,
+  above: Int,
+  below: Int,
+  allowance: Int,
+  last_gap: Int,
+  gap: Int,
+) {
+  require world.one > 0, world.discount >= 0, above >= 0, below >= 0, above + below <= last_gap
+  require world.discount * last_gap + 2 * allowance * world.one <= gap * world.one
+
+  claim discounted(world, above) + discounted(world, below) + 2 * allowance <= gap
+
+  mul_monotonic(above + below, last_gap, world.discount)
+  cancel(discounted(world, above) + discounted(world, below) + 2 * allowance, gap, world.one)
+}
+
+// On the side that `sign` gives, no return is over `lead` from its value.
+spec fn is_near(scale: Scale, stage: Stage, expected: [Int], sign: Int, lead: Int) -> Bool {
+  expected.size == stage.values.size and every state, value in stage.values {
+    value.is_finite() and sign * (expected[state] - scale.exact(value)) <= lead
+  }
 }
 
 // The stages' own picks stay near on both sides. If their values are the best, no others get far
@@ -137,15 +222,14 @@ proof fn stays_near(run: Run, picks: [List<Size>], expected: [List<Int>], sign: 
     or (sign == 1 and every n in 1..run.stages.size { run.is_best(n) })
   decreases left
 
-  claim is_near(run.scale, run.stages[left], expected[left], sign)
+  claim is_near(run.scale, run.stages[left], expected[left], sign, run.lead(left, sign))
 
   if left > 0 {
-    (stage, last) = (run.stages[left], run.stages[left - 1])
+    stage = run.stages[left]
     has_room(run, left)
     stays_near(run, picks, expected, sign, left - 1)
-    gap_is_wide_enough(run.scale, last.gap, run.discount, stage.noise(last, run.table))
     prove every state, value in stage.values {
-      2 * sign * (expected[left][state] - run.scale.exact(value)) <= run.scale.exact(stage.gap)
+      sign * (expected[left][state] - run.scale.exact(value)) <= run.lead(left, sign)
     } by {
       state_stays_near(run, picks[left], expected[left - 1], expected[left], sign, left, state)
     }
@@ -168,21 +252,30 @@ proof fn state_stays_near(
   spec last = run.stages[left - 1]
 
   require run.world.earns_before(picks, later, expected), sign == 1 or sign == -1
-  require stage.gap.is_finite(), is_near(scale, last, later, sign)
+  require stage.gap.is_finite(), is_near(scale, last, later, sign, run.lead(left - 1, sign))
   require picks == stage.picks or (sign == 1 and run.is_best(left))
 
-  claim 2 * sign * (expected[state] - scale.exact(stage.values[state])) <= scale.exact(stage.gap)
+  claim sign * (expected[state] - scale.exact(stage.values[state])) <= run.lead(left, sign)
 
   floats.constants(scale)
   has_room(run, left)
   noise = stage.noise(last, run.table)
-  gap_is_wide_enough(scale, last.gap, run.discount, noise)
+  leads_fit(run, left)
+  leads_fit(run, left - 1)
   if run.table.choice_count(state) == 0 {
     stages.terminal_is_zero(run.stages, run.table, run.discount, left, state)
     floats.order(scale, stage.values[state], 0.0)
   } else {
     action = run.world.actions[state][picks[state]]
     exact = exact_values(scale, last.values)
+    found = run.table.return_of(state, picks[state], run.discount, last.values)
+    if picks == stage.picks {
+      prove is_within(found, stage.values[state], stage.sacrifice)
+    } else {
+      prove run.table.is_best(state, run.discount, last.values, stage.values[state])
+    }
+
+    prove not found > stage.values[state]
     true_bound.choice_is_near(
       scale,
       run.world,
@@ -195,42 +288,43 @@ proof fn state_stays_near(
       run.table.widest_choice,
       scale.exact(noise),
       stage.values[state],
+      stage.sacrifice,
+      run.cost(left),
     )
 
-    lead = scale.exact(last.gap) / 2
+    lead = run.lead(left - 1, sign)
     exact_worlds.worth_lead(run.world, action, later, exact, sign, lead)
+    own = run.reach(left, sign)
+      - true_bound.slack(scale, bounds.extremes_of(last.values, stage.values))
+    value = scale.exact(stage.values[state])
+    prove identical(run.noise(left), noise)
+    prove sign * run.world.worth(action, exact)
+        <= (sign * value + own) * run.world.one * run.world.one by {
+      cases sign == 1
+    }
+
     errors_add_up(
       run.world,
       sign * expected[state],
       sign * run.world.worth(action, exact),
-      sign * scale.exact(stage.values[state]),
-      scale.exact(noise) - true_bound.slack(scale, bounds.extremes_of(last.values, stage.values)),
-      scale.exact(noise),
-      scale.exact(last.gap),
-      scale.exact(stage.gap),
+      sign * value,
+      own,
+      lead,
     )
   }
 }
 
-// The error that's passed on, and the sweep's own, come to at most half of the new gap.
-proof fn errors_add_up(
-  world: World,
-  expected: Int,
-  worth: Int,
-  value: Int,
-  margin: Int,
-  noise: Int,
-  last_gap: Int,
-  gap: Int,
-) {
+// A return's error is what's passed on to it, and the sweep's own.
+proof fn errors_add_up(world: World, expected: Int, worth: Int, value: Int, own: Int, lead: Int) {
   spec one = world.one
 
-  require one > 0, world.discount >= 0, last_gap >= 0, margin <= noise
-  require expected * one * one - worth <= world.discount * (last_gap / 2) * one
-  require worth <= (value + margin) * one * one
-  require world.discount * last_gap + 2 * noise * one <= gap * one
+  require one > 0, world.discount >= 0, lead >= 0
+  require expected * one * one - worth <= world.discount * lead * one
+  require worth <= (value + own) * one * one
 
-  claim 2 * (expected - value) <= gap
+  claim expected - value <= discounted(world, lead) + own
+
+  cancel((expected - value - own) * one, world.discount * lead, one)
 }
 
 // A finite gap means that nothing overflowed, and that the noise is ample for the sweep.
@@ -249,8 +343,10 @@ proof fn has_room(run: Run, left: Int) {
   claim is_ample(scale, scale.exact(noise), largest_return, largest_value, run.table.widest_choice)
   claim are_values(scale, last.values, exact_values(scale, last.values), largest_value)
   claim are_values(scale, stage.values, exact_values(scale, stage.values), largest_return)
+  claim pays_for(scale, run.cost(left), stage.sacrifice)
 
   bound_rounding.noise_is_ample(scale, extremes, run.table.widest_choice)
+  bound_rounding.sacrifice_is_paid_for(scale, noise, stage.sacrifice)
 
   // The extremes hold in exact terms too, on both sides of the sweep.
   none_is_larger(scale, last.values, extremes.largest_value)

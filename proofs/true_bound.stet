@@ -1,7 +1,7 @@
 // Puts the other proofs together: the bound that one sweep gives is true, rounding included.
 import ../engine/bounds { Accuracy, Discount, Extremes }
-import ../engine/table { Choice, Table }
-import ./bound_rounding { is_ample }
+import ../engine/table { Choice, Table, is_within }
+import ./bound_rounding { is_ample, pays_for }
 import ./exact_worlds { Action, World }
 import ./floats { Scale, precision, size }
 import ./sweep_rounding { are_values, stores }
@@ -35,7 +35,7 @@ pub spec data Sweep {
   world: World,
   table: Table,
   discount: Discount,
-  margin: F64,
+  tie_margin: F64,
   values: List<F64>,
   bests: List<F64>,
   picks: List<Size>,
@@ -50,7 +50,7 @@ pub spec fn Sweep.accuracy(self) -> Accuracy {
 pub spec fn Sweep.is_bounded(self) -> Bool {
   @scale.is_ieee()
     and is_stored(@scale, @world, @table, @discount)
-    and @table.is_swept(@discount, @margin, @values, @bests, @picks)
+    and @table.is_swept(@discount, @tie_margin, @values, @bests, @picks)
     and @table.is_followed(@discount, @values, @bests, @picks, @sacrifice)
     and @sacrifice >= 0.0
     and identical(@extremes, bounds.extremes_of(@values, @bests))
@@ -85,6 +85,8 @@ pub proof fn bound_is_true(
   bound_rounding.noise_is_ample(scale, extremes, width)
   floats.constants(scale)
   floats.order(scale, sweep.discount, 1.0)
+  mul_nonnegative(width, scale.exact(extremes.largest_value))
+  bound_rounding.sacrifice_is_paid_for(scale, accuracy.noise, sweep.sacrifice)
 
   // Each step of either policy is where `macqueen` needs it to be.
   prove every s in 0..sweep.values.size {
@@ -105,7 +107,17 @@ pub proof fn bound_is_true(
   values = sweep.exact_values()
   bests = sweep.bests.map(best => scale.exact(best))
   (least, greatest, noise) = (sweep.change(-1), sweep.change(1), sweep.noise())
-  exact_worlds.macqueen(world, sweep.picks, earned, values, bests, least, noise, -1, state)
+  exact_worlds.macqueen(
+    world,
+    sweep.picks,
+    earned,
+    values,
+    bests,
+    least,
+    sweep.reach(-1),
+    -1,
+    state,
+  )
   exact_worlds.macqueen(world, sweep.picks, earned, values, bests, greatest, noise, 1, state)
   exact_worlds.macqueen(world, rival_picks, rival, values, bests, greatest, noise, 1, state)
 
@@ -128,6 +140,7 @@ pub proof fn bound_is_true(
     least,
     greatest,
     noise,
+    sweep.cost(),
     bound,
     middle - bests[state],
     earned[state] - bests[state],
@@ -139,14 +152,25 @@ spec fn Sweep.exact_values(self) -> [Int] { @values.map(value => @scale.exact(va
 
 spec fn Sweep.noise(self) -> Int { @scale.exact(@accuracy().noise) }
 
+spec fn Sweep.cost(self) -> Int {
+  bound_rounding.cost_of(@scale, @accuracy().noise, @sacrifice)
+}
+
+// How far a pick's exact worth can be from the best return. A sacrifice only ever lowers it.
+spec fn Sweep.reach(self, sign: Int) -> Int {
+  if sign > 0 { @noise() } else { @noise() + @cost() }
+}
+
 spec fn Sweep.change(self, sign: Int) -> Int {
   @scale.exact(if sign > 0 { @extremes.greatest_change } else { @extremes.least_change })
 }
 
-// The noise is ample for values and returns of the size that the sweep has.
+// The noise is ample for values and returns of the size that the sweep has, and so is the cost for
+// its sacrifice.
 spec fn Sweep.has_room(self) -> Bool {
   largest = @scale.exact(@extremes.largest_value)
   are_values(@scale, @values, @exact_values(), largest)
+    and pays_for(@scale, @cost(), @sacrifice)
     and is_ample(
       @scale,
       @noise(),
@@ -156,15 +180,16 @@ spec fn Sweep.has_room(self) -> Bool {
     )
 }
 
-// On the side that `sign` gives, a choice's exact worth is within the noise of the state's best
+// On the side that `sign` gives, a choice's exact worth is within reach of the state's best
 // return, and of its value plus the extreme change.
 spec fn Sweep.is_near(self, state: Int, position: Int, sign: Int) -> Bool {
   require 0 <= state < @values.size, @bests.size == @values.size
 
   square = @world.one * @world.one
   step = @world.step(state, position, @exact_values())
-  sign * (step - @scale.exact(@bests[state]) * square) <= @noise() * square
-    and sign * (step - (@scale.exact(@values[state]) + @change(sign)) * square) <= @noise() * square
+  sign * (step - @scale.exact(@bests[state]) * square) <= @reach(sign) * square
+    and sign * (step - (@scale.exact(@values[state]) + @change(sign)) * square)
+      <= @reach(sign) * square
 }
 
 // The most that rounding adds to a state's change.
@@ -247,10 +272,11 @@ proof fn step_is_near(sweep: Sweep, state: Int, position: Int) {
     choosing(sweep, state, position)
   }
 
+  mul_nonnegative(sweep.cost(), square)
   step = world.step(state, position, sweep.exact_values())
   (value, best) = (scale.exact(sweep.values[state]), scale.exact(sweep.bests[state]))
   prove step <= (best + margin) * square
-  prove position != sweep.picks[state] or step >= (best - margin) * square
+  prove position != sweep.picks[state] or step >= (best - margin - sweep.cost()) * square
   mul_monotonic(margin, sweep.noise(), square)
   mul_monotonic(best + margin, value + sweep.change(1) + sweep.noise(), square)
   mul_monotonic(value + sweep.change(-1) - sweep.noise(), best - margin, square)
@@ -294,7 +320,8 @@ proof fn choosing(sweep: Sweep, state: Int, position: Int) {
   spec margin = sweep.noise() - slack(scale, sweep.extremes)
 
   claim world.worth(action, exact) <= (best + margin) * square
-  claim position != sweep.picks[state] or world.worth(action, exact) >= (best - margin) * square
+  claim position != sweep.picks[state]
+    or world.worth(action, exact) >= (best - margin - sweep.cost()) * square
 
   choice_is_near(
     scale,
@@ -308,12 +335,14 @@ proof fn choosing(sweep: Sweep, state: Int, position: Int) {
     sweep.table.widest_choice,
     sweep.noise(),
     sweep.bests[state],
+    sweep.sacrifice,
+    sweep.cost(),
   )
 }
 
 // This counts the roundings that the comment on `rounding_allowance` lists. `kept` is the return of
-// the state's pick. Another choice may have a huge penalty, and even a return that overflows
-// downward.
+// the state's pick, or at most `sacrifice` above it. Another choice may have a huge penalty, and
+// even a return that overflows downward.
 pub proof fn choice_is_near(
   scale: Scale,
   world: World,
@@ -326,6 +355,8 @@ pub proof fn choice_is_near(
   width: Int,
   noise: Int,
   kept: F64,
+  sacrifice: F64,
+  cost: Int,
 ) {
   spec largest = scale.exact(extremes.largest_value)
   spec largest_return = scale.exact(extremes.largest_return)
@@ -340,9 +371,11 @@ pub proof fn choice_is_near(
   require are_values(scale, values, exact, largest)
   require is_ample(scale, noise, largest_return, largest, width)
   require kept.is_finite(), size(best) <= largest_return, not computed > kept
+  require pays_for(scale, cost, sacrifice)
 
   claim world.worth(action, exact) <= (best + margin) * square
-  claim not identical(computed, kept) or world.worth(action, exact) >= (best - margin) * square
+  claim not is_within(computed, kept, sacrifice)
+    or world.worth(action, exact) >= (best - margin - cost) * square
 
   floats.constants(scale)
   sweep_rounding.discounted_future(scale, choice, action, discount, values, exact, largest, width)
@@ -361,7 +394,24 @@ pub proof fn choice_is_near(
   prove precision() * (margin - drift)
     >= 7 * largest_return + 6 * largest + precision() / 2 * scale.tiny()
   mul_monotonic(center + drift, best + margin, square)
-  if identical(computed, kept) { mul_monotonic(best - margin, center - drift, square) }
+  if is_within(computed, kept, sacrifice) {
+    shortfall_is_paid_for(scale, computed, kept, sacrifice, cost)
+    mul_monotonic(best - margin - cost, center - drift, square)
+  }
+}
+
+// The cost covers a pick's exact shortfall, and the roundings of a return that's that much larger.
+proof fn shortfall_is_paid_for(scale: Scale, found: F64, best: F64, sacrifice: F64, cost: Int) {
+  require scale.is_ieee(), best.is_finite()
+  require is_within(found, best, sacrifice), pays_for(scale, cost, sacrifice)
+
+  claim found.is_finite()
+  claim (precision() + 8) * (scale.exact(best) - scale.exact(found)) <= precision() * cost
+
+  if not identical(found, best) {
+    floats.difference(scale, best, found)
+    floats.order(scale, best - found, sacrifice)
+  }
 }
 
 // Two returns in MacQueen's interval are within its width of each other, and of its middle. The
@@ -371,6 +421,7 @@ proof fn within_interval(
   least: Int,
   greatest: Int,
   noise: Int,
+  cost: Int,
   bound: Int,
   middle: Int,
   earned: Int,
@@ -380,10 +431,12 @@ proof fn within_interval(
   spec discount = world.discount
   spec rest = one - discount
 
-  require 0 <= discount < one, least <= greatest, noise >= 0
-  require discount * least - noise * one <= earned * rest <= discount * greatest + noise * one
+  require 0 <= discount < one, least <= greatest, noise >= 0, cost >= 0
+  require discount * least - (noise + cost) * one
+    <= earned * rest
+    <= discount * greatest + noise * one
   require rival * rest <= discount * greatest + noise * one
-  require bound * rest >= discount * (greatest - least) + 2 * noise * one
+  require bound * rest >= discount * (greatest - least) + (2 * noise + cost) * one
   require size(2 * middle * rest - discount * (least + greatest)) <= 2 * noise * one
 
   claim rival - earned <= bound and size(middle - earned) <= bound and rival - middle <= bound
