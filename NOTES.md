@@ -30,7 +30,7 @@
 - An endless run's answer is its last sweep's, though an earlier one may have had a lower bound. Near the limit of precision, with no tie margin, the last has been seen to be 1.6 times the least.
 - There's one bound for all states, and an endless run stops once that can't improve. With a state that's worth -1e30, it says `:out_of_precision` after two sweeps, and its policy may be poor in states that never go there.
 - An endless run stalls, and stops, once rounding has kept it from halving its error in the time that should have quartered it. In about one in a thousand random worlds with fixed cycles, sweeping on would have taken over a third off the bound, and at most five sixths in those that were tried.
-- A Solver that ran out of precision can go on to a looser tolerance that rounding leaves room for. One that has stalled does no more sweeps.
+- A Solver that ran out of precision can go on to a looser tolerance that rounding and its tie margin leave room for. One that has stalled does no more sweeps.
 - If precision and sweeps run out together, the answer is `:out_of_precision`.
 - A sweep over values near 1e307 counts as an overflow, and gives an infinite bound. After an overflow, an answer's values may be infinite or NaN. With a budget of 0, a new run's policy is each state's first action.
 - A policy that's evaluated needs an offered action in every state that isn't terminal, even one that it never reaches. An evaluation can't be resumed.
