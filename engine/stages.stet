@@ -177,5 +177,10 @@ pub proof fn terminal_is_zero(
 
   claim stages[left].values[state] == 0.0
 
-  if left > 0 { terminal_is_zero(stages, table, discount, left - 1, state) }
+  if left > 0 {
+    terminal_is_zero(stages, table, discount, left - 1, state)
+
+    // A step only discounts what a terminal state was worth.
+    prove identical(stages[left].values[state], discount * stages[left - 1].values[state])
+  }
 }

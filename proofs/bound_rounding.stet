@@ -165,8 +165,6 @@ proof fn padded(scale: Scale, x: F64) {
 
   floats.constants(scale)
   floats.product(scale, x, factor)
-  prove precision() * scale.exact(factor) * scale.exact(x)
-    == (precision() + 16) * scale.one() * scale.exact(x)
   mul_monotonic(8 * scale.tiny(), 10 * scale.exact(x), scale.one())
   cancel((precision() + 14) * scale.exact(x), precision() * scale.exact(x * factor), scale.one())
 }
@@ -311,7 +309,6 @@ pub proof fn estimate_is_central(
   over_remainder(scale, shift, discount)
   correction = scale.exact(accuracy.correction)
   scaled(10 * scale.exact(shift), 11 * largest + 10 * tiny, one, one)
-  mul_nonnegative(largest, one)
   mul_nonnegative(tiny, one)
 
   floats.order(scale, best, accuracy.correction)

@@ -200,9 +200,6 @@ proof fn leads_add_up(
   require world.discount * last_gap + 2 * allowance * world.one <= gap * world.one
 
   claim discounted(world, above) + discounted(world, below) + 2 * allowance <= gap
-
-  mul_monotonic(above + below, last_gap, world.discount)
-  cancel(discounted(world, above) + discounted(world, below) + 2 * allowance, gap, world.one)
 }
 
 // On the side that `sign` gives, no return is over `lead` from its value.
@@ -299,9 +296,7 @@ proof fn state_stays_near(
     value = scale.exact(stage.values[state])
     prove identical(run.noise(left), noise)
     prove sign * run.world.worth(action, exact)
-        <= (sign * value + own) * run.world.one * run.world.one by {
-      cases sign == 1
-    }
+      <= (sign * value + own) * run.world.one * run.world.one
 
     errors_add_up(
       run.world,
@@ -323,8 +318,6 @@ proof fn errors_add_up(world: World, expected: Int, worth: Int, value: Int, own:
   require worth <= (value + own) * one * one
 
   claim expected - value <= discounted(world, lead) + own
-
-  cancel((expected - value - own) * one, world.discount * lead, one)
 }
 
 // A finite gap means that nothing overflowed, and that the noise is ample for the sweep.

@@ -263,7 +263,6 @@ proof fn step_is_near(sweep: Sweep, state: Int, position: Int) {
 
   floats.constants(scale)
   square = world.one * world.one
-  mul_nonnegative(world.one, world.one)
   margin = sweep.noise() - slack(scale, sweep.extremes)
   if sweep.table.choice_count(state) == 0 {
     mul_nonnegative(sweep.table.widest_choice, scale.exact(sweep.extremes.largest_value))
@@ -278,6 +277,8 @@ proof fn step_is_near(sweep: Sweep, state: Int, position: Int) {
   prove step <= (best + margin) * square
   prove position != sweep.picks[state] or step >= (best - margin - sweep.cost()) * square
   mul_monotonic(margin, sweep.noise(), square)
+
+  // The slack that was held back covers the rounding in the state's change.
   mul_monotonic(best + margin, value + sweep.change(1) + sweep.noise(), square)
   mul_monotonic(value + sweep.change(-1) - sweep.noise(), best - margin, square)
 }
