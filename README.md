@@ -130,19 +130,30 @@ In the proof, a policy has one fixed action for each state, and its return is th
 These are proved with neither condition:
 - **Lengthening.** A lengthened season has exactly the actions, values and bound of one that was planned at that length, and takes one sweep for each step that's added. Only a shorter length is refused, and that changes nothing.
 - **Actions.** A season's action is one of those that you listed for the state. It has none only in a terminal or unknown state, with 0 left, or outside the season. `season.policy` agrees with `season.action`.
-- **Ties.** With each number of steps left, a state's action has the best computed return or one within your margin of it, and no action that you listed earlier does.
 - **Endings.** An answer has the length that you asked for. It's `:solved` if its bound is within the tolerance, and otherwise `:out_of_precision`.
 - **Failing.** `plan_season` and `evaluate_season` fail exactly when a setting is out of range, one of your functions fails, or a state that isn't terminal has a closing value that isn't finite or gets no offered action from your policy.
 
 These are only tested: the precision that a season reaches, the words of its refusals, and how often your functions are asked. Its bound is also held to exact fractions in small generated worlds. Under a time limit, a script plans, lengthens and evaluates a million steps, and 250,000 states. Memory was measured by hand.
 
+### Ties
+**A state takes the first action that you listed whose computed return is within your margin of the best computed return.** With a margin of 0, that's the first of the best. This is proved with neither condition, of a plan once there has been a sweep, and of a season with each number of steps left. So is that a Solver and a lengthened season keep their margin.
+
+Computed returns aren't the true ones, so an earlier action that's truly within your margin can still be passed over:
+- **An endless run stops as soon as it meets your tolerance.** Its returns may then be off by about that much, so a smaller margin can miss a true tie. At a tolerance of 0.001 and a margin of 1e-6, a sale for 10 can beat an income that's listed first and is also worth 10.
+- **Rounding decides a gap that equals the margin.** If the actions pay 9.99 and 10, a margin of 0.01 ties them with some numbers of steps left, and not with others. Give a little more than the gap that you mean to ignore.
+
+It's proved that the bound counts enough for what a margin gives up. That it counts only what the actions did give up, and not the whole margin, is only tested.
+
 ### Also proved, of models and endless plans
 - **Building.** Each state of a model has just the actions that you listed for it, in your order. Every one of those has probabilities from 0 to 1 + 1e-9, whose sum is within 1e-9 of 1, and no outcome that can happen has a reward that isn't finite or leads outside the model. The sums are those of std's `ExactSum`, which is trusted to add. `Model.new` has exactly the states that you listed. `Model.explore` has exactly the states that can be reached from your starts, and at most `max_states` of them.
 - **Refusing.** A refusal for bad outcomes or an unknown state names a state and one of its actions that has such a fault. Otherwise `Model.new` only refuses a list of over 2^32 states, and `Model.explore` only refuses if valid actions reach more states than that or than `max_states`.
 - **Actions.** A plan's action is one of those that you listed for the state, and it has none only in a terminal or unknown state. `plan.policy()` agrees with `plan.action`.
-- **Ties.** Once there has been a sweep, a state's action has the last sweep's best computed return or one within your margin of it, and no action that you listed earlier does. The gap is taken in floats. With a margin of 0, no other action beats it and no earlier one equals it. A Solver keeps its margin.
 - **Endings.** An answer is `:solved` exactly when its bound is within the tolerance. A run never takes more sweeps than its budget, and is `:out_of_sweeps` only if it took them all.
-- **Precision.** An answer that isn't solved is `:out_of_precision` exactly when there has been a sweep, and the allowance for rounding has overflowed, or it's at least twice the part of the bound that more sweeps would shrink and either the bound would miss the tolerance without that part or has overflowed, or the run has stalled. A run has stalled once that part hasn't halved for 1.4 / (1 - discount) sweeps. While a sweep's values and returns, and what its margin gave up, are at most 1e20, that allowance is only a few roundings for each transition of the action that has the most, and the bound is finite. What it counts as given up is what some state's action really did give up.
+- **Precision.** A bound has a part that more sweeps would shrink, an allowance for rounding, and what the margin gave up. An answer that isn't solved is `:out_of_precision` exactly when there has been a sweep, and one of these holds:
+  - The part that would shrink is at most half of the allowance, and the bound would miss your tolerance even without it, or has overflowed.
+  - The run has stalled, which means that this part hasn't halved for 1.4 / (1 - discount) sweeps.
+  - The allowance has overflowed.
+- **Rounding.** After a sweep whose values, returns and margin are at most 1e20 in size, the bound is finite. Its allowance for each step is only a few roundings of the largest value or return, for each transition of the action that has the most.
 - **Ending and failing.** `solve` and `solver.run` always end, and so does `evaluate` if your policy does. They fail exactly when a setting is out of range, or when the policy fails or has no offered action in a state that isn't terminal. An action that's missing or isn't offered is reported with its state.
 
 ### Only tested, of models and endless plans
