@@ -21,3 +21,31 @@ README.md or NOTES.md allows each of these, but they could hurt a user. The wors
 ### What README.md called proved
 - It said that what the bound counts as given up by a margin is proved to be what some action really gave up. That's claimed of one sweep, but not of the code that uses its answer. In a copy whose `Iteration.sweep` counted the whole margin instead, all 244 claims were still proved, and only tests failed.
 - The rule for ties is proved of computed returns. It didn't say how far those can be from the true ones (1 and 2 above).
+
+## 2027-01-07, of 718a3f2 (a second review of the same code)
+**One bug was found.** It's small, since it only changes which of two equally good actions is picked, and the last digits of values.
+
+### Bug: in an explored model, the order of an action's outcomes changes the policy
+**Input.** Build this world with `Model.explore(["start"], …)`, and solve it at a discount of 0.9 and a tolerance of 0.001, with no tie margin.
+- Start offers gamble, and then sell.
+- Gamble pays 0, and leads to x, y or z with the probabilities 0.1, 0.2 and 0.7.
+- Sell pays 0.9, and leads to end, which is terminal.
+- Each of x, y and z offers only collect, which pays 1 and leads to end.
+
+Then do the same with gamble's three outcomes listed as z, y, x.
+
+**The right answer** is the same action both times. README.md says that "the order of an action's outcomes" changes no answer, and rule 6 in NOTES.md says that the same world and settings always give the same one. The README lets rounding decide a tie, but only "in the same way each time". With `Model.new` and the states start, x, y, z and end, both orders pick gamble.
+
+**What it did.** Both answers are `:solved`, but start picks gamble with the first order, and sell with the second. A season of 2 steps does the same with 2 left. A margin of 1e-9 picks gamble with both.
+
+It also happens on a slippery grid of 20 by 20 that's explored from (0, 0), with the same settings. The moves are right, down, left and up, each pays -1, and the far corner is terminal. A move goes ahead with a probability of 0.8, and to each side with 0.1. Reversing each move's outcomes changed the action in 6 states, including the start, and the value in 146. With `Model.new`, it changed nothing.
+
+### What else was tried
+All of it was from a separate program that added the package with `stet add`.
+- 2,000 worlds of 20 to 319 states, built from known values, with many exact ties. They were scattered, chains, separate islands, rings and one-way, at discounts from 0.5 to 0.999. Plans, evaluations and seasons of 200 steps had their values within the bound. Plans picked a best action, and seasons with a margin picked the first of them. The README's estimates of sweeps and precision held, and so did its advice on an endless plan's margin.
+- Policies and closing values that call the package themselves, and failures of the caller's own whose cases have the same names as the package's. That caller also passed `stet release` and `stet prove deps`.
+- One plan and one season built natively, for JavaScript and for WebAssembly. The numbers that were compared agreed to the last digit.
+- Half a million states that are hard to hash, copies of a Solver and of a season, `best_effort()` called once for each state, `max_states` at its edge, and probabilities that are empty, NaN, -0, subnormal or at the edge of the slack.
+
+### For the owner to decide
+- **A season slows down once its values have faded to nearly 0.** Take 2,000 states and 20,000 transitions with no rewards, closing values from 0 to 1,999, and 20,000 steps. That took 0.9 seconds at a discount of 1, and 20 seconds at 0.9, where the values end near 1e-322. It isn't counted as a bug, since it took thousands of steps with no reward, and the time is still linear.
