@@ -5,18 +5,7 @@ import random
 import ./fractions { Fraction, exactly }
 import ./random_worlds { Rewards, random_margin, random_season, random_world }
 import ./reference { World }
-import ./worlds { Machine, readme_machine, slot_machine }
-
-// In state s, action a pays moves[s][a].0 and leads to moves[s][a].1.
-fn certain(moves: [List<(F64, Int)>]) -> Model<Int, Int> {
-  outcomes = moves.map(offered => offered.map(((reward, next)) => List.filled(1, Outcome {
-    probability: 1.0,
-    next,
-    reward,
-  })))
-
-  World { outcomes, discount: 0.9 }.model()
-}
+import ./worlds { Machine, certain, readme_machine, slot_machine }
 
 const keep = 0
 const change = 1

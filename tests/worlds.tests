@@ -1,5 +1,6 @@
 // Small worlds whose answers can be worked out by hand.
 import planning { Model, Outcome }
+import ./reference { World }
 
 pub type Machine = working | worn | scrapped
 pub type Job = run | repair | sell
@@ -47,6 +48,17 @@ pub fn slot_machine(rewards: [F64]) -> Model<Int, Int> {
     _ => List.filled_by(rewards.size, arm => arm),
     (next, arm) => { [Outcome { probability: 1.0, next, reward: rewards[arm] }] },
   )
+}
+
+// In state s, action a pays moves[s][a].0 and leads to moves[s][a].1.
+pub fn certain(moves: [List<(F64, Int)>]) -> Model<Int, Int> {
+  outcomes = moves.map(offered => offered.map(((reward, next)) => List.filled(1, Outcome {
+    probability: 1.0,
+    next,
+    reward,
+  })))
+
+  World { outcomes, discount: 0.9 }.model()
 }
 
 pub fn is_within(value: F64?, expected: F64, bound: F64) -> Bool {
