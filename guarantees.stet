@@ -127,3 +127,59 @@ internal proof fn solve_picks_the_first_tie<S: Key + Copy + Owned, A: Equal + Co
     plan.sweeps == 0 or plan.run.has_picked(model.table, discount, tie_margin, plan.picks)
   }
 }
+
+// Unless precision ran out, a solved plan with a margin picks nothing over an earlier action whose
+// true return is within half the margin of the best. The solver may have been run before.
+internal proof fn run_keeps_true_ties<S: Key + Copy + Owned, A: Equal + Copy + Owned>(
+  solver: Solver<S, A>,
+  tolerance: F64,
+  max_sweeps: Size,
+  plan: Plan<S, A>,
+  scale: Scale,
+  world: World,
+  best_picks: [Size],
+  best: [Int],
+) {
+  spec margin = solver.iteration.margin
+
+  require solver.after_run(tolerance, max_sweeps) returns :solved(found) and identical(found, plan)
+  require margin > 0.0, not plan.run.is_at_rounding_limit()
+  require solver.model.stands_for(scale, world, solver.iteration.discount)
+  require world.earns_most(best_picks, best)
+
+  claim plan.passes_over_only_misses(world, best, scale.exact(margin))
+}
+
+// The same is true of `solve`.
+internal proof fn solve_keeps_true_ties<S: Key + Copy + Owned, A: Equal + Copy + Owned>(
+  model: Model<S, A>,
+  discount: F64,
+  tolerance: F64,
+  max_sweeps: Size,
+  tie_margin: F64,
+  plan: Plan<S, A>,
+  scale: Scale,
+  world: World,
+  best_picks: [Size],
+  best: [Int],
+) {
+  require model.solve(discount, tolerance, max_sweeps, tie_margin) returns :solved(found)
+    and identical(found, plan)
+  require tie_margin > 0.0, not plan.run.is_at_rounding_limit()
+  require model.stands_for(scale, world, discount), world.earns_most(best_picks, best)
+
+  claim plan.passes_over_only_misses(world, best, scale.exact(tie_margin))
+}
+
+// Each action that's listed before its state's pick is truly over half the margin below the best.
+spec fn Plan.passes_over_only_misses(self, world: World, best: [Int], margin: Int) -> Bool {
+  every state, pick in @picks {
+    every position in 0..pick { world.misses(state, position, best, margin) }
+  }
+}
+
+spec fn Solver.after_run(self, tolerance: F64, max_sweeps: Size) -> Answer<Plan<S, A>>
+    fails BadSetting {
+  var solver = self
+  solver.run(tolerance, max_sweeps)
+}

@@ -51,6 +51,14 @@ spec fn latest_accuracy(
   bounds.accuracy_of(bounds.extremes_of(values, bests), discount, table.widest_choice, sacrifice)
 }
 
+// There has been a sweep. Either its spread is down to rounding, or the spread hasn't halved for
+// 1.4 / (1 - discount) sweeps.
+pub spec fn Iteration.is_at_rounding_limit(self) -> Bool {
+  if @sweeps == 0 { return false }
+  accuracy = latest_accuracy(@table, @discount, @values, @returns, @sacrifice)
+  not accuracy.spread > accuracy.noise or @progress.is_stalled(@discount)
+}
+
 // There has been a sweep. Either its spread is down to rounding and the rest of its bound is too
 // much for the tolerance, or the spread hasn't halved for 1.4 / (1 - discount) sweeps.
 pub spec fn Iteration.is_out_of_precision(self, tolerance: F64) -> Bool {

@@ -54,6 +54,21 @@ pub spec fn World.earns(self, picks: [Size], values: [Int]) -> Bool {
     }
 }
 
+// `values` are the best possible returns: the policy `picks` earns them, and no action improves on
+// them.
+pub spec fn World.earns_most(self, picks: [Size], values: [Int]) -> Bool {
+  @earns(picks, values) and every state, offered in @actions {
+    every action in offered { @worth(action, values) <= values[state] * @one * @one }
+  }
+}
+
+// An action's true return is over half of `margin` below its state's, where `best` has the best
+// possible returns.
+pub spec fn World.misses(self, state: Int, position: Int, best: [Int], margin: Int) -> Bool {
+  square = @one * @one
+  2 * ((best.get(state) else 0) * square - @step(state, position, best)) > margin * square
+}
+
 // Taking the action at picks[s] in each state s, and then earning `later`, has the expected returns
 // `values`.
 pub spec fn World.earns_before(self, picks: [Size], later: [Int], values: [Int]) -> Bool {
@@ -215,6 +230,8 @@ pub proof fn example() {
   claim world.is_valid()
   claim world.earns([0, 0, 0], [4, 29, 0]) and world.earns([1, 0, 0], [16, 32, 0])
   claim not world.earns([1, 0, 0], [16, 33, 0])
+  claim world.earns_most([1, 0, 0], [16, 32, 0]) and not world.earns_most([0, 0, 0], [4, 29, 0])
+  claim world.misses(0, 0, [16, 32, 0], 11) and not world.misses(0, 0, [16, 32, 0], 12)
   claim world.earns_before([0, 0, 0], [8, 0, 0], [6, 30, 0])
   claim not world.earns_before([1, 0, 0], [8, 0, 0], [6, 30, 0])
 }

@@ -1,6 +1,10 @@
 // A solved endless plan passes over no earlier action that's truly within half its margin of the
 // best, though the returns that it works out may be off by far more than that.
-import planning { Model, Solver }
+import planning { Model, Outcome, Plan, Solver }
+import random { Rng }
+import ./fractions { Fraction, exactly }
+import ./random_worlds { Rewards, random_world }
+import ./reference { World }
 import ./worlds { certain }
 
 const start = 0
@@ -55,8 +59,8 @@ test "a resumed run is out of sweeps until it can tell, even within its toleranc
   }
 
   // Once it's solved, running it again takes no more sweeps.
-  for budget in [1, 0, 1000] {
-    :solved(plan) = solver.run(0.001, budget) else panic("it isn't solved")
+  for sweeps in [1, 0, 1000] {
+    :solved(plan) = solver.run(0.001, sweeps) else panic("it isn't solved")
     expect plan.policy() == at_once.policy() and plan.bound == at_once.bound
     expect plan.sweeps == at_once.sweeps
     for state in 0..3 { expect plan.value(state) == at_once.value(state) }
@@ -66,4 +70,76 @@ test "a resumed run is out of sweeps until it can tell, even within its toleranc
 test "the bound alone decides if the margin is too fine for rounding" {
   expect sale(10.0).solve(0.9, 0.001, tie_margin: 1e-300) is :solved(plan) and plan.sweeps < 1000
   expect sale(10.0).solve(0.9, 1e-15, tie_margin: 1e-300) is :out_of_precision(_)
+}
+
+const budget = 5000
+
+// A world with near ties, and settings whose tolerance is no finer than their margin.
+type Trial { world: World, margin: F64, tolerance: F64 }
+
+// Some states of a random world can also be sold, for about what they're worth. A sweep knows a
+// sale's return at once, and only creeps up on the others, from above or below. It's none if the
+// numbers overflow.
+fn random_trial(edit rng: Rng, rewards: Rewards) -> Trial? {
+  var world = random_world(edit rng, rewards)
+  worth = world.model().solve(world.discount, 0.0, budget).best_effort()
+  margin = worth.bound * [1.0, 1e2, 1e5][rng.below(3)]
+  sold = world.outcomes.size
+  for state, edit actions in world.outcomes {
+    if actions.is_empty() or rng.below(3) == 0 { continue }
+    premium = margin * [-1e3, -1.0, 0.0, 0.0, 0.49, 2.0, 1e3, 1e7][rng.below(8)]
+    reward = (worth.value(state) else panic("a state has no value")) + premium
+    if not reward.is_finite() { return none }
+    actions.insert(rng.below(actions.size + 1), [Outcome { probability: 1.0, next: sold, reward }])
+  }
+
+  world.outcomes.push([])
+
+  // This is the least margin that README.md calls safe.
+  least = 3.0 * world.model().solve(world.discount, 0.0, budget).best_effort().bound
+  tolerance = max(margin, least) * [1.0, 1e3, 1e6][rng.below(3)]
+  if not tolerance.is_finite() { return none }
+  Trial { world, margin: max(margin, least), tolerance }
+}
+
+// How far each action that the plan passed over truly is below its state's best.
+fn true_misses(world: World, plan: Plan<Int, Int>) -> List<Fraction> {
+  best = world.best_returns()
+  var misses = List<Fraction>()
+  for state, pick in plan.policy() {
+    for earlier in 0..pick {
+      misses.push(best[state].minus(world.worth(state, earlier, best)))
+    }
+  }
+
+  misses
+}
+
+test "no solved plan passes over an action within half the margin" (seed: u32, rewards: Rewards) {
+  set_time_limit(120s)
+  var rng = random.new(seed)
+  trial = random_trial(edit rng, rewards) else return
+  var solver = Solver.new(trial.world.model(), trial.world.discount, trial.margin)
+
+  // The tolerance tightens, and a run that's cut short is resumed.
+  for (tolerance, sweeps) in [(1.0, rng.below(30)), (1.0, 1000), (1e-3, 1000)] {
+    :solved(plan) = solver.run(tolerance * trial.tolerance, sweeps) else continue
+    for miss in true_misses(trial.world, plan) {
+      expect miss.plus(miss).is_above(exactly(trial.margin))
+    }
+  }
+}
+
+test "a margin costs no sweeps if no earlier action is near" (seed: u32, rewards: Rewards) {
+  set_time_limit(120s)
+  var rng = random.new(seed)
+  Trial { world, margin, tolerance } = random_trial(edit rng, rewards) else return
+  :solved(plain) = world.model().solve(world.discount, tolerance, budget) else return
+  near = exactly(margin).plus(exactly(2.001).times(exactly(plain.bound)))
+  if not true_misses(world, plain).all(miss => miss.is_above(near)) { return }
+
+  expect world.model().solve(world.discount, tolerance, budget, margin) is :solved(plan)
+    and plan.sweeps == plain.sweeps
+    and plan.policy() == plain.policy()
+    and plan.bound == plain.bound
 }
