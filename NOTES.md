@@ -1,13 +1,12 @@
 # Notes
 
 ## Open questions
-1. Should a margin that costs more than the tolerance have an ending of its own? The ticket doesn't say what happens then. Rules 1, 2 and 8 stand, so the bound counts what the margin gave up, and the answer is `:out_of_precision`. A fourth ending would say more, but would break every match on an Answer.
-2. Is a new case in `BadSetting` and `BadSeasonSetting` acceptable? Calls work as they were written, but a `match` that lists every case of either needs an arm for `:bad_tie_margin`. Only separate calls for planning with a margin would avoid that.
+None.
 
 ## Rules that must always hold
 1. When I'm told that it's solved, following the policy from any state earns within my tolerance of the best possible, rounding included.
 2. The bound that I'm given is true however the run ended, both of the policy and of the values. So is the bound on a policy of my own.
-3. An endless run stops within my sweep budget, and if it didn't reach my tolerance it says whether sweeps or precision ran out.
+3. An endless run stops within my sweep budget, and if it isn't solved it says whether sweeps or precision ran out.
 4. Invalid probabilities never get into a model, and I'm told the state and the action that had them.
 5. The policy only ever picks an action that the state offers.
 6. The same world and settings always give the same answer, even if I stop and resume.
@@ -17,8 +16,9 @@
 10. A season's plan only picks actions that the state offers.
 11. A season is solved exactly when its bound is within my tolerance. Otherwise it's out of precision, and I still get all of it.
 12. Each step of a season takes one sweep, even when it's added later. Beyond the model, its memory grows only with states times steps.
-13. No action is picked over one that I listed before it and whose return is within my tie margin of the best.
+13. No action is picked over one that I listed before it and whose computed return is within my tie margin of the best.
 14. With no tie margin, or one of 0, every answer is exactly what it was before there were margins.
+15. Unless precision ran out, a solved endless plan with a margin above 0 picks nothing over an earlier action that's truly within half my margin of the best.
 
 ## Other rules
 - States and actions needn't be `Ordered`, and take their order from the lists that I give. A state has to be able to be a Map's key, so it can't hold a float. An action needs `==`. Neither can hold a borrow, such as a Str.
@@ -48,7 +48,9 @@
 ### Tie margins
 - In each state, and with each number of steps left, the plan picks the first listed action whose return is at most the margin below the best there. That's the best return minus the action's, as floats work it out in the sweep.
 - A return counts where the action leads at its best worth, and not at the worth of what the margin picks there. So near ties don't chain from step to step either, and a margin changes no sweep's values.
-- The bound counts the most that any state's pick gave up in a sweep, as if I met that state at every step. A margin that changes no pick changes nothing.
-- If that keeps the bound over my tolerance, I still get the margin's picks, and the answer isn't solved. An endless run first sweeps on until precision or sweeps run out, since its picks may still change.
-- A margin that's negative or isn't finite is refused, even for a season of 0 steps, giving the value and the right range. A bad discount or tolerance in the same call is reported first.
+- The bound counts the most that any state's pick gave up in a sweep, as if I met that state at every step. After the same sweeps, a margin that changes no pick changes no bound.
+- If that keeps the bound over my tolerance, I still get the margin's picks, and the answer isn't solved. That has no ending of its own. An endless run first sweeps on until precision or sweeps run out, since its picks may still change.
+- While an endless run sweeps on to settle a tie, its bound may rise over my tolerance again, since the earlier action that it then picks may give something up.
+- Precision has run out for ties at the sweep where a run with a tolerance of 0 would stop. A solved answer doesn't say whether that happened.
+- A margin that's negative or isn't finite is refused with a case of its own, `:bad_tie_margin`, even for a season of 0 steps, giving the value and the right range. A bad discount or tolerance in the same call is reported first.
 - A Solver keeps its margin in every run, and a season keeps its own when it's lengthened. An evaluation takes none.

@@ -6,7 +6,7 @@ pub const default_max_sweeps = 100_000
 // How a run ended, with what it had found by then. The bound in that is true in all three cases.
 pub type Answer<T> =
   | solved(T)            // The bound is within the tolerance.
-  | out_of_sweeps(T)     // More sweeps may lower the bound.
+  | out_of_sweeps(T)     // More sweeps may lower the bound, or settle a tie.
   | out_of_precision(T)  // Rounding, overflow or the tie margin is holding the bound up.
 
 // Returns what was found, whether or not it's within the tolerance.
@@ -24,7 +24,7 @@ spec fn Answer.found(self) -> T {
   }
 }
 
-// A run that misses its tolerance blames precision exactly when that has run out.
+// A run that isn't solved blames precision exactly when that has run out.
 spec fn Answer.is_explained_by(self, run: Iteration, tolerance: F64) -> Bool {
   self is :solved(_) or (self is :out_of_precision(_)) == run.is_out_of_precision(tolerance)
 }
@@ -90,6 +90,10 @@ spec fn Plan.is_for(self, model: Model<S, A>, discount: F64) -> Bool {
     and identical(F64(@run.discount), discount)
 }
 
+spec fn Plan.is_finished(self, tolerance: F64) -> Bool {
+  @bound <= tolerance and not @run.is_settling_a_tie()
+}
+
 // What to do in a state. Returns none if it's terminal, or isn't in the model.
 pub fn Plan.action(self, state: S) -> A? {
   claim match @numbers.get(state) {
@@ -130,7 +134,8 @@ pub fn Plan.policy(self) -> Map<S, A> {
 //
 // Each state takes the first listed action whose return is at most `tie_margin` below the best.
 // What that gives up counts toward the bound, so keep the margin well under tolerance * (1 -
-// discount).
+// discount). With a margin, a plan isn't solved until it's sure that no earlier action is truly
+// within half the margin of the best, unless precision runs out before it can tell.
 pub fn Model.solve(
   self,
   discount: F64,
@@ -147,8 +152,8 @@ pub fn Model.solve(
   claim (fails :bad_tie_margin(_)) == (has_discount and has_tolerance and not has_margin)
   claim if succeeds {
     match result {
-      :solved(plan) => plan.bound <= tolerance and plan.sweeps <= max_sweeps
-      :out_of_sweeps(plan) => not plan.bound <= tolerance and plan.sweeps == max_sweeps
+      :solved(plan) => plan.is_finished(tolerance) and plan.sweeps <= max_sweeps
+      :out_of_sweeps(plan) => not plan.is_finished(tolerance) and plan.sweeps == max_sweeps
       :out_of_precision(plan) => not plan.bound <= tolerance and plan.sweeps <= max_sweeps
     }
   }
@@ -201,8 +206,8 @@ pub fn Solver.run(
   claim succeeds == (0.0 <= tolerance < F64.infinity())
   claim if succeeds {
     match result {
-      :solved(plan) => plan.bound <= tolerance and plan.sweeps <= limit
-      :out_of_sweeps(plan) => not plan.bound <= tolerance and plan.sweeps == limit
+      :solved(plan) => plan.is_finished(tolerance) and plan.sweeps <= limit
+      :out_of_sweeps(plan) => not plan.is_finished(tolerance) and plan.sweeps == limit
       :out_of_precision(plan) => not plan.bound <= tolerance and plan.sweeps <= limit
     }
   }

@@ -131,6 +131,21 @@ pub fn with_sacrifice(noise: F64, sacrifice: F64) -> F64 {
   if sacrifice == 0.0 { noise } else { (noise + 0.5 * sacrifice) * (1.0 + 8.0 * F64.epsilon()) }
 }
 
+// The most by which the gap between two choices' returns in a sweep can differ from the gap between
+// their true returns. Each true return lies in MacQueen's interval around the computed one, so this
+// is that interval's width.
+pub fn doubt_of(sweep: Extremes, discount: Discount, widest_choice: Size) -> F64 {
+  accuracy_of(sweep, discount, widest_choice, 0.0).bound
+}
+
+// Whether a choice that a sweep found to be `miss` below the best is truly over half the margin
+// below it. Doubling is exact where halving could underflow, and a miss that overflowed is sure to
+// be over half of any finite float. The last factor makes up for the roundings here, and for those
+// in a return that's larger in size than any that the noise was worked out for.
+pub fn is_clear_miss(miss: F64, doubt: F64, margin: F64) -> Bool {
+  2.0 * miss > (margin + 2.0 * doubt) * (1.0 + 8.0 * F64.epsilon())
+}
+
 // What an error in each step adds up to. The last factor makes up for the six roundings on the way
 // to the bound itself.
 fn over_all_steps(error: F64, discount: Discount) -> F64 {

@@ -1,4 +1,4 @@
-// Repeats sweeps until the bound is small enough, or sweeps or precision run out.
+// Repeats sweeps until the bound is met and no tie is open, or sweeps or precision run out.
 import ../proofs/exact_worlds { World }
 import ../proofs/floats { Scale }
 import ../proofs/true_bound { Sweep }
@@ -17,6 +17,10 @@ pub type Iteration {
   returns: List<F64>,
   pub readonly picks: List<Size>,
   sacrifice: ProofOnly<F64> = proof_only(0.0),
+  nearest_miss: ProofOnly<F64> = proof_only(F64.infinity()),
+
+  // There's a margin, and a choice that was passed over may truly be within half of it of the best.
+  pub readonly has_open_tie: Bool = false,
   correction: F64 = 0.0,
   pub readonly bound: F64 = F64.infinity(),
   pub readonly sweeps: Int = 0,
@@ -25,7 +29,7 @@ pub type Iteration {
   claim @table.offers(@picks) and @values.size == @picks.size and @returns.size == @picks.size
   claim @sweeps == @progress.spreads.size
   claim if @sweeps == 0 {
-    @bound == F64.infinity() and not @progress.is_mostly_noise
+    @bound == F64.infinity() and not @progress.is_mostly_noise and not @has_open_tie
   } else {
     spec accuracy = latest_accuracy(@table, @discount, @values, @returns, @sacrifice)
 
@@ -39,6 +43,14 @@ pub type Iteration {
       and @progress.is_mostly_noise == not accuracy.spread > accuracy.noise
   }
 
+  claim if @sweeps > 0 {
+    spec doubt =
+      bounds.doubt_of(bounds.extremes_of(@values, @returns), @discount, @table.widest_choice)
+
+    (@margin == 0.0 or @table.is_nearest_miss(@discount, @values, @returns, @picks, @nearest_miss))
+      and @has_open_tie == may_miss_a_tie(@picks, @nearest_miss, doubt, @margin)
+  }
+
 spec fn latest_accuracy(
   table: Table,
   discount: Discount,
@@ -49,6 +61,13 @@ spec fn latest_accuracy(
   require values.size == bests.size
 
   bounds.accuracy_of(bounds.extremes_of(values, bests), discount, table.widest_choice, sacrifice)
+}
+
+// A tie is open, and rounding doesn't yet keep more sweeps from settling it.
+pub spec fn Iteration.is_settling_a_tie(self) -> Bool {
+  claim if result { @margin > 0.0 }
+
+  @has_open_tie and not @is_at_rounding_limit()
 }
 
 // There has been a sweep. Either its spread is down to rounding, or the spread hasn't halved for
@@ -108,11 +127,13 @@ fn first_terminal(table: Table) -> Size? {
 }
 
 pub fn Iteration.run(edit self, tolerance: F64, max_sweeps: Size) -> Ending {
-  claim (result == :solved) == (@bound <= tolerance)
+  claim (result == :solved) == (@bound <= tolerance and not @is_settling_a_tie())
   claim 0 <= @sweeps - old @sweeps <= max_sweeps
   claim if result == :out_of_sweeps { @sweeps - old @sweeps == max_sweeps }
   claim result == :solved or (result == :out_of_precision) == @is_out_of_precision(tolerance)
-  claim if old @bound <= tolerance or (old self).is_out_of_precision(tolerance) {
+  claim if result == :out_of_precision { not @bound <= tolerance }
+  claim if (old @bound <= tolerance and not (old self).is_settling_a_tie())
+      or (old self).is_out_of_precision(tolerance) {
     identical(self, old self)
   }
 
@@ -128,12 +149,18 @@ pub fn Iteration.run(edit self, tolerance: F64, max_sweeps: Size) -> Ending {
   for done in 0..max_sweeps {
     invariant @sweeps == old @sweeps + done
 
-    if @bound <= tolerance or @progress.has_ended(tolerance, @discount) { break }
+    if @is_solved(tolerance) or @progress.has_ended(tolerance, @discount) { break }
     @sweep()
   }
 
-  if @bound <= tolerance { return :solved }
+  if @is_solved(tolerance) { return :solved }
   if @progress.has_ended(tolerance, @discount) { :out_of_precision } else { :out_of_sweeps }
+}
+
+// Once rounding keeps sweeps from settling a tie, the bound alone decides.
+fn Iteration.is_solved(self, tolerance: F64) -> Bool {
+  @bound <= tolerance
+    and (not @has_open_tie or @progress.is_mostly_noise or @progress.has_stalled(@discount))
 }
 
 fn Iteration.sweep(edit self) {
@@ -143,14 +170,25 @@ fn Iteration.sweep(edit self) {
   // kept near zero, where they round least. A terminal anchor is worth 0, and shifts nothing.
   for state, edit value in @values { value = @returns[state] - @returns[@anchor] }
 
-  sacrifice = @table.sweep(@discount, @margin, @values, edit @returns, edit @picks)
+  ties = @table.sweep(@discount, @margin, @values, edit @returns, edit @picks)
   extremes = bounds.extremes_of(@values, @returns)
-  accuracy = bounds.accuracy_of(extremes, @discount, @table.widest_choice, sacrifice)
-  @sacrifice = proof_only(sacrifice)
+  accuracy = bounds.accuracy_of(extremes, @discount, @table.widest_choice, ties.sacrifice)
+  doubt = bounds.doubt_of(extremes, @discount, @table.widest_choice)
+  @sacrifice = proof_only(ties.sacrifice)
+  @nearest_miss = proof_only(ties.nearest_miss)
+  @has_open_tie = may_miss_a_tie(@picks, ties.nearest_miss, doubt, @margin)
   @bound = accuracy.bound
   @correction = accuracy.correction
   @sweeps += 1
   @progress.record(accuracy)
+}
+
+// Even an infinite miss isn't clear of the widest margins, so this also asks whether any choice was
+// passed over.
+fn may_miss_a_tie(picks: [Size], nearest_miss: F64, doubt: F64, margin: TieMargin) -> Bool {
+  margin > 0.0
+    and not bounds.is_clear_miss(nearest_miss, doubt, margin)
+    and picks.any(pick => pick > 0)
 }
 
 // Each state's expected return, to within `bound`.
@@ -254,8 +292,11 @@ fn Progress.record(edit self, accuracy: Accuracy) {
 }
 
 fn Progress.has_ended(self, tolerance: F64, discount: Discount) -> Bool {
-  // In a world with cycles, rounding can keep the values swinging forever. Exact sweeps shrink the
-  // spread by the discount, so this many would have quartered it, since 1.4 is more than ln 4.
-  has_stalled = F64(@sweeps_since) * (1.0 - discount) >= 1.4
-  has_stalled or (@is_mostly_noise and not @floor <= tolerance)
+  @has_stalled(discount) or (@is_mostly_noise and not @floor <= tolerance)
+}
+
+// In a world with cycles, rounding can keep the values swinging forever. Exact sweeps shrink the
+// spread by the discount, so this many would have quartered it, since 1.4 is more than ln 4.
+fn Progress.has_stalled(self, discount: Discount) -> Bool {
+  F64(@sweeps_since) * (1.0 - discount) >= 1.4
 }

@@ -10,6 +10,15 @@ import math
 // How far below the best return a choice's may be, and still tie with it.
 pub type TieMargin = F64 where 0.0 <= it < F64.infinity()
 
+// How a sweep's picks compare with the best, over all of the states.
+pub data Ties {
+  sacrifice: F64,  // The most that any pick is below its state's best.
+
+  // The least that any choice before a pick is below its state's best. It's infinite if there's no
+  // such choice, and with a margin of 0, when a sweep doesn't look for one.
+  nearest_miss: F64,
+}
+
 pub data Transition { target: u32, probability: F64 }
 
 // State s has the choices from choice_starts[s] up to choice_starts[s + 1], and a choice's
@@ -121,8 +130,7 @@ fn Table.copy_choice(edit self, from: Table, choice: Size) {
 
 // Looks one step ahead from every state, supposing that the states are then worth `values`. Writes
 // each state's best return to `returns`, and the position of the first choice that ties with it to
-// `picks`. Returns the sweep's sacrifice, which is the most that any pick is below its state's
-// best.
+// `picks`.
 pub fn Table.sweep(
   self,
   discount: F64,
@@ -130,14 +138,18 @@ pub fn Table.sweep(
   values: [F64],
   edit returns: [F64],
   edit picks: [Size],
-) -> F64 {
+) -> Ties {
   require values.size == @state_count(), returns.size == values.size, picks.size == values.size
 
   claim @is_swept(discount, margin, values, returns[..], picks)
-  claim @is_followed(discount, values, returns[..], picks, result)
-  claim 0.0 <= result <= margin
-  claim result == 0.0 or any state in 0..@state_count() {
-    @gives_up(state, discount, values, returns[state], picks[state], result)
+  claim @is_followed(discount, values, returns[..], picks, result.sacrifice)
+  claim 0.0 <= result.sacrifice <= margin
+  claim result.sacrifice == 0.0 or any state in 0..@state_count() {
+    @gives_up(state, discount, values, returns[state], picks[state], result.sacrifice)
+  }
+
+  claim if margin > 0.0 {
+    @is_nearest_miss(discount, values, returns[..], picks, result.nearest_miss)
   }
 
   // The margin changes no return, and a margin of 0 changes no pick.
@@ -146,7 +158,7 @@ pub fn Table.sweep(
       and (margin > 0.0 or picks[state] == @best_choice(state, discount, values).1)
   }
 
-  var sacrifice = 0.0
+  var sacrifice = 0.0, nearest_miss = F64.infinity()
   for state in 0..@state_count() {
     invariant 0.0 <= sacrifice <= margin
     invariant every done in 0..state {
@@ -160,12 +172,12 @@ pub fn Table.sweep(
     }
 
     (best, winner) = @best_choice(state, discount, values)
-    (pick, shortfall) = @first_tie(state, discount, margin, values, best, winner)
+    (pick, shortfall) = @first_tie(state, discount, margin, values, best, winner, edit nearest_miss)
     (returns[state], picks[state]) = (best, pick)
     if shortfall > sacrifice { sacrifice = shortfall }
   }
 
-  sacrifice
+  Ties { sacrifice, nearest_miss }
 }
 
 // The returns of a sweep in which each state s has to take the choice at position picks[s].
@@ -220,7 +232,7 @@ inline fn Table.best_choice(self, state: Size, discount: F64, values: [F64]) -> 
 }
 
 // The first choice that's within `margin` of `best`, which is the return of the choice at `winner`,
-// and how far below that it is.
+// and how far below that it is. Lowers `nearest_miss` to the shortfall of any choice before it.
 inline fn Table.first_tie(
   self,
   state: Size,
@@ -229,6 +241,7 @@ inline fn Table.first_tie(
   values: [F64],
   best: F64,
   winner: Size,
+  edit nearest_miss: F64,
 ) -> (Size, F64) {
   proved require state < @state_count(), @is_first_tie(state, discount, 0.0, values, best, winner)
 
@@ -252,6 +265,7 @@ inline fn Table.first_tie(
     shortfall = best - @choice_return(@choice_starts[state] + position, discount, values)
     prove identical(shortfall, best - @return_of(state, position, discount, values))
     if shortfall <= margin { return (position, shortfall) }
+    if shortfall < nearest_miss { nearest_miss = shortfall }
   }
 
   (winner, 0.0)

@@ -133,6 +133,44 @@ pub spec fn Table.gives_up(
     and identical(best - @return_of(state, pick, discount, values), shortfall)
 }
 
+// None of the choices before `pick` is less than `miss` below `best`.
+pub spec fn Table.all_miss_by(
+  self,
+  state: Int,
+  discount: F64,
+  values: [F64],
+  best: F64,
+  pick: Int,
+  miss: F64,
+) -> Bool {
+  require 0 <= state < @state_count()
+
+  pick <= @choice_count(state) and every position in 0..pick {
+    not best - @return_of(state, position, discount, values) < miss
+  }
+}
+
+// No choice before a pick is less than `miss` below its state's best. If that's finite, one of them
+// is exactly that far below.
+pub spec fn Table.is_nearest_miss(
+  self,
+  discount: F64,
+  values: [F64],
+  bests: [F64],
+  picks: [Size],
+  miss: F64,
+) -> Bool {
+  @state_count() == bests.size == picks.size
+    and (every state, pick in picks {
+      @all_miss_by(state, discount, values, bests[state], pick, miss)
+    })
+    and (miss == F64.infinity() or any state, pick in picks {
+      any position in 0..pick {
+        @gives_up(state, discount, values, bests[state], position, miss)
+      }
+    })
+}
+
 pub spec fn Table.is_swept(
   self,
   discount: F64,

@@ -1,14 +1,21 @@
 // Holds the package's bounds to the exact returns, with no tolerance of the tests' own.
 import planning { Outcome }
 import random
-import ./fractions
+import ./fractions { exactly }
 import ./random_worlds { Rewards, random_margin, random_world }
 import ./reference { World }
 
 fn expect_true_answer(world: World, tolerance: F64, max_sweeps: Size, tie_margin: F64 = 0.0) {
   answer = world.model().solve(world.discount, tolerance, max_sweeps, tie_margin)
   plan = answer.best_effort()
-  expect (answer is :solved(_)) == (plan.bound <= tolerance)
+  if answer is :out_of_sweeps(_) and plan.bound <= tolerance {
+    // Only an earlier action that may be a tie keeps such a run going.
+    near = exactly(0.501 * tie_margin).plus(exactly(2.001).times(exactly(plan.bound)))
+    expect tie_margin > 0.0 and world.misses(plan.policy()).any(miss => not miss.is_above(near))
+  } else {
+    expect (answer is :solved(_)) == (plan.bound <= tolerance)
+  }
+
   expect if answer is :out_of_sweeps(_) {
     plan.sweeps == max_sweeps
   } else {
@@ -20,7 +27,7 @@ fn expect_true_answer(world: World, tolerance: F64, max_sweeps: Size, tie_margin
   best = world.best_returns()
   earned = world.returns(List.filled_by(best.size, state => plan.action(state)))
   for state in 0..best.size {
-    value = fractions.exactly(plan.value(state) else panic("a state has no value"))
+    value = exactly(plan.value(state) else panic("a state has no value"))
     expect earned[state].is_within(best[state], plan.bound)
     expect value.is_within(best[state], plan.bound) and value.is_within(earned[state], plan.bound)
   }
@@ -64,7 +71,7 @@ test "the bound on a supplied policy's values is true" (seed: u32, rewards: Rewa
   expect (answer is :solved(_)) == (evaluation.bound <= tolerance)
   if evaluation.bound == F64.infinity() { return }
   for state, earned in world.returns(policy) {
-    value = fractions.exactly(evaluation.value(state) else panic("a state has no value"))
+    value = exactly(evaluation.value(state) else panic("a state has no value"))
     expect value.is_within(earned, evaluation.bound)
   }
 }

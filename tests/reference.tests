@@ -94,6 +94,17 @@ pub fn World.best_returns(self) -> List<Fraction> {
   }
 }
 
+// How far each action that's listed before the policy's is below its state's best.
+pub fn World.misses(self, policy: Map<Int, Int>) -> List<Fraction> {
+  best = @best_returns()
+  var misses = List<Fraction>()
+  for state, pick in policy {
+    for earlier in 0..pick { misses.push(best[state].minus(@worth(state, earlier, best))) }
+  }
+
+  misses
+}
+
 // Each state's expected return with n steps left is at [n][state]. It's that of the best among the
 // actions that are `allowed` in a state with some steps left.
 pub fn World.season_returns(

@@ -1,8 +1,8 @@
 // A solved endless plan passes over no earlier action that's truly within half its margin of the
 // best, though the returns that it works out may be off by far more than that.
-import planning { Model, Outcome, Plan, Solver }
+import planning { Model, Outcome, Solver }
 import random { Rng }
-import ./fractions { Fraction, exactly }
+import ./fractions { exactly }
 import ./random_worlds { Rewards, random_world }
 import ./reference { World }
 import ./worlds { certain }
@@ -72,6 +72,26 @@ test "the bound alone decides if the margin is too fine for rounding" {
   expect sale(10.0).solve(0.9, 1e-15, tie_margin: 1e-300) is :out_of_precision(_)
 }
 
+test "the bound alone decides if rounding keeps the values swinging" {
+  // States 1 and 2 take turns to pay 1 and -1, which leaves more doubt than the start's gap.
+  model = certain([[(0.0, 3), (1e-12, 3)], [(1.0, 2)], [(-1.0, 1)], []])
+  :out_of_precision(stalled) = model.solve(0.999, 0.0) else panic("precision didn't run out")
+  expect model.solve(0.999, 0.001, tie_margin: 1e-15) is :solved(plan)
+    and plan.sweeps == stalled.sweeps
+}
+
+test "a run that passes over nothing takes no more sweeps, whatever its margin" {
+  model = certain([[(1.0, 1), (0.0, 2)], [(1.0, 1)], []])
+  expect model.solve(0.9, 0.001, tie_margin: each(1e-300, 1e-9, F64.max_value())) is :solved(plan)
+    and plan.sweeps == 88
+}
+
+test "an action whose shortfall overflows is no tie" {
+  model = certain([[(-F64.max_value(), 2), (1e300, 2)], [(1e298, 1)], []])
+  expect model.solve(0.9, 1e297, tie_margin: 1e290) is :solved(plan)
+    and plan.sweeps == model.solve(0.9, 1e297).best_effort().sweeps
+}
+
 const budget = 5000
 
 // A world with near ties, and settings whose tolerance is no finer than their margin.
@@ -102,19 +122,6 @@ fn random_trial(edit rng: Rng, rewards: Rewards) -> Trial? {
   Trial { world, margin: max(margin, least), tolerance }
 }
 
-// How far each action that the plan passed over truly is below its state's best.
-fn true_misses(world: World, plan: Plan<Int, Int>) -> List<Fraction> {
-  best = world.best_returns()
-  var misses = List<Fraction>()
-  for state, pick in plan.policy() {
-    for earlier in 0..pick {
-      misses.push(best[state].minus(world.worth(state, earlier, best)))
-    }
-  }
-
-  misses
-}
-
 test "no solved plan passes over an action within half the margin" (seed: u32, rewards: Rewards) {
   set_time_limit(120s)
   var rng = random.new(seed)
@@ -124,7 +131,7 @@ test "no solved plan passes over an action within half the margin" (seed: u32, r
   // The tolerance tightens, and a run that's cut short is resumed.
   for (tolerance, sweeps) in [(1.0, rng.below(30)), (1.0, 1000), (1e-3, 1000)] {
     :solved(plan) = solver.run(tolerance * trial.tolerance, sweeps) else continue
-    for miss in true_misses(trial.world, plan) {
+    for miss in trial.world.misses(plan.policy()) {
       expect miss.plus(miss).is_above(exactly(trial.margin))
     }
   }
@@ -136,7 +143,7 @@ test "a margin costs no sweeps if no earlier action is near" (seed: u32, rewards
   Trial { world, margin, tolerance } = random_trial(edit rng, rewards) else return
   :solved(plain) = world.model().solve(world.discount, tolerance, budget) else return
   near = exactly(margin).plus(exactly(2.001).times(exactly(plain.bound)))
-  if not true_misses(world, plain).all(miss => miss.is_above(near)) { return }
+  if not world.misses(plain.policy()).all(miss => miss.is_above(near)) { return }
 
   expect world.model().solve(world.discount, tolerance, budget, margin) is :solved(plan)
     and plan.sweeps == plain.sweeps
