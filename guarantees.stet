@@ -148,6 +148,8 @@ internal proof fn run_keeps_true_ties<S: Key + Copy + Owned, A: Equal + Copy + O
   require world.earns_most(best_picks, best)
 
   claim plan.passes_over_only_misses(world, best, scale.exact(margin))
+
+  settled_plan_keeps_true_ties(plan, scale, world, best_picks, best)
 }
 
 // The same is true of `solve`.
@@ -169,6 +171,30 @@ internal proof fn solve_keeps_true_ties<S: Key + Copy + Owned, A: Equal + Copy +
   require model.stands_for(scale, world, discount), world.earns_most(best_picks, best)
 
   claim plan.passes_over_only_misses(world, best, scale.exact(tie_margin))
+
+  settled_plan_keeps_true_ties(plan, scale, world, best_picks, best)
+}
+
+proof fn settled_plan_keeps_true_ties<S: Key + Copy + Owned, A: Equal + Copy + Owned>(
+  plan: Plan<S, A>,
+  scale: Scale,
+  world: World,
+  best_picks: [Size],
+  best: [Int],
+) {
+  require scale.is_ieee(), true_bound.is_stored(scale, world, plan.run.table, plan.run.discount)
+  require plan.bound.is_finite(), plan.run.margin > 0.0, not plan.run.has_open_tie
+  require world.earns_most(best_picks, best)
+
+  claim plan.passes_over_only_misses(world, best, scale.exact(plan.run.margin))
+
+  prove every state, pick in plan.picks {
+    every position in 0..pick {
+      world.misses(state, position, best, scale.exact(plan.run.margin))
+    }
+  } by {
+    iteration.miss_is_true(plan.run, scale, world, best_picks, best, state, position)
+  }
 }
 
 // Each action that's listed before its state's pick is truly over half the margin below the best.
@@ -178,8 +204,8 @@ spec fn Plan.passes_over_only_misses(self, world: World, best: [Int], margin: In
   }
 }
 
-spec fn Solver.after_run(self, tolerance: F64, max_sweeps: Size) -> Answer<Plan<S, A>>
-    fails BadSetting {
+// A claim can't make a call that edits, so this runs a copy. Only claims call it.
+fn Solver.after_run(self, tolerance: F64, max_sweeps: Size) -> Answer<Plan<S, A>> fails BadSetting {
   var solver = self
   solver.run(tolerance, max_sweeps)
 }

@@ -238,20 +238,43 @@ pub proof fn bound_is_true(
 
   claim true_bound.is_true(scale, run.bound, estimates[state], earned[state], rival[state])
 
-  sweep = Sweep {
+  true_bound.bound_is_true(run.latest_sweep(scale, world), earned, rival_picks, rival, state)
+}
+
+// With no tie open, a choice before a pick is truly over half the margin below its state's best.
+pub proof fn miss_is_true(
+  run: Iteration,
+  scale: Scale,
+  world: World,
+  best_picks: [Size],
+  best: [Int],
+  state: Int,
+  position: Int,
+) {
+  require scale.is_ieee(), true_bound.is_stored(scale, world, run.table, run.discount)
+  require run.bound.is_finite(), run.margin > 0.0, not run.has_open_tie
+  require world.earns_most(best_picks, best)
+  require 0 <= state < run.picks.size, 0 <= position < run.picks[state]
+
+  claim world.misses(state, position, best, scale.exact(run.margin))
+
+  sweep = run.latest_sweep(scale, world)
+  true_bound.miss_is_true(sweep, run.nearest_miss, best_picks, best, state, position)
+}
+
+spec fn Iteration.latest_sweep(self, scale: Scale, world: World) -> Sweep {
+  Sweep {
     scale,
     world,
-    table: run.table.value,
-    discount: run.discount,
-    tie_margin: run.margin,
-    values: run.values,
-    bests: run.returns,
-    picks: run.picks,
-    sacrifice: run.sacrifice,
-    extremes: bounds.extremes_of(run.values, run.returns),
+    table: @table.value,
+    discount: @discount,
+    tie_margin: @margin,
+    values: @values,
+    bests: @returns,
+    picks: @picks,
+    sacrifice: @sacrifice,
+    extremes: bounds.extremes_of(@values, @returns),
   }
-
-  true_bound.bound_is_true(sweep, earned, rival_picks, rival, state)
 }
 
 // Watches for the point where rounding keeps more sweeps from helping.

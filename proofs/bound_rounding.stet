@@ -169,6 +169,79 @@ proof fn padded(scale: Scale, x: F64) {
   cancel((precision() + 14) * scale.exact(x), precision() * scale.exact(x * factor), scale.one())
 }
 
+// A return that's a clear miss is below the best by half the margin, the doubt, and seven roundings
+// of those. The first two come to less than half of the size at which a return overflows.
+pub proof fn miss_is_clear(
+  scale: Scale,
+  found: F64,
+  best: F64,
+  miss: F64,
+  doubt: F64,
+  margin: F64,
+) {
+  spec reach = scale.exact(margin) + 2 * scale.exact(doubt)
+
+  require scale.is_ieee(), best.is_finite(), not best - found < miss
+  require bounds.is_clear_miss(miss, doubt, margin)
+  require margin > 0.0, doubt.is_finite(), scale.exact(doubt) >= scale.tiny()
+
+  claim 0 < reach < scale.limit()
+  claim if found.is_finite() {
+    2 * precision() * (scale.exact(best) - scale.exact(found)) > (precision() + 7) * reach
+  }
+
+  floats.constants(scale)
+  total = margin + 2.0 * doubt
+  wide = total * (1.0 + 8.0 * F64.epsilon())
+  floats.order(scale, 0.0, doubt)
+  prove wide.is_finite() and total.is_finite() and margin.is_finite() and (2.0 * doubt).is_finite()
+  floats.order(scale, 0.0, margin)
+  doubled(scale, doubt)
+  floats.sum(scale, margin, 2.0 * doubt)
+  padded(scale, total)
+  prove precision() * scale.exact(wide) >= (precision() + 11) * reach
+
+  // Adding nothing shows that a finite float is under the limit.
+  floats.sum(scale, wide, 0.0)
+  prove (wide + 0.0).is_finite()
+  prove scale.exact(wide) < scale.limit()
+  if found.is_finite() {
+    shortfall = best - found
+    floats.order(scale, 0.0, wide)
+    prove 2.0 * shortfall > wide > 0.0
+    prove shortfall > 0.0
+    floats.difference(scale, best, found)
+    if shortfall.is_finite() {
+      doubled(scale, shortfall)
+      if (2.0 * shortfall).is_finite() { floats.order(scale, 2.0 * shortfall, wide) }
+    }
+  }
+}
+
+proof fn doubled(scale: Scale, x: F64) {
+  require scale.is_ieee(), x.is_finite()
+
+  claim scale.rounds(2.0 * x, 2 * scale.exact(x), 1, scale.tiny())
+
+  floats.constants(scale)
+  floats.product(scale, 2.0, x)
+  prove scale.exact(2.0) * scale.exact(x) == 2 * scale.exact(x) * scale.one()
+  twice = 2 * scale.exact(x)
+  if (2.0 * x).is_finite() {
+    unscaled(twice, scale.limit(), scale.one())
+    prove size(twice * scale.one()) == size(twice) * scale.one()
+    unscaled(
+      precision() * (scale.exact(2.0 * x) - twice),
+      max(size(twice), scale.tiny()),
+      scale.one(),
+    )
+  } else if 2.0 * x > 0.0 {
+    cancel(scale.limit(), twice, scale.one())
+  } else {
+    cancel(twice, -scale.limit(), scale.one())
+  }
+}
+
 // The bound is at least the width of MacQueen's interval, despite its own six roundings.
 pub proof fn bound_is_wide_enough(
   scale: Scale,

@@ -146,6 +146,84 @@ pub proof fn macqueen(
   cancel(gain * one, noise * one + world.discount * lead, one)
 }
 
+// Say that a step from `values` changes each state by at most `greatest + noise` under the best
+// policy, and by at least `least - noise` under `winners`. Then an action's gap below the winner
+// overstates its true gap by at most discount * (greatest - least + 2 noise) / (1 - discount).
+pub proof fn gap_is_near(
+  world: World,
+  best_picks: [Size],
+  best: [Int],
+  winners: [Int],
+  values: [Int],
+  least: Int,
+  greatest: Int,
+  noise: Int,
+  state: Int,
+  position: Int,
+) {
+  spec one = world.one
+  spec square = one * one
+
+  require world.is_valid(), world.discount < one, world.earns_most(best_picks, best)
+  require values.size == best.size, winners.size == best.size
+  require 0 <= state < best.size, 0 <= position < world.actions[state].size
+  require every s in 0..best.size {
+    0 <= winners[s] < max(world.actions[s].size, 1)
+      and world.step(s, best_picks[s], values) <= (values[s] + greatest + noise) * square
+      and world.step(s, winners[s], values) >= (values[s] + least - noise) * square
+  }
+
+  spec gap = world.step(state, winners[state], values) - world.step(state, position, values)
+  spec true_gap = best[state] * square - world.step(state, position, best)
+
+  claim (gap - true_gap) * (one - world.discount)
+    <= world.discount * (greatest - least + 2 * noise) * square
+
+  // As in `macqueen`, the best returns are at most (greatest + noise) / (1 - discount) ahead.
+  top = furthest(best, values, 1, best.size)
+  lead = best[top] - values[top]
+  one_step(world, best_picks, best, values, 1, lead, top)
+  cancel(lead * one, (greatest + noise) * one + world.discount * lead, one)
+
+  // No winner improves on them, so they're at most (noise - least) / (1 - discount) behind.
+  bottom = furthest(best, values, -1, best.size)
+  lag = values[bottom] - best[bottom]
+  best_lags(world, best_picks, best, values, lag, bottom, winners[bottom])
+  cancel(lag * one, (noise - least) * one + world.discount * lag, one)
+
+  // The winner's worth can fall by `discount` of the one, and the action's rise by that of the
+  // other.
+  best_lags(world, best_picks, best, values, lag, state, winners[state])
+  worth_lead(world, world.actions[state][position], best, values, 1, lead)
+  rest = one - world.discount
+  mul_monotonic(gap - true_gap, world.discount * (lead + lag) * one, rest)
+  mul_monotonic((lead + lag) * rest, (greatest - least + 2 * noise) * one, world.discount * one)
+}
+
+// If the best returns lag `values` by at most `lag`, they lag any step from them by `discount` of
+// it.
+proof fn best_lags(
+  world: World,
+  best_picks: [Size],
+  best: [Int],
+  values: [Int],
+  lag: Int,
+  state: Int,
+  position: Int,
+) {
+  require world.is_valid(), world.earns_most(best_picks, best)
+  require values.size == best.size, 0 <= state < best.size
+  require 0 <= position < max(world.actions[state].size, 1)
+  require every s in 0..best.size { values[s] - best[s] <= lag }
+
+  claim world.step(state, position, values) - best[state] * world.one * world.one
+    <= world.discount * lag * world.one
+
+  if not world.actions[state].is_empty() {
+    worth_lead(world, world.actions[state][position], best, values, -1, lag)
+  }
+}
+
 // Of the first `count` states, one where sign * (a - b) is greatest.
 spec fn furthest(a: [Int], b: [Int], sign: Int, count: Int) -> Int {
   require 1 <= count <= a.size, a.size == b.size

@@ -295,6 +295,14 @@ proof fn state_stays_near(
       - true_bound.slack(scale, bounds.extremes_of(last.values, stage.values))
     value = scale.exact(stage.values[state])
     prove identical(run.noise(left), noise)
+
+    // Taking one side at a time keeps this proof quick.
+    if sign > 0 {
+      prove run.world.worth(action, exact) <= (value + own) * run.world.one * run.world.one
+    } else {
+      prove run.world.worth(action, exact) >= (value - own) * run.world.one * run.world.one
+    }
+
     prove sign * run.world.worth(action, exact)
       <= (sign * value + own) * run.world.one * run.world.one
 

@@ -1,4 +1,6 @@
 // Puts the other proofs together: the bound that one sweep gives is true, rounding included.
+part true_ties
+
 import ../engine/bounds { Accuracy, Discount, Extremes }
 import ../engine/table { Choice, Table, is_within }
 import ./bound_rounding { is_ample, pays_for }
@@ -82,19 +84,12 @@ pub proof fn bound_is_true(
 
   width = sweep.table.widest_choice
   bound_rounding.nothing_overflowed(extremes, sweep.discount, width, sweep.sacrifice)
-  bound_rounding.noise_is_ample(scale, extremes, width)
   floats.constants(scale)
   floats.order(scale, sweep.discount, 1.0)
   mul_nonnegative(width, scale.exact(extremes.largest_value))
-  bound_rounding.sacrifice_is_paid_for(scale, accuracy.noise, sweep.sacrifice)
+  sweep_has_room(sweep)
 
   // Each step of either policy is where `macqueen` needs it to be.
-  prove every s in 0..sweep.values.size {
-    is_covered(scale, extremes, sweep.values[s], sweep.bests[s])
-  } by {
-    covered(scale, extremes, sweep.values[s], sweep.bests[s])
-  }
-
   prove every s in 0..sweep.values.size {
     sweep.is_near(s, sweep.picks[s], -1)
       and sweep.is_near(s, sweep.picks[s], 1)
@@ -178,6 +173,30 @@ spec fn Sweep.has_room(self) -> Bool {
       largest,
       @table.widest_choice,
     )
+}
+
+proof fn sweep_has_room(sweep: Sweep) {
+  spec scale = sweep.scale
+  spec extremes = sweep.extremes
+
+  require sweep.is_bounded(), sweep.values.size > 0
+
+  claim sweep.has_room()
+  claim every s in 0..sweep.values.size {
+    is_covered(scale, extremes, sweep.values[s], sweep.bests[s])
+  }
+
+  width = sweep.table.widest_choice
+  bound_rounding.nothing_overflowed(extremes, sweep.discount, width, sweep.sacrifice)
+  bound_rounding.noise_is_ample(scale, extremes, width)
+  floats.constants(scale)
+  mul_nonnegative(width, scale.exact(extremes.largest_value))
+  bound_rounding.sacrifice_is_paid_for(scale, sweep.accuracy().noise, sweep.sacrifice)
+  prove every s in 0..sweep.values.size {
+    is_covered(scale, extremes, sweep.values[s], sweep.bests[s])
+  } by {
+    covered(scale, extremes, sweep.values[s], sweep.bests[s])
+  }
 }
 
 // On the side that `sign` gives, a choice's exact worth is within reach of the state's best
@@ -323,6 +342,10 @@ proof fn choosing(sweep: Sweep, state: Int, position: Int) {
   claim world.worth(action, exact) <= (best + margin) * square
   claim position != sweep.picks[state]
     or world.worth(action, exact) >= (best - margin - sweep.cost()) * square
+  claim not identical(
+    sweep.table.return_of(state, position, sweep.discount, sweep.values),
+    sweep.bests[state],
+  ) or world.worth(action, exact) >= (best - margin) * square
 
   choice_is_near(
     scale,
@@ -377,6 +400,7 @@ pub proof fn choice_is_near(
   claim world.worth(action, exact) <= (best + margin) * square
   claim not is_within(computed, kept, sacrifice)
     or world.worth(action, exact) >= (best - margin - cost) * square
+  claim not identical(computed, kept) or world.worth(action, exact) >= (best - margin) * square
 
   floats.constants(scale)
   sweep_rounding.discounted_future(scale, choice, action, discount, values, exact, largest, width)
@@ -395,6 +419,7 @@ pub proof fn choice_is_near(
   prove precision() * (margin - drift)
     >= 7 * largest_return + 6 * largest + precision() / 2 * scale.tiny()
   mul_monotonic(center + drift, best + margin, square)
+  if identical(computed, kept) { mul_monotonic(best - margin, center - drift, square) }
   if is_within(computed, kept, sacrifice) {
     shortfall_is_paid_for(scale, computed, kept, sacrifice, cost)
     mul_monotonic(best - margin - cost, center - drift, square)
