@@ -19,6 +19,7 @@ None.
 13. No action is picked over one that I listed before it and whose computed return is within my tie margin of the best.
 14. With no tie margin, or one of 0, every answer is exactly what it was before there were margins.
 15. Unless precision ran out, a solved endless plan with a margin above 0 picks nothing over an earlier action that's truly within half my margin of the best.
+16. An explored world answers exactly as the same world does when it's listed in the order that exploring reports.
 
 ## Other rules
 - States and actions needn't be `Ordered`, and take their order from the lists that I give. A state has to be able to be a Map's key, so it can't hold a float. An action needs `==`. Neither can hold a borrow, such as a Str.

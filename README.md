@@ -61,7 +61,8 @@ An answer is `:solved`, `:out_of_sweeps` or `:out_of_precision`. Each holds what
 - **The tolerance** is in the units of the rewards. A tolerance of 0 runs until sweeps or precision run out.
 - **Probabilities** can't be negative, and an action's have to add up to within 1e-9 of 1. Each is then divided by their total. A refusal reads like `in state worn, action repair: the probabilities add up to 0.75, and not to 1`. It always holds the state and the action, but only prints them if both can be printed. So declare a record with `data`, or give it a line for `Shown`.
 - **Ties** go to the action that you listed first. With no margin, that's for returns that come out exactly equal, so rounding can decide a tie, but it does so in the same way each time.
-- **The tie margin** widens that, as in `model.solve(0.9, 0.001, tie_margin: 1e-9)`. Each state takes the first listed action whose return is at most the margin below the best there. A return is the action's expected reward, plus the discounted best worth of where it leads, as the last sweep worked it out. The margin is always measured from the best, so near ties don't chain. It's in the units of the rewards, and has to be finite and at least 0, or it's refused with `:bad_tie_margin`. An evaluation picks nothing, so it takes none.
+- **The order of outcomes** changes nothing in a listed world. An explored world answers exactly as a listed one does that has the same states, in the order of `model.states()`. There, the order of outcomes can change the order of the states, and so the last digits and the winner of a tie. A margin settles such a tie.
+- **The tie margin** widens what counts as a tie, as in `model.solve(0.9, 0.001, tie_margin: 1e-9)`. Each state takes the first listed action whose return is at most the margin below the best there. A return is the action's expected reward, plus the discounted best worth of where it leads, as the last sweep worked it out. The margin is always measured from the best, so near ties don't chain. It's in the units of the rewards, and has to be finite and at least 0, or it's refused with `:bad_tie_margin`. An evaluation picks nothing, so it takes none.
 - **What a margin gives up counts toward the bound.** It adds the most that any state's action is below its best, divided by 1 - discount. If that's too much for your tolerance, you still get the margin's actions, but the run sweeps on until it's `:out_of_precision` or `:out_of_sweeps`. To rule that out, keep the margin well under tolerance × (1 - discount). A margin that changes no action costs no precision.
 
 ## Seasons
@@ -159,6 +160,6 @@ It's proved that the bound counts enough for what a margin gives up. That it cou
 ### Only tested, of models and endless plans
 - **That a run gets anywhere.** Ordinary worlds reach ordinary tolerances, and in those, with no tie margin, sweeping on after precision has run out takes at most a third off the bound. That isn't so of every run that stalls in a world with fixed cycles.
 - **The bound, from end to end,** with neither condition assumed. Policies, values and evaluations are held to returns worked out in exact fractions. The generated worlds have up to hundreds of states, are listed or explored, and have near ties and rewards from subnormal to overflowing.
-- **Repeating.** Resuming, and the order of an action's outcomes, change no answer.
+- **Repeating.** Resuming changes no answer, and nor does the order of an action's outcomes in a listed world. An explored world's plans, seasons and evaluations are exactly those of one that's listed in its order.
 - **That a margin changes nothing else.** After the same sweeps, it changes no value, and no bound unless it changes an action, in a plan or a season. With a margin of 0, the machine above gets exactly the numbers that it did before there were margins.
 - **Linear time.** Under time limits, scripts solve a grid of 250,000 states, and build, sweep and evaluate worlds with a million states, a million actions in one state, and a million outcomes of one action. That catches work that grows with the square of any of those, but not a small slowdown.

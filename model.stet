@@ -60,6 +60,9 @@ pub fn Model.new<S: Key + Copy + Owned, A: Equal + Copy + Owned, E>(
 
 // Builds the world that can be reached from `starts`, as `new` does for a list of every state. It
 // fails once it has found more than `max_states`, since a slip can make a world endless.
+//
+// It's the model that `new` builds from the states in the order that they're found. The order of
+// outcomes can change that order, and so the last digits of an answer and the winner of a tie.
 pub fn Model.explore<S: Key + Copy + Owned, A: Equal + Copy + Owned, E>(
   starts: [S],
   actions: fn(S) -> List<A> fails E,

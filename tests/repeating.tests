@@ -1,9 +1,9 @@
 // The same world and settings give the same answer, to the last bit.
-import planning { Answer, Plan, Solver }
-import random
+import planning { Answer, Model, Outcome, Plan, Solver }
+import random { Rng }
 import ./random_worlds { Rewards, random_margin, random_world }
 import ./reference { World }
-import ./worlds { workshop }
+import ./worlds { headings, slips, workshop }
 
 // A float prints with enough digits to tell it from every other.
 fn described(answer: Answer<Plan<Int, Int>>, world: World) -> Text {
@@ -30,16 +30,95 @@ test "stopping and resuming changes nothing" (seed: u32, rewards: Rewards, budge
   expect described(solver.run(tolerance, 1), world) == described(at_once, world)
 }
 
-test "the order of an action's outcomes changes nothing" (seed: u32, rewards: Rewards) {
-  var rng = random.new(seed)
-  world = random_world(edit rng, rewards)
+// All that a model says of a plan, a season and an evaluation of each.
+fn answers(model: Model<Int, Int>, world: World, margin: F64) -> Text {
+  discount = world.discount
+  states = model.states()
+  evaluation = model.evaluate(_ => 0, discount, 0.0, 500).best_effort()
+  season = model.plan_season(3, discount, 0.0, tie_margin: margin).best_effort()
+  followed = model.evaluate_season((_, _) => 0, 3, discount, 0.0).best_effort()
+
+  var text = described(model.solve(discount, 0.0, 500, margin), world)
+  text.add(
+    "; {evaluation.sweeps} {evaluation.bound} {states.map(state => evaluation.value(state))}"
+  )
+  for left in 1..=3 {
+    values = states.map(state => (season.value(state, left), followed.value(state, left)))
+    text.add("; {season.policy(left)} {values}")
+  }
+
+  text + "; {season.bound} {followed.bound}"
+}
+
+fn with_outcomes_shuffled(edit rng: Rng, world: World) -> World {
   var shuffled = copy world
   for edit actions in shuffled.outcomes {
     for edit outcomes in actions { rng.shuffle(edit outcomes) }
   }
 
-  expect described(shuffled.model().solve(world.discount, 0.0, 500), world)
-    == described(world.model().solve(world.discount, 0.0, 500), world)
+  shuffled
+}
+
+test "the order of outcomes changes nothing in a listed world" (seed: u32, rewards: Rewards) {
+  var rng = random.new(seed)
+  world = random_world(edit rng, rewards)
+  shuffled = with_outcomes_shuffled(edit rng, world)
+  margin = [0.0, random_margin(edit rng, rewards)][each(0, 1)]
+  expect answers(shuffled.model(), world, margin) == answers(world.model(), world, margin)
+}
+
+test "an explored world answers as one that's listed in its order" (seed: u32, rewards: Rewards) {
+  var rng = random.new(seed)
+  world = random_world(edit rng, rewards)
+  count = world.outcomes.size
+  starts = List.filled_by(1 + rng.below(2), _ => rng.below(count))
+  explored = with_outcomes_shuffled(edit rng, world).explored(starts, count)
+  listed = world.model_of(explored.states())
+  margin = [0.0, random_margin(edit rng, rewards)][each(0, 1)]
+  expect answers(explored, world, margin) == answers(listed, world, margin)
+}
+
+const gamble = 0
+const sell = 1
+
+// State 0 can gamble on states 1 to 3, which each pay 1, or sell for as much. State 4 is the end.
+fn gamble_or_sell(chances: [(F64, Int)]) -> World {
+  sale: List<Outcome<Int>> = [Outcome { probability: 1.0, next: 4, reward: 0.9 }]
+  prize: List<Outcome<Int>> = [Outcome { probability: 1.0, next: 4, reward: 1.0 }]
+  draw = chances.map(((probability, next)) => Outcome { probability, next })
+  World { outcomes: [[draw, sale], [prize], [prize], [prize], []], discount: 0.9 }
+}
+
+test "the order that states are found in can decide a tie, unless a margin does" {
+  (chances, states, winner) = each(
+    ([(0.1, 1), (0.2, 2), (0.7, 3)], [0, 1, 2, 3, 4], gamble),
+    ([(0.7, 3), (0.2, 2), (0.1, 1)], [0, 3, 2, 1, 4], sell),
+  )
+
+  world = gamble_or_sell(chances)
+  (explored, listed) = (world.explored([0], 5), world.model_of(states))
+  (margin, action) = each((0.0, winner), (1e-9, gamble))
+  answer = explored.solve(0.9, 0.001, tie_margin: margin)
+  expect explored.states() == states
+  expect answer is :solved(plan) and plan.action(0) == action
+  expect explored.plan_season(2, 0.9, 0.001, tie_margin: margin) is :solved(season)
+    and season.action(0, 2) == action
+  expect described(answer, world) == described(listed.solve(0.9, 0.001, tie_margin: margin), world)
+  expect answers(explored, world, margin) == answers(listed, world, margin)
+}
+
+test "with a margin, the order of outcomes changes no action on an explored grid" {
+  forward = Model<(Int, Int), Int>.explore([(0, 0)], headings, slips, 400)
+  backward = Model<(Int, Int), Int>.explore(
+    [(0, 0)],
+    headings,
+    (cell, heading) => slips(cell, heading).reversed(),
+    400,
+  )
+
+  :solved(plan) = forward.solve(0.9, 0.001, tie_margin: 1e-9) else panic("it isn't solved")
+  :solved(other) = backward.solve(0.9, 0.001, tie_margin: 1e-9) else panic("it isn't solved")
+  expect plan.action((0, 0)) == 0 and plan.policy() == other.policy()
 }
 
 test "a solver can go on to a tighter tolerance, and leaves its earlier plans as they were" {

@@ -1,11 +1,11 @@
 // A tie margin prefers the action that's listed first. The files about bounds, resuming and
 // lengthening try margins in generated worlds too.
-import planning { Model, Outcome, Plan, Season, Solver }
+import planning { Model, Plan, Season, Solver }
 import random
 import ./fractions { Fraction, exactly }
 import ./random_worlds { Rewards, random_margin, random_season, random_world }
 import ./reference { World }
-import ./worlds { Machine, certain, readme_machine, slot_machine }
+import ./worlds { Machine, certain, headings, readme_machine, slips, slot_machine }
 
 const keep = 0
 const change = 1
@@ -127,17 +127,8 @@ test "near ties don't chain from one step to the next" {
   expect model.plan_season(2, 0.9, 0.0, tie_margin: 1.0).best_effort().policy(2) == policy
 }
 
-// The grid of bench/main.stet, 20 by 20. Headings 0 and 1 both lead toward the goal.
 fn slippery_grid() -> Model<(Int, Int), Int> {
-  Model<(Int, Int), Int>.new(
-    List.filled_by(400, at => (at / 20, at % 20)),
-    cell => if cell == (19, 19) { [] } else { [0, 1, 2, 3] },
-    (cell, heading) => [(0, 0.8), (1, 0.1), (3, 0.1)].map(((turn, probability)) => {
-      (dx, dy) = [(0, 1), (1, 0), (0, -1), (-1, 0)][(heading + turn) % 4]
-      next = ((cell.0 + dx).clamp(0, 19), (cell.1 + dy).clamp(0, 19))
-      Outcome { probability, next, reward: -1.0 }
-    }),
-  )
+  Model<(Int, Int), Int>.new(List.filled_by(400, at => (at / 20, at % 20)), headings, slips)
 }
 
 fn changes_in_corner(tie_margin: F64) -> Int {

@@ -61,6 +61,20 @@ pub fn certain(moves: [List<(F64, Int)>]) -> Model<Int, Int> {
   World { outcomes, discount: 0.9 }.model()
 }
 
+// The grid of bench/main.stet, 20 by 20. Its headings are right, down, left and up, and the first
+// two lead toward the goal.
+pub fn headings(cell: (Int, Int)) -> List<Int> {
+  if cell == (19, 19) { [] } else { [0, 1, 2, 3] }
+}
+
+pub fn slips(cell: (Int, Int), heading: Int) -> List<Outcome<(Int, Int)>> {
+  [(0, 0.8), (1, 0.1), (3, 0.1)].map(((turn, probability)) => {
+    (dx, dy) = [(0, 1), (1, 0), (0, -1), (-1, 0)][(heading + turn) % 4]
+    next = ((cell.0 + dx).clamp(0, 19), (cell.1 + dy).clamp(0, 19))
+    Outcome { probability, next, reward: -1.0 }
+  })
+}
+
 pub fn is_within(value: F64?, expected: F64, bound: F64) -> Bool {
   value is some(found) and (found - expected).abs() <= bound
 }
