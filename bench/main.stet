@@ -1,5 +1,5 @@
-// Times the package on a slippery square grid, whose far corner is the goal. Its one argument is
-// the length of a side.
+// Times the package on a slippery square grid, whose far corner is the goal. Its arguments are
+// the length of a side, and a tie margin, which may be left out.
 import planning { Model, Outcome }
 
 const directions = [(0, 1), (1, 0), (0, -1), (-1, 0)]
@@ -28,6 +28,14 @@ fn main() -> u8 {
     return 2
   }
 
+  var tie_margin = 0.0
+  if Env.args().get(1) is some(given) {
+    tie_margin = given.to_float() else {
+      Log.line("the tie margin isn't a number")
+      return 2
+    }
+  }
+
   started = Clock.monotonic()
   model = grid(side)
   built = Clock.monotonic()
@@ -35,7 +43,7 @@ fn main() -> u8 {
     "built {side * side} states and {model.transition_count()} transitions in {built - started}"
   )
 
-  answer = model.solve(discount: 0.95, tolerance: 1e-6)
+  answer = model.solve(discount: 0.95, tolerance: 1e-6, tie_margin: tie_margin)
   elapsed = Clock.monotonic() - built
   :solved(plan) = answer else {
     Log.line("the grid wasn't solved")

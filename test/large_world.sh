@@ -7,3 +7,8 @@ timeout 120 tmp/bench 500 > tmp/bench.txt
 cat tmp/bench.txt
 grep -q '^built 250000 states and 2999982 transitions' tmp/bench.txt
 grep -q '^solved with 328 sweeps' tmp/bench.txt
+
+# Far from the goal, the headings nearly tie. With a margin, it sweeps on until it can tell.
+timeout 120 tmp/bench 500 1e-9 > tmp/bench.txt
+cat tmp/bench.txt
+grep -q '^solved with 476 sweeps' tmp/bench.txt

@@ -15,7 +15,7 @@ const sell = 1
 fn sale(price: F64) -> Model<Int, Int> { certain([[(1.0, 1), (price, 2)], [(1.0, 1)], []]) }
 
 test "an income that's listed first is kept over a sale that's worth the same" {
-  answer = sale(10.0).solve(0.9, 0.001, tie_margin: each(1e-9, 1e-6, 1e-4))
+  answer = sale(10.0).solve(0.9, 0.001, tie_margin: each(3e-12, 1e-9, 1e-6, 1e-4))
   expect answer is :solved(plan) and plan.action(start) == keep
 }
 
