@@ -63,6 +63,7 @@ An answer is `:solved`, `:out_of_sweeps` or `:out_of_precision`. Each holds what
 - **Ties** go to the action that you listed first. With no margin, that's for returns that come out exactly equal, so rounding can decide a tie, but it does so in the same way each time.
 - **The order of outcomes** changes nothing in a listed world. An explored world answers exactly as a listed one does that has the same states, in the order of `model.states()`. There, the order of outcomes can change the order of the states, and so the last digits and the winner of a tie. A margin settles such a tie.
 - **The tie margin** widens what counts as a tie, as in `model.solve(0.9, 0.001, tie_margin: 1e-9)`. Each state takes the first listed action whose return is at most the margin below the best there. A return is the action's expected reward, plus the discounted best worth of where it leads, as the last sweep worked it out. The margin is always measured from the best, so near ties don't chain. It's in the units of the rewards, and has to be finite and at least 0, or it's refused with `:bad_tie_margin`. An evaluation picks nothing, so it takes none.
+- **With a margin, a solved plan keeps true ties.** It never passes over an earlier action whose true return is within half your margin of the true best. A true return counts where the action leads at its best possible worth. So the run sweeps on past your tolerance while an action that it passed over is too near the best to tell. If your budget ends first, it's `:out_of_sweeps` even with a bound within your tolerance, and a Solver can go on. If precision runs out first, the bound alone decides whether it's solved, so don't go below [the least safe margin](#the-least-safe-margin).
 - **What a margin gives up counts toward the bound.** It adds the most that any state's action is below its best, divided by 1 - discount. If that's too much for your tolerance, you still get the margin's actions, but the run sweeps on until it's `:out_of_precision` or `:out_of_sweeps`. To rule that out, keep the margin well under tolerance × (1 - discount). A margin that changes no action costs no precision.
 
 ## Seasons
@@ -96,7 +97,7 @@ fn plan_the_last_days(model: Model<Machine, Job>) {
 - **The discount** is from 0 to 1, both included.
 - **Closing values** are 0 if you leave them out, and have to be finite. With n steps left, one counts for discount^n of itself. You're asked once for each state that isn't terminal. A terminal state is always worth 0.
 - **The bound** covers every state with any number of steps left, and the best possible includes policies that change as the end nears. An answer is `:solved` if that's within the tolerance, and otherwise `:out_of_precision`. Either holds the whole season. It's never `:out_of_sweeps`.
-- **The tie margin** works as above with each number of steps left, and a season keeps it when it's lengthened. It changes no value, but each step adds to the bound the most that any state gave up in it, discounted. So keep the margin well under the tolerance divided by the steps.
+- **The tie margin** picks as above with each number of steps left, and a season keeps it when it's lengthened. It changes no value, but each step adds to the bound the most that any state gave up in it, discounted. So keep the margin well under the tolerance divided by the steps.
 - **Refusals** are a `BadSeasonSetting`, a `BadClosingValue` or a `BadSeasonPolicy`, which reads like `in state worn with 2 steps left, the policy's action run isn't offered`.
 
 **Time and memory.** Each step takes one sweep. Beyond the model, a season or its evaluation takes 16 bytes for each state in each step, and up to about 100 more for each step. In bench/seasons.stet, 365 steps of 100,000 states and 1.2 million transitions took 1.1 seconds and 590 MB, whether they were planned at once or added one at a time. A copy of a season takes as much again, so keep it in one `var` or field, and lengthen it there.
@@ -106,12 +107,15 @@ fn plan_the_last_days(model: Model<Machine, Job>) {
 ## Speed and precision of endless plans
 A sweep is one pass over the transitions, on one core. With a tie margin, it looks again at the actions that are listed before each state's best. At worst, each further digit of accuracy takes about 2.3 / (1 - discount) sweeps. A world that soon ends, or soon forgets where it started, needs far fewer.
 
-bench/main.stet times a slippery grid. With a million states and 12 million transitions, it took 1 second to build, 9 seconds to solve (328 sweeps) and 370 MB. bench/shapes.stet times worlds with very many actions or outcomes.
+bench/main.stet times a slippery grid. With a million states and 12 million transitions, it took 1 second to build, 9 seconds to solve (328 sweeps) and 370 MB. Its many near ties take 476 sweeps to settle with a margin of 1e-9. A margin takes no more sweeps if every action that's listed before a state's best is below it by over the margin plus twice the tolerance. bench/shapes.stet times worlds with very many actions or outcomes.
 
 The least bound that can be reached is roughly 1e-14 / (1 - discount), times the gap between the values of the best and worst states plus the size of the rewards that the policy earns. These raise it:
 - **A state that's worth a huge penalty,** even if the policy avoids it. One that's worth -1e9 keeps the bound near 1e-4 at a discount of 0.9. Put the penalty on the actions that lead there, since an action that isn't picked costs no precision.
 - **An action with many outcomes.** Past about a hundred, the least bound grows in step with their number.
 - **Fixed cycles,** in which rounding keeps the values swinging. Two states that take turns to pay 1 and -1 stall near 2e-10 at a discount of 0.999, and near 2e-6 at 0.99999.
+
+### The least safe margin
+A margin is safe if it's at least three times that least bound, which is the one that `solve` reaches with a tolerance of 0 and no margin. Where a state can earn 1 forever or end, that's about 3e-12 at a discount of 0.9, and 3e-8 at 0.999. With a finer margin, precision may run out before the run can tell a tie. It can then be `:solved`, within your tolerance, and still pass over an action that's as good.
 
 ## What's proved, and what's tested
 The proofs of generic code are for the types that this project uses, which are Ints and pairs of Ints. Those about your functions cover ones that have no effects. None says that a call can't panic: indexes into the model's lists are checked at run time.
@@ -139,8 +143,10 @@ These are only tested: the precision that a season reaches, the words of its ref
 ### Ties
 **A state takes the first action that you listed whose computed return is within your margin of the best computed return.** With a margin of 0, that's the first of the best. This is proved with neither condition, of a plan once there has been a sweep, and of a season with each number of steps left. So is that a Solver and a lengthened season keep their margin.
 
-Computed returns aren't the true ones, so an earlier action that's truly within your margin can still be passed over:
-- **An endless run stops as soon as it meets your tolerance.** Its returns may then be off by about that much, so a smaller margin can miss a true tie. At a tolerance of 0.001 and a margin of 1e-6, a sale for 10 can beat an income that's listed first and is also worth 10.
+**Unless precision ran out, a solved endless plan with a margin above 0 passes over no earlier action whose true return is within half the margin of the true best.** This is proved given the two conditions, of `solve` and of each run of a Solver. Precision has run out once the part of the bound that more sweeps would shrink is at most half of the allowance for rounding, or the run has stalled. That a safe margin keeps true ties even then is only tested, against exact fractions. So is that a margin takes no more sweeps where no earlier action is near the best.
+
+An earlier action that's truly within your whole margin can still be passed over:
+- **An endless run is only sure of half the margin.** An action that's further below the best may go either way.
 - **Rounding decides a gap that equals the margin.** If the actions pay 9.99 and 10, a margin of 0.01 ties them with some numbers of steps left, and not with others. Give a little more than the gap that you mean to ignore.
 
 It's proved that the bound counts enough for what a margin gives up. That it counts only what the actions did give up, and not the whole margin, is only tested.
@@ -149,7 +155,7 @@ It's proved that the bound counts enough for what a margin gives up. That it cou
 - **Building.** Each state of a model has just the actions that you listed for it, in your order. Every one of those has probabilities from 0 to 1 + 1e-9, whose sum is within 1e-9 of 1, and no outcome that can happen has a reward that isn't finite or leads outside the model. The sums are those of std's `ExactSum`, which is trusted to add. `Model.new` has exactly the states that you listed. `Model.explore` has exactly the states that can be reached from your starts, and at most `max_states` of them.
 - **Refusing.** A refusal for bad outcomes or an unknown state names a state and one of its actions that has such a fault. Otherwise `Model.new` only refuses a list of over 2^32 states, and `Model.explore` only refuses if valid actions reach more states than that or than `max_states`.
 - **Actions.** A plan's action is one of those that you listed for the state, and it has none only in a terminal or unknown state. `plan.policy()` agrees with `plan.action`.
-- **Endings.** An answer is `:solved` exactly when its bound is within the tolerance. A run never takes more sweeps than its budget, and is `:out_of_sweeps` only if it took them all.
+- **Endings.** An answer is `:solved` exactly when its bound is within the tolerance, and either no tie is open or precision has run out. A tie can only be open in a plan with a margin above 0, in which some action was passed over. A run never takes more sweeps than its budget, and is `:out_of_sweeps` only if it took them all.
 - **Precision.** A bound has a part that more sweeps would shrink, an allowance for rounding, and what the margin gave up. An answer that isn't solved is `:out_of_precision` exactly when there has been a sweep, and one of these holds:
   - The part that would shrink is at most half of the allowance, and the bound would miss your tolerance even without it, or has overflowed.
   - The run has stalled, which means that this part hasn't halved for 1.4 / (1 - discount) sweeps.
