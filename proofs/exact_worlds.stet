@@ -195,6 +195,8 @@ pub proof fn gap_is_near(
   // other.
   best_lags(world, best_picks, best, values, lag, state, winners[state])
   worth_lead(world, world.actions[state][position], best, values, 1, lead)
+
+  // Together, the lead and the lag are at most (greatest - least + 2 noise) / (1 - discount).
   rest = one - world.discount
   mul_monotonic(gap - true_gap, world.discount * (lead + lag) * one, rest)
   mul_monotonic((lead + lag) * rest, (greatest - least + 2 * noise) * one, world.discount * one)

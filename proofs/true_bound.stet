@@ -189,7 +189,6 @@ proof fn sweep_has_room(sweep: Sweep) {
   width = sweep.table.widest_choice
   bound_rounding.nothing_overflowed(extremes, sweep.discount, width, sweep.sacrifice)
   bound_rounding.noise_is_ample(scale, extremes, width)
-  floats.constants(scale)
   mul_nonnegative(width, scale.exact(extremes.largest_value))
   bound_rounding.sacrifice_is_paid_for(scale, sweep.accuracy().noise, sweep.sacrifice)
   prove every s in 0..sweep.values.size {

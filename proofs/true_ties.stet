@@ -137,8 +137,6 @@ proof fn doubt_is_wide_enough(sweep: Sweep) {
   mul_nonnegative(width, scale.exact(sweep.extremes.largest_value))
   bound_rounding.bound_is_wide_enough(scale, sweep.extremes, sweep.discount, width, 0.0)
   mul_nonnegative(rate, range)
-  mul_monotonic(scale.tiny(), 2 * sweep.noise(), one)
-  mul_monotonic(one - rate, one, scale.tiny())
   exact_worlds.cancel(scale.tiny(), doubt, one - rate)
 }
 
@@ -183,15 +181,14 @@ proof fn choice_is_far(
   bound_rounding.miss_is_clear(scale, computed, kept, miss, doubt, margin)
   mul_nonnegative(width, largest)
   mul_monotonic(width, 1 << 48, scale.tiny())
-  mul_monotonic(width, 1 << 48, largest)
 
   center = action.reward + scale.exact(future)
   drift = sweep_rounding.drift(scale, largest, width)
-  prove precision() * (noise - drift)
-    >= 7 * largest_return + 6 * largest + precision() / 2 * scale.tiny()
 
   // A return that overflowed is below the best by more than half of any reach.
   prove computed.is_finite() or scale.exact(choice.reward) + scale.exact(future) <= -scale.limit()
+
+  // Taking that case apart keeps this proof quick.
   prove 2 * (center + drift) < 2 * (best + noise) - reach by { cases computed.is_finite() }
   mul_monotonic(2 * (center + drift) + 1, 2 * (best + noise) - reach, world.one * world.one)
 }
@@ -216,6 +213,7 @@ proof fn beyond_doubt(
 
   claim 2 * true_gap > margin * square
 
+  // What's left of the doubt after that noise is enough for the difference between the gaps.
   mul_monotonic(world.discount * (range + 2 * noise), (doubt - 2 * noise) * rest, square)
   exact_worlds.cancel(gap - true_gap, (doubt - 2 * noise) * square, rest)
 }
