@@ -107,7 +107,7 @@ fn plan_the_last_days(model: Model<Machine, Job>) {
 ## Speed and precision of endless plans
 A sweep is one pass over the transitions, on one core. With a tie margin, it looks again at the actions that are listed before each state's best. At worst, each further digit of accuracy takes about 2.3 / (1 - discount) sweeps. A world that soon ends, or soon forgets where it started, needs far fewer.
 
-bench/main.stet times a slippery grid. With a million states and 12 million transitions, it took 1 second to build, 9 seconds to solve (328 sweeps) and 370 MB. Its many near ties take 476 sweeps to settle with a margin of 1e-9. A margin takes no more sweeps if every action that's listed before a state's best is below it by over the margin plus twice the tolerance. bench/shapes.stet times worlds with very many actions or outcomes.
+bench/main.stet times a slippery grid. With a million states and 12 million transitions, it took 1 second to build, 9 seconds to solve (328 sweeps) and 370 MB. Its many near ties take 476 sweeps to settle with a margin of 1e-9. A margin takes no more sweeps if each action that would be passed over without it is truly below the best by more than about the margin plus twice the tolerance. bench/shapes.stet times worlds with very many actions or outcomes.
 
 The least bound that can be reached is roughly 1e-14 / (1 - discount), times the gap between the values of the best and worst states plus the size of the rewards that the policy earns. These raise it:
 - **A state that's worth a huge penalty,** even if the policy avoids it. One that's worth -1e9 keeps the bound near 1e-4 at a discount of 0.9. Put the penalty on the actions that lead there, since an action that isn't picked costs no precision.
@@ -155,7 +155,7 @@ It's proved that the bound counts enough for what a margin gives up. That it cou
 - **Building.** Each state of a model has just the actions that you listed for it, in your order. Every one of those has probabilities from 0 to 1 + 1e-9, whose sum is within 1e-9 of 1, and no outcome that can happen has a reward that isn't finite or leads outside the model. The sums are those of std's `ExactSum`, which is trusted to add. `Model.new` has exactly the states that you listed. `Model.explore` has exactly the states that can be reached from your starts, and at most `max_states` of them.
 - **Refusing.** A refusal for bad outcomes or an unknown state names a state and one of its actions that has such a fault. Otherwise `Model.new` only refuses a list of over 2^32 states, and `Model.explore` only refuses if valid actions reach more states than that or than `max_states`.
 - **Actions.** A plan's action is one of those that you listed for the state, and it has none only in a terminal or unknown state. `plan.policy()` agrees with `plan.action`.
-- **Endings.** An answer is `:solved` exactly when its bound is within the tolerance, and either no tie is open or precision has run out. A tie can only be open in a plan with a margin above 0, in which some action was passed over. A run never takes more sweeps than its budget, and is `:out_of_sweeps` only if it took them all.
+- **Endings.** An answer is `:solved` exactly when its bound is within the tolerance, and either no tie is open or precision has run out. A tie can only be open in a plan with a margin above 0. A run never takes more sweeps than its budget, and is `:out_of_sweeps` only if it took them all.
 - **Precision.** A bound has a part that more sweeps would shrink, an allowance for rounding, and what the margin gave up. An answer that isn't solved is `:out_of_precision` exactly when there has been a sweep, and one of these holds:
   - The part that would shrink is at most half of the allowance, and the bound would miss your tolerance even without it, or has overflowed.
   - The run has stalled, which means that this part hasn't halved for 1.4 / (1 - discount) sweeps.
