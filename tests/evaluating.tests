@@ -1,4 +1,4 @@
-import ./worlds { Job, Machine, is_within, slot_machine, working_value, workshop }
+import ./worlds { Job, Machine, is_within, readme_machine, slot_machine, working_value, workshop }
 
 test "a policy that never repairs earns less" {
   answer = workshop().evaluate(_ => Job.run, discount: 0.9, tolerance: 1e-9)
@@ -44,4 +44,13 @@ test "a policy needs an action that's offered, in every state but the terminal o
 test "an evaluation's settings are checked" {
   expect workshop().evaluate(_ => Job.run, 1.0, 1e-9) fails :bad_discount(_)
   expect workshop().evaluate(_ => Job.run, 0.9, -1.0) fails :bad_tolerance(_)
+}
+
+data Undecided {}
+
+fn undecided(_machine: Machine) -> Job? { fail Undecided {} }
+
+test "a policy's own failure reaches the caller, unless a setting is refused first" {
+  expect readme_machine().evaluate(undecided, 0.9, 0.001) fails Undecided {}
+  expect readme_machine().evaluate(undecided, 1.0, 0.001) fails :bad_discount(_)
 }

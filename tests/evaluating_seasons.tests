@@ -1,4 +1,4 @@
-import planning { BadClosingValue }
+import planning { BadClosingValue, BadPolicy }
 import ./worlds { Job, Machine, readme_machine, slot_machine }
 
 fn sell_last(machine: Machine, steps_left: Int) -> Job? {
@@ -60,6 +60,19 @@ test "an action that's missing or isn't offered is refused, with its state and t
   expect refusal(none) == "in state worn with 2 steps left, the policy has no action"
 }
 
+fn refusal_of_always(job: Job) -> Text {
+  _ = readme_machine().evaluate_season((_, _) => job, 3, 0.9, 0.001) catch problem {
+    return "{problem}"
+  }
+
+  "accepted"
+}
+
+test "a policy that's wrong in every step is refused for the fewest steps left" {
+  expect refusal_of_always(:run)
+    == "in state worn with 1 step left, the policy's action run isn't offered"
+}
+
 test "the settings and closing values of an evaluated season are checked" {
   model = readme_machine()
   expect model.evaluate_season(
@@ -91,6 +104,16 @@ test "the policy and the closing values can each fail in their own way" {
   expect model.evaluate_season(undecided, 1, 1.0, 1e-9) fails Undecided {}
   expect model.evaluate_season(undecided, 1, 1.0, 1e-9, _ => price(true)) fails Undecided {}
   expect model.evaluate_season(undecided, 1, 1.0, 1e-9, _ => price(false)) fails NoPrice {}
+}
+
+// A policy that looks ahead by evaluating another, which is refused.
+fn by_a_bad_rule(_machine: Machine, _steps_left: Int) -> Job? {
+  _ = readme_machine().evaluate(_ => Job.run, 0.9, 0.001)
+  :sell
+}
+
+test "a refusal inside the policy isn't mistaken for the season's own" {
+  expect readme_machine().evaluate_season(by_a_bad_rule, 1, 1.0, 1e-9) fails BadPolicy(_)
 }
 
 test "an evaluated season says when precision runs out, whatever the actions that it leaves pay" {

@@ -111,6 +111,22 @@ test "exploring stops at its limit" {
   )
 }
 
+fn exploring_refusal(max_states: Size) -> Text {
+  _ = Model<Machine, Job>.explore([:working], jobs, results, max_states) catch problem {
+    return "{problem}"
+  }
+
+  "accepted"
+}
+
+test "a world that's over the limit is refused with that limit" {
+  expect exploring_refusal(2) == "the world has more states than the limit of 2"
+}
+
+test "exploring from no starts finds no states, even with a limit of 0" {
+  expect Model<Machine, Job>.explore([], jobs, results, max_states: 0).states().is_empty()
+}
+
 // Counts up with some probability, and otherwise stays.
 fn counter(up: F64, stay: F64) -> Model<Int, Int> fails BadModel<Int, Int> {
   Model<Int, Int>.explore(

@@ -3,7 +3,7 @@ import planning { Answer, Model, Outcome, Plan, Solver }
 import random { Rng }
 import ./random_worlds { Rewards, random_margin, random_world }
 import ./reference { World }
-import ./worlds { headings, slips, workshop }
+import ./worlds { Job, Machine, headings, readme_machine, slips, workshop }
 
 // A float prints with enough digits to tell it from every other.
 fn described(answer: Answer<Plan<Int, Int>>, world: World) -> Text {
@@ -141,4 +141,24 @@ test "a solver that ran out of precision can go on to a tolerance that's in reac
   tolerance = 0.9 * solver.run(0.0).best_effort().bound
   expect solver.run(tolerance) is :solved(plan)
     and plan.sweeps == workshop().solve(0.9, tolerance).best_effort().sweeps
+}
+
+fn expect_same(a: Plan<Machine, Job>, b: Plan<Machine, Job>) {
+  expect a.sweeps == b.sweeps and a.bound == b.bound and a.policy() == b.policy()
+  for machine in Machine.all { expect a.value(machine) == b.value(machine) }
+}
+
+test "a refused run changes nothing, and a copy of a solver goes on by itself" {
+  var solver = Solver.new(readme_machine(), 0.9)
+  first = solver.run(0.001, 5)
+  expect first is :out_of_sweeps(_)
+  expect solver.run(-1.0) fails :bad_tolerance(_)
+  :out_of_sweeps(again) = solver.run(0.001, 0) else panic("it isn't out of sweeps")
+  expect_same(again, first.best_effort())
+
+  var twin = copy solver
+  :solved(plan) = solver.run(0.001) else panic("it isn't solved")
+  expect plan.sweeps == 105 and twin.run(0.001, 0).best_effort().sweeps == 5
+  :solved(same) = twin.run(0.001) else panic("it isn't solved")
+  expect_same(same, plan)
 }

@@ -67,6 +67,23 @@ test "a resumed run is out of sweeps until it can tell, even within its toleranc
   }
 }
 
+test "a looser tolerance doesn't settle an open tie" {
+  var solver = Solver.new(sale(10.0), 0.9, tie_margin: 1e-6)
+  expect solver.run(0.001, 100) is :out_of_sweeps(_)
+  expect solver.run(1.0, 0) is :out_of_sweeps(_)
+  expect solver.run(1.0) is :solved(plan) and plan.sweeps == 153 and plan.action(start) == keep
+}
+
+test "settling a tie can take the bound back over the tolerance" {
+  expect sale(10.0).solve(0.9, 0.001, 109, 1e-4) is :out_of_sweeps(open)
+    and open.action(start) == sell
+    and open.bound < 0.001
+  expect sale(10.0).solve(0.9, 0.001, 110, 1e-4) is :out_of_sweeps(tied)
+    and tied.action(start) == keep
+    and tied.bound > 0.001
+  expect sale(10.0).solve(0.9, 0.001, 111, 1e-4) is :solved(plan) and plan.action(start) == keep
+}
+
 test "the bound alone decides if the margin is too fine for rounding" {
   expect sale(10.0).solve(0.9, 0.001, tie_margin: 1e-300) is :solved(plan) and plan.sweeps < 1000
   expect sale(10.0).solve(0.9, 1e-15, tie_margin: 1e-300) is :out_of_precision(_)
