@@ -25,7 +25,7 @@ pub type Evaluation<S: Key + Copy + Owned> {
   run: ProofOnly<Iteration>,
   picks: ProofOnly<List<Size>>,
 }
-  claim @run.has_estimates(@values) and identical(@bound, @run.bound) and @sweeps == @run.sweeps
+  claim @run.has_estimates(@values) and identical(@bound, @run.bound()) and @sweeps == @run.sweeps()
 
 // The run was over the model's table, with only the policy's choices left in it.
 spec fn Evaluation.is_for<S: Key + Copy + Owned, A: Equal + Copy + Owned, E>(
@@ -94,8 +94,8 @@ pub fn Model.evaluate<S: Key + Copy + Owned, A: Equal + Copy + Owned, E>(
   answer(ending, Evaluation {
     numbers: @numbers,
     values: iteration.estimates(),
-    bound: iteration.bound,
-    sweeps: iteration.sweeps,
+    bound: iteration.bound(),
+    sweeps: iteration.sweeps(),
     run: proof_only(iteration),
     picks: proof_only(picks),
   })

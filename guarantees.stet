@@ -183,7 +183,7 @@ proof fn settled_plan_keeps_true_ties<S: Key + Copy + Owned, A: Equal + Copy + O
   best: [Int],
 ) {
   require scale.is_ieee(), true_bound.is_stored(scale, world, plan.run.table, plan.run.discount)
-  require plan.bound.is_finite(), plan.run.margin > 0.0, not plan.run.has_open_tie
+  require plan.bound.is_finite(), plan.run.margin > 0.0, not plan.run.progress.has_open_tie
   require world.earns_most(best_picks, best)
 
   claim plan.passes_over_only_misses(world, best, scale.exact(plan.run.margin))

@@ -13,6 +13,7 @@ part seasons, evaluating_seasons, season_guarantees
 import ./engine/bounds { Discount }
 import ./engine/iteration { Iteration }
 import ./engine/outcomes
+import ./engine/progress
 import ./engine/stages { SeasonDiscount, Stage }
 import ./engine/table { Table, TieMargin, Transition }
 import ./proofs/exact_worlds { World }
@@ -24,7 +25,7 @@ pub type Outcome<S> = outcomes.Outcome<S>
 pub type Flaw = outcomes.Flaw
 
 // An Answer's three cases, with nothing in them.
-pub type Ending = iteration.Ending
+pub type Ending = progress.Ending
 
 // How far from 1 an action's probabilities may add up.
 pub const probability_slack = outcomes.probability_slack

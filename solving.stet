@@ -81,7 +81,7 @@ pub type Plan<S: Key + Copy + Owned, A: Equal + Copy + Owned> {
     and @actions.size == @numbers.size
     and has_choices(@run.table, @actions)
   claim @picks == @run.picks and @run.has_estimates(@values)
-  claim identical(@bound, @run.bound) and @sweeps == @run.sweeps
+  claim identical(@bound, @run.bound()) and @sweeps == @run.sweeps()
 
 spec fn Plan.is_for(self, model: Model<S, A>, discount: F64) -> Bool {
   identical(@numbers, model.numbers)
@@ -201,7 +201,7 @@ pub fn Solver.run(
   tolerance: F64,
   max_sweeps: Size = default_max_sweeps,
 ) -> Answer<Plan<S, A>> fails BadSetting {
-  spec limit = old @iteration.sweeps + max_sweeps
+  spec limit = (old self).iteration.sweeps() + max_sweeps
 
   claim succeeds == (0.0 <= tolerance < F64.infinity())
   claim if succeeds {
@@ -229,8 +229,8 @@ pub fn Solver.run(
     actions: @model.actions,
     picks: @iteration.picks,
     values: @iteration.estimates(),
-    bound: @iteration.bound,
-    sweeps: @iteration.sweeps,
+    bound: @iteration.bound(),
+    sweeps: @iteration.sweeps(),
     run: proof_only(@iteration),
   })
 }

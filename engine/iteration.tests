@@ -18,31 +18,31 @@ fn islands() -> Frozen<Table> { chain([(1.0, 0), (2.0, 1)]) }
 test "a run stops at the first sweep that meets the tolerance" {
   var iteration = Iteration.new(islands(), 0.5)
   expect iteration.run(0.01, 1000) == :solved
-  expect iteration.sweeps == 8 and 0.005 < iteration.bound <= 0.01
+  expect iteration.sweeps() == 8 and 0.005 < iteration.bound() <= 0.01
   expect iteration.estimates()[0].is_near(2.0, 0.01) and iteration.estimates()[1].is_near(4.0, 0.01)
 }
 
 test "the last sweep of the budget may still succeed" {
   var enough = Iteration.new(islands(), 0.5), too_few = Iteration.new(islands(), 0.5)
   expect enough.run(0.01, 8) == :solved
-  expect too_few.run(0.01, 7) == :out_of_sweeps and too_few.sweeps == 7
+  expect too_few.run(0.01, 7) == :out_of_sweeps and too_few.sweeps() == 7
 }
 
 test "nothing is promised before the first sweep" {
   var iteration = Iteration.new(islands(), 0.5)
-  expect iteration.run(1e300, 0) == :out_of_sweeps and iteration.bound == F64.infinity()
+  expect iteration.run(1e300, 0) == :out_of_sweeps and iteration.bound() == F64.infinity()
 }
 
 test "precision runs out once the bound is mostly rounding" {
   var iteration = Iteration.new(islands(), 0.5)
   expect iteration.run(0.0, 1000) == :out_of_precision
-  expect iteration.sweeps < 55 and iteration.bound < 1e-13
+  expect iteration.sweeps() < 55 and iteration.bound() < 1e-13
 }
 
 test "precision runs out when rounding keeps the values swinging" {
   var iteration = Iteration.new(chain([(1.0, 1), (-1.0, 0)]), 0.999)
   expect iteration.run(0.0, 100_000) == :out_of_precision
-  expect iteration.progress.sweeps_since >= 1400 and iteration.bound < 1e-9
+  expect iteration.progress.sweeps_since >= 1400 and iteration.bound() < 1e-9
 }
 
 test "slow progress isn't mistaken for none" {
@@ -52,12 +52,12 @@ test "slow progress isn't mistaken for none" {
 
 test "precision runs out when the values overflow" {
   var iteration = Iteration.new(chain([(1e307, 0), (-1e307, 1)]), 0.999)
-  expect iteration.run(1.0, 1000) == :out_of_precision and iteration.bound == F64.infinity()
+  expect iteration.run(1.0, 1000) == :out_of_precision and iteration.bound() == F64.infinity()
 }
 
 test "precision runs out when only the estimates overflow, however loose the tolerance" {
   var iteration = Iteration.new(chain([(1e306, 0)]), 0.999)
-  expect iteration.run(1e300, 1000) == :out_of_precision and iteration.sweeps == 1
+  expect iteration.run(1e300, 1000) == :out_of_precision and iteration.sweeps() == 1
 }
 
 fn random_run(seed: u32) -> Iteration {
@@ -82,10 +82,10 @@ fn random_run(seed: u32) -> Iteration {
 test "when precision has run out, sweeping on gains little" (seed: u32) {
   var iteration = random_run(seed)
   expect iteration.run(0.0, 100_000) == :out_of_precision
-  reached = iteration.bound
+  reached = iteration.bound()
   for _ in 0..500 {
     iteration.sweep()
-    expect iteration.bound >= 0.66 * reached
+    expect iteration.bound() >= 0.66 * reached
   }
 }
 
@@ -95,7 +95,7 @@ test "a run meets any tolerance that more sweeps would, unless it stalls" (seed:
   for _ in 0..500 { stubborn.sweep() }
 
   // The allowance for rounding moves in its last few digits from one sweep to the next.
-  tolerance = stubborn.bound * (1.0 + 1e-9)
+  tolerance = stubborn.bound() * (1.0 + 1e-9)
   var iteration = random_run(seed)
   expect iteration.run(tolerance, 100_000) == :solved
     or F64(iteration.progress.sweeps_since) * (1.0 - iteration.discount) >= 1.4
