@@ -6,7 +6,7 @@ import ../proofs/floats { Scale }
 import ../proofs/true_bound { Sweep }
 import ./bounds { Accuracy, Discount }
 import ./progress { Ending, Progress }
-import ./table { Table, TieMargin }
+import ./table { PassedOver, Shortfalls, Table, TieMargin }
 
 // The state of a run. `returns` and `picks` come from the latest sweep.
 pub type Iteration {
@@ -17,27 +17,31 @@ pub type Iteration {
   values: List<F64>,
   returns: List<F64>,
   pub readonly picks: List<Size>,
-  sacrifice: ProofOnly<F64> = proof_only(0.0),
-  nearest_miss: ProofOnly<F64> = proof_only(F64.infinity()),
+  shortfalls: ProofOnly<Shortfalls> = proof_only(Shortfalls { picked: 0.0, passed_over: :nothing }),
   pub readonly progress: Progress = Progress.new(),
 }
   claim @table.offers(@picks) and @values.size == @picks.size and @returns.size == @picks.size
   claim if @progress.sweeps > 0 {
     @table.is_swept(@discount, @margin, @values, @returns, @picks)
-      and @table.is_followed(@discount, @values, @returns, @picks, @sacrifice)
-      and 0.0 <= @sacrifice <= @margin
+      and @table.is_followed(@discount, @values, @returns, @picks, @shortfalls.picked)
+      and 0.0 <= @shortfalls.picked <= @margin
       and identical(
         @progress.latest,
-        latest_accuracy(@table, @discount, @values, @returns, @sacrifice),
+        latest_accuracy(@table, @discount, @values, @returns, @shortfalls.picked),
       )
   }
 
   claim if @progress.sweeps > 0 {
     spec doubt =
       bounds.doubt_of(bounds.extremes_of(@values, @returns), @discount, @table.widest_choice)
+    spec passed_over = @shortfalls.passed_over
 
-    (@margin == 0.0 or @table.is_nearest_miss(@discount, @values, @returns, @picks, @nearest_miss))
-      and @progress.has_open_tie == may_miss_a_tie(@picks, @nearest_miss, doubt, @margin)
+    @progress.has_open_tie == has_open_tie(passed_over, doubt, @margin)
+      and if @margin > 0.0 {
+        @table.passes_over(@discount, @values, @returns, @picks, passed_over)
+      } else {
+        passed_over is :not_measured
+      }
   }
 
 pub fn Iteration.new(
@@ -106,21 +110,17 @@ fn Iteration.sweep(edit self) {
   // kept near zero, where they round least. A terminal anchor is worth 0, and shifts nothing.
   for state, edit value in @values { value = @returns[state] - @returns[@anchor] }
 
-  ties = @table.sweep(@discount, @margin, @values, edit @returns, edit @picks)
+  shortfalls = @table.sweep(@discount, @margin, @values, edit @returns, edit @picks)
   extremes = bounds.extremes_of(@values, @returns)
-  accuracy = bounds.accuracy_of(extremes, @discount, @table.widest_choice, ties.sacrifice)
+  accuracy = bounds.accuracy_of(extremes, @discount, @table.widest_choice, shortfalls.picked)
   doubt = bounds.doubt_of(extremes, @discount, @table.widest_choice)
-  @sacrifice = proof_only(ties.sacrifice)
-  @nearest_miss = proof_only(ties.nearest_miss)
-  @progress.record(accuracy, may_miss_a_tie(@picks, ties.nearest_miss, doubt, @margin))
+  @shortfalls = proof_only(shortfalls)
+  @progress.record(accuracy, has_open_tie(shortfalls.passed_over, doubt, @margin))
 }
 
-// Even an infinite miss isn't clear of the widest margins, so this also asks whether any choice was
-// passed over.
-fn may_miss_a_tie(picks: [Size], nearest_miss: F64, doubt: F64, margin: TieMargin) -> Bool {
-  margin > 0.0
-    and not bounds.is_clear_miss(nearest_miss, doubt, margin)
-    and picks.any(pick => pick > 0)
+// Whether a choice that was passed over may truly be within half the margin of the best.
+fn has_open_tie(passed_over: PassedOver, doubt: F64, margin: TieMargin) -> Bool {
+  passed_over is :least(shortfall) and not bounds.is_clear_miss(shortfall, doubt, margin)
 }
 
 // Each state's expected return, to within `bound`.

@@ -24,7 +24,7 @@ pub spec fn Iteration.is_settling_a_tie(self) -> Bool {
 // 1.4 / (1 - discount) sweeps.
 pub spec fn Iteration.is_at_rounding_limit(self) -> Bool {
   if @sweeps() == 0 { return false }
-  accuracy = latest_accuracy(@table, @discount, @values, @returns, @sacrifice)
+  accuracy = latest_accuracy(@table, @discount, @values, @returns, @shortfalls.picked)
   not accuracy.spread > accuracy.noise or @progress.is_stalled(@discount)
 }
 
@@ -32,7 +32,7 @@ pub spec fn Iteration.is_at_rounding_limit(self) -> Bool {
 // much for the tolerance, or the spread hasn't halved for 1.4 / (1 - discount) sweeps.
 pub spec fn Iteration.is_out_of_precision(self, tolerance: F64) -> Bool {
   if @sweeps() == 0 { return false }
-  accuracy = latest_accuracy(@table, @discount, @values, @returns, @sacrifice)
+  accuracy = latest_accuracy(@table, @discount, @values, @returns, @shortfalls.picked)
   (not accuracy.spread > accuracy.noise and @is_too_coarse_for(tolerance))
     or @progress.is_stalled(@discount)
 }
@@ -40,8 +40,8 @@ pub spec fn Iteration.is_out_of_precision(self, tolerance: F64) -> Bool {
 // The bound has overflowed, or would miss the tolerance even if only rounding and the sacrifice
 // were left in it.
 spec fn Iteration.is_too_coarse_for(self, tolerance: F64) -> Bool {
-  noise = latest_accuracy(@table, @discount, @values, @returns, @sacrifice).noise
-  allowance = bounds.with_sacrifice(noise, @sacrifice)
+  noise = latest_accuracy(@table, @discount, @values, @returns, @shortfalls.picked).noise
+  allowance = bounds.with_sacrifice(noise, @shortfalls.picked)
   @bound() == F64.infinity()
     or not 2.0 * allowance / (1.0 - @discount) * (1.0 + 4.0 * F64.epsilon()) <= tolerance
 }
@@ -108,8 +108,10 @@ pub proof fn miss_is_true(
 
   claim world.misses(state, position, best, scale.exact(run.margin))
 
-  sweep = run.latest_sweep(scale, world)
-  true_bound.miss_is_true(sweep, run.nearest_miss, best_picks, best, state, position)
+  if run.shortfalls.passed_over is :least(least) {
+    sweep = run.latest_sweep(scale, world)
+    true_bound.miss_is_true(sweep, least, best_picks, best, state, position)
+  }
 }
 
 spec fn Iteration.latest_sweep(self, scale: Scale, world: World) -> Sweep {
@@ -122,7 +124,7 @@ spec fn Iteration.latest_sweep(self, scale: Scale, world: World) -> Sweep {
     values: @values,
     bests: @returns,
     picks: @picks,
-    sacrifice: @sacrifice,
+    sacrifice: @shortfalls.picked,
     extremes: bounds.extremes_of(@values, @returns),
   }
 }

@@ -46,8 +46,8 @@ pub fn Stage.planned_back(
   claim result.sacrifice <= margin
 
   var values = List.filled(@values.size, 0.0), picks = List<Size>.filled(@values.size, 0)
-  ties = table.sweep(discount, margin, @values, edit values, edit picks)
-  @back_to(values, picks, ties.sacrifice, table, discount)
+  shortfalls = table.sweep(discount, margin, @values, edit values, edit picks)
+  @back_to(values, picks, shortfalls.picked, table, discount)
 }
 
 // The stage with one more step left, in which each state takes the choice that it's given.

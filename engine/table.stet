@@ -10,14 +10,20 @@ import math
 // How far below the best return a choice's may be, and still tie with it.
 pub type TieMargin = F64 where 0.0 <= it < F64.infinity()
 
-// How a sweep's picks compare with the best, over all of the states.
-pub data Ties {
-  sacrifice: F64,  // The most that any pick is below its state's best.
-
-  // The least that any choice before a pick is below its state's best. It's infinite if there's no
-  // such choice, and with a margin of 0, when a sweep doesn't look for one.
-  nearest_miss: F64,
+// What a sweep found of how far choices are below their states' best returns.
+pub data Shortfalls {
+  picked: F64,  // The greatest shortfall of any pick.
+  passed_over: PassedOver,
 }
+
+// The choices that are listed before a pick.
+pub type PassedOver =
+  | not_measured  // With a margin of 0, a sweep doesn't look at them again.
+  | nothing       // There are none.
+  | least(F64)    // The least of their shortfalls. It's infinite only if they all overflowed.
+
+// One state's pick, and its shortfall. No choice before it has a shortfall below `least_before`.
+data Pick { position: Size, shortfall: F64, least_before: F64 }
 
 pub data Transition { target: u32, probability: F64 }
 
@@ -138,18 +144,20 @@ pub fn Table.sweep(
   values: [F64],
   edit returns: [F64],
   edit picks: [Size],
-) -> Ties {
+) -> Shortfalls {
   require values.size == @state_count(), returns.size == values.size, picks.size == values.size
 
   claim @is_swept(discount, margin, values, returns[..], picks)
-  claim @is_followed(discount, values, returns[..], picks, result.sacrifice)
-  claim 0.0 <= result.sacrifice <= margin
-  claim result.sacrifice == 0.0 or any state in 0..@state_count() {
-    @gives_up(state, discount, values, returns[state], picks[state], result.sacrifice)
+  claim @is_followed(discount, values, returns[..], picks, result.picked)
+  claim 0.0 <= result.picked <= margin
+  claim result.picked == 0.0 or any state in 0..@state_count() {
+    @gives_up(state, discount, values, returns[state], picks[state], result.picked)
   }
 
   claim if margin > 0.0 {
-    @is_nearest_miss(discount, values, returns[..], picks, result.nearest_miss)
+    @passes_over(discount, values, returns[..], picks, result.passed_over)
+  } else {
+    result.passed_over is :not_measured
   }
 
   // The margin changes no return, and a margin of 0 changes no pick.
@@ -158,26 +166,50 @@ pub fn Table.sweep(
       and (margin > 0.0 or picks[state] == @best_choice(state, discount, values).1)
   }
 
-  var sacrifice = 0.0, nearest_miss = F64.infinity()
+  // These only become a PassedOver at the end, since keeping one in the loop is slower.
+  var picked = 0.0, least = F64.infinity(), has_passed_over = false
   for state in 0..@state_count() {
-    invariant 0.0 <= sacrifice <= margin
+    invariant 0.0 <= picked <= margin
     invariant every done in 0..state {
       @is_first_tie(done, discount, margin, values, returns[done], picks[done])
         and (@choice_count(done) == 0
-          or is_within(@return_of(done, picks[done], discount, values), returns[done], sacrifice))
+          or is_within(@return_of(done, picks[done], discount, values), returns[done], picked))
     }
 
-    invariant sacrifice == 0.0 or any done in 0..state {
-      @gives_up(done, discount, values, returns[done], picks[done], sacrifice)
+    invariant picked == 0.0 or any done in 0..state {
+      @gives_up(done, discount, values, returns[done], picks[done], picked)
+    }
+
+    invariant margin == 0.0 or has_passed_over == any done in 0..state { picks[done] > 0 }
+    invariant margin == 0.0 or every done in 0..state {
+      @all_fall_short_by(done, discount, values, returns[done], picks[done], least)
+    }
+
+    invariant least == F64.infinity() or any done in 0..state {
+      any position in 0..picks[done] {
+        @gives_up(done, discount, values, returns[done], position, least)
+      }
     }
 
     (best, winner) = @best_choice(state, discount, values)
-    (pick, shortfall) = @first_tie(state, discount, margin, values, best, winner, edit nearest_miss)
-    (returns[state], picks[state]) = (best, pick)
-    if shortfall > sacrifice { sacrifice = shortfall }
+
+    // The winner is already the first of those that are exactly equal.
+    if margin == 0.0 {
+      (returns[state], picks[state]) = (best, winner)
+      continue
+    }
+
+    pick = @first_tie(state, discount, margin, values, best, winner)
+    (returns[state], picks[state]) = (best, pick.position)
+    if pick.shortfall > picked { picked = pick.shortfall }
+    if pick.position > 0 {
+      has_passed_over = true
+      if pick.least_before < least { least = pick.least_before }
+    }
   }
 
-  Ties { sacrifice, nearest_miss }
+  if margin == 0.0 { return Shortfalls { picked, passed_over: :not_measured } }
+  Shortfalls { picked, passed_over: if has_passed_over { :least(least) } else { :nothing } }
 }
 
 // The returns of a sweep in which each state s has to take the choice at position picks[s].
@@ -231,8 +263,7 @@ inline fn Table.best_choice(self, state: Size, discount: F64, values: [F64]) -> 
   (best, pick)
 }
 
-// The first choice that's within `margin` of `best`, which is the return of the choice at `winner`,
-// and how far below that it is. Lowers `nearest_miss` to the shortfall of any choice before it.
+// The first choice that's within `margin` of `best`, which is the return of the choice at `winner`.
 inline fn Table.first_tie(
   self,
   state: Size,
@@ -241,34 +272,36 @@ inline fn Table.first_tie(
   values: [F64],
   best: F64,
   winner: Size,
-  edit nearest_miss: F64,
-) -> (Size, F64) {
+) -> Pick {
   proved require state < @state_count(), @is_first_tie(state, discount, 0.0, values, best, winner)
 
-  claim @is_first_tie(state, discount, margin, values, best, result.0)
-  claim 0.0 <= result.1 <= margin
-  claim if result.1 == 0.0 {
-    result.0 == winner
+  claim @is_first_tie(state, discount, margin, values, best, result.position)
+  claim 0.0 <= result.shortfall <= margin
+  claim if result.shortfall == 0.0 {
+    result.position == winner
   } else {
-    @gives_up(state, discount, values, best, result.0, result.1)
+    @gives_up(state, discount, values, best, result.position, result.shortfall)
   }
 
-  // The winner is already the first of those that are exactly equal.
-  if margin == 0.0 { return (winner, 0.0) }
+  claim not result.least_before.is_nan()
+  claim @is_least_before(state, discount, values, best, result.position, result.least_before)
 
+  var least_before = F64.infinity()
   for position in 0..winner {
     invariant every earlier in 0..position {
       not best - @return_of(state, earlier, discount, values) <= margin
     }
 
+    invariant @is_least_before(state, discount, values, best, position, least_before)
+
     // Nearby floats subtract exactly, where `best - margin` could round to a wider margin.
     shortfall = best - @choice_return(@choice_starts[state] + position, discount, values)
     prove identical(shortfall, best - @return_of(state, position, discount, values))
-    if shortfall <= margin { return (position, shortfall) }
-    if shortfall < nearest_miss { nearest_miss = shortfall }
+    if shortfall <= margin { return Pick { position, shortfall, least_before } }
+    if shortfall < least_before { least_before = shortfall }
   }
 
-  (winner, 0.0)
+  Pick { position: winner, shortfall: 0.0, least_before }
 }
 
 // The rounding allowance in bounds.stet counts the operations here, so change the two together.

@@ -133,42 +133,62 @@ pub spec fn Table.gives_up(
     and identical(best - @return_of(state, pick, discount, values), shortfall)
 }
 
-// None of the choices before `pick` is less than `miss` below `best`.
-pub spec fn Table.all_miss_by(
+// None of the choices before `pick` is less than `least` below `best`.
+spec fn Table.all_fall_short_by(
   self,
   state: Int,
   discount: F64,
   values: [F64],
   best: F64,
   pick: Int,
-  miss: F64,
+  least: F64,
 ) -> Bool {
   require 0 <= state < @state_count()
 
   pick <= @choice_count(state) and every position in 0..pick {
-    not best - @return_of(state, position, discount, values) < miss
+    not best - @return_of(state, position, discount, values) < least
   }
 }
 
-// No choice before a pick is less than `miss` below its state's best. If that's finite, one of them
-// is exactly that far below.
-pub spec fn Table.is_nearest_miss(
+// If `least` is also finite, one of those choices is exactly that far below.
+spec fn Table.is_least_before(
+  self,
+  state: Int,
+  discount: F64,
+  values: [F64],
+  best: F64,
+  pick: Int,
+  least: F64,
+) -> Bool {
+  require 0 <= state < @state_count()
+
+  @all_fall_short_by(state, discount, values, best, pick, least)
+    and (least == F64.infinity()
+      or any position in 0..pick { @gives_up(state, discount, values, best, position, least) })
+}
+
+// `passed_over` was measured, and is true of the choices before all of these picks.
+pub spec fn Table.passes_over(
   self,
   discount: F64,
   values: [F64],
   bests: [F64],
   picks: [Size],
-  miss: F64,
+  passed_over: PassedOver,
 ) -> Bool {
-  @state_count() == bests.size == picks.size
-    and (every state, pick in picks {
-      @all_miss_by(state, discount, values, bests[state], pick, miss)
-    })
-    and (miss == F64.infinity() or any state, pick in picks {
-      any position in 0..pick {
-        @gives_up(state, discount, values, bests[state], position, miss)
-      }
-    })
+  @state_count() == bests.size == picks.size and match passed_over {
+    :not_measured => false
+    :nothing => every pick in picks { pick == 0 }
+    :least(least) => (any pick in picks { pick > 0 })
+      and (every state, pick in picks {
+        @all_fall_short_by(state, discount, values, bests[state], pick, least)
+      })
+      and (least == F64.infinity() or any state, pick in picks {
+        any position in 0..pick {
+          @gives_up(state, discount, values, bests[state], position, least)
+        }
+      })
+  }
 }
 
 pub spec fn Table.is_swept(
