@@ -1,25 +1,28 @@
-import ./worlds { Job, Machine, is_within, readme_machine, slot_machine, working_value, workshop }
+import ./worlds {
+  Job, Machine, is_within, machine_with, readme_machine, slot_machine, working_value,
+}
 
 test "a policy that never repairs earns less" {
-  answer = workshop().evaluate(_ => Job.run, discount: 0.9, tolerance: 1e-9)
+  model = machine_with(:worn, :run, 4.0)
+  answer = model.evaluate(_ => Job.run, discount: 0.9, tolerance: 1e-9)
   expect answer is :solved(_)
   evaluation = answer.best_effort()
   expect is_within(evaluation.value(:worn), 40.0, 1e-9)
   expect is_within(evaluation.value(:working), 19.0 / 0.325, 1e-9)
-  expect evaluation.value(:scrapped) == 0.0
+  expect evaluation.value(:sold) == 0.0
 }
 
 test "a plan's own policy can be evaluated" {
-  model = workshop()
+  model = readme_machine()
   plan = model.solve(0.9, 1e-3).best_effort()
   expect model.evaluate(state => plan.action(state), 0.9, 1e-9) is :solved(evaluation)
     and is_within(evaluation.value(:working), working_value, 1e-9)
 }
 
 test "an evaluation says when sweeps or precision run out" {
-  expect workshop().evaluate(_ => Job.run, 0.9, 1e-9, 3) is :out_of_sweeps(found)
-    and found.sweeps == 3
-  expect workshop().evaluate(_ => Job.run, 0.9, 0.0) is :out_of_precision(_)
+  model = machine_with(:worn, :run, 4.0)
+  expect model.evaluate(_ => Job.run, 0.9, 1e-9, 3) is :out_of_sweeps(found) and found.sweeps == 3
+  expect model.evaluate(_ => Job.run, 0.9, 0.0) is :out_of_precision(_)
 }
 
 test "a state that isn't in the model has no value" {
@@ -27,7 +30,7 @@ test "a state that isn't in the model has no value" {
 }
 
 fn refusal(policy: Map<Machine, Job>) -> Text {
-  _ = workshop().evaluate(state => policy.get(state), 0.9, 1e-9) catch problem {
+  _ = readme_machine().evaluate(state => policy.get(state), 0.9, 1e-9) catch problem {
     return "{problem}"
   }
 
@@ -42,8 +45,8 @@ test "a policy needs an action that's offered, in every state but the terminal o
 }
 
 test "an evaluation's settings are checked" {
-  expect workshop().evaluate(_ => Job.run, 1.0, 1e-9) fails :bad_discount(_)
-  expect workshop().evaluate(_ => Job.run, 0.9, -1.0) fails :bad_tolerance(_)
+  expect readme_machine().evaluate(_ => Job.sell, 1.0, 1e-9) fails :bad_discount(_)
+  expect readme_machine().evaluate(_ => Job.sell, 0.9, -1.0) fails :bad_tolerance(_)
 }
 
 data Undecided {}

@@ -23,7 +23,7 @@ test "a policy is evaluated with every number of steps left, and is asked once f
   expect evaluation.steps() == 3
   for left, (working, worn) in [(0.0, 0.0), (12.0, 12.0), (22.0, 7.0), (28.25, 17.0)] {
     expect evaluation.value(:working, left) == working and evaluation.value(:worn, left) == worn
-    expect evaluation.value(:scrapped, left) == 0.0
+    expect evaluation.value(:sold, left) == 0.0
   }
 }
 

@@ -4,6 +4,7 @@ import random
 import ./fractions { exactly }
 import ./random_worlds { Rewards, random_margin, random_world }
 import ./reference { World }
+import ./worlds { surely }
 
 fn expect_true_answer(world: World, tolerance: F64, max_sweeps: Size, tie_margin: F64 = 0.0) {
   answer = world.model().solve(world.discount, tolerance, max_sweeps, tie_margin)
@@ -80,10 +81,6 @@ test "an ordinary tolerance is reached in an ordinary world" (seed: u32) {
   var rng = random.new(seed)
   model = random_world(edit rng, :ordinary).model()
   expect model.solve(discount: 0.99, tolerance: 1e-8) is :solved(_)
-}
-
-fn surely(next: Int, reward: F64) -> List<Outcome<Int>> {
-  [Outcome { probability: 1.0, next, reward }]
 }
 
 test "the bound is true, and tight, when the greedy choice is as wrong as it can be" {

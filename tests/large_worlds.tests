@@ -7,6 +7,7 @@ import random { Rng }
 import ./fractions { Fraction, exactly }
 import ./random_worlds { Rewards, random_outcomes, random_world }
 import ./reference { World }
+import ./worlds { certain }
 
 // The islands' states come first, in order. Each later state is a bridge, and leads to earlier
 // ones.
@@ -154,13 +155,10 @@ test "one state among thousands is enough to hold the bound up" {
   count = 5000
   payer = each(0, 16, 255, 1024, 4096, count - 1)
   reward = each(1.0, -1.0)
-  outcomes = List.filled_by(count, next => {
-    actions: List<List<Outcome<Int>>> = [
-      [Outcome { probability: 1.0, next, reward: if next == payer { reward } else { 0.0 } }],
-    ]
-    actions
-  })
+  model = certain(List.filled_by(count, state => {
+    List.filled(1, (if state == payer { reward } else { 0.0 }, state))
+  }))
 
-  plan = World { outcomes, discount: 0.5 }.model().solve(0.5, 1e-3).best_effort()
+  plan = model.solve(0.5, 1e-3).best_effort()
   expect plan.value(payer) is some(value) and (value - 2.0 * reward).abs() <= plan.bound <= 1e-3
 }

@@ -1,14 +1,16 @@
 // A lengthened season is the one that was planned at that length, to the last bit.
-import planning { Model, Outcome, Season }
+import planning { Season }
 import random
 import ./random_worlds { Rewards, random_margin, random_season }
-import ./reference { World }
-import ./worlds { Machine, readme_machine, slot_machine }
+import ./worlds { Machine, machine_with, readme_machine, slot_machine }
 
 // A float prints with enough digits to tell it from every other.
-fn described(season: Season<Int, Int>, world: World) -> Text {
+fn described<S: Key + Copy + Owned + Shown, A: Equal + Copy + Owned + Shown>(
+  season: Season<S, A>,
+  states: [S],
+) -> Text {
   stages = List.filled_by(season.steps() + 1, left => {
-    values = List.filled_by(world.outcomes.size, state => season.value(state, left))
+    values = states.map(state => season.value(state, left))
     "{season.policy(left)} {values}"
   })
 
@@ -30,28 +32,17 @@ test "lengthening a season changes nothing" (seed: u32, rewards: Rewards, growth
     ending = season.lengthen_to(steps)
     at_once = model.plan_season(steps, world.discount, 1e-12, state => closing[state], margin)
     expect (ending == :solved) == (at_once is :solved(_))
-    expect described(season, world) == described(at_once.best_effort(), world)
+    expect described(season, model.states()) == described(at_once.best_effort(), model.states())
   }
 }
 
 test "the machine's season can grow from nothing, with or without a huge penalty on offer" {
-  run: List<Outcome<Int>> = [
-    Outcome { probability: 0.75, next: 0, reward: 10.0 },
-    Outcome { probability: 0.25, next: 1, reward: 10.0 },
-  ]
-  repair = Outcome { probability: 1.0, next: 0, reward: -5.0 }
-  sell = Outcome { probability: 1.0, next: 2, reward: 12.0 }
-  var world = World { outcomes: [[run, [sell]], [[repair], [sell]], []], discount: 1.0 }
-  at_once = described(world.model().plan_season(4, 1.0, 1e-9).best_effort(), world)
-
-  if each(false, true) {
-    world.outcomes[0].push([Outcome { ..repair, reward: -1e30 }])
-  }
-
-  var season = world.model().plan_season(0, 1.0, 1e-9).best_effort()
+  at_once = described(readme_machine().plan_season(4, 1.0, 1e-9).best_effort(), Machine.all)
+  model = if each(false, true) { machine_with(:working, :repair, -1e30) } else { readme_machine() }
+  var season = model.plan_season(0, 1.0, 1e-9).best_effort()
   expect season.lengthen_to(1) == :solved
   expect season.lengthen_to(4) == :solved
-  expect described(season, world) == at_once and season.value(0, 4) == 36.375
+  expect described(season, Machine.all) == at_once and season.value(:working, 4) == 36.375
 }
 
 test "lengthening asks for no closing value again, and leaves a copy as it was" {

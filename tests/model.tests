@@ -1,6 +1,6 @@
 import planning { BadModel, Model, Outcome }
 import ./reference { World }
-import ./worlds { Job, Machine, is_within, jobs, results, working_value }
+import ./worlds { Job, Machine, is_within, jobs, results, surely, working_value }
 
 type Move = rest | leap
 
@@ -13,7 +13,7 @@ fn with_leap(leap: [Outcome<Text>]) -> Model<Text, Move> fails BadModel<Text, Mo
     states,
     state => moves(state),
     (state, move) => {
-      if state == "ledge" and move == :leap { copy leap } else { [to(state, 1.0)] }
+      if state == "ledge" and move == :leap { copy leap } else { surely(state) }
     },
   )
 }
@@ -60,8 +60,7 @@ test "outcomes that lead to the same state are one transition" {
 }
 
 test "a state that's listed twice counts once" {
-  model =
-    Model<Int, Int>.new([3, 1, 3], _ => [0], (next, _) => [Outcome { probability: 1.0, next }])
+  model = Model<Int, Int>.new([3, 1, 3], _ => [0], (next, _) => surely(next))
   expect model.states() == [3, 1] and model.transition_count() == 2
 }
 
@@ -82,11 +81,11 @@ test "the caller's functions are each asked once" {
 
   _ = model.evaluate(machine => {
     decided.push(machine)
-    Job.run
+    Job.sell
   }, discount: 0.9, tolerance: 1e-6)
 
-  expect states == [:working, :worn, :scrapped] and decided == [:working, :worn]
-  expect pairs.size == 5 and Set.of(pairs).size == 5
+  expect states == [:working, :worn, :sold] and decided == [:working, :worn]
+  expect pairs.size == 4 and Set.of(pairs).size == 4
 }
 
 data NoForecast {}
@@ -98,9 +97,9 @@ test "the caller's own failure is passed on" {
 }
 
 test "exploring finds the states that can be reached, nearest first" {
-  expect Model<Machine, Job>.explore([:scrapped], jobs, results, 9).states() == [:scrapped]
+  expect Model<Machine, Job>.explore([:sold], jobs, results, 9).states() == [:sold]
   model = Model<Machine, Job>.explore([:worn], jobs, results, max_states: 3)
-  expect model.states() == [:worn, :working, :scrapped]
+  expect model.states() == [:worn, :working, :sold]
   expect model.solve(0.9, 1e-9) is :solved(plan)
     and is_within(plan.value(:working), working_value, 1e-9)
 }

@@ -2,6 +2,7 @@
 // policy's linear equations in exact fractions, and finds the best by policy iteration.
 import planning { Model, Outcome }
 import ./fractions { Fraction, exactly }
+import ./worlds { surely }
 
 // The outcomes of action a in state s are outcomes[s][a].
 pub data World { outcomes: List<List<List<Outcome<Int>>>>, discount: F64 }
@@ -130,11 +131,10 @@ pub fn World.season_returns(
 }
 
 test "the reference agrees with a world that was solved by hand" {
-  stay = Outcome { probability: 1.0, next: 0, reward: 1.0 }
-  cross = Outcome { probability: 1.0, next: 1, reward: 0.0 }
+  (stay, cross) = (surely(0, 1.0), surely(1, 0.0))
   back = Outcome { probability: 0.5, next: 0, reward: 26.0 }
   leave = Outcome { probability: 0.5, next: 2, reward: 2.0 }
-  world = World { outcomes: [[[stay], [cross]], [[back, leave]], []], discount: 0.5 }
+  world = World { outcomes: [[stay, cross], [[back, leave]], []], discount: 0.5 }
   expect world.returns([0, 0, none]) == [2.0, 14.5, 0.0].map(exactly)
   expect world.best_returns() == [8.0, 16.0, 0.0].map(exactly)
 

@@ -3,7 +3,7 @@ import planning { Answer, Model, Outcome, Plan, Solver }
 import random { Rng }
 import ./random_worlds { Rewards, random_margin, random_world }
 import ./reference { World }
-import ./worlds { Job, Machine, headings, readme_machine, slips, workshop }
+import ./worlds { Job, Machine, headings, readme_machine, slips, surely }
 
 // A float prints with enough digits to tell it from every other.
 fn described(answer: Answer<Plan<Int, Int>>, world: World) -> Text {
@@ -83,8 +83,7 @@ const sell = 1
 
 // State 0 can gamble on states 1 to 3, which each pay 1, or sell for as much. State 4 is the end.
 fn gamble_or_sell(chances: [(F64, Int)]) -> World {
-  sale: List<Outcome<Int>> = [Outcome { probability: 1.0, next: 4, reward: 0.9 }]
-  prize: List<Outcome<Int>> = [Outcome { probability: 1.0, next: 4, reward: 1.0 }]
+  (sale, prize) = (surely(4, 0.9), surely(4, 1.0))
   draw = chances.map(((probability, next)) => Outcome { probability, next })
   World { outcomes: [[draw, sale], [prize], [prize], [prize], []], discount: 0.9 }
 }
@@ -122,25 +121,26 @@ test "with a margin, the order of outcomes changes no action on an explored grid
 }
 
 test "a solver can go on to a tighter tolerance, and leaves its earlier plans as they were" {
-  var solver = Solver.new(workshop(), discount: 0.9)
+  var solver = Solver.new(readme_machine(), discount: 0.9)
   rough = solver.run(tolerance: 1.0).best_effort()
   fine = solver.run(tolerance: 1e-9).best_effort()
-  expect fine.bound <= 1e-9 and fine.sweeps == workshop().solve(0.9, 1e-9).best_effort().sweeps
-  expect rough.value(:worn) == workshop().solve(0.9, 1.0).best_effort().value(:worn)
+  expect fine.bound <= 1e-9
+    and fine.sweeps == readme_machine().solve(0.9, 1e-9).best_effort().sweeps
+  expect rough.value(:worn) == readme_machine().solve(0.9, 1.0).best_effort().value(:worn)
 }
 
 test "a solver that has nothing to gain does no more sweeps" {
-  var solver = Solver.new(workshop(), discount: 0.9)
+  var solver = Solver.new(readme_machine(), discount: 0.9)
   tolerance = each(1e-6, 0.0)
   sweeps = solver.run(tolerance).best_effort().sweeps
   expect solver.run(tolerance).best_effort().sweeps == sweeps
 }
 
 test "a solver that ran out of precision can go on to a tolerance that's in reach" {
-  var solver = Solver.new(workshop(), discount: 0.9)
+  var solver = Solver.new(readme_machine(), discount: 0.9)
   tolerance = 0.9 * solver.run(0.0).best_effort().bound
   expect solver.run(tolerance) is :solved(plan)
-    and plan.sweeps == workshop().solve(0.9, tolerance).best_effort().sweeps
+    and plan.sweeps == readme_machine().solve(0.9, tolerance).best_effort().sweeps
 }
 
 fn expect_same(a: Plan<Machine, Job>, b: Plan<Machine, Job>) {

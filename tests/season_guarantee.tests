@@ -1,9 +1,9 @@
 // Holds a season's bounds to the exact returns, with no tolerance of the tests' own.
-import planning { Outcome }
 import random
 import ./fractions { exactly }
 import ./random_worlds { Rewards, random_margin, random_season, random_world }
 import ./reference { World }
+import ./worlds { surely }
 
 fn expect_true_season(world: World, closing: [F64], steps: Size, tie_margin: F64 = 0.0) {
   answer =
@@ -89,10 +89,6 @@ test "the bound on a supplied policy's season is true" (seed: u32, rewards: Rewa
 test "an ordinary tolerance is reached in an ordinary season" (seed: u32) {
   var rng = random.new(seed)
   expect random_world(edit rng, :ordinary).model().plan_season(365, 1.0, 1e-8) is :solved(_)
-}
-
-fn surely(next: Int, reward: F64) -> List<Outcome<Int>> {
-  [Outcome { probability: 1.0, next, reward }]
 }
 
 test "a season's bound covers its last steps, when the discount has shrunk their error since" {

@@ -27,7 +27,7 @@ test "the machine is run and repaired while there's time, and sold at the end" {
   expect season.policy(2) == Map.of_pairs([(Machine.working, Job.run), (Machine.worn, Job.sell)])
   expect season.policy(0).is_empty()
   for left in 0..=4 {
-    expect season.action(:scrapped, left) is none and season.value(:scrapped, left) == 0.0
+    expect season.action(:sold, left) is none and season.value(:sold, left) == 0.0
   }
 }
 
@@ -48,13 +48,13 @@ test "closing values are discounted, and asked for once in each state that isn't
     match machine {
       :working => 40.0
       :worn => 8.0
-      :scrapped => 1000.0
+      :sold => 1000.0
     }
   })
 
   expect answer is :solved(_) and asked == [:working, :worn]
   season = answer.best_effort()
-  expect row(season, 0) == "no action, 40 | no action, 8" and season.value(:scrapped, 0) == 0.0
+  expect row(season, 0) == "no action, 40 | no action, 8" and season.value(:sold, 0) == 0.0
   expect row(season, 1) == "run, 26 | repair, 15"
   expect row(season, 2) == "run, 21.625 | sell, 12"
 }

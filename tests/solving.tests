@@ -1,13 +1,17 @@
 import planning { Answer, Model, Outcome }
-import ./worlds { Job, Machine, is_within, slot_machine, working_value, workshop, worn_value }
+import ./worlds {
+  Job, Machine, certain, is_within, machine_with, readme_machine, slot_machine, working_value,
+  worn_value,
+}
 
 fn solved<T>(take answer: Answer<T>) -> T {
   expect answer is :solved(_)
   answer.best_effort()
 }
 
-test "a patient owner repairs the machine" {
-  plan = solved(workshop().solve(discount: 0.9, tolerance: 1e-9))
+test "a patient owner repairs the machine, even if it could be run while it's worn" {
+  model = if each(false, true) { machine_with(:worn, :run, 4.0) } else { readme_machine() }
+  plan = solved(model.solve(discount: 0.9, tolerance: 1e-9))
   expect plan.bound <= 1e-9
   expect plan.policy() == Map.of_pairs([(Machine.working, Job.run), (Machine.worn, Job.repair)])
   expect is_within(plan.value(:working), working_value, plan.bound)
@@ -15,13 +19,13 @@ test "a patient owner repairs the machine" {
 }
 
 test "with no thought for the future, one sweep finds the best reward" {
-  plan = solved(workshop().solve(discount: 0.0, tolerance: 1e-9))
+  plan = solved(readme_machine().solve(discount: 0.0, tolerance: 1e-9))
   expect plan.action(:working) == :sell and plan.value(:working) == 12.0 and plan.sweeps == 1
 }
 
 test "a terminal state has no action, and is worth exactly 0" {
-  plan = workshop().solve(0.9, 1e-9, each(0, 1, 1000)).best_effort()
-  expect plan.action(:scrapped) is none and plan.value(:scrapped) == 0.0
+  plan = readme_machine().solve(0.9, 1e-9, each(0, 1, 1000)).best_effort()
+  expect plan.action(:sold) is none and plan.value(:sold) == 0.0
 }
 
 test "a state that isn't in the model has no action and no value" {
@@ -30,7 +34,7 @@ test "a state that isn't in the model has no action and no value" {
 }
 
 test "running out of sweeps is reported, with the bound that was reached" {
-  answer = workshop().solve(discount: 0.9, tolerance: 1e-9, max_sweeps: 20)
+  answer = readme_machine().solve(discount: 0.9, tolerance: 1e-9, max_sweeps: 20)
   expect answer is :out_of_sweeps(_)
   plan = answer.best_effort()
   expect plan.sweeps == 20 and 1e-9 < plan.bound < 100.0
@@ -38,18 +42,13 @@ test "running out of sweeps is reported, with the bound that was reached" {
 }
 
 test "running out of precision is reported, with the bound that was reached" {
-  answer = workshop().solve(discount: 0.9, tolerance: each(0.0, 1e-15))
+  answer = readme_machine().solve(discount: 0.9, tolerance: each(0.0, 1e-15))
   expect answer is :out_of_precision(plan) and 1e-15 < plan.bound < 1e-11 and plan.sweeps < 400
 }
 
 test "precision isn't blamed for a tolerance that a few more sweeps would reach" {
   // Each state stays where it is. Rounding alone leaves a bound of 6.2e-11.
-  islands = Model<Int, Int>.new(
-    [1, 2],
-    _ => [0],
-    (next, _) => [Outcome { probability: 1.0, next, reward: F64(next) }],
-  )
-
+  islands = certain([[(1.0, 0)], [(2.0, 1)]])
   expect islands.solve(discount: 0.99, tolerance: 7e-11) is :solved(_)
   expect islands.evaluate(_ => 0, discount: 0.99, tolerance: 7e-11) is :solved(_)
 }
@@ -83,15 +82,15 @@ test "a world with no states, or only terminal ones, is solved" {
 }
 
 test "a discount has to be from 0 to below 1" {
-  expect workshop().solve(each(1.0, 1.5, -0.1, F64.nan()), 1e-6) fails :bad_discount(_)
+  expect readme_machine().solve(each(1.0, 1.5, -0.1, F64.nan()), 1e-6) fails :bad_discount(_)
 }
 
 test "a tolerance has to be finite, and can't be negative" {
-  expect workshop().solve(0.9, each(-1e-6, F64.nan(), F64.infinity())) fails :bad_tolerance(_)
+  expect readme_machine().solve(0.9, each(-1e-6, F64.nan(), F64.infinity())) fails :bad_tolerance(_)
 }
 
 fn refusal(discount: F64, tolerance: F64) -> Text {
-  _ = workshop().solve(discount, tolerance) catch problem { return "{problem}" }
+  _ = readme_machine().solve(discount, tolerance) catch problem { return "{problem}" }
   "accepted"
 }
 

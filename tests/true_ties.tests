@@ -1,11 +1,11 @@
 // A solved endless plan passes over no earlier action that's truly within half its margin of the
 // best, though the returns that it works out may be off by far more than that.
-import planning { Model, Outcome, Solver }
+import planning { Model, Solver }
 import random { Rng }
 import ./fractions { exactly }
 import ./random_worlds { Rewards, random_world }
 import ./reference { World }
-import ./worlds { certain }
+import ./worlds { certain, surely }
 
 const start = 0
 const keep = 0
@@ -127,7 +127,7 @@ fn random_trial(edit rng: Rng, rewards: Rewards) -> Trial? {
     premium = margin * [-1e3, -1.0, 0.0, 0.0, 0.49, 2.0, 1e3, 1e7][rng.below(8)]
     reward = (worth.value(state) else panic("a state has no value")) + premium
     if not reward.is_finite() { return none }
-    actions.insert(rng.below(actions.size + 1), [Outcome { probability: 1.0, next: sold, reward }])
+    actions.insert(rng.below(actions.size + 1), surely(sold, reward))
   }
 
   world.outcomes.push([])
