@@ -1,12 +1,11 @@
+import ./answers { solved }
 import ./worlds {
   Job, Machine, is_within, machine_with, readme_machine, slot_machine, working_value,
 }
 
 test "a policy that never repairs earns less" {
   model = machine_with(:worn, :run, 4.0)
-  answer = model.evaluate(_ => Job.run, discount: 0.9, tolerance: 1e-9)
-  expect answer is :solved(_)
-  evaluation = answer.best_effort()
+  evaluation = solved(model.evaluate(_ => Job.run, discount: 0.9, tolerance: 1e-9))
   expect is_within(evaluation.value(:worn), 40.0, 1e-9)
   expect is_within(evaluation.value(:working), 19.0 / 0.325, 1e-9)
   expect evaluation.value(:sold) == 0.0

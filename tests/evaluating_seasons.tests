@@ -1,4 +1,5 @@
 import planning { BadClosingValue, BadPolicy }
+import ./answers { solved }
 import ./worlds { Job, Machine, readme_machine, slot_machine }
 
 fn sell_last(machine: Machine, steps_left: Int) -> Job? {
@@ -17,9 +18,8 @@ test "a policy is evaluated with every number of steps left, and is asked once f
     tolerance: 1e-9,
   )
 
-  expect answer is :solved(_)
   expect asked == [(:working, 1), (:worn, 1), (:working, 2), (:worn, 2), (:working, 3), (:worn, 3)]
-  evaluation = answer.best_effort()
+  evaluation = solved(answer)
   expect evaluation.steps() == 3
   for left, (working, worn) in [(0.0, 0.0), (12.0, 12.0), (22.0, 7.0), (28.25, 17.0)] {
     expect evaluation.value(:working, left) == working and evaluation.value(:worn, left) == worn

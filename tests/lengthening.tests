@@ -1,21 +1,9 @@
 // A lengthened season is the one that was planned at that length, to the last bit.
-import planning { Season }
+import planning
 import random
+import ./answers { described_season }
 import ./random_worlds { Rewards, random_margin, random_season }
 import ./worlds { Machine, machine_with, readme_machine, slot_machine }
-
-// A float prints with enough digits to tell it from every other.
-fn described<S: Key + Copy + Owned + Shown, A: Equal + Copy + Owned + Shown>(
-  season: Season<S, A>,
-  states: [S],
-) -> Text {
-  stages = List.filled_by(season.steps() + 1, left => {
-    values = states.map(state => season.value(state, left))
-    "{season.policy(left)} {values}"
-  })
-
-  "within {season.bound}: {stages}"
-}
 
 type Growth = List<u8> where it.size <= 8
 
@@ -32,17 +20,18 @@ test "lengthening a season changes nothing" (seed: u32, rewards: Rewards, growth
     ending = season.lengthen_to(steps)
     at_once = model.plan_season(steps, world.discount, 1e-12, state => closing[state], margin)
     expect (ending == :solved) == (at_once is :solved(_))
-    expect described(season, model.states()) == described(at_once.best_effort(), model.states())
+    expect described_season(season, model) == described_season(at_once.best_effort(), model)
   }
 }
 
 test "the machine's season can grow from nothing, with or without a huge penalty on offer" {
-  at_once = described(readme_machine().plan_season(4, 1.0, 1e-9).best_effort(), Machine.all)
+  at_once = readme_machine().plan_season(4, 1.0, 1e-9).best_effort()
   model = if each(false, true) { machine_with(:working, :repair, -1e30) } else { readme_machine() }
   var season = model.plan_season(0, 1.0, 1e-9).best_effort()
   expect season.lengthen_to(1) == :solved
   expect season.lengthen_to(4) == :solved
-  expect described(season, Machine.all) == at_once and season.value(:working, 4) == 36.375
+  expect described_season(season, model) == described_season(at_once, model)
+  expect season.value(:working, 4) == 36.375
 }
 
 test "lengthening asks for no closing value again, and leaves a copy as it was" {

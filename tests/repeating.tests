@@ -1,22 +1,10 @@
 // The same world and settings give the same answer, to the last bit.
-import planning { Answer, Model, Outcome, Plan, Solver }
+import planning { Model, Outcome, Solver }
 import random { Rng }
+import ./answers { described_model, described_plan, solved }
 import ./random_worlds { Rewards, random_margin, random_world }
 import ./reference { World }
-import ./worlds { Job, Machine, headings, readme_machine, slips, surely }
-
-// A float prints with enough digits to tell it from every other.
-fn described(answer: Answer<Plan<Int, Int>>, world: World) -> Text {
-  ending = match answer {
-    :solved(_) => "solved"
-    :out_of_sweeps(_) => "out of sweeps"
-    :out_of_precision(_) => "out of precision"
-  }
-
-  plan = answer.best_effort()
-  values = List.filled_by(world.outcomes.size, state => plan.value(state))
-  "{ending} after {plan.sweeps} sweeps, within {plan.bound}: {plan.policy()} {values}"
-}
+import ./worlds { headings, readme_machine, slips, surely }
 
 test "stopping and resuming changes nothing" (seed: u32, rewards: Rewards, budgets: List<u8>) {
   var rng = random.new(seed)
@@ -27,27 +15,7 @@ test "stopping and resuming changes nothing" (seed: u32, rewards: Rewards, budge
   var solver = Solver.new(model, world.discount, margin)
   for budget in budgets { _ = solver.run(tolerance, budget) }
   at_once = model.solve(world.discount, tolerance, budgets.sum(budget => Int(budget)) + 1, margin)
-  expect described(solver.run(tolerance, 1), world) == described(at_once, world)
-}
-
-// All that a model says of a plan, a season and an evaluation of each.
-fn answers(model: Model<Int, Int>, world: World, margin: F64) -> Text {
-  discount = world.discount
-  states = model.states()
-  evaluation = model.evaluate(_ => 0, discount, 0.0, 500).best_effort()
-  season = model.plan_season(3, discount, 0.0, tie_margin: margin).best_effort()
-  followed = model.evaluate_season((_, _) => 0, 3, discount, 0.0).best_effort()
-
-  var text = described(model.solve(discount, 0.0, 500, margin), world)
-  text.add(
-    "; {evaluation.sweeps} {evaluation.bound} {states.map(state => evaluation.value(state))}"
-  )
-  for left in 1..=3 {
-    values = states.map(state => (season.value(state, left), followed.value(state, left)))
-    text.add("; {season.policy(left)} {values}")
-  }
-
-  text + "; {season.bound} {followed.bound}"
+  expect described_plan(solver.run(tolerance, 1), model) == described_plan(at_once, model)
 }
 
 fn with_outcomes_shuffled(edit rng: Rng, world: World) -> World {
@@ -64,7 +32,8 @@ test "the order of outcomes changes nothing in a listed world" (seed: u32, rewar
   world = random_world(edit rng, rewards)
   shuffled = with_outcomes_shuffled(edit rng, world)
   margin = [0.0, random_margin(edit rng, rewards)][each(0, 1)]
-  expect answers(shuffled.model(), world, margin) == answers(world.model(), world, margin)
+  expect described_model(shuffled.model(), world.discount, margin)
+    == described_model(world.model(), world.discount, margin)
 }
 
 test "an explored world answers as one that's listed in its order" (seed: u32, rewards: Rewards) {
@@ -75,7 +44,8 @@ test "an explored world answers as one that's listed in its order" (seed: u32, r
   explored = with_outcomes_shuffled(edit rng, world).explored(starts, count)
   listed = world.model_of(explored.states())
   margin = [0.0, random_margin(edit rng, rewards)][each(0, 1)]
-  expect answers(explored, world, margin) == answers(listed, world, margin)
+  expect described_model(explored, world.discount, margin)
+    == described_model(listed, world.discount, margin)
 }
 
 const gamble = 0
@@ -102,8 +72,10 @@ test "the order that states are found in can decide a tie, unless a margin does"
   expect answer is :solved(plan) and plan.action(0) == action
   expect explored.plan_season(2, 0.9, 0.001, tie_margin: margin) is :solved(season)
     and season.action(0, 2) == action
-  expect described(answer, world) == described(listed.solve(0.9, 0.001, tie_margin: margin), world)
-  expect answers(explored, world, margin) == answers(listed, world, margin)
+  expect described_plan(answer, explored)
+    == described_plan(listed.solve(0.9, 0.001, tie_margin: margin), listed)
+  expect described_model(explored, world.discount, margin)
+    == described_model(listed, world.discount, margin)
 }
 
 test "with a margin, the order of outcomes changes no action on an explored grid" {
@@ -115,8 +87,8 @@ test "with a margin, the order of outcomes changes no action on an explored grid
     400,
   )
 
-  :solved(plan) = forward.solve(0.9, 0.001, tie_margin: 1e-9) else panic("it isn't solved")
-  :solved(other) = backward.solve(0.9, 0.001, tie_margin: 1e-9) else panic("it isn't solved")
+  plan = solved(forward.solve(0.9, 0.001, tie_margin: 1e-9))
+  other = solved(backward.solve(0.9, 0.001, tie_margin: 1e-9))
   expect plan.action((0, 0)) == 0 and plan.policy() == other.policy()
 }
 
@@ -143,22 +115,16 @@ test "a solver that ran out of precision can go on to a tolerance that's in reac
     and plan.sweeps == readme_machine().solve(0.9, tolerance).best_effort().sweeps
 }
 
-fn expect_same(a: Plan<Machine, Job>, b: Plan<Machine, Job>) {
-  expect a.sweeps == b.sweeps and a.bound == b.bound and a.policy() == b.policy()
-  for machine in Machine.all { expect a.value(machine) == b.value(machine) }
-}
-
 test "a refused run changes nothing, and a copy of a solver goes on by itself" {
-  var solver = Solver.new(readme_machine(), 0.9)
+  model = readme_machine()
+  var solver = Solver.new(model, 0.9)
   first = solver.run(0.001, 5)
   expect first is :out_of_sweeps(_)
   expect solver.run(-1.0) fails :bad_tolerance(_)
-  :out_of_sweeps(again) = solver.run(0.001, 0) else panic("it isn't out of sweeps")
-  expect_same(again, first.best_effort())
+  expect described_plan(solver.run(0.001, 0), model) == described_plan(first, model)
 
   var twin = copy solver
-  :solved(plan) = solver.run(0.001) else panic("it isn't solved")
-  expect plan.sweeps == 105 and twin.run(0.001, 0).best_effort().sweeps == 5
-  :solved(same) = twin.run(0.001) else panic("it isn't solved")
-  expect_same(same, plan)
+  last = solver.run(0.001)
+  expect solved(last).sweeps == 105 and twin.run(0.001, 0).best_effort().sweeps == 5
+  expect described_plan(twin.run(0.001), model) == described_plan(last, model)
 }

@@ -1,4 +1,5 @@
 import planning { BadClosingValue, Model, Season }
+import ./answers { solved }
 import ./fractions { exactly }
 import ./worlds { Job, Machine, readme_machine, slot_machine }
 
@@ -15,9 +16,7 @@ fn row(season: Season<Machine, Job>, steps_left: Int) -> Text {
 }
 
 test "the machine is run and repaired while there's time, and sold at the end" {
-  answer = readme_machine().plan_season(steps: 4, discount: 1.0, tolerance: 1e-9)
-  expect answer is :solved(_)
-  season = answer.best_effort()
+  season = solved(readme_machine().plan_season(steps: 4, discount: 1.0, tolerance: 1e-9))
   expect season.steps() == 4
   expect row(season, 0) == "no action, 0 | no action, 0"
   expect row(season, 1) == "sell, 12 | sell, 12"
@@ -52,8 +51,8 @@ test "closing values are discounted, and asked for once in each state that isn't
     }
   })
 
-  expect answer is :solved(_) and asked == [:working, :worn]
-  season = answer.best_effort()
+  season = solved(answer)
+  expect asked == [:working, :worn]
   expect row(season, 0) == "no action, 40 | no action, 8" and season.value(:sold, 0) == 0.0
   expect row(season, 1) == "run, 26 | repair, 15"
   expect row(season, 2) == "run, 21.625 | sell, 12"
@@ -121,9 +120,7 @@ test "a failure of the closing values reaches the caller" {
 }
 
 test "the bound covers the rounding that piles up in a long season" {
-  answer = slot_machine([0.1]).plan_season(100_000, 1.0, 0.001)
-  expect answer is :solved(_)
-  season = answer.best_effort()
+  season = solved(slot_machine([0.1]).plan_season(100_000, 1.0, 0.001))
   value = season.value(0, 100_000) else panic("the state has no value")
   expect value != 10_000.0
   expect exactly(value).is_within(exactly(0.1).times(exactly(100_000.0)), season.bound)

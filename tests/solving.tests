@@ -1,12 +1,8 @@
-import planning { Answer, Model, Outcome }
+import planning { Model, Outcome }
+import ./answers { solved }
 import ./worlds {
   Job, Machine, certain, is_within, machine_with, readme_machine, slot_machine, working_value,
   worn_value,
-}
-
-fn solved<T>(take answer: Answer<T>) -> T {
-  expect answer is :solved(_)
-  answer.best_effort()
 }
 
 test "a patient owner repairs the machine, even if it could be run while it's worn" {

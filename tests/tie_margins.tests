@@ -1,7 +1,8 @@
 // A tie margin prefers the action that's listed first. The files about bounds, resuming and
 // lengthening try margins in generated worlds too.
-import planning { Model, Plan, Season, Solver }
+import planning { Model, Solver }
 import random
+import ./answers { described_plan, described_season, solved }
 import ./fractions { Fraction, exactly }
 import ./random_worlds { Rewards, random_margin, random_season, random_world }
 import ./reference { World }
@@ -24,50 +25,36 @@ const wait = 1
 
 fn orchard() -> Model<Int, Int> { certain([[(4.4999995, 2), (0.0, ripe)], [(5.0, 2)], []]) }
 
-fn plan_of(model: Model<Int, Int>, tie_margin: F64) -> Plan<Int, Int> {
-  answer = model.solve(0.9, 0.001, tie_margin: tie_margin)
-  expect answer is :solved(_)
-  answer.best_effort()
-}
-
-fn season_of(model: Model<Int, Int>, steps: Size, tie_margin: F64) -> Season<Int, Int> {
-  answer = model.plan_season(steps, 0.9, 0.001, tie_margin: tie_margin)
-  expect answer is :solved(_)
-  answer.best_effort()
-}
-
 test "a margin keeps rounding from overruling the first action" {
   expect pricing().solve(0.9, 0.001) is :solved(plan) and plan.action(0) == change
-  expect plan_of(pricing(), each(0.0, -0.0)).action(0) == change
-  expect plan_of(pricing(), 1e-9).action(0) == keep
+  expect solved(pricing().solve(0.9, 0.001, tie_margin: each(0.0, -0.0))).action(0) == change
+  expect solved(pricing().solve(0.9, 0.001, tie_margin: 1e-9)).action(0) == keep
 
   expect pricing().plan_season(1, 0.9, 0.001) is :solved(season) and season.action(0, 1) == change
-  for left in 1..=5 { expect season_of(pricing(), 5, 1e-9).action(0, left) == keep }
+  steady = solved(pricing().plan_season(5, 0.9, 0.001, tie_margin: 1e-9))
+  for left in 1..=5 { expect steady.action(0, left) == keep }
 }
 
 test "a margin is measured from the best action, so near ties don't chain" {
   (margin, rung) = each(rungs)
-  expect plan_of(ladder(), margin).action(0) == rung
-  expect season_of(ladder(), 1, margin).action(0, 1) == rung
+  expect solved(ladder().solve(0.9, 0.001, tie_margin: margin)).action(0) == rung
+  expect solved(ladder().plan_season(1, 0.9, 0.001, tie_margin: margin)).action(0, 1) == rung
 }
 
 test "a margin compares returns, and not just rewards" {
-  expect plan_of(orchard(), 1e-7).action(green) == wait
-  expect plan_of(orchard(), 1e-6).action(green) == harvest
+  (margin, action) = each((1e-7, wait), (1e-6, harvest))
+  expect solved(orchard().solve(0.9, 0.001, tie_margin: margin)).action(green) == action
 
-  expect season_of(orchard(), 2, 1e-7).action(green, 2) == wait
-  expect season_of(orchard(), 2, 1e-6).action(green, 2) == harvest
-  expect season_of(orchard(), 2, each(1e-7, 1e-6)).action(green, 1) == harvest
+  season = solved(orchard().plan_season(2, 0.9, 0.001, tie_margin: margin))
+  expect season.action(green, 2) == action and season.action(green, 1) == harvest
 }
 
 test "a solver keeps its margin when it's resumed" {
-  at_once = plan_of(orchard(), 1e-6)
-  var solver = Solver.new(orchard(), 0.9, tie_margin: 1e-6)
-  for _ in 1..at_once.sweeps { expect solver.run(0.001, 1) is :out_of_sweeps(_) }
-  :solved(plan) = solver.run(0.001, 1) else panic("the last sweep didn't solve it")
-  expect plan.policy() == at_once.policy() and plan.bound == at_once.bound
-  expect plan.sweeps == at_once.sweeps
-  for state in 0..3 { expect plan.value(state) == at_once.value(state) }
+  model = orchard()
+  at_once = model.solve(0.9, 0.001, tie_margin: 1e-6)
+  var solver = Solver.new(model, 0.9, tie_margin: 1e-6)
+  for _ in 1..solved(at_once).sweeps { expect solver.run(0.001, 1) is :out_of_sweeps(_) }
+  expect described_plan(solver.run(0.001, 1), model) == described_plan(at_once, model)
 }
 
 test "a margin that gives up more than the tolerance isn't called solved" {
@@ -85,8 +72,9 @@ test "a wide margin costs nothing if it only ties actions in the early sweeps" {
   model = certain([[(0.0, 2), (0.0, 1)], [(1.0, 1)], []])
   expect model.solve(0.9, 0.001, 5, tie_margin: 8.0) is :out_of_sweeps(early)
     and early.action(0) == 0
-  (plan, plain) = (plan_of(model, 8.0), plan_of(model, 0.0))
-  expect plan.action(0) == 1 and plan.bound == plain.bound and plan.value(0) == plain.value(0)
+  answer = model.solve(0.9, 0.001, tie_margin: 8.0)
+  expect solved(answer).action(0) == 1
+  expect described_plan(answer, model) == described_plan(model.solve(0.9, 0.001), model)
 }
 
 fn resale(machine: Machine) -> F64 {
@@ -95,20 +83,16 @@ fn resale(machine: Machine) -> F64 {
 
 test "a season's margin holds with each number of steps left, and when it's lengthened" {
   model = readme_machine()
-  :solved(plain) = model.plan_season(4, 1.0, 0.001, resale) else panic("it isn't solved")
-  :solved(at_once) = model.plan_season(4, 1.0, 0.001, resale, 1e-6) else panic("it isn't solved")
+  plain = solved(model.plan_season(4, 1.0, 0.001, resale))
+  at_once = solved(model.plan_season(4, 1.0, 0.001, resale, 1e-6))
   var grown = model.plan_season(0, 1.0, 0.001, resale, 1e-6).best_effort()
   expect grown.lengthen_to(1) == :solved
   expect grown.lengthen_to(4) == :solved
-  expect grown.bound == at_once.bound
+  expect described_season(grown, model) == described_season(at_once, model)
   for left in 1..=4 {
     expect plain.action(:worn, left) == if left == 1 { :sell } else { :repair }
     expect at_once.action(:worn, left) == :repair
     expect plain.action(:working, left) == :run and at_once.action(:working, left) == :run
-    expect grown.policy(left) == at_once.policy(left)
-    for machine in Machine.all {
-      expect grown.value(machine, left) == at_once.value(machine, left)
-    }
   }
 }
 

@@ -2,6 +2,7 @@
 // best, though the returns that it works out may be off by far more than that.
 import planning { Model, Solver }
 import random { Rng }
+import ./answers { described_plan, solved }
 import ./fractions { exactly }
 import ./random_worlds { Rewards, random_world }
 import ./reference { World }
@@ -42,28 +43,26 @@ test "a sale that's better by more than the margin is taken" {
 }
 
 test "a sale that's far better takes no more sweeps than with no margin" {
-  :solved(plain) = sale(11.0).solve(0.9, 0.001) else panic("it isn't solved")
-  :solved(plan) = sale(11.0).solve(0.9, 0.001, tie_margin: 1e-6) else panic("it isn't solved")
-  expect plan.action(start) == sell and plan.sweeps == 88 and plan.bound == plain.bound
-  for state in 0..3 { expect plan.value(state) == plain.value(state) }
+  model = sale(11.0)
+  answer = model.solve(0.9, 0.001, tie_margin: 1e-6)
+  expect answer is :solved(plan) and plan.action(start) == sell and plan.sweeps == 88
+  expect described_plan(answer, model) == described_plan(model.solve(0.9, 0.001), model)
 }
 
 test "a resumed run is out of sweeps until it can tell, even within its tolerance" {
-  at_once = sale(10.0).solve(0.9, 0.001, tie_margin: 1e-6).best_effort()
-  expect at_once.action(start) == keep
+  model = sale(10.0)
+  at_once = model.solve(0.9, 0.001, tie_margin: 1e-6)
+  expect solved(at_once).action(start) == keep
 
-  var solver = Solver.new(sale(10.0), 0.9, tie_margin: 1e-6)
-  for sweeps in 1..at_once.sweeps {
+  var solver = Solver.new(model, 0.9, tie_margin: 1e-6)
+  for sweeps in 1..solved(at_once).sweeps {
     expect solver.run(0.001, 1) is :out_of_sweeps(early)
       and (early.bound <= 0.001) == (sweeps >= 88)
   }
 
   // Once it's solved, running it again takes no more sweeps.
   for sweeps in [1, 0, 1000] {
-    :solved(plan) = solver.run(0.001, sweeps) else panic("it isn't solved")
-    expect plan.policy() == at_once.policy() and plan.bound == at_once.bound
-    expect plan.sweeps == at_once.sweeps
-    for state in 0..3 { expect plan.value(state) == at_once.value(state) }
+    expect described_plan(solver.run(0.001, sweeps), model) == described_plan(at_once, model)
   }
 }
 
@@ -158,12 +157,12 @@ test "a margin costs no sweeps if no earlier action is near" (seed: u32, rewards
   set_time_limit(120s)
   var rng = random.new(seed)
   Trial { world, margin, tolerance } = random_trial(edit rng, rewards) else return
-  :solved(plain) = world.model().solve(world.discount, tolerance, budget) else return
+  model = world.model()
+  answer = model.solve(world.discount, tolerance, budget)
+  :solved(plain) = answer else return
   near = exactly(margin).plus(exactly(2.001).times(exactly(plain.bound)))
   if not world.misses(plain.policy()).all(miss => miss.is_above(near)) { return }
 
-  expect world.model().solve(world.discount, tolerance, budget, margin) is :solved(plan)
-    and plan.sweeps == plain.sweeps
-    and plan.policy() == plain.policy()
-    and plan.bound == plain.bound
+  with_margin = model.solve(world.discount, tolerance, budget, margin)
+  expect described_plan(with_margin, model) == described_plan(answer, model)
 }
