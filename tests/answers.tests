@@ -1,12 +1,23 @@
-// Takes answers apart, and describes them so that two can be compared. A float prints with enough
-// digits to tell it from every other, and a NaN prints as any other does.
+// Helpers that unwrap an answer, hold it to its bound, or describe it so that two can be compared.
 import planning { Answer, Model, Plan, Season }
+import ./fractions { Fraction, exactly }
 
 pub fn solved<T>(take answer: Answer<T>) -> T {
   expect answer is :solved(_)
   answer.best_effort()
 }
 
+// What a bound promises of one state, where the policy earns `earned`. An evaluation says nothing
+// of the `best` return, so it leaves that out.
+pub fn expect_true_bound(bound: F64, value: F64?, earned: Fraction, best: Fraction? = none) {
+  estimate = exactly(value else panic("a state has no value"))
+  expect estimate.is_within(earned, bound)
+  if best is some(most) {
+    expect earned.is_within(most, bound) and estimate.is_within(most, bound)
+  }
+}
+
+// A float prints with enough digits to tell it from every other.
 pub fn described_plan<S: Key + Copy + Owned + Shown, A: Equal + Copy + Owned + Shown>(
   answer: Answer<Plan<S, A>>,
   model: Model<S, A>,

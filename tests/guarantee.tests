@@ -1,6 +1,7 @@
 // Holds the package's bounds to the exact returns, with no tolerance of the tests' own.
 import planning { Outcome }
 import random
+import ./answers { expect_true_bound }
 import ./fractions { exactly }
 import ./random_worlds { Rewards, random_margin, random_world }
 import ./reference { World }
@@ -28,9 +29,7 @@ fn expect_true_answer(world: World, tolerance: F64, max_sweeps: Size, tie_margin
   best = world.best_returns()
   earned = world.returns(List.filled_by(best.size, state => plan.action(state)))
   for state in 0..best.size {
-    value = exactly(plan.value(state) else panic("a state has no value"))
-    expect earned[state].is_within(best[state], plan.bound)
-    expect value.is_within(best[state], plan.bound) and value.is_within(earned[state], plan.bound)
+    expect_true_bound(plan.bound, plan.value(state), earned[state], best[state])
   }
 }
 
@@ -72,8 +71,7 @@ test "the bound on a supplied policy's values is true" (seed: u32, rewards: Rewa
   expect (answer is :solved(_)) == (evaluation.bound <= tolerance)
   if evaluation.bound == F64.infinity() { return }
   for state, earned in world.returns(policy) {
-    value = exactly(evaluation.value(state) else panic("a state has no value"))
-    expect value.is_within(earned, evaluation.bound)
+    expect_true_bound(evaluation.bound, evaluation.value(state), earned)
   }
 }
 

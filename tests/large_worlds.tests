@@ -4,7 +4,8 @@
 // and of bridges between them, whose returns follow from those of the states that they lead to.
 import planning { Model, Outcome }
 import random { Rng }
-import ./fractions { Fraction, exactly }
+import ./answers { expect_true_bound }
+import ./fractions { Fraction }
 import ./random_worlds { Rewards, random_outcomes, random_world }
 import ./reference { World }
 import ./worlds { certain }
@@ -80,7 +81,7 @@ fn random_policy(edit rng: Rng, world: World) -> List<Int?> {
   })
 }
 
-fn expect_true_bounds(edit rng: Rng, world: Archipelago, model: Model<Int, Int>) {
+fn expect_true_answers(edit rng: Rng, world: Archipelago, model: Model<Int, Int>) {
   discount = world.whole.discount
   max_sweeps = [1, 2, 5, 30, 300][rng.below(5)]
 
@@ -89,8 +90,7 @@ fn expect_true_bounds(edit rng: Rng, world: Archipelago, model: Model<Int, Int>)
   if evaluation.bound.is_finite() {
     earned = world.returns(policy)
     for state in model.states() {
-      value = exactly(evaluation.value(state) else panic("a state has no value"))
-      expect value.is_within(earned[state], evaluation.bound)
+      expect_true_bound(evaluation.bound, evaluation.value(state), earned[state])
     }
   }
 
@@ -100,9 +100,7 @@ fn expect_true_bounds(edit rng: Rng, world: Archipelago, model: Model<Int, Int>)
   best = world.best_returns()
   earned = world.returns(policy)
   for state in model.states() {
-    value = exactly(plan.value(state) else panic("a state has no value"))
-    expect earned[state].is_within(best[state], plan.bound)
-    expect value.is_within(best[state], plan.bound) and value.is_within(earned[state], plan.bound)
+    expect_true_bound(plan.bound, plan.value(state), earned[state], best[state])
   }
 }
 
@@ -119,7 +117,7 @@ test "the bounds are true in a large world, however it's listed" (seed: u32, rew
   states = shuffled_states(edit rng, world.whole)
   model = world.whole.model_of(states)
   expect model.states() == states
-  expect_true_bounds(edit rng, world, model)
+  expect_true_answers(edit rng, world, model)
 }
 
 fn reachable(world: World, starts: [Int]) -> List<Int> {
@@ -147,7 +145,7 @@ test "the bounds are true in a large world that was explored" (seed: u32, reward
   expect world.whole.explored(starts, states.size - 1) fails :too_many_states(_)
   model = world.whole.explored(starts, states.size)
   expect model.states() == states
-  expect_true_bounds(edit rng, world, model)
+  expect_true_answers(edit rng, world, model)
 }
 
 test "one state among thousands is enough to hold the bound up" {

@@ -1,6 +1,6 @@
 // Holds a season's bounds to the exact returns, with no tolerance of the tests' own.
 import random
-import ./fractions { exactly }
+import ./answers { expect_true_bound }
 import ./random_worlds { Rewards, random_margin, random_season, random_world }
 import ./reference { World }
 import ./worlds { surely }
@@ -28,10 +28,12 @@ fn expect_true_season(world: World, closing: [F64], steps: Size, tie_margin: F64
 
   for left in 0..=steps {
     for state in 0..closing.size {
-      value = exactly(season.value(state, left) else panic("a state has no value"))
-      expect earned[left][state].is_within(best[left][state], season.bound)
-      expect value.is_within(best[left][state], season.bound)
-      expect value.is_within(earned[left][state], season.bound)
+      expect_true_bound(
+        season.bound,
+        season.value(state, left),
+        earned[left][state],
+        best[left][state],
+      )
     }
   }
 }
@@ -80,8 +82,7 @@ test "the bound on a supplied policy's season is true" (seed: u32, rewards: Rewa
   if found.bound == F64.infinity() { return }
   for left, stage in world.season_returns(steps, closing, (state, n) => [policy[n][state]]) {
     for state, earned in stage {
-      value = exactly(found.value(state, left) else panic("a state has no value"))
-      expect value.is_within(earned, found.bound)
+      expect_true_bound(found.bound, found.value(state, left), earned)
     }
   }
 }
