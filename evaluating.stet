@@ -84,12 +84,11 @@ pub fn Model.evaluate<S: Key + Copy + Owned, A: Equal + Copy + Owned, E>(
 
   claim terminates
 
-  valid_discount = checked_discount(discount)
-  check_tolerance(tolerance)
+  check_settings(discount, tolerance)
   picks = @picks_of(policy)
 
   // Where there's only one thing to do, the best return is the policy's.
-  var iteration = Iteration.new(Frozen.of(@table.restricted_to(picks)), valid_discount)
+  var iteration = Iteration.new(Frozen.of(@table.restricted_to(picks)), discount)
   ending = iteration.run(tolerance, max_sweeps)
   answer(ending, Evaluation {
     numbers: @numbers,

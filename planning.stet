@@ -7,10 +7,9 @@
 
 pub module
 
-part model, building, solving, evaluating, guarantees
+part model, building, answers, settings, solving, evaluating, guarantees
 part seasons, evaluating_seasons, season_guarantees
 
-import ./engine/bounds { Discount }
 import ./engine/iteration { Iteration }
 import ./engine/outcomes
 import ./engine/progress

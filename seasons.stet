@@ -1,29 +1,6 @@
 // Plans a season, which ends after a fixed number of steps.
 part of planning
 
-pub type BadSeasonSetting =
-  | bad_discount(F64)
-  | bad_tolerance(F64)
-  | too_few_steps(Size, Size)  // The steps that were asked for, and those that the season has.
-  | bad_tie_margin(F64)
-
-BadSeasonSetting is Shown {
-  fn text(self) -> Text {
-    match self {
-      :bad_discount(discount) => "the discount is {discount}, but must be at least 0 and at most 1"
-      :bad_tolerance(tolerance) => "{BadSetting.bad_tolerance(tolerance)}"
-      :too_few_steps(asked, planned) =>
-        "the season's length is already {planned}, so it can't be lengthened to {asked}"
-      :bad_tie_margin(margin) => "{BadSetting.bad_tie_margin(margin)}"
-    }
-  }
-}
-
-fn check_season_settings(discount: F64, tolerance: F64) fails BadSeasonSetting {
-  if not 0.0 <= discount <= 1.0 { fail :bad_discount(discount) }
-  check_tolerance(tolerance) catch _ { fail :bad_tolerance(tolerance) }
-}
-
 pub data BadClosingValue<S> { state: S, value: F64 }
 
 BadClosingValue<S: Shown> is Shown {
@@ -132,17 +109,13 @@ pub fn Model.plan_season<S: Key + Copy + Owned, A: Equal + Copy + Owned, E>(
 
   claim terminates
 
-  check_season_settings(discount, tolerance)
-  margin = checked_tie_margin(tie_margin) catch _ {
-    fail BadSeasonSetting.bad_tie_margin(tie_margin)
-  }
-
+  check_season_settings(discount, tolerance, tie_margin)
   closing = Stage.closing(@closing_values(closing_value))
   var season = Season {
     model: self,
     discount,
     tolerance,
-    margin,
+    margin: tie_margin,
     stages: [closing],
     bound: closing.bound,
   }
@@ -237,9 +210,4 @@ spec fn Model.are_closing_values<S: Key + Copy + Owned, A: Equal + Copy + Owned,
       closing_value(state) returns value and identical(values[number], value)
     }
   }
-}
-
-// A season is solved exactly when its bound is within the tolerance, and is never out of sweeps.
-spec fn Answer.is_decided_by(self, bound: F64, tolerance: F64) -> Bool {
-  if bound <= tolerance { self is :solved(_) } else { self is :out_of_precision(_) }
 }

@@ -3,67 +3,6 @@ part of planning
 
 pub const default_max_sweeps = 100_000
 
-// How a run ended, with what it had found by then. The bound in that is true in all three cases.
-pub type Answer<T> =
-  | solved(T)            // The bound is within the tolerance.
-  | out_of_sweeps(T)     // More sweeps may lower the bound, or settle a tie.
-  | out_of_precision(T)  // Rounding, overflow or the tie margin is holding the bound up.
-
-// Returns what was found, whether or not it's within the tolerance.
-pub fn Answer.best_effort(take self) -> T {
-  claim identical(result, @found())
-
-  match take self {
-    :solved(found) | :out_of_sweeps(found) | :out_of_precision(found) => found
-  }
-}
-
-spec fn Answer.found(self) -> T {
-  match self {
-    :solved(found) | :out_of_sweeps(found) | :out_of_precision(found) => found
-  }
-}
-
-// A run that isn't solved blames precision exactly when that has run out.
-spec fn Answer.is_explained_by(self, run: Iteration, tolerance: F64) -> Bool {
-  self is :solved(_) or (self is :out_of_precision(_)) == run.is_out_of_precision(tolerance)
-}
-
-fn answer<T>(ending: Ending, take found: T) -> Answer<T> {
-  match ending {
-    :solved => :solved(found)
-    :out_of_sweeps => :out_of_sweeps(found)
-    :out_of_precision => :out_of_precision(found)
-  }
-}
-
-pub type BadSetting = bad_discount(F64) | bad_tolerance(F64) | bad_tie_margin(F64)
-
-BadSetting is Shown {
-  fn text(self) -> Text {
-    match self {
-      :bad_discount(discount) => "the discount is {discount}, but must be at least 0 and below 1"
-      :bad_tolerance(tolerance) => "the tolerance is {tolerance}, but must be finite and at least 0"
-      :bad_tie_margin(margin) => "the tie margin is {margin}, but must be finite and at least 0"
-    }
-  }
-}
-
-fn checked_discount(discount: F64) -> Discount fails BadSetting {
-  if not 0.0 <= discount < 1.0 { fail :bad_discount(discount) }
-  discount
-}
-
-// An infinite tolerance would be met by the infinite bound that means "nothing is known".
-fn check_tolerance(tolerance: F64) fails BadSetting {
-  if not 0.0 <= tolerance < F64.infinity() { fail :bad_tolerance(tolerance) }
-}
-
-fn checked_tie_margin(margin: F64) -> TieMargin fails BadSetting {
-  if not 0.0 <= margin < F64.infinity() { fail :bad_tie_margin(margin) }
-  margin
-}
-
 // A policy, with an estimate of what each state is worth.
 pub type Plan<S: Key + Copy + Owned, A: Equal + Copy + Owned> {
   numbers: Frozen<Map<S, u32>>,
@@ -82,6 +21,21 @@ pub type Plan<S: Key + Copy + Owned, A: Equal + Copy + Owned> {
     and has_choices(@run.table, @actions)
   claim @picks == @run.picks and @run.has_estimates(@values)
   claim identical(@bound, @run.bound()) and @sweeps == @run.sweeps()
+
+// What a run over the model's table has found so far.
+fn Plan.of(model: Model<S, A>, iteration: Iteration) -> Plan<S, A> {
+  proved require identical(iteration.table, model.table)
+
+  Plan {
+    numbers: model.numbers,
+    actions: model.actions,
+    picks: iteration.picks,
+    values: iteration.estimates(),
+    bound: iteration.bound(),
+    sweeps: iteration.sweeps(),
+    run: proof_only(iteration),
+  }
+}
 
 spec fn Plan.is_for(self, model: Model<S, A>, discount: F64) -> Bool {
   identical(@numbers, model.numbers)
@@ -165,11 +119,10 @@ pub fn Model.solve(
   claim if succeeds { identical(F64(result.found().run.margin), tie_margin) }
   claim terminates
 
-  // Left to itself, a Solver would refuse the margin before it saw the tolerance.
-  valid_discount = checked_discount(discount)
-  check_tolerance(tolerance)
-  var solver = Solver.new(self, valid_discount, tie_margin)
-  solver.run(tolerance, max_sweeps)
+  check_settings(discount, tolerance, tie_margin)
+  var iteration = Iteration.new(@table, discount, tie_margin)
+  ending = iteration.run(tolerance, max_sweeps)
+  answer(ending, Plan.of(self, iteration))
 }
 
 // Solves a model in several runs, such as a few sweeps in each frame of a game. Splitting the work
@@ -191,8 +144,8 @@ pub fn Solver.new(model: Model<S, A>, discount: F64, tie_margin: F64 = 0.0) -> S
       and identical(F64(result.iteration.margin), tie_margin)
   }
 
-  iteration = Iteration.new(model.table, checked_discount(discount), checked_tie_margin(tie_margin))
-  Solver { model, iteration }
+  check_settings(discount, tie_margin: tie_margin)
+  Solver { model, iteration: Iteration.new(model.table, discount, tie_margin) }
 }
 
 // Goes on from where the last run stopped, for at most `max_sweeps` more sweeps.
@@ -222,15 +175,7 @@ pub fn Solver.run(
   claim if succeeds { identical(result.found().run.margin, @iteration.margin) }
   claim terminates
 
-  check_tolerance(tolerance)
+  check_settings(tolerance: tolerance)
   ending = @iteration.run(tolerance, max_sweeps)
-  answer(ending, Plan {
-    numbers: @model.numbers,
-    actions: @model.actions,
-    picks: @iteration.picks,
-    values: @iteration.estimates(),
-    bound: @iteration.bound(),
-    sweeps: @iteration.sweeps(),
-    run: proof_only(@iteration),
-  })
+  answer(ending, Plan.of(@model, @iteration))
 }
