@@ -1,18 +1,6 @@
 // Works out what the user's own policy earns.
 part of planning
 
-// Why a policy can't be followed.
-pub type BadPolicy<S, A> = no_action(S) | not_offered(S, A)
-
-BadPolicy<S: Shown, A: Shown> is Shown {
-  fn text(self) -> Text {
-    match self {
-      :no_action(state) => "in state {state}, the policy has no action"
-      :not_offered(state, action) => "in state {state}, the policy's action {action} isn't offered"
-    }
-  }
-}
-
 // Estimates of one policy's returns. It says nothing of how they compare with the best.
 pub type Evaluation<S: Key + Copy + Owned> {
   numbers: Frozen<Map<S, u32>>,
@@ -85,7 +73,10 @@ pub fn Model.evaluate<S: Key + Copy + Owned, A: Equal + Copy + Owned, E>(
   claim terminates
 
   check_settings(discount, tolerance)
-  picks = @picks_of(policy)
+  picks = match take @read_policy(policy) {
+    :picks(read) => read
+    :fault(fault) => fail fault
+  }
 
   // Where there's only one thing to do, the best return is the policy's.
   var iteration = Iteration.new(Frozen.of(@table.restricted_to(picks)), discount)
@@ -98,59 +89,4 @@ pub fn Model.evaluate<S: Key + Copy + Owned, A: Equal + Copy + Owned, E>(
     run: proof_only(iteration),
     picks: proof_only(picks),
   })
-}
-
-// The position of the policy's action in each state.
-fn Model.picks_of<S: Key + Copy + Owned, A: Equal + Copy + Owned, E>(
-  self,
-  policy: fn(S) -> A? fails E,
-) -> List<Size> fails BadPolicy<S, A> | E {
-  claim succeeds == @can_follow(policy)
-  claim if succeeds { @table.offers(result) and @are_picks_of(result, policy) }
-  claim if fails :no_action(state) {
-    not @actions_of(state).is_empty() and policy(state) returns none
-  }
-
-  claim if fails :not_offered(state, action) {
-    policy(state) returns some(chosen)
-      and identical(chosen, action)
-      and @has(state)
-      and not @actions_of(state).has(action)
-  }
-
-  var picks = List<Size>()
-  for state, number in @numbers.value {
-    offered = @actions[number]
-    picks.push(if offered.is_empty() { 0 } else { position_of(policy(state), offered, state) })
-  }
-
-  picks
-}
-
-fn position_of<S: Copy + Owned, A: Equal + Copy + Owned>(chosen: A?, offered: [A], state: S) -> Size
-    fails BadPolicy<S, A> {
-  action = chosen else fail :no_action(state)
-  offered.find(action) else fail :not_offered(state, action)
-}
-
-// In each state that isn't terminal, the policy has an action that's offered.
-spec fn Model.can_follow<S: Key + Copy + Owned, A: Equal + Copy + Owned, E>(
-  self,
-  policy: fn(S) -> A? fails E,
-) -> Bool {
-  every state, number in @numbers.value {
-    @actions[number].is_empty()
-      or (policy(state) returns some(action) and @actions[number].has(action))
-  }
-}
-
-spec fn Model.are_picks_of<S: Key + Copy + Owned, A: Equal + Copy + Owned, E>(
-  self,
-  picks: [Size],
-  policy: fn(S) -> A? fails E,
-) -> Bool {
-  picks.size == @numbers.size and every state, number in @numbers.value {
-    @actions[number].is_empty()
-      or (policy(state) returns some(action) and @actions[number].find(action) == picks[number])
-  }
 }

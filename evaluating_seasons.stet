@@ -1,21 +1,6 @@
 // Works out what the user's own policy earns over a season.
 part of planning
 
-// Why a policy can't be followed. The number is the steps left.
-pub type BadSeasonPolicy<S, A> = no_action(S, Size) | not_offered(S, Size, A)
-
-BadSeasonPolicy<S: Shown, A: Shown> is Shown {
-  fn text(self) -> Text {
-    match self {
-      :no_action(state, left) =>
-        "in state {state} with {left.with_noun("step", "steps")} left, the policy has no action"
-      :not_offered(state, left, action) =>
-        "in state {state} with {left.with_noun("step", "steps")} left, "
-          + "the policy's action {action} isn't offered"
-    }
-  }
-}
-
 // Estimates of one policy's returns over a season. It says nothing of how they compare with the
 // best.
 pub type SeasonEvaluation<S: Key + Copy + Owned> {
@@ -120,19 +105,11 @@ fn Model.season_picks<S: Key + Copy + Owned, A: Equal + Copy + Owned, E>(
       and not @actions_of(state).has(action)
   }
 
-  var picks = List<Size>()
-  picks.reserve(@numbers.size)
-  for state, number in @numbers.value {
-    offered = @actions[number]
-    if offered.is_empty() {
-      picks.push(0)
-    } else {
-      action = policy(state, left) else fail :no_action(state, left)
-      picks.push(offered.find(action) else fail :not_offered(state, left, action))
-    }
+  match take @read_policy(state => policy(state, left)) {
+    :picks(picks) => picks
+    :fault(:no_action(state)) => fail :no_action(state, left)
+    :fault(:not_offered(state, action)) => fail :not_offered(state, left, action)
   }
-
-  picks
 }
 
 // With this many steps left, the policy has an offered action in each state that isn't terminal.

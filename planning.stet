@@ -7,7 +7,8 @@
 
 pub module
 
-part model, building, answers, settings, solving, evaluating, guarantees
+part model, building, answers, settings, policies
+part solving, evaluating, guarantees
 part seasons, evaluating_seasons, season_guarantees
 
 import ./engine/iteration { Iteration }

@@ -52,9 +52,7 @@ pub fn Season.action(self, state: S, steps_left: Int) -> A? {
   }
 
   if not 1 <= steps_left <= @steps() { return none }
-  number = try @model.numbers.get(state)
-  offered = @model.actions[number]
-  if offered.is_empty() { none } else { offered[@stages[steps_left].picks[number]] }
+  picked_action(@model.numbers, @model.actions, @stages[steps_left].picks, state)
 }
 
 // The estimate of a state's expected return. Returns none if it isn't in the model, or if

@@ -63,9 +63,7 @@ pub fn Plan.action(self, state: S) -> A? {
     identical(chosen, @actions[number][@picks[number]])
   }
 
-  number = try @numbers.get(state)
-  offered = @actions[number]
-  if offered.is_empty() { none } else { offered[@picks[number]] }
+  picked_action(@numbers, @actions, @picks, state)
 }
 
 // The estimate of a state's expected return. Returns none if it isn't in the model.
