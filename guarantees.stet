@@ -81,7 +81,7 @@ internal proof fn evaluation_bound_is_true<S: Key + Copy + Owned, A: Equal + Cop
   claim if model.numbers.get(state) is some(number) {
     evaluation.value(state) is some(value)
       and value.is_finite()
-      and floats.size(scale.exact(value) - earned[number]) <= scale.exact(evaluation.bound)
+      and integers.size(scale.exact(value) - earned[number]) <= scale.exact(evaluation.bound)
   }
 
   run = evaluation.run

@@ -18,6 +18,7 @@ import ./engine/stages { SeasonDiscount, Stage }
 import ./engine/table { Table, TieMargin, Transition }
 import ./proofs/exact_worlds { World }
 import ./proofs/floats { Scale }
+import ./proofs/integers
 import ./proofs/season_bound
 import ./proofs/true_bound
 

@@ -66,7 +66,7 @@ internal proof fn season_evaluation_is_true<S: Key + Copy + Owned, A: Equal + Co
   claim if model.numbers.get(state) is some(number) {
     found.value(state, left) is some(value)
       and value.is_finite()
-      and floats.size(scale.exact(value) - earned[left][number]) <= scale.exact(found.bound)
+      and integers.size(scale.exact(value) - earned[left][number]) <= scale.exact(found.bound)
   }
 
   if model.numbers.get(state) is some(number) {

@@ -1,8 +1,8 @@
 // What the floats in an Accuracy are worth in exact arithmetic, whenever its bound is finite.
 import ../engine/bounds { Accuracy, Discount, Extremes }
-import ./exact_worlds { cancel }
-import ./floats { Scale, precision, size }
-import ./sweep_rounding { scaled }
+import ./float_products { by_epsilon, doubled, halved, multiple, padded }
+import ./floats { Scale, precision }
+import ./integers { cancel, scaled, size, unscaled }
 
 // A finite bound means that nothing overflowed on the way to it.
 pub proof fn nothing_overflowed(sweep: Extremes, discount: Discount, width: Size, sacrifice: F64) {
@@ -72,43 +72,6 @@ pub proof fn noise_is_ample(scale: Scale, sweep: Extremes, width: Size) {
   floats.sum(scale, roundings * F64.epsilon(), F64.smallest_normal())
 }
 
-// `factor` is nearly the whole number n, or more, so its product with x is nearly n times x.
-proof fn multiple(scale: Scale, factor: F64, n: Int, x: F64) {
-  spec whole = n * scale.exact(x)
-
-  require scale.is_ieee(), (factor * x).is_finite(), n >= 0, scale.exact(x) >= 0
-  require 1000 * scale.exact(factor) >= 999 * n * scale.one()
-
-  claim 1000 * scale.exact(factor * x) >= 998 * whole - scale.tiny()
-  claim 999 * whole <= 1000 * scale.limit()
-
-  floats.product(scale, factor, x)
-  cancel(998 * whole - scale.tiny(), 1000 * scale.exact(factor * x), scale.one())
-}
-
-proof fn by_epsilon(scale: Scale, x: F64) {
-  spec rounded = precision() * scale.exact(x * F64.epsilon())
-
-  require scale.is_ieee(), (x * F64.epsilon()).is_finite()
-
-  claim precision() * size(rounded - 2 * scale.exact(x))
-    <= 2 * size(scale.exact(x)) + precision() * scale.tiny()
-
-  floats.constants(scale)
-  floats.product(scale, x, F64.epsilon())
-  unscaled(
-    precision() * (rounded - 2 * scale.exact(x)),
-    2 * size(scale.exact(x)) + precision() * scale.tiny(),
-    scale.one(),
-  )
-}
-
-proof fn unscaled(n: Int, most: Int, factor: Int) {
-  require size(n * factor) <= most * factor, factor > 0
-
-  claim size(n) <= most
-}
-
 // What a sacrifice adds to a bound in one step, which counts the allowance twice.
 pub spec fn cost_of(scale: Scale, noise: F64, sacrifice: F64) -> Int {
   2 * (scale.exact(bounds.with_sacrifice(noise, sacrifice)) - scale.exact(noise))
@@ -134,39 +97,8 @@ pub proof fn sacrifice_is_paid_for(scale: Scale, noise: F64, sacrifice: F64) {
     prove total.is_finite() and half.is_finite()
     halved(scale, sacrifice)
     floats.sum(scale, noise, half)
-    padded(scale, total)
+    padded(scale, total, 1.0 + 8.0 * F64.epsilon(), 16)
   }
-}
-
-proof fn halved(scale: Scale, x: F64) {
-  require scale.is_ieee(), x.is_finite()
-
-  claim precision() * size(2 * scale.exact(0.5 * x) - scale.exact(x))
-    <= size(scale.exact(x)) + 2 * scale.tiny()
-
-  floats.constants(scale)
-  floats.product(scale, 0.5, x)
-  prove (0.5 * x).is_finite()
-  unscaled(
-    precision() * (2 * scale.exact(0.5 * x) - scale.exact(x)),
-    size(scale.exact(x)) + 2 * scale.tiny(),
-    scale.one(),
-  )
-}
-
-// The last factor of `with_sacrifice` adds sixteen roundings' worth, and its own takes back under
-// two.
-proof fn padded(scale: Scale, x: F64) {
-  spec factor = 1.0 + 8.0 * F64.epsilon()
-
-  require scale.is_ieee(), (x * factor).is_finite(), 10 * scale.exact(x) >= 8 * scale.tiny()
-
-  claim precision() * scale.exact(x * factor) >= (precision() + 14) * scale.exact(x)
-
-  floats.constants(scale)
-  floats.product(scale, x, factor)
-  mul_monotonic(8 * scale.tiny(), 10 * scale.exact(x), scale.one())
-  cancel((precision() + 14) * scale.exact(x), precision() * scale.exact(x * factor), scale.one())
 }
 
 // A return that's a clear miss is below the best by half the margin, the doubt, and seven roundings
@@ -198,7 +130,7 @@ pub proof fn miss_is_clear(
   floats.order(scale, 0.0, margin)
   doubled(scale, doubt)
   floats.sum(scale, margin, 2.0 * doubt)
-  padded(scale, total)
+  padded(scale, total, 1.0 + 8.0 * F64.epsilon(), 16)
   prove precision() * scale.exact(wide) >= (precision() + 11) * reach
 
   // Adding nothing shows that a finite float is under the limit.
@@ -215,30 +147,6 @@ pub proof fn miss_is_clear(
       doubled(scale, shortfall)
       if (2.0 * shortfall).is_finite() { floats.order(scale, 2.0 * shortfall, wide) }
     }
-  }
-}
-
-proof fn doubled(scale: Scale, x: F64) {
-  require scale.is_ieee(), x.is_finite()
-
-  claim scale.rounds(2.0 * x, 2 * scale.exact(x), 1, scale.tiny())
-
-  floats.constants(scale)
-  floats.product(scale, 2.0, x)
-  prove scale.exact(2.0) * scale.exact(x) == 2 * scale.exact(x) * scale.one()
-  twice = 2 * scale.exact(x)
-  if (2.0 * x).is_finite() {
-    unscaled(twice, scale.limit(), scale.one())
-    prove size(twice * scale.one()) == size(twice) * scale.one()
-    unscaled(
-      precision() * (scale.exact(2.0 * x) - twice),
-      max(size(twice), scale.tiny()),
-      scale.one(),
-    )
-  } else if 2.0 * x > 0.0 {
-    cancel(scale.limit(), twice, scale.one())
-  } else {
-    cancel(twice, -scale.limit(), scale.one())
   }
 }
 
@@ -302,15 +210,7 @@ pub proof fn bound_is_wide_enough(
   prove precision() * scale.exact(plain) * (one - rate) >= (precision() - 6) * exact
   cancel(scale.tiny(), scale.exact(plain), one - rate)
 
-  floats.product(scale, plain, 1.0 + 4.0 * F64.epsilon())
-  prove precision() * scale.exact(1.0 + 4.0 * F64.epsilon()) * scale.exact(plain)
-    == (precision() + 8) * one * scale.exact(plain)
-  mul_monotonic(scale.tiny(), scale.exact(plain), one)
-  cancel(
-    (precision() * 2 + 13) * scale.exact(plain),
-    2 * precision() * scale.exact(accuracy.bound),
-    one,
-  )
+  padded(scale, plain, 1.0 + 4.0 * F64.epsilon(), 8)
   mul_monotonic(
     (precision() * 2 + 13) * scale.exact(plain),
     2 * precision() * scale.exact(accuracy.bound),

@@ -3,6 +3,7 @@
 // Every number is a whole count of 1 / `one`. That loses nothing, since a world of fractions has
 // returns that are fractions, and `one` can be a common denominator of them all. A product of two
 // numbers counts in 1 / one^2, so the other side of its equation is multiplied by `one` to match.
+import ./integers { cancel }
 
 pub spec data Action { reward: Int, targets: List<u32>, chances: List<Int> }
 
@@ -291,12 +292,6 @@ proof fn future_lead(
   claim sign * (action.future(a, count) - action.future(b, count)) <= lead * action.mass(count)
 
   if count > 0 { future_lead(action, one, a, b, sign, lead, count - 1) }
-}
-
-pub proof fn cancel(a: Int, b: Int, factor: Int) {
-  require a * factor <= b * factor, factor > 0
-
-  claim a <= b
 }
 
 // The definitions agree with the world that tests/reference.tests solves by hand, here in halves.

@@ -2,6 +2,7 @@
 //
 // The prover can't tie a float's sum or product to its exact value. So `is_ieee` states what IEEE
 // 754 promises, and each proof that needs it has it as a condition. floats.tests tests it.
+import ./integers { size }
 
 // A finite float is a whole number of 2^-1074, which is the smallest one above zero.
 spec fn steps(x: F64) -> Int {
@@ -30,8 +31,6 @@ pub spec fn Scale.limit(self) -> Int {
   opaque
   @exact(F64.max_value()) + @parts * (1 << (1074 + 970))
 }
-
-pub spec fn size(n: Int) -> Int { max(n, -n) }
 
 // One rounding changes a number by at most one part in this many.
 pub spec fn precision() -> Int { 1 << 53 }

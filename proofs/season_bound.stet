@@ -5,8 +5,10 @@ import ../engine/bounds
 import ../engine/stages { SeasonDiscount, Stage }
 import ../engine/table { Table, TieMargin, is_within }
 import ./bound_rounding { is_ample, pays_for }
-import ./exact_worlds { World, cancel }
-import ./floats { Scale, precision, size }
+import ./exact_worlds { World }
+import ./float_products
+import ./floats { Scale, precision }
+import ./integers { cancel, size }
 import ./sweep_rounding { are_values }
 import ./true_bound
 
@@ -399,19 +401,6 @@ proof fn gap_is_wide_enough(scale: Scale, gap: F64, discount: SeasonDiscount, no
 
   // That's three roundings for the last factor to make up for.
   prove precision() * scale.exact(total) * one >= (precision() - 3) * exact
-  rounded_up(scale, total)
+  float_products.padded(scale, total, 1.0 + 4.0 * F64.epsilon(), 8)
   mul_monotonic((precision() + 6) * scale.exact(total), precision() * scale.exact(wider), one)
-}
-
-// The last factor adds eight roundings' worth, and its own takes back less than two.
-proof fn rounded_up(scale: Scale, x: F64) {
-  spec factor = 1.0 + 4.0 * F64.epsilon()
-
-  require scale.is_ieee(), (x * factor).is_finite(), scale.exact(x) >= scale.tiny()
-
-  claim precision() * scale.exact(x * factor) >= (precision() + 6) * scale.exact(x)
-
-  floats.constants(scale)
-  floats.product(scale, x, factor)
-  cancel((precision() + 6) * scale.exact(x), precision() * scale.exact(x * factor), scale.one())
 }

@@ -1,7 +1,8 @@
 // How far a choice's computed return can be from its worth in the exact world.
 import ../engine/table { Choice }
 import ./exact_worlds { Action }
-import ./floats { Scale, precision, size }
+import ./floats { Scale, precision }
+import ./integers { cancel, magnitudes, scaled, size }
 
 // A stored number is within four roundings of the exact one.
 pub spec fn is_close(scale: Scale, stored: F64, exact: Int) -> Bool {
@@ -74,14 +75,14 @@ pub proof fn discounted_future(
   mul_monotonic(count, width, (3 * largest + 4 * tiny) * one)
   mul_monotonic(width, 1 << 48, 3 * largest + 4 * tiny)
   prove 2 * precision() * size(sum * one - action.future(exact, count)) <= slip * one
-  exact_worlds.cancel(16 * size(sum), 17 * largest + 2 * tiny, one)
+  cancel(16 * size(sum), 17 * largest + 2 * tiny, one)
 
   floats.product(scale, discount, future)
   scaled(sum, size(sum), rate, one)
   prove (discount * future).is_finite()
   product = scale.exact(discount * future)
   prove precision() * size(product * one - rate * sum) <= (size(sum) + tiny) * one
-  exact_worlds.cancel(precision() * size(product), (precision() + 1) * size(sum) + tiny, one)
+  cancel(precision() * size(product), (precision() + 1) * size(sum) + tiny, one)
 
   scaled(2 * precision() * (sum * one - action.future(exact, count)), slip * one, rate, one)
   scaled(precision() * (product * one - rate * sum), (size(sum) + tiny) * one, one, one)
@@ -170,7 +171,7 @@ proof fn addition(scale: Scale, a: F64, b: F64, largest: Int) {
   floats.constants(scale)
   floats.sum(scale, a, b)
   sum = scale.exact(a) + scale.exact(b)
-  exact_worlds.cancel(4 * size(sum), 5 * largest + 4 * scale.tiny(), one)
+  cancel(4 * size(sum), 5 * largest + 4 * scale.tiny(), one)
   scaled(precision() * (scale.exact(a + b) - sum), size(sum), one, one)
 }
 
@@ -182,16 +183,4 @@ proof fn mass_grows(action: Action, from: Int, to: Int) {
   claim action.mass(from) <= action.mass(to)
 
   if from < to { mass_grows(action, from, to - 1) }
-}
-
-pub proof fn scaled(n: Int, most: Int, factor: Int, greatest_factor: Int) {
-  require size(n) <= most, 0 <= factor <= greatest_factor
-
-  claim size(n * factor) <= most * greatest_factor
-}
-
-proof fn magnitudes(a: Int, most_a: Int, b: Int, most_b: Int) {
-  require size(a) <= most_a, size(b) <= most_b
-
-  claim size(a * b) <= most_a * most_b
 }

@@ -5,7 +5,8 @@ import ../engine/bounds { Accuracy, Discount, Extremes }
 import ../engine/table { Choice, Table, is_within }
 import ./bound_rounding { is_ample, pays_for }
 import ./exact_worlds { Action, World }
-import ./floats { Scale, precision, size }
+import ./floats { Scale, precision }
+import ./integers { cancel, scaled, size }
 import ./sweep_rounding { are_values, stores }
 
 // The world has this discount, and the table stores its actions, up to rounding.
@@ -314,14 +315,9 @@ proof fn staying(scale: Scale, discount: Discount, value: F64, margin: Int) {
 
   floats.order(scale, discount, 1.0)
   floats.product(scale, discount, value)
-  sweep_rounding.scaled(scale.exact(value), size(scale.exact(value)), scale.exact(discount), one)
+  scaled(scale.exact(value), size(scale.exact(value)), scale.exact(discount), one)
   mul_monotonic(size(scale.exact(value)) + scale.tiny(), precision() * margin, one)
-  sweep_rounding.scaled(
-    scale.exact(discount) * scale.exact(value) - best * one,
-    margin * one,
-    one,
-    one,
-  )
+  scaled(scale.exact(discount) * scale.exact(value) - best * one, margin * one, one, one)
 }
 
 proof fn choosing(sweep: Sweep, state: Int, position: Int) {

@@ -137,7 +137,7 @@ proof fn doubt_is_wide_enough(sweep: Sweep) {
   mul_nonnegative(width, scale.exact(sweep.extremes.largest_value))
   bound_rounding.bound_is_wide_enough(scale, sweep.extremes, sweep.discount, width, 0.0)
   mul_nonnegative(rate, range)
-  exact_worlds.cancel(scale.tiny(), doubt, one - rate)
+  cancel(scale.tiny(), doubt, one - rate)
 }
 
 // This follows `choice_is_near`, for a choice whose return may be far larger in size than the best.
@@ -215,5 +215,5 @@ proof fn beyond_doubt(
 
   // What's left of the doubt after that noise is enough for the difference between the gaps.
   mul_monotonic(world.discount * (range + 2 * noise), (doubt - 2 * noise) * rest, square)
-  exact_worlds.cancel(gap - true_gap, (doubt - 2 * noise) * square, rest)
+  cancel(gap - true_gap, (doubt - 2 * noise) * square, rest)
 }
