@@ -143,6 +143,8 @@ pub fn doubt_of(sweep: Extremes, discount: Discount, widest_choice: Size) -> F64
 // be over half of any finite float. The last factor makes up for the roundings here, and for those
 // in a return that's larger in size than any that the noise was worked out for.
 pub fn is_clear_miss(miss: F64, doubt: F64, margin: F64) -> Bool {
+  claim if result { doubt < F64.infinity() }
+
   2.0 * miss > (margin + 2.0 * doubt) * (1.0 + 8.0 * F64.epsilon())
 }
 

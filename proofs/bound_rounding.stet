@@ -111,15 +111,15 @@ pub proof fn miss_is_clear(
   doubt: F64,
   margin: F64,
 ) {
-  spec reach = scale.exact(margin) + 2 * scale.exact(doubt)
+  spec clearance = scale.exact(margin) + 2 * scale.exact(doubt)
 
   require scale.is_ieee(), best.is_finite(), not best - found < miss
   require bounds.is_clear_miss(miss, doubt, margin)
   require margin > 0.0, doubt.is_finite(), scale.exact(doubt) >= scale.tiny()
 
-  claim 0 < reach < scale.limit()
+  claim 0 < clearance < scale.limit()
   claim if found.is_finite() {
-    2 * precision() * (scale.exact(best) - scale.exact(found)) > (precision() + 7) * reach
+    2 * precision() * (scale.exact(best) - scale.exact(found)) > (precision() + 7) * clearance
   }
 
   floats.constants(scale)
@@ -131,7 +131,7 @@ pub proof fn miss_is_clear(
   doubled(scale, doubt)
   floats.sum(scale, margin, 2.0 * doubt)
   padded(scale, total, 1.0 + 8.0 * F64.epsilon(), 16)
-  prove precision() * scale.exact(wide) >= (precision() + 11) * reach
+  prove precision() * scale.exact(wide) >= (precision() + 11) * clearance
 
   // Adding nothing shows that a finite float is under the limit.
   floats.sum(scale, wide, 0.0)

@@ -5,11 +5,12 @@ import ../engine/bounds
 import ../engine/stages { SeasonDiscount, Stage }
 import ../engine/table { Table, TieMargin, is_within }
 import ./bound_rounding { is_ample, pays_for }
+import ./choices { Candidate }
 import ./exact_worlds { World }
 import ./float_products
 import ./floats { Scale, precision }
 import ./integers { cancel, size }
-import ./sweep_rounding { are_values }
+import ./sweep_rounding { are_values, exact_values }
 import ./true_bound
 
 // With these closing values, a policy that takes picks[n] with n steps left then earns expected[n].
@@ -28,10 +29,6 @@ pub spec fn earns(
 }
 
 pub spec fn picks_of(season: [Stage]) -> [List<Size>] { season.map(stage => stage.picks) }
-
-spec fn exact_values(scale: Scale, values: [F64]) -> [Int] {
-  values.map(value => scale.exact(value))
-}
 
 // The stages of a season, and the exact world that they're judged by.
 pub spec data Run {
@@ -275,26 +272,23 @@ proof fn state_stays_near(
     }
 
     prove not found > stage.values[state]
-    true_bound.choice_is_near(
+    candidate = Candidate {
       scale,
-      run.world,
-      run.table.choice(state, picks[state]),
+      world: run.world,
+      choice: run.table.choice(state, picks[state]),
       action,
-      run.discount,
-      last.values,
-      exact,
-      bounds.extremes_of(last.values, stage.values),
-      run.table.widest_choice,
-      scale.exact(noise),
-      stage.values[state],
-      stage.sacrifice,
-      run.cost(left),
-    )
+      discount: run.discount,
+      values: last.values,
+      extremes: bounds.extremes_of(last.values, stage.values),
+      width: run.table.widest_choice,
+      noise: scale.exact(noise),
+      best: stage.values[state],
+    }
 
+    choices.choice_is_near(candidate, stage.sacrifice, run.cost(left))
     lead = run.lead(left - 1, sign)
     exact_worlds.worth_lead(run.world, action, later, exact, sign, lead)
-    own = run.reach(left, sign)
-      - true_bound.slack(scale, bounds.extremes_of(last.values, stage.values))
+    own = run.reach(left, sign) - choices.change_noise(scale, candidate.extremes)
     value = scale.exact(stage.values[state])
     prove identical(run.noise(left), noise)
 

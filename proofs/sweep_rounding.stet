@@ -26,6 +26,10 @@ pub spec fn stores(scale: Scale, choice: Choice, action: Action) -> Bool {
     and every at, chance in action.chances { is_close(scale, choice.probabilities[at], chance) }
 }
 
+pub spec fn exact_values(scale: Scale, values: [F64]) -> [Int] {
+  values.map(value => scale.exact(value))
+}
+
 // `exact` has the values of the floats, and none is larger than `largest`, which is far enough from
 // overflow that no sum of them reaches it.
 pub spec fn are_values(scale: Scale, values: [F64], exact: [Int], largest: Int) -> Bool {

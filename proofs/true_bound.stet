@@ -2,9 +2,10 @@
 part true_ties
 
 import ../engine/bounds { Accuracy, Discount, Extremes }
-import ../engine/table { Choice, Table, is_within }
+import ../engine/table { Table }
 import ./bound_rounding { is_ample, pays_for }
-import ./exact_worlds { Action, World }
+import ./choices { Candidate, change_noise }
+import ./exact_worlds { World }
 import ./floats { Scale, precision }
 import ./integers { cancel, scaled, size }
 import ./sweep_rounding { are_values, stores }
@@ -90,30 +91,22 @@ pub proof fn bound_is_true(
   mul_nonnegative(width, scale.exact(extremes.largest_value))
   sweep_has_room(sweep)
 
+  (least, greatest) = (sweep.change(-1), sweep.change(1))
+  (noise, cost) = (sweep.noise(), sweep.cost())
+
   // Each step of either policy is where `macqueen` needs it to be.
   prove every s in 0..sweep.values.size {
-    sweep.is_near(s, sweep.picks[s], -1)
-      and sweep.is_near(s, sweep.picks[s], 1)
-      and sweep.is_near(s, rival_picks[s], 1)
+    sweep.is_near(s, sweep.picks[s], -1, noise + cost)
+      and sweep.is_near(s, sweep.picks[s], 1, noise)
+      and sweep.is_near(s, rival_picks[s], 1, noise)
   } by {
     step_is_near(sweep, s, sweep.picks[s])
     step_is_near(sweep, s, rival_picks[s])
   }
 
   values = sweep.exact_values()
-  bests = sweep.bests.map(best => scale.exact(best))
-  (least, greatest, noise) = (sweep.change(-1), sweep.change(1), sweep.noise())
-  exact_worlds.macqueen(
-    world,
-    sweep.picks,
-    earned,
-    values,
-    bests,
-    least,
-    sweep.reach(-1),
-    -1,
-    state,
-  )
+  bests = sweep_rounding.exact_values(scale, sweep.bests)
+  exact_worlds.macqueen(world, sweep.picks, earned, values, bests, least, noise + cost, -1, state)
   exact_worlds.macqueen(world, sweep.picks, earned, values, bests, greatest, noise, 1, state)
   exact_worlds.macqueen(world, rival_picks, rival, values, bests, greatest, noise, 1, state)
 
@@ -136,7 +129,7 @@ pub proof fn bound_is_true(
     least,
     greatest,
     noise,
-    sweep.cost(),
+    cost,
     bound,
     middle - bests[state],
     earned[state] - bests[state],
@@ -144,17 +137,12 @@ pub proof fn bound_is_true(
   )
 }
 
-spec fn Sweep.exact_values(self) -> [Int] { @values.map(value => @scale.exact(value)) }
+spec fn Sweep.exact_values(self) -> [Int] { sweep_rounding.exact_values(@scale, @values) }
 
 spec fn Sweep.noise(self) -> Int { @scale.exact(@accuracy().noise) }
 
 spec fn Sweep.cost(self) -> Int {
   bound_rounding.cost_of(@scale, @accuracy().noise, @sacrifice)
-}
-
-// How far a pick's exact worth can be from the best return. A sacrifice only ever lowers it.
-spec fn Sweep.reach(self, sign: Int) -> Int {
-  if sign > 0 { @noise() } else { @noise() + @cost() }
 }
 
 spec fn Sweep.change(self, sign: Int) -> Int {
@@ -199,21 +187,15 @@ proof fn sweep_has_room(sweep: Sweep) {
   }
 }
 
-// On the side that `sign` gives, a choice's exact worth is within reach of the state's best
+// On the side that `sign` gives, a choice's exact worth is within `reach` of the state's best
 // return, and of its value plus the extreme change.
-spec fn Sweep.is_near(self, state: Int, position: Int, sign: Int) -> Bool {
+spec fn Sweep.is_near(self, state: Int, position: Int, sign: Int, reach: Int) -> Bool {
   require 0 <= state < @values.size, @bests.size == @values.size
 
   square = @world.one * @world.one
   step = @world.step(state, position, @exact_values())
-  sign * (step - @scale.exact(@bests[state]) * square) <= @reach(sign) * square
-    and sign * (step - (@scale.exact(@values[state]) + @change(sign)) * square)
-      <= @reach(sign) * square
-}
-
-// The most that rounding adds to a state's change.
-pub spec fn slack(scale: Scale, sweep: Extremes) -> Int {
-  (scale.exact(sweep.largest_return) + scale.exact(sweep.largest_value)) / precision()
+  sign * (step - @scale.exact(@bests[state]) * square) <= reach * square
+    and sign * (step - (@scale.exact(@values[state]) + @change(sign)) * square) <= reach * square
 }
 
 // What the extremes say of one state, in exact terms.
@@ -223,8 +205,8 @@ spec fn is_covered(scale: Scale, sweep: Extremes, value: F64, best: F64) -> Bool
     and best.is_finite()
     and size(scale.exact(value)) <= scale.exact(sweep.largest_value)
     and size(scale.exact(best)) <= scale.exact(sweep.largest_return)
-    and scale.exact(sweep.least_change) <= change + slack(scale, sweep)
-    and change - slack(scale, sweep) <= scale.exact(sweep.greatest_change)
+    and scale.exact(sweep.least_change) <= change + change_noise(scale, sweep)
+    and change - change_noise(scale, sweep) <= scale.exact(sweep.greatest_change)
 }
 
 proof fn covered(scale: Scale, sweep: Extremes, value: F64, best: F64) {
@@ -268,171 +250,108 @@ proof fn ends_are_small(scale: Scale, sweep: Extremes, values: [F64], bests: [F6
   }
 }
 
-// No choice's exact worth is much above the state's best return, and the pick's isn't much below.
+// The position of a choice whose computed return is the state's best.
+spec fn Sweep.winner(self, state: Int) -> Int {
+  if not 0 <= state < min(@table.state_count(), @bests.size) { return 0 }
+  range_list(0, @table.choice_count(state)).find_where(position => {
+    identical(@bests[state], @table.return_of(state, position, @discount, @values))
+  }) else 0
+}
+
+spec fn Sweep.candidate(self, state: Int, position: Int) -> Candidate {
+  require @is_bounded(), 0 <= state < @values.size, 0 <= position < @table.choice_count(state)
+
+  Candidate {
+    scale: @scale,
+    world: @world,
+    choice: @table.choice(state, position),
+    action: @world.actions[state][position],
+    discount: @discount,
+    values: @values,
+    extremes: @extremes,
+    width: @table.widest_choice,
+    noise: @noise(),
+    best: @bests[state],
+  }
+}
+
+proof fn candidate_is_valid(sweep: Sweep, state: Int, position: Int) {
+  require sweep.is_bounded(), sweep.has_room()
+  require 0 <= state < sweep.values.size, 0 <= position < sweep.table.choice_count(state)
+  require is_covered(sweep.scale, sweep.extremes, sweep.values[state], sweep.bests[state])
+
+  spec candidate = sweep.candidate(state, position)
+
+  claim candidate.is_valid()
+  claim candidate.worth() == sweep.world.step(state, position, sweep.exact_values())
+
+  prove candidate.action.is_valid(sweep.world.one, sweep.values.size)
+  prove stores(sweep.scale, candidate.choice, candidate.action)
+  prove candidate.choice.targets.size <= candidate.width <= 1 << 48
+  prove not candidate.computed() > candidate.best
+}
+
+// No choice's exact worth is much above the state's best return. The winner's isn't much below it,
+// and the pick's is only lower by its cost.
 proof fn step_is_near(sweep: Sweep, state: Int, position: Int) {
   spec scale = sweep.scale
   spec world = sweep.world
+  spec noise = sweep.noise()
 
   require sweep.is_bounded(), sweep.has_room()
   require 0 <= state < sweep.values.size, 0 <= position < max(sweep.table.choice_count(state), 1)
   require is_covered(scale, sweep.extremes, sweep.values[state], sweep.bests[state])
 
-  claim sweep.is_near(state, position, 1)
-  claim position != sweep.picks[state] or sweep.is_near(state, position, -1)
+  claim sweep.is_near(state, position, 1, noise)
+  claim position != sweep.winner(state) or sweep.is_near(state, position, -1, noise)
+  claim position != sweep.picks[state] or sweep.is_near(state, position, -1, noise + sweep.cost())
 
   floats.constants(scale)
   square = world.one * world.one
-  margin = sweep.noise() - slack(scale, sweep.extremes)
+  step = world.step(state, position, sweep.exact_values())
+  (value, best) = (scale.exact(sweep.values[state]), scale.exact(sweep.bests[state]))
+  return_noise = noise - change_noise(scale, sweep.extremes)
   if sweep.table.choice_count(state) == 0 {
     mul_nonnegative(sweep.table.widest_choice, scale.exact(sweep.extremes.largest_value))
-    staying(scale, sweep.discount, sweep.values[state], margin)
+    staying(scale, sweep.discount, sweep.values[state], return_noise)
   } else {
-    choosing(sweep, state, position)
+    candidate = sweep.candidate(state, position)
+    candidate_is_valid(sweep, state, position)
+    choices.choice_is_near(candidate, sweep.sacrifice, sweep.cost())
+
+    // These put that lemma's claims in the terms that are used here.
+    prove candidate.return_noise() == return_noise
+    prove candidate.worth() <= (best + return_noise) * square
+    prove position != sweep.winner(state) or identical(candidate.computed(), candidate.best)
   }
 
   mul_nonnegative(sweep.cost(), square)
-  step = world.step(state, position, sweep.exact_values())
-  (value, best) = (scale.exact(sweep.values[state]), scale.exact(sweep.bests[state]))
-  prove step <= (best + margin) * square
-  prove position != sweep.picks[state] or step >= (best - margin - sweep.cost()) * square
-  mul_monotonic(margin, sweep.noise(), square)
+  prove step <= (best + return_noise) * square
+  prove position != sweep.winner(state) or step >= (best - return_noise) * square
+  prove position != sweep.picks[state] or step >= (best - return_noise - sweep.cost()) * square
+  mul_monotonic(return_noise, noise, square)
 
-  // The slack that was held back covers the rounding in the state's change.
-  mul_monotonic(best + margin, value + sweep.change(1) + sweep.noise(), square)
-  mul_monotonic(value + sweep.change(-1) - sweep.noise(), best - margin, square)
+  // The rest of the noise covers the rounding in the state's change.
+  mul_monotonic(best + return_noise, value + sweep.change(1) + noise, square)
+  mul_monotonic(value + sweep.change(-1) - noise, best - return_noise, square)
 }
 
 // A terminal state's return has just one rounding.
-proof fn staying(scale: Scale, discount: Discount, value: F64, margin: Int) {
+proof fn staying(scale: Scale, discount: Discount, value: F64, return_noise: Int) {
   spec one = scale.one()
   spec best = scale.exact(discount * value)
 
   require scale.is_ieee(), (discount * value).is_finite()
-  require size(scale.exact(value)) + scale.tiny() <= precision() * margin
+  require size(scale.exact(value)) + scale.tiny() <= precision() * return_noise
 
   claim size(scale.exact(discount) * one * scale.exact(value) - best * one * one)
-    <= margin * one * one
+    <= return_noise * one * one
 
   floats.order(scale, discount, 1.0)
   floats.product(scale, discount, value)
   scaled(scale.exact(value), size(scale.exact(value)), scale.exact(discount), one)
-  mul_monotonic(size(scale.exact(value)) + scale.tiny(), precision() * margin, one)
-  scaled(scale.exact(discount) * scale.exact(value) - best * one, margin * one, one, one)
-}
-
-proof fn choosing(sweep: Sweep, state: Int, position: Int) {
-  spec scale = sweep.scale
-  spec world = sweep.world
-  spec exact = sweep.exact_values()
-
-  require sweep.is_bounded(), sweep.has_room()
-  require 0 <= state < sweep.values.size, 0 <= position < sweep.table.choice_count(state)
-  require is_covered(scale, sweep.extremes, sweep.values[state], sweep.bests[state])
-
-  spec action = world.actions[state][position]
-  spec square = world.one * world.one
-  spec best = scale.exact(sweep.bests[state])
-  spec margin = sweep.noise() - slack(scale, sweep.extremes)
-
-  claim world.worth(action, exact) <= (best + margin) * square
-  claim position != sweep.picks[state]
-    or world.worth(action, exact) >= (best - margin - sweep.cost()) * square
-  claim not identical(
-    sweep.table.return_of(state, position, sweep.discount, sweep.values),
-    sweep.bests[state],
-  ) or world.worth(action, exact) >= (best - margin) * square
-
-  choice_is_near(
-    scale,
-    world,
-    sweep.table.choice(state, position),
-    action,
-    sweep.discount,
-    sweep.values,
-    exact,
-    sweep.extremes,
-    sweep.table.widest_choice,
-    sweep.noise(),
-    sweep.bests[state],
-    sweep.sacrifice,
-    sweep.cost(),
-  )
-}
-
-// This counts the roundings that the comment on `rounding_allowance` lists. `kept` is the return of
-// the state's pick, or at most `sacrifice` above it. Another choice may have a huge penalty, and
-// even a return that overflows downward.
-pub proof fn choice_is_near(
-  scale: Scale,
-  world: World,
-  choice: Choice,
-  action: Action,
-  discount: F64,
-  values: [F64],
-  exact: [Int],
-  extremes: Extremes,
-  width: Int,
-  noise: Int,
-  kept: F64,
-  sacrifice: F64,
-  cost: Int,
-) {
-  spec largest = scale.exact(extremes.largest_value)
-  spec largest_return = scale.exact(extremes.largest_return)
-  spec computed = choice.computed_return(discount, values)
-  spec square = world.one * world.one
-  spec best = scale.exact(kept)
-  spec margin = noise - slack(scale, extremes)
-
-  require scale.is_ieee(), 0.0 <= discount <= 1.0, choice.targets.size <= width <= 1 << 48
-  require world.one == scale.one(), world.discount == scale.exact(discount)
-  require action.is_valid(world.one, values.size), stores(scale, choice, action)
-  require are_values(scale, values, exact, largest)
-  require is_ample(scale, noise, largest_return, largest, width)
-  require kept.is_finite(), size(best) <= largest_return, not computed > kept
-  require pays_for(scale, cost, sacrifice)
-
-  claim world.worth(action, exact) <= (best + margin) * square
-  claim not is_within(computed, kept, sacrifice)
-    or world.worth(action, exact) >= (best - margin - cost) * square
-  claim not identical(computed, kept) or world.worth(action, exact) >= (best - margin) * square
-
-  floats.constants(scale)
-  sweep_rounding.discounted_future(scale, choice, action, discount, values, exact, largest, width)
-  future = discount * choice.future(values, choice.targets.size)
-  floats.sum(scale, choice.reward, future)
-  if computed.is_finite() { floats.order(scale, computed, kept) }
-  mul_nonnegative(width, largest)
-  mul_monotonic(width, 1 << 48, scale.tiny())
-  mul_monotonic(width, 1 << 48, largest)
-  mul_nonnegative(world.one, world.one)
-
-  center = action.reward + scale.exact(future)
-  drift = sweep_rounding.drift(scale, largest, width)
-
-  // The margin covers the drift, the reward's own roundings, and what underflow took from it.
-  prove precision() * (margin - drift)
-    >= 7 * largest_return + 6 * largest + precision() / 2 * scale.tiny()
-  mul_monotonic(center + drift, best + margin, square)
-  if identical(computed, kept) { mul_monotonic(best - margin, center - drift, square) }
-  if is_within(computed, kept, sacrifice) {
-    shortfall_is_paid_for(scale, computed, kept, sacrifice, cost)
-    mul_monotonic(best - margin - cost, center - drift, square)
-  }
-}
-
-// The cost covers a pick's exact shortfall, and the roundings of a return that's that much larger.
-proof fn shortfall_is_paid_for(scale: Scale, found: F64, best: F64, sacrifice: F64, cost: Int) {
-  require scale.is_ieee(), best.is_finite()
-  require is_within(found, best, sacrifice), pays_for(scale, cost, sacrifice)
-
-  claim found.is_finite()
-  claim (precision() + 8) * (scale.exact(best) - scale.exact(found)) <= precision() * cost
-
-  if not identical(found, best) {
-    floats.difference(scale, best, found)
-    floats.order(scale, best - found, sacrifice)
-  }
+  mul_monotonic(size(scale.exact(value)) + scale.tiny(), precision() * return_noise, one)
+  scaled(scale.exact(discount) * scale.exact(value) - best * one, return_noise * one, one, one)
 }
 
 // Two returns in MacQueen's interval are within its width of each other, and of its middle. The
