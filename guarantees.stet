@@ -147,7 +147,7 @@ internal proof fn run_keeps_true_ties<S: Key + Copy + Owned, A: Equal + Copy + O
   require solver.model.stands_for(scale, world, solver.iteration.discount)
   require world.earns_most(best_picks, best)
 
-  claim plan.passes_over_only_misses(world, best, scale.exact(margin))
+  claim plan.passes_over_no_tie(world, best, scale.exact(margin))
 
   settled_plan_keeps_true_ties(plan, scale, world, best_picks, best)
 }
@@ -170,7 +170,7 @@ internal proof fn solve_keeps_true_ties<S: Key + Copy + Owned, A: Equal + Copy +
   require tie_margin > 0.0, not plan.run.is_at_rounding_limit()
   require model.stands_for(scale, world, discount), world.earns_most(best_picks, best)
 
-  claim plan.passes_over_only_misses(world, best, scale.exact(tie_margin))
+  claim plan.passes_over_no_tie(world, best, scale.exact(tie_margin))
 
   settled_plan_keeps_true_ties(plan, scale, world, best_picks, best)
 }
@@ -186,21 +186,21 @@ proof fn settled_plan_keeps_true_ties<S: Key + Copy + Owned, A: Equal + Copy + O
   require plan.bound.is_finite(), plan.run.margin > 0.0, not plan.run.progress.has_open_tie
   require world.earns_most(best_picks, best)
 
-  claim plan.passes_over_only_misses(world, best, scale.exact(plan.run.margin))
+  claim plan.passes_over_no_tie(world, best, scale.exact(plan.run.margin))
 
   prove every state, pick in plan.picks {
     every position in 0..pick {
-      world.misses(state, position, best, scale.exact(plan.run.margin))
+      world.is_no_tie(state, position, best, scale.exact(plan.run.margin))
     }
   } by {
-    iteration.miss_is_true(plan.run, scale, world, best_picks, best, state, position)
+    iteration.passed_over_is_no_tie(plan.run, scale, world, best_picks, best, state, position)
   }
 }
 
 // Each action that's listed before its state's pick is truly over half the margin below the best.
-spec fn Plan.passes_over_only_misses(self, world: World, best: [Int], margin: Int) -> Bool {
+spec fn Plan.passes_over_no_tie(self, world: World, best: [Int], margin: Int) -> Bool {
   every state, pick in @picks {
-    every position in 0..pick { world.misses(state, position, best, margin) }
+    every position in 0..pick { world.is_no_tie(state, position, best, margin) }
   }
 }
 

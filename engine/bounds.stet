@@ -12,8 +12,8 @@
 //
 // The bound is the width of that interval, and the estimate is its middle.
 //
-// With a tie margin, w is still the best returns, but a pick's may be up to `sacrifice` lower. The
-// policy may give that up at every step, so it adds sacrifice / (1 - discount) to the bound. The
+// With a tie margin, w is still the best returns, but a pick's may be up to `shortfall` lower. The
+// policy may give that up at every step, so it adds shortfall / (1 - discount) to the bound. The
 // estimate stays where it is.
 //
 // proofs/true_bound.stet proves this of the code here. proofs/bound_rounding.stet follows the float
@@ -82,33 +82,33 @@ pub fn extremes_of(values: [F64], returns: [F64]) -> Extremes {
 }
 
 pub fn accuracy_of(
-  sweep: Extremes,
+  extremes: Extremes,
   discount: Discount,
   widest_choice: Size,
-  sacrifice: F64,
+  shortfall: F64,
 ) -> Accuracy {
   claim not result.bound.is_nan() and result.bound != -F64.infinity()
 
-  // An infinite bound would be true, and no use. So would a huge allowance for rounding.
-  claim if sweep.is_moderate() and 0.0 <= sacrifice <= 1e20 {
+  // An infinite bound would be true, and no use. So would a huge amount of noise.
+  claim if extremes.is_moderate() and 0.0 <= shortfall <= 1e20 {
     result.bound
-        <= 1.01 * (
-          (result.spread + 2.0 * with_sacrifice(result.noise, sacrifice)) / (1.0 - discount)
-        ) + 1e-30
+        <= 1.01 * ((result.spread + 2.0 * allowance_of(result.noise, shortfall)) / (1.0 - discount))
+          + 1e-30
       and result.bound.is_finite()
-      and result.spread <= 1.01 * (sweep.greatest_change - sweep.least_change) + 1e-30
+      and result.spread <= 1.01 * (extremes.greatest_change - extremes.least_change) + 1e-30
   }
 
-  claim if sweep.is_moderate() { sweep.dwarf(result.noise, widest_choice) }
+  claim if extremes.is_moderate() { extremes.dwarf(result.noise, widest_choice) }
 
-  noise = rounding_allowance(sweep, widest_choice)
-  spread = discount * (sweep.greatest_change - sweep.least_change)
-  correction = discount * (0.5 * (sweep.least_change + sweep.greatest_change)) / (1.0 - discount)
+  noise = noise_of(extremes, widest_choice)
+  spread = discount * (extremes.greatest_change - extremes.least_change)
+  correction =
+    discount * (0.5 * (extremes.least_change + extremes.greatest_change)) / (1.0 - discount)
 
-  allowance = with_sacrifice(noise, sacrifice)
+  allowance = allowance_of(noise, shortfall)
   bound = over_all_steps(spread + 2.0 * allowance, discount)
   has_overflowed =
-    not bound.is_finite() or not (sweep.largest_return + correction.abs()).is_finite()
+    not bound.is_finite() or not (extremes.largest_return + correction.abs()).is_finite()
   Accuracy {
     bound: if has_overflowed { F64.infinity() } else { bound },
     floor: if has_overflowed { F64.infinity() } else { over_all_steps(2.0 * allowance, discount) },
@@ -118,34 +118,33 @@ pub fn accuracy_of(
   }
 }
 
-// A bound counts its allowance twice, once for each end of the interval. The sacrifice only lowers
+// A bound counts its allowance twice, once for each end of the interval. The shortfall only lowers
 // one end, so half of it goes in. The last factor makes up for the roundings here, and for those in
 // a pick's return, which may be larger in size than any that the noise was worked out for.
-pub fn with_sacrifice(noise: F64, sacrifice: F64) -> F64 {
-  claim if sacrifice == 0.0 { identical(result, noise) }
-  claim if result.is_finite() { noise.is_finite() and sacrifice.is_finite() }
-  claim if 0.0 <= noise <= 1e22 and 0.0 <= sacrifice <= 1e20 {
-    0.0 <= result <= 1.01 * (noise + 0.5 * sacrifice) + 1e-30
+pub fn allowance_of(noise: F64, shortfall: F64) -> F64 {
+  claim if shortfall == 0.0 { identical(result, noise) }
+  claim if result.is_finite() { noise.is_finite() and shortfall.is_finite() }
+  claim if 0.0 <= noise <= 1e22 and 0.0 <= shortfall <= 1e20 {
+    0.0 <= result <= 1.01 * (noise + 0.5 * shortfall) + 1e-30
   }
 
-  if sacrifice == 0.0 { noise } else { (noise + 0.5 * sacrifice) * (1.0 + 8.0 * F64.epsilon()) }
+  if shortfall == 0.0 { noise } else { (noise + 0.5 * shortfall) * (1.0 + 8.0 * F64.epsilon()) }
 }
 
-// The most by which the gap between two choices' returns in a sweep can differ from the gap between
-// their true returns. Each true return lies in MacQueen's interval around the computed one, so this
-// is that interval's width.
-pub fn doubt_of(sweep: Extremes, discount: Discount, widest_choice: Size) -> F64 {
-  accuracy_of(sweep, discount, widest_choice, 0.0).bound
+// The most by which a choice's shortfall in a sweep can differ from its true shortfall. Each true
+// return lies in MacQueen's interval around the computed one, so this is that interval's width.
+pub fn doubt_of(extremes: Extremes, discount: Discount, widest_choice: Size) -> F64 {
+  accuracy_of(extremes, discount, widest_choice, 0.0).bound
 }
 
-// Whether a choice that a sweep found to be `miss` below the best is truly over half the margin
-// below it. Doubling is exact where halving could underflow, and a miss that overflowed is sure to
-// be over half of any finite float. The last factor makes up for the roundings here, and for those
-// in a return that's larger in size than any that the noise was worked out for.
-pub fn is_clear_miss(miss: F64, doubt: F64, margin: F64) -> Bool {
+// Whether a choice that a sweep found to be `shortfall` below the best is truly over half the
+// margin below it. Doubling is exact where halving could underflow, and a shortfall that overflowed
+// is sure to be over half of any finite float. The last factor makes up for the roundings here, and
+// for those in a return that's larger in size than any that the noise was worked out for.
+pub fn rules_out_a_tie(shortfall: F64, doubt: F64, margin: F64) -> Bool {
   claim if result { doubt < F64.infinity() }
 
-  2.0 * miss > (margin + 2.0 * doubt) * (1.0 + 8.0 * F64.epsilon())
+  2.0 * shortfall > (margin + 2.0 * doubt) * (1.0 + 8.0 * F64.epsilon())
 }
 
 // What an error in each step adds up to. The last factor makes up for the six roundings on the way
@@ -169,11 +168,14 @@ fn over_all_steps(error: F64, discount: Discount) -> F64 {
 // and error, so only the best counts, and a huge penalty on an unused action costs no precision.
 // Counting in whole epsilons doubles the total, which covers the errors' products with each other,
 // and the rounding here. The last term covers underflow.
-pub fn rounding_allowance(sweep: Extremes, widest_choice: Size) -> F64 {
-  claim if sweep.is_moderate() { sweep.dwarf(result, widest_choice) and 0.0 <= result <= 1e22 }
-  claim if result.is_finite() { sweep.are_finite() }
+pub fn noise_of(extremes: Extremes, widest_choice: Size) -> F64 {
+  claim if extremes.is_moderate() {
+    extremes.dwarf(result, widest_choice) and 0.0 <= result <= 1e22
+  }
 
-  roundings = 5.0 * sweep.largest_return + (F64(widest_choice) + 8.0) * sweep.largest_value
+  claim if result.is_finite() { extremes.are_finite() }
+
+  roundings = 5.0 * extremes.largest_return + (F64(widest_choice) + 8.0) * extremes.largest_value
   roundings * F64.epsilon() + F64.smallest_normal()
 }
 

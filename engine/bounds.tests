@@ -24,9 +24,9 @@ test "when every state changes alike, only rounding is left in the bound" {
   expect 0.0 < after([1.0, 2.0], [6.0, 7.0], 0.5).bound < 1e-13
 }
 
-test "the allowance for rounding grows with the number of transitions" {
-  sweep = extremes_of([1.0], [1.0])
-  expect accuracy_of(sweep, 0.0, 1_000_000, 0.0).noise > 1_000_000.0 * F64.epsilon()
+test "the noise grows with the number of transitions" {
+  extremes = extremes_of([1.0], [1.0])
+  expect accuracy_of(extremes, 0.0, 1_000_000, 0.0).noise > 1_000_000.0 * F64.epsilon()
 }
 
 test "nothing is promised after an overflow" {
@@ -43,12 +43,12 @@ test "the bound is never narrower than the interval, in exact fractions" (seed: 
   value = rng.float().ldexp(rng.below(2000) - 1070)
 
   // The changes may be far apart, or so close that the bound is all noise.
-  gap = value * rng.float() * [0.0, 1e-15, 1.0][rng.below(3)]
-  sweep = extremes_of([value, 0.0], [value * 2.0, value - gap])
-  sacrifice = value * rng.float() * each(0.0, 1e-15, 1.0)
-  accuracy = accuracy_of(sweep, discount, 1, sacrifice)
-  range = exactly(sweep.greatest_change).minus(exactly(sweep.least_change))
+  distance = value * rng.float() * [0.0, 1e-15, 1.0][rng.below(3)]
+  extremes = extremes_of([value, 0.0], [value * 2.0, value - distance])
+  shortfall = value * rng.float() * each(0.0, 1e-15, 1.0)
+  accuracy = accuracy_of(extremes, discount, 1, shortfall)
+  range = exactly(extremes.greatest_change).minus(exactly(extremes.least_change))
   width =
-    exactly(discount).times(range).plus(exactly(2.0 * accuracy.noise)).plus(exactly(sacrifice))
+    exactly(discount).times(range).plus(exactly(2.0 * accuracy.noise)).plus(exactly(shortfall))
   expect not width.over(exactly(1.0).minus(exactly(discount))).is_above(exactly(accuracy.bound))
 }

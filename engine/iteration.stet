@@ -120,7 +120,7 @@ fn Iteration.sweep(edit self) {
 
 // Whether a choice that was passed over may truly be within half the margin of the best.
 fn has_open_tie(passed_over: PassedOver, doubt: F64, margin: TieMargin) -> Bool {
-  passed_over is :least(shortfall) and not bounds.is_clear_miss(shortfall, doubt, margin)
+  passed_over is :least(shortfall) and not bounds.rules_out_a_tie(shortfall, doubt, margin)
 }
 
 // Each state's expected return, to within `bound`.

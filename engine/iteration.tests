@@ -94,7 +94,7 @@ test "a run meets any tolerance that more sweeps would, unless it stalls" (seed:
   _ = stubborn.run(0.0, 100_000)
   for _ in 0..500 { stubborn.sweep() }
 
-  // The allowance for rounding moves in its last few digits from one sweep to the next.
+  // The noise moves in its last few digits from one sweep to the next.
   tolerance = stubborn.bound() * (1.0 + 1e-9)
   var iteration = random_run(seed)
   expect iteration.run(tolerance, 100_000) == :solved

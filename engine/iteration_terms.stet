@@ -6,11 +6,11 @@ spec fn latest_accuracy(
   discount: Discount,
   values: [F64],
   bests: [F64],
-  sacrifice: F64,
+  shortfall: F64,
 ) -> Accuracy {
   require values.size == bests.size
 
-  bounds.accuracy_of(bounds.extremes_of(values, bests), discount, table.widest_choice, sacrifice)
+  bounds.accuracy_of(bounds.extremes_of(values, bests), discount, table.widest_choice, shortfall)
 }
 
 // A tie is open, and rounding doesn't yet keep more sweeps from settling it.
@@ -37,11 +37,11 @@ pub spec fn Iteration.is_out_of_precision(self, tolerance: F64) -> Bool {
     or @progress.is_stalled(@discount)
 }
 
-// The bound has overflowed, or would miss the tolerance even if only rounding and the sacrifice
+// The bound has overflowed, or would miss the tolerance even if only rounding and the shortfall
 // were left in it.
 spec fn Iteration.is_too_coarse_for(self, tolerance: F64) -> Bool {
   noise = latest_accuracy(@table, @discount, @values, @returns, @shortfalls.picked).noise
-  allowance = bounds.with_sacrifice(noise, @shortfalls.picked)
+  allowance = bounds.allowance_of(noise, @shortfalls.picked)
   @bound() == F64.infinity()
     or not 2.0 * allowance / (1.0 - @discount) * (1.0 + 4.0 * F64.epsilon()) <= tolerance
 }
@@ -92,7 +92,7 @@ pub proof fn bound_is_true(
 }
 
 // With no tie open, a choice before a pick is truly over half the margin below its state's best.
-pub proof fn miss_is_true(
+pub proof fn passed_over_is_no_tie(
   run: Iteration,
   scale: Scale,
   world: World,
@@ -106,11 +106,11 @@ pub proof fn miss_is_true(
   require world.earns_most(best_picks, best)
   require 0 <= state < run.picks.size, 0 <= position < run.picks[state]
 
-  claim world.misses(state, position, best, scale.exact(run.margin))
+  claim world.is_no_tie(state, position, best, scale.exact(run.margin))
 
   if run.shortfalls.passed_over is :least(least) {
     sweep = run.latest_sweep(scale, world)
-    true_bound.miss_is_true(sweep, least, best_picks, best, state, position)
+    true_bound.passed_over_is_no_tie(sweep, least, best_picks, best, state, position)
   }
 }
 
@@ -120,11 +120,11 @@ spec fn Iteration.latest_sweep(self, scale: Scale, world: World) -> Sweep {
     world,
     table: @table.value,
     discount: @discount,
-    tie_margin: @margin,
+    margin: @margin,
     values: @values,
     bests: @returns,
     picks: @picks,
-    sacrifice: @shortfalls.picked,
+    shortfall: @shortfalls.picked,
     extremes: bounds.extremes_of(@values, @returns),
   }
 }

@@ -9,7 +9,7 @@
 // is the most by which it can fall short. The season's bound is the greatest of those gaps.
 //
 // With a tie margin, the values are still the best returns. A pick's may be up to the sweep's
-// sacrifice lower, so that's added to the gap.
+// shortfall lower, so that's added to the gap.
 //
 // proofs/season_bound.stet proves this, and follows the float operations one by one.
 import ./bounds
@@ -23,7 +23,7 @@ pub data Stage {
   picks: List<Size>,  // This is empty with no steps left.
   gap: F64,           // The bound for this stage alone.
   bound: F64,         // The bound for this stage, and all of those with fewer steps left.
-  sacrifice: ProofOnly<F64> = proof_only(0.0),
+  shortfall: ProofOnly<F64> = proof_only(0.0),
 }
 
 // The stage with no steps left. Its values are given, so they have no error.
@@ -43,7 +43,7 @@ pub fn Stage.planned_back(
 
   claim result.is_back_from(self, table, discount)
   claim table.is_swept(discount, margin, @values, result.values, result.picks)
-  claim result.sacrifice <= margin
+  claim result.shortfall <= margin
 
   var values = List.filled(@values.size, 0.0), picks = List<Size>.filled(@values.size, 0)
   shortfalls = table.sweep(discount, margin, @values, edit values, edit picks)
@@ -59,7 +59,7 @@ pub fn Stage.followed_back(
 ) -> Stage {
   require @values.size == table.state_count(), picks.size == @values.size
 
-  claim result.picks == picks and result.sacrifice == 0.0
+  claim result.picks == picks and result.shortfall == 0.0
   claim if table.offers(picks) { result.is_back_from(self, table, discount) }
 
   values = table.follow(discount, @values, picks)
@@ -70,13 +70,13 @@ fn Stage.back_to(
   self,
   take values: List<F64>,
   take picks: List<Size>,
-  sacrifice: F64,
+  shortfall: F64,
   table: Table,
   discount: SeasonDiscount,
 ) -> Stage {
-  noise = bounds.rounding_allowance(bounds.extremes_of(@values, values), table.widest_choice)
-  gap = widened(@gap, discount, bounds.with_sacrifice(noise, sacrifice))
-  Stage { values, picks, gap, bound: max(@bound, gap), sacrifice: proof_only(sacrifice) }
+  noise = bounds.noise_of(bounds.extremes_of(@values, values), table.widest_choice)
+  gap = widened(@gap, discount, bounds.allowance_of(noise, shortfall))
+  Stage { values, picks, gap, bound: max(@bound, gap), shortfall: proof_only(shortfall) }
 }
 
 // The last factor makes up for the roundings here. An overflow can leave a NaN, which is no bound.
@@ -90,8 +90,8 @@ pub fn widened(gap: F64, discount: SeasonDiscount, noise: F64) -> F64 {
 
 // This has one more step left than `last`, in which each state takes its pick.
 pub spec fn Stage.is_back_from(self, last: Stage, table: Table, discount: SeasonDiscount) -> Bool {
-  table.is_followed(discount, last.values, @values, @picks, @sacrifice)
-    and @sacrifice >= 0.0
+  table.is_followed(discount, last.values, @values, @picks, @shortfall)
+    and @shortfall >= 0.0
     and identical(@gap, widened(last.gap, discount, @allowance(last, table)))
     and identical(@bound, max(last.bound, @gap))
 }
@@ -99,13 +99,13 @@ pub spec fn Stage.is_back_from(self, last: Stage, table: Table, discount: Season
 pub spec fn Stage.noise(self, last: Stage, table: Table) -> F64 {
   require @values.size == last.values.size
 
-  bounds.rounding_allowance(bounds.extremes_of(last.values, @values), table.widest_choice)
+  bounds.noise_of(bounds.extremes_of(last.values, @values), table.widest_choice)
 }
 
 pub spec fn Stage.allowance(self, last: Stage, table: Table) -> F64 {
   require @values.size == last.values.size
 
-  bounds.with_sacrifice(@noise(last, table), @sacrifice)
+  bounds.allowance_of(@noise(last, table), @shortfall)
 }
 
 // There's a finite value for each state, and a terminal state's is 0.

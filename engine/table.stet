@@ -41,7 +41,7 @@ pub type Table {
   claim are_starts(@transition_starts, @targets.size)
   claim @transition_starts.size == @rewards.size + 1 and @probabilities.size == @targets.size
 
-  // The allowance for rounding relies on no choice being wider than `widest_choice`.
+  // The noise in bounds.stet relies on no choice being wider than `widest_choice`.
   claim every choice in 0..@rewards.size {
     @transition_starts[choice + 1] - @transition_starts[choice] <= @widest_choice
   }
@@ -151,7 +151,7 @@ pub fn Table.sweep(
   claim @is_followed(discount, values, returns[..], picks, result.picked)
   claim 0.0 <= result.picked <= margin
   claim result.picked == 0.0 or any state in 0..@state_count() {
-    @gives_up(state, discount, values, returns[state], picks[state], result.picked)
+    @falls_short_by(state, discount, values, returns[state], picks[state], result.picked)
   }
 
   claim if margin > 0.0 {
@@ -177,7 +177,7 @@ pub fn Table.sweep(
     }
 
     invariant picked == 0.0 or any done in 0..state {
-      @gives_up(done, discount, values, returns[done], picks[done], picked)
+      @falls_short_by(done, discount, values, returns[done], picks[done], picked)
     }
 
     invariant margin == 0.0 or has_passed_over == any done in 0..state { picks[done] > 0 }
@@ -187,7 +187,7 @@ pub fn Table.sweep(
 
     invariant least == F64.infinity() or any done in 0..state {
       any position in 0..picks[done] {
-        @gives_up(done, discount, values, returns[done], position, least)
+        @falls_short_by(done, discount, values, returns[done], position, least)
       }
     }
 
@@ -280,7 +280,7 @@ inline fn Table.first_tie(
   claim if result.shortfall == 0.0 {
     result.position == winner
   } else {
-    @gives_up(state, discount, values, best, result.position, result.shortfall)
+    @falls_short_by(state, discount, values, best, result.position, result.shortfall)
   }
 
   claim not result.least_before.is_nan()
@@ -304,7 +304,7 @@ inline fn Table.first_tie(
   Pick { position: winner, shortfall: 0.0, least_before }
 }
 
-// The rounding allowance in bounds.stet counts the operations here, so change the two together.
+// `noise_of` in bounds.stet counts the operations here, so change the two together.
 inline fn Table.choice_return(self, choice: Size, discount: F64, values: [F64]) -> F64 {
   require choice < @rewards.size
 

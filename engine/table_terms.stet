@@ -118,7 +118,7 @@ pub spec fn Table.is_first_tie(
 }
 
 // The choice at `pick` is exactly this far below `best`.
-pub spec fn Table.gives_up(
+pub spec fn Table.falls_short_by(
   self,
   state: Int,
   discount: F64,
@@ -163,8 +163,9 @@ spec fn Table.is_least_before(
   require 0 <= state < @state_count()
 
   @all_fall_short_by(state, discount, values, best, pick, least)
-    and (least == F64.infinity()
-      or any position in 0..pick { @gives_up(state, discount, values, best, position, least) })
+    and (least == F64.infinity() or any position in 0..pick {
+      @falls_short_by(state, discount, values, best, position, least)
+    })
 }
 
 // `passed_over` was measured, and is true of the choices before all of these picks.
@@ -185,7 +186,7 @@ pub spec fn Table.passes_over(
       })
       and (least == F64.infinity() or any state, pick in picks {
         any position in 0..pick {
-          @gives_up(state, discount, values, bests[state], position, least)
+          @falls_short_by(state, discount, values, bests[state], position, least)
         }
       })
   }
@@ -205,7 +206,7 @@ pub spec fn Table.is_swept(
   }
 }
 
-// Each result is the return of the state's pick, or at most `sacrifice` above it. The pick needn't
+// Each result is the return of the state's pick, or at most `shortfall` above it. The pick needn't
 // be its best choice.
 pub spec fn Table.is_followed(
   self,
@@ -213,13 +214,13 @@ pub spec fn Table.is_followed(
   values: [F64],
   results: [F64],
   picks: [Size],
-  sacrifice: F64,
+  shortfall: F64,
 ) -> Bool {
   @offers(picks) and values.size == results.size == picks.size and every state, pick in picks {
     if @choice_count(state) == 0 {
       identical(results[state], discount * values[state])
     } else {
-      is_within(@return_of(state, pick, discount, values), results[state], sacrifice)
+      is_within(@return_of(state, pick, discount, values), results[state], shortfall)
     }
   }
 }

@@ -5,19 +5,26 @@ import ./floats { Scale, precision }
 import ./integers { cancel, scaled, size, unscaled }
 
 // A finite bound means that nothing overflowed on the way to it.
-pub proof fn nothing_overflowed(sweep: Extremes, discount: Discount, width: Size, sacrifice: F64) {
-  spec accuracy = bounds.accuracy_of(sweep, discount, width, sacrifice)
+pub proof fn nothing_overflowed(
+  extremes: Extremes,
+  discount: Discount,
+  width: Size,
+  shortfall: F64,
+) {
+  spec accuracy = bounds.accuracy_of(extremes, discount, width, shortfall)
 
   require accuracy.bound.is_finite()
 
-  claim sweep.are_finite() and sweep.least_change.is_finite() and sweep.greatest_change.is_finite()
+  claim extremes.are_finite()
+    and extremes.least_change.is_finite()
+    and extremes.greatest_change.is_finite()
   claim accuracy.noise.is_finite() and accuracy.spread.is_finite()
-  claim bounds.with_sacrifice(accuracy.noise, sacrifice).is_finite()
+  claim bounds.allowance_of(accuracy.noise, shortfall).is_finite()
   claim accuracy.correction.is_finite()
-    and (sweep.largest_return + accuracy.correction.abs()).is_finite()
+    and (extremes.largest_return + accuracy.correction.abs()).is_finite()
 }
 
-// The noise is nearly twice the roundings that `rounding_allowance` counts, and covers underflow.
+// The noise is nearly twice the roundings that `noise_of` counts, and covers underflow.
 pub spec fn is_ample(
   scale: Scale,
   noise: Int,
@@ -31,29 +38,29 @@ pub spec fn is_ample(
     and 0 <= 4 * largest_value <= scale.limit()
 }
 
-pub proof fn noise_is_ample(scale: Scale, sweep: Extremes, width: Size) {
-  spec noise = bounds.rounding_allowance(sweep, width)
+pub proof fn noise_is_ample(scale: Scale, extremes: Extremes, width: Size) {
+  spec noise = bounds.noise_of(extremes, width)
 
   require scale.is_ieee(), noise.is_finite(), width <= 1 << 48
-  require sweep.largest_return >= 0.0, sweep.largest_value >= 0.0
+  require extremes.largest_return >= 0.0, extremes.largest_value >= 0.0
 
   claim is_ample(
     scale,
     scale.exact(noise),
-    scale.exact(sweep.largest_return),
-    scale.exact(sweep.largest_value),
+    scale.exact(extremes.largest_return),
+    scale.exact(extremes.largest_value),
     width,
   )
 
   floats.constants(scale)
 
   // Neither size is negative in exact terms.
-  floats.order(scale, 0.0, sweep.largest_return)
-  floats.order(scale, 0.0, sweep.largest_value)
+  floats.order(scale, 0.0, extremes.largest_return)
+  floats.order(scale, 0.0, extremes.largest_value)
 
   count = F64(width) + 8.0
-  for_returns = 5.0 * sweep.largest_return
-  for_values = count * sweep.largest_value
+  for_returns = 5.0 * extremes.largest_return
+  for_values = count * extremes.largest_value
   roundings = for_returns + for_values
   prove identical(noise, roundings * F64.epsilon() + F64.smallest_normal())
   prove roundings.is_finite()
@@ -63,8 +70,8 @@ pub proof fn noise_is_ample(scale: Scale, sweep: Extremes, width: Size) {
 
   floats.conversion(scale, width)
   floats.sum(scale, F64(width), 8.0)
-  multiple(scale, 5.0, 5, sweep.largest_return)
-  multiple(scale, count, width + 8, sweep.largest_value)
+  multiple(scale, 5.0, 5, extremes.largest_return)
+  multiple(scale, count, width + 8, extremes.largest_value)
 
   // Adding the two, scaling by epsilon and adding the last term each round once.
   floats.sum(scale, for_returns, for_values)
@@ -72,49 +79,49 @@ pub proof fn noise_is_ample(scale: Scale, sweep: Extremes, width: Size) {
   floats.sum(scale, roundings * F64.epsilon(), F64.smallest_normal())
 }
 
-// What a sacrifice adds to a bound in one step, which counts the allowance twice.
-pub spec fn cost_of(scale: Scale, noise: F64, sacrifice: F64) -> Int {
-  2 * (scale.exact(bounds.with_sacrifice(noise, sacrifice)) - scale.exact(noise))
+// A shortfall's share of a bound in one step. The bound counts the allowance twice.
+pub spec fn share_of(scale: Scale, noise: F64, shortfall: F64) -> Int {
+  2 * (scale.exact(bounds.allowance_of(noise, shortfall)) - scale.exact(noise))
 }
 
-// The cost is at least the sacrifice, and ten roundings of it.
-pub spec fn pays_for(scale: Scale, cost: Int, sacrifice: F64) -> Bool {
-  sacrifice.is_finite() and 0 <= (precision() + 10) * scale.exact(sacrifice) <= precision() * cost
+// The share is at least the shortfall, and ten roundings of it.
+pub spec fn pays_for(scale: Scale, share: Int, shortfall: F64) -> Bool {
+  shortfall.is_finite() and 0 <= (precision() + 10) * scale.exact(shortfall) <= precision() * share
 }
 
-pub proof fn sacrifice_is_paid_for(scale: Scale, noise: F64, sacrifice: F64) {
-  require scale.is_ieee(), bounds.with_sacrifice(noise, sacrifice).is_finite()
-  require sacrifice >= 0.0, 10 * scale.exact(noise) >= 9 * scale.tiny()
+pub proof fn shortfall_is_paid_for(scale: Scale, noise: F64, shortfall: F64) {
+  require scale.is_ieee(), bounds.allowance_of(noise, shortfall).is_finite()
+  require shortfall >= 0.0, 10 * scale.exact(noise) >= 9 * scale.tiny()
 
-  claim pays_for(scale, cost_of(scale, noise, sacrifice), sacrifice)
+  claim pays_for(scale, share_of(scale, noise, shortfall), shortfall)
 
   floats.constants(scale)
-  floats.order(scale, 0.0, sacrifice)
-  if sacrifice != 0.0 {
-    half = 0.5 * sacrifice
+  floats.order(scale, 0.0, shortfall)
+  if shortfall != 0.0 {
+    half = 0.5 * shortfall
     total = noise + half
-    prove identical(bounds.with_sacrifice(noise, sacrifice), total * (1.0 + 8.0 * F64.epsilon()))
+    prove identical(bounds.allowance_of(noise, shortfall), total * (1.0 + 8.0 * F64.epsilon()))
     prove total.is_finite() and half.is_finite()
-    halved(scale, sacrifice)
+    halved(scale, shortfall)
     floats.sum(scale, noise, half)
     padded(scale, total, 1.0 + 8.0 * F64.epsilon(), 16)
   }
 }
 
-// A return that's a clear miss is below the best by half the margin, the doubt, and seven roundings
+// A return that can't be a tie is below the best by half the margin, the doubt, and seven roundings
 // of those. The first two come to less than half of the size at which a return overflows.
-pub proof fn miss_is_clear(
+pub proof fn shortfall_is_clear(
   scale: Scale,
   found: F64,
   best: F64,
-  miss: F64,
+  least_shortfall: F64,
   doubt: F64,
   margin: F64,
 ) {
   spec clearance = scale.exact(margin) + 2 * scale.exact(doubt)
 
-  require scale.is_ieee(), best.is_finite(), not best - found < miss
-  require bounds.is_clear_miss(miss, doubt, margin)
+  require scale.is_ieee(), best.is_finite(), not best - found < least_shortfall
+  require bounds.rules_out_a_tie(least_shortfall, doubt, margin)
   require margin > 0.0, doubt.is_finite(), scale.exact(doubt) >= scale.tiny()
 
   claim 0 < clearance < scale.limit()
@@ -153,28 +160,31 @@ pub proof fn miss_is_clear(
 // The bound is at least the width of MacQueen's interval, despite its own six roundings.
 pub proof fn bound_is_wide_enough(
   scale: Scale,
-  sweep: Extremes,
+  extremes: Extremes,
   discount: Discount,
   width: Size,
-  sacrifice: F64,
+  shortfall: F64,
 ) {
-  spec accuracy = bounds.accuracy_of(sweep, discount, width, sacrifice)
+  spec accuracy = bounds.accuracy_of(extremes, discount, width, shortfall)
   spec one = scale.one()
   spec rate = scale.exact(discount)
-  spec range = scale.exact(sweep.greatest_change) - scale.exact(sweep.least_change)
-  spec allowance = bounds.with_sacrifice(accuracy.noise, sacrifice)
-  spec noise = scale.exact(allowance)
+  spec range = scale.exact(extremes.greatest_change) - scale.exact(extremes.least_change)
+  spec allowance = bounds.allowance_of(accuracy.noise, shortfall)
+  spec exact_allowance = scale.exact(allowance)
 
-  require scale.is_ieee(), accuracy.bound.is_finite(), range >= 0, 10 * noise >= 9 * scale.tiny()
+  require scale.is_ieee(),
+    accuracy.bound.is_finite(),
+    range >= 0,
+    10 * exact_allowance >= 9 * scale.tiny()
 
-  claim scale.exact(accuracy.bound) * (one - rate) >= rate * range + 2 * noise * one
+  claim scale.exact(accuracy.bound) * (one - rate) >= rate * range + 2 * exact_allowance * one
 
-  nothing_overflowed(sweep, discount, width, sacrifice)
+  nothing_overflowed(extremes, discount, width, shortfall)
   floats.constants(scale)
   floats.order(scale, discount, 1.0)
   prove 0 <= rate < one
 
-  span = sweep.greatest_change - sweep.least_change
+  span = extremes.greatest_change - extremes.least_change
   total = accuracy.spread + 2.0 * allowance
   plain = total / (1.0 - discount)
   prove identical(accuracy.spread, discount * span)
@@ -185,18 +195,19 @@ pub proof fn bound_is_wide_enough(
     and (2.0 * allowance).is_finite()
 
   // In each line below, the number of roundings so far is what's taken from `precision()`.
-  exact = rate * range + 2 * noise * one
+  exact = rate * range + 2 * exact_allowance * one
   mul_nonnegative(rate, range)
-  mul_monotonic(9 * scale.tiny(), 10 * noise, one)
-  floats.difference(scale, sweep.greatest_change, sweep.least_change)
+  mul_monotonic(9 * scale.tiny(), 10 * exact_allowance, one)
+  floats.difference(scale, extremes.greatest_change, extremes.least_change)
   floats.product(scale, discount, span)
   mul_monotonic((precision() - 1) * range, precision() * scale.exact(span), rate)
   prove precision() * scale.exact(accuracy.spread) * one
     >= (precision() - 2) * rate * range - scale.tiny() * one
 
   floats.product(scale, 2.0, allowance)
-  prove scale.exact(2.0) * noise == 2 * one * noise
-  prove precision() * scale.exact(2.0 * allowance) * one >= (precision() - 1) * 2 * noise * one
+  prove scale.exact(2.0) * exact_allowance == 2 * one * exact_allowance
+  prove precision() * scale.exact(2.0 * allowance) * one
+    >= (precision() - 1) * 2 * exact_allowance * one
 
   floats.sum(scale, accuracy.spread, 2.0 * allowance)
   parts = scale.exact(accuracy.spread) + scale.exact(2.0 * allowance)
@@ -243,26 +254,26 @@ proof fn over_remainder(scale: Scale, x: F64, discount: Discount) {
 // to each end.
 pub proof fn estimate_is_central(
   scale: Scale,
-  sweep: Extremes,
+  extremes: Extremes,
   discount: Discount,
   width: Size,
-  sacrifice: F64,
+  shortfall: F64,
   best: F64,
 ) {
-  spec accuracy = bounds.accuracy_of(sweep, discount, width, sacrifice)
+  spec accuracy = bounds.accuracy_of(extremes, discount, width, shortfall)
   spec one = scale.one()
   spec rate = scale.exact(discount)
-  spec ends = scale.exact(sweep.least_change) + scale.exact(sweep.greatest_change)
-  spec largest = scale.exact(sweep.largest_return) + scale.exact(sweep.largest_value)
+  spec ends = scale.exact(extremes.least_change) + scale.exact(extremes.greatest_change)
+  spec largest = scale.exact(extremes.largest_return) + scale.exact(extremes.largest_value)
   spec estimate = best + accuracy.correction
 
-  require scale.is_ieee(), accuracy.bound.is_finite(), best.abs() <= sweep.largest_return
+  require scale.is_ieee(), accuracy.bound.is_finite(), best.abs() <= extremes.largest_return
   require 100 * size(ends) <= 201 * largest
   require is_ample(
     scale,
     scale.exact(accuracy.noise),
-    scale.exact(sweep.largest_return),
-    scale.exact(sweep.largest_value),
+    scale.exact(extremes.largest_return),
+    scale.exact(extremes.largest_value),
     width,
   )
 
@@ -270,32 +281,32 @@ pub proof fn estimate_is_central(
   claim size(2 * (scale.exact(estimate) - scale.exact(best)) * (one - rate) - rate * ends)
     <= 2 * scale.exact(accuracy.noise) * one
 
-  nothing_overflowed(sweep, discount, width, sacrifice)
+  nothing_overflowed(extremes, discount, width, shortfall)
   floats.constants(scale)
   floats.order(scale, 0.0, discount)
   floats.order(scale, discount, 1.0)
   tiny = scale.tiny()
 
-  shift = discount * (0.5 * (sweep.least_change + sweep.greatest_change))
+  shift = discount * (0.5 * (extremes.least_change + extremes.greatest_change))
   prove identical(accuracy.correction, shift / (1.0 - discount))
-  discounted_middle(scale, sweep.least_change, sweep.greatest_change, discount, largest)
+  discounted_middle(scale, extremes.least_change, extremes.greatest_change, discount, largest)
   over_remainder(scale, shift, discount)
   correction = scale.exact(accuracy.correction)
   scaled(10 * scale.exact(shift), 11 * largest + 10 * tiny, one, one)
   mul_nonnegative(tiny, one)
 
   floats.order(scale, best, accuracy.correction)
-  floats.order(scale, best.abs(), sweep.largest_return)
-  floats.sum(scale, sweep.largest_return, accuracy.correction.abs())
+  floats.order(scale, best.abs(), extremes.largest_return)
+  floats.sum(scale, extremes.largest_return, accuracy.correction.abs())
   floats.sum(scale, best, accuracy.correction)
   prove estimate.is_finite()
   slip = precision() * (scale.exact(estimate) - scale.exact(best) - correction)
-  scaled(slip, scale.exact(sweep.largest_return) + size(correction), one - rate, one - rate)
-  mul_monotonic(one - rate, one, scale.exact(sweep.largest_return))
+  scaled(slip, scale.exact(extremes.largest_return) + size(correction), one - rate, one - rate)
+  mul_monotonic(one - rate, one, scale.exact(extremes.largest_return))
   prove size(correction) * (one - rate) == size(correction * (one - rate))
 
   mul_monotonic(
-    14 * largest + 2 * scale.exact(sweep.largest_return) + 30 * tiny,
+    14 * largest + 2 * scale.exact(extremes.largest_return) + 30 * tiny,
     2 * precision() * scale.exact(accuracy.noise),
     one,
   )

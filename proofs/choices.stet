@@ -61,7 +61,7 @@ spec fn Candidate.drift(self) -> Int {
   sweep_rounding.drift(@scale, @scale.exact(@extremes.largest_value), @width)
 }
 
-// This counts the roundings that the comment on `rounding_allowance` lists.
+// This counts the roundings that the comment on `noise_of` lists.
 proof fn worth_is_centered(candidate: Candidate) {
   spec scale = candidate.scale
   spec largest_value = scale.exact(candidate.extremes.largest_value)
@@ -97,19 +97,19 @@ proof fn worth_is_centered(candidate: Candidate) {
 }
 
 // No choice is worth much more than the best return. One whose return is that, or at most
-// `sacrifice` below it, isn't worth much less.
-pub proof fn choice_is_near(candidate: Candidate, sacrifice: F64, cost: Int) {
+// `shortfall` below it, isn't worth much less.
+pub proof fn choice_is_near(candidate: Candidate, shortfall: F64, share: Int) {
   spec scale = candidate.scale
   spec computed = candidate.computed()
   spec square = candidate.world.one * candidate.world.one
   spec best = scale.exact(candidate.best)
   spec return_noise = candidate.return_noise()
 
-  require candidate.is_valid(), pays_for(scale, cost, sacrifice)
+  require candidate.is_valid(), pays_for(scale, share, shortfall)
 
   claim candidate.worth() <= (best + return_noise) * square
-  claim not is_within(computed, candidate.best, sacrifice)
-    or candidate.worth() >= (best - return_noise - cost) * square
+  claim not is_within(computed, candidate.best, shortfall)
+    or candidate.worth() >= (best - return_noise - share) * square
   claim not identical(computed, candidate.best)
     or candidate.worth() >= (best - return_noise) * square
 
@@ -124,44 +124,50 @@ pub proof fn choice_is_near(candidate: Candidate, sacrifice: F64, cost: Int) {
     mul_monotonic(best - return_noise, center - drift, square)
   }
 
-  if is_within(computed, candidate.best, sacrifice) {
-    shortfall_is_paid_for(scale, computed, candidate.best, sacrifice, cost)
-    mul_monotonic(best - return_noise - cost, center - drift, square)
+  if is_within(computed, candidate.best, shortfall) {
+    exact_shortfall_is_paid_for(scale, computed, candidate.best, shortfall, share)
+    mul_monotonic(best - return_noise - share, center - drift, square)
   }
 }
 
-// The cost covers a pick's exact shortfall, and the roundings of a return that's that much larger.
-proof fn shortfall_is_paid_for(scale: Scale, found: F64, best: F64, sacrifice: F64, cost: Int) {
+// The share covers a pick's exact shortfall, and the roundings of a return that's that much larger.
+proof fn exact_shortfall_is_paid_for(
+  scale: Scale,
+  found: F64,
+  best: F64,
+  shortfall: F64,
+  share: Int,
+) {
   require scale.is_ieee(), best.is_finite()
-  require is_within(found, best, sacrifice), pays_for(scale, cost, sacrifice)
+  require is_within(found, best, shortfall), pays_for(scale, share, shortfall)
 
   claim found.is_finite()
-  claim (precision() + 8) * (scale.exact(best) - scale.exact(found)) <= precision() * cost
+  claim (precision() + 8) * (scale.exact(best) - scale.exact(found)) <= precision() * share
 
   if not identical(found, best) {
     floats.difference(scale, best, found)
-    floats.order(scale, best - found, sacrifice)
+    floats.order(scale, best - found, shortfall)
   }
 }
 
-// A choice that's a clear miss is worth less than the best return by half the margin and the doubt,
+// A choice that can't be a tie is worth less than the best return by half the margin and the doubt,
 // less the noise. Its own return may be far larger in size than the best.
-pub proof fn choice_is_far(candidate: Candidate, miss: F64, doubt: F64, margin: F64) {
+pub proof fn choice_is_far(candidate: Candidate, least_shortfall: F64, doubt: F64, margin: F64) {
   spec scale = candidate.scale
   spec computed = candidate.computed()
   spec square = candidate.world.one * candidate.world.one
   spec clearance = scale.exact(margin) + 2 * scale.exact(doubt)
   spec ceiling = 2 * (scale.exact(candidate.best) + candidate.noise) - clearance
 
-  require candidate.is_valid(), not candidate.best - computed < miss
-  require bounds.is_clear_miss(miss, doubt, margin)
+  require candidate.is_valid(), not candidate.best - computed < least_shortfall
+  require bounds.rules_out_a_tie(least_shortfall, doubt, margin)
   require margin > 0.0, doubt.is_finite(), scale.exact(doubt) >= scale.tiny()
 
   claim 2 * candidate.worth() < ceiling * square
 
   floats.constants(scale)
   worth_is_centered(candidate)
-  bound_rounding.miss_is_clear(scale, computed, candidate.best, miss, doubt, margin)
+  bound_rounding.shortfall_is_clear(scale, computed, candidate.best, least_shortfall, doubt, margin)
 
   // A return that overflowed is below the best by more than half of any clearance.
   prove computed.is_finite()

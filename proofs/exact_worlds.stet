@@ -65,7 +65,7 @@ pub spec fn World.earns_most(self, picks: [Size], values: [Int]) -> Bool {
 
 // An action's true return is over half of `margin` below its state's, where `best` has the best
 // possible returns.
-pub spec fn World.misses(self, state: Int, position: Int, best: [Int], margin: Int) -> Bool {
+pub spec fn World.is_no_tie(self, state: Int, position: Int, best: [Int], margin: Int) -> Bool {
   square = @one * @one
   2 * ((best.get(state) else 0) * square - @step(state, position, best)) > margin * square
 }
@@ -105,8 +105,8 @@ pub spec fn World.step(self, state: Int, pick: Int, values: [Int]) -> Int {
 }
 
 // MacQueen's bound on any policy, from any `values`. With a `sign` of 1 it's the upper bound: if no
-// step of the policy is over `noise` above `results`, or over `change + noise` above `values`, then
-// it earns at most results + (discount * change + noise) / (1 - discount). With -1 it's the lower.
+// step of the policy is over `reach` above `results`, or over `change + reach` above `values`, then
+// it earns at most results + (discount * change + reach) / (1 - discount). With -1 it's the lower.
 pub proof fn macqueen(
   world: World,
   picks: [Size],
@@ -114,7 +114,7 @@ pub proof fn macqueen(
   values: [Int],
   results: [Int],
   change: Int,
-  noise: Int,
+  reach: Int,
   sign: Int,
   state: Int,
 ) {
@@ -124,33 +124,34 @@ pub proof fn macqueen(
   require world.discount < one
   require values.size == earned.size, results.size == earned.size, 0 <= state < earned.size
   require every s in 0..earned.size {
-    sign * (world.step(s, picks[s], values) - results[s] * one * one) <= noise * one * one
+    sign * (world.step(s, picks[s], values) - results[s] * one * one) <= reach * one * one
       and sign * (world.step(s, picks[s], values) - (values[s] + change) * one * one)
-        <= noise * one * one
+        <= reach * one * one
   }
 
   claim sign * (earned[state] - results[state]) * (one - world.discount)
-    <= sign * world.discount * change + noise * one
+    <= sign * world.discount * change + reach * one
 
   // Where the policy is furthest ahead of `values`, one step explains all but `discount` of that.
   top = furthest(earned, values, sign, earned.size)
   lead = sign * (earned[top] - values[top])
   one_step(world, picks, earned, values, sign, lead, top)
 
-  // So that lead is at most (change + noise) / (1 - discount).
-  cancel(lead * one, (sign * change + noise) * one + world.discount * lead, one)
-  prove lead * (one - world.discount) <= (sign * change + noise) * one
+  // So that lead is at most (change + reach) / (1 - discount).
+  cancel(lead * one, (sign * change + reach) * one + world.discount * lead, one)
+  prove lead * (one - world.discount) <= (sign * change + reach) * one
 
-  // Any other state gains at most the noise, and `discount` of that lead.
+  // Any other state gains at most the reach, and `discount` of that lead.
   one_step(world, picks, earned, values, sign, lead, state)
   gain = sign * (earned[state] - results[state])
-  cancel(gain * one, noise * one + world.discount * lead, one)
+  cancel(gain * one, reach * one + world.discount * lead, one)
 }
 
 // Say that a step from `values` changes each state by at most `greatest + noise` under the best
-// policy, and by at least `least - noise` under `winners`. Then an action's gap below the winner
-// overstates its true gap by at most discount * (greatest - least + 2 noise) / (1 - discount).
-pub proof fn gap_is_near(
+// policy, and by at least `least - noise` under `winners`. Then an action's shortfall from the
+// winner overstates its true one by at most discount * (greatest - least + 2 noise) / (1 -
+// discount).
+pub proof fn shortfall_is_near(
   world: World,
   best_picks: [Size],
   best: [Int],
@@ -174,10 +175,10 @@ pub proof fn gap_is_near(
       and world.step(s, winners[s], values) >= (values[s] + least - noise) * square
   }
 
-  spec gap = world.step(state, winners[state], values) - world.step(state, position, values)
-  spec true_gap = best[state] * square - world.step(state, position, best)
+  spec shortfall = world.step(state, winners[state], values) - world.step(state, position, values)
+  spec true_shortfall = best[state] * square - world.step(state, position, best)
 
-  claim (gap - true_gap) * (one - world.discount)
+  claim (shortfall - true_shortfall) * (one - world.discount)
     <= world.discount * (greatest - least + 2 * noise) * square
 
   // As in `macqueen`, the best returns are at most (greatest + noise) / (1 - discount) ahead.
@@ -199,7 +200,7 @@ pub proof fn gap_is_near(
 
   // Together, the lead and the lag are at most (greatest - least + 2 noise) / (1 - discount).
   rest = one - world.discount
-  mul_monotonic(gap - true_gap, world.discount * (lead + lag) * one, rest)
+  mul_monotonic(shortfall - true_shortfall, world.discount * (lead + lag) * one, rest)
   mul_monotonic((lead + lag) * rest, (greatest - least + 2 * noise) * one, world.discount * one)
 }
 
@@ -306,7 +307,7 @@ pub proof fn example() {
   claim world.earns([0, 0, 0], [4, 29, 0]) and world.earns([1, 0, 0], [16, 32, 0])
   claim not world.earns([1, 0, 0], [16, 33, 0])
   claim world.earns_most([1, 0, 0], [16, 32, 0]) and not world.earns_most([0, 0, 0], [4, 29, 0])
-  claim world.misses(0, 0, [16, 32, 0], 11) and not world.misses(0, 0, [16, 32, 0], 12)
+  claim world.is_no_tie(0, 0, [16, 32, 0], 11) and not world.is_no_tie(0, 0, [16, 32, 0], 12)
   claim world.earns_before([0, 0, 0], [8, 0, 0], [6, 30, 0])
   claim not world.earns_before([1, 0, 0], [8, 0, 0], [6, 30, 0])
 }

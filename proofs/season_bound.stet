@@ -126,17 +126,17 @@ spec fn Run.noise(self, left: Int) -> F64 {
   @stages[left].noise(@stages[left - 1], @table)
 }
 
-spec fn Run.cost(self, left: Int) -> Int {
+spec fn Run.shortfall_share(self, left: Int) -> Int {
   require @is_valid(), 0 < left < @stages.size
 
-  bound_rounding.cost_of(@scale, @noise(left), @stages[left].sacrifice)
+  bound_rounding.share_of(@scale, @noise(left), @stages[left].shortfall)
 }
 
-// What one sweep adds to the lead on the side that `sign` gives. A sacrifice only lowers returns.
+// What one sweep adds to the lead on the side that `sign` gives. A shortfall only lowers returns.
 spec fn Run.reach(self, left: Int, sign: Int) -> Int {
   require @is_valid(), 0 < left < @stages.size
 
-  @scale.exact(@noise(left)) + if sign > 0 { 0 } else { @cost(left) }
+  @scale.exact(@noise(left)) + if sign > 0 { 0 } else { @shortfall_share(left) }
 }
 
 // How far a return can be above its value, if `sign` is 1, or below it, if it's -1.
@@ -266,7 +266,7 @@ proof fn state_stays_near(
     exact = exact_values(scale, last.values)
     found = run.table.return_of(state, picks[state], run.discount, last.values)
     if picks == stage.picks {
-      prove is_within(found, stage.values[state], stage.sacrifice)
+      prove is_within(found, stage.values[state], stage.shortfall)
     } else {
       prove run.table.is_best(state, run.discount, last.values, stage.values[state])
     }
@@ -285,7 +285,7 @@ proof fn state_stays_near(
       best: stage.values[state],
     }
 
-    choices.choice_is_near(candidate, stage.sacrifice, run.cost(left))
+    choices.choice_is_near(candidate, stage.shortfall, run.shortfall_share(left))
     lead = run.lead(left - 1, sign)
     exact_worlds.worth_lead(run.world, action, later, exact, sign, lead)
     own = run.reach(left, sign) - choices.change_noise(scale, candidate.extremes)
@@ -340,10 +340,10 @@ proof fn has_room(run: Run, left: Int) {
   claim is_ample(scale, scale.exact(noise), largest_return, largest_value, run.table.widest_choice)
   claim are_values(scale, last.values, exact_values(scale, last.values), largest_value)
   claim are_values(scale, stage.values, exact_values(scale, stage.values), largest_return)
-  claim pays_for(scale, run.cost(left), stage.sacrifice)
+  claim pays_for(scale, run.shortfall_share(left), stage.shortfall)
 
   bound_rounding.noise_is_ample(scale, extremes, run.table.widest_choice)
-  bound_rounding.sacrifice_is_paid_for(scale, noise, stage.sacrifice)
+  bound_rounding.shortfall_is_paid_for(scale, noise, stage.shortfall)
 
   // The extremes hold in exact terms too, on both sides of the sweep.
   none_is_larger(scale, last.values, extremes.largest_value)

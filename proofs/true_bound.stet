@@ -32,31 +32,31 @@ pub spec fn is_true(scale: Scale, bound: F64, estimate: F64, earned: Int, rival:
     and rival - scale.exact(estimate) <= scale.exact(bound)
 }
 
-// A sweep of the table that turned `values` into `bests` and `picks`, and the exact world that it's
-// judged by.
+// A sweep of the table that turned `values` into `returns` and `picks`, and the exact world that
+// it's judged by.
 pub spec data Sweep {
   scale: Scale,
   world: World,
   table: Table,
   discount: Discount,
-  tie_margin: F64,
+  margin: F64,
   values: List<F64>,
   bests: List<F64>,
   picks: List<Size>,
-  sacrifice: F64,
+  shortfall: F64,
   extremes: Extremes,
 }
 
 pub spec fn Sweep.accuracy(self) -> Accuracy {
-  bounds.accuracy_of(@extremes, @discount, @table.widest_choice, @sacrifice)
+  bounds.accuracy_of(@extremes, @discount, @table.widest_choice, @shortfall)
 }
 
 pub spec fn Sweep.is_bounded(self) -> Bool {
   @scale.is_ieee()
     and is_stored(@scale, @world, @table, @discount)
-    and @table.is_swept(@discount, @tie_margin, @values, @bests, @picks)
-    and @table.is_followed(@discount, @values, @bests, @picks, @sacrifice)
-    and @sacrifice >= 0.0
+    and @table.is_swept(@discount, @margin, @values, @bests, @picks)
+    and @table.is_followed(@discount, @values, @bests, @picks, @shortfall)
+    and @shortfall >= 0.0
     and identical(@extremes, bounds.extremes_of(@values, @bests))
     and @accuracy().bound.is_finite()
 }
@@ -85,18 +85,18 @@ pub proof fn bound_is_true(
   claim is_true(scale, accuracy.bound, estimate, earned[state], rival[state])
 
   width = sweep.table.widest_choice
-  bound_rounding.nothing_overflowed(extremes, sweep.discount, width, sweep.sacrifice)
+  bound_rounding.nothing_overflowed(extremes, sweep.discount, width, sweep.shortfall)
   floats.constants(scale)
   floats.order(scale, sweep.discount, 1.0)
   mul_nonnegative(width, scale.exact(extremes.largest_value))
   sweep_has_room(sweep)
 
   (least, greatest) = (sweep.change(-1), sweep.change(1))
-  (noise, cost) = (sweep.noise(), sweep.cost())
+  (noise, share) = (sweep.noise(), sweep.shortfall_share())
 
   // Each step of either policy is where `macqueen` needs it to be.
   prove every s in 0..sweep.values.size {
-    sweep.is_near(s, sweep.picks[s], -1, noise + cost)
+    sweep.is_near(s, sweep.picks[s], -1, noise + share)
       and sweep.is_near(s, sweep.picks[s], 1, noise)
       and sweep.is_near(s, rival_picks[s], 1, noise)
   } by {
@@ -106,20 +106,20 @@ pub proof fn bound_is_true(
 
   values = sweep.exact_values()
   bests = sweep_rounding.exact_values(scale, sweep.bests)
-  exact_worlds.macqueen(world, sweep.picks, earned, values, bests, least, noise + cost, -1, state)
+  exact_worlds.macqueen(world, sweep.picks, earned, values, bests, least, noise + share, -1, state)
   exact_worlds.macqueen(world, sweep.picks, earned, values, bests, greatest, noise, 1, state)
   exact_worlds.macqueen(world, rival_picks, rival, values, bests, greatest, noise, 1, state)
 
   // The bound is that interval's width, and the estimate is near its middle.
   ends_are_small(scale, extremes, sweep.values, sweep.bests)
   floats.order(scale, extremes.least_change, extremes.greatest_change)
-  bound_rounding.bound_is_wide_enough(scale, extremes, sweep.discount, width, sweep.sacrifice)
+  bound_rounding.bound_is_wide_enough(scale, extremes, sweep.discount, width, sweep.shortfall)
   bound_rounding.estimate_is_central(
     scale,
     extremes,
     sweep.discount,
     width,
-    sweep.sacrifice,
+    sweep.shortfall,
     sweep.bests[state],
   )
   bound = scale.exact(accuracy.bound)
@@ -129,7 +129,7 @@ pub proof fn bound_is_true(
     least,
     greatest,
     noise,
-    cost,
+    share,
     bound,
     middle - bests[state],
     earned[state] - bests[state],
@@ -141,20 +141,20 @@ spec fn Sweep.exact_values(self) -> [Int] { sweep_rounding.exact_values(@scale, 
 
 spec fn Sweep.noise(self) -> Int { @scale.exact(@accuracy().noise) }
 
-spec fn Sweep.cost(self) -> Int {
-  bound_rounding.cost_of(@scale, @accuracy().noise, @sacrifice)
+spec fn Sweep.shortfall_share(self) -> Int {
+  bound_rounding.share_of(@scale, @accuracy().noise, @shortfall)
 }
 
 spec fn Sweep.change(self, sign: Int) -> Int {
   @scale.exact(if sign > 0 { @extremes.greatest_change } else { @extremes.least_change })
 }
 
-// The noise is ample for values and returns of the size that the sweep has, and so is the cost for
-// its sacrifice.
+// The noise is ample for values and returns of the size that the sweep has, and so is the share for
+// its shortfall.
 spec fn Sweep.has_room(self) -> Bool {
   largest = @scale.exact(@extremes.largest_value)
   are_values(@scale, @values, @exact_values(), largest)
-    and pays_for(@scale, @cost(), @sacrifice)
+    and pays_for(@scale, @shortfall_share(), @shortfall)
     and is_ample(
       @scale,
       @noise(),
@@ -176,10 +176,10 @@ proof fn sweep_has_room(sweep: Sweep) {
   }
 
   width = sweep.table.widest_choice
-  bound_rounding.nothing_overflowed(extremes, sweep.discount, width, sweep.sacrifice)
+  bound_rounding.nothing_overflowed(extremes, sweep.discount, width, sweep.shortfall)
   bound_rounding.noise_is_ample(scale, extremes, width)
   mul_nonnegative(width, scale.exact(extremes.largest_value))
-  bound_rounding.sacrifice_is_paid_for(scale, sweep.accuracy().noise, sweep.sacrifice)
+  bound_rounding.shortfall_is_paid_for(scale, sweep.accuracy().noise, sweep.shortfall)
   prove every s in 0..sweep.values.size {
     is_covered(scale, extremes, sweep.values[s], sweep.bests[s])
   } by {
@@ -199,54 +199,54 @@ spec fn Sweep.is_near(self, state: Int, position: Int, sign: Int, reach: Int) ->
 }
 
 // What the extremes say of one state, in exact terms.
-spec fn is_covered(scale: Scale, sweep: Extremes, value: F64, best: F64) -> Bool {
+spec fn is_covered(scale: Scale, extremes: Extremes, value: F64, best: F64) -> Bool {
   change = scale.exact(best) - scale.exact(value)
   value.is_finite()
     and best.is_finite()
-    and size(scale.exact(value)) <= scale.exact(sweep.largest_value)
-    and size(scale.exact(best)) <= scale.exact(sweep.largest_return)
-    and scale.exact(sweep.least_change) <= change + change_noise(scale, sweep)
-    and change - change_noise(scale, sweep) <= scale.exact(sweep.greatest_change)
+    and size(scale.exact(value)) <= scale.exact(extremes.largest_value)
+    and size(scale.exact(best)) <= scale.exact(extremes.largest_return)
+    and scale.exact(extremes.least_change) <= change + change_noise(scale, extremes)
+    and change - change_noise(scale, extremes) <= scale.exact(extremes.greatest_change)
 }
 
-proof fn covered(scale: Scale, sweep: Extremes, value: F64, best: F64) {
-  require scale.is_ieee(), sweep.are_finite()
-  require sweep.least_change.is_finite(), sweep.greatest_change.is_finite()
-  require sweep.least_change <= best - value <= sweep.greatest_change
-  require value.abs() <= sweep.largest_value, best.abs() <= sweep.largest_return
+proof fn covered(scale: Scale, extremes: Extremes, value: F64, best: F64) {
+  require scale.is_ieee(), extremes.are_finite()
+  require extremes.least_change.is_finite(), extremes.greatest_change.is_finite()
+  require extremes.least_change <= best - value <= extremes.greatest_change
+  require value.abs() <= extremes.largest_value, best.abs() <= extremes.largest_return
 
-  claim is_covered(scale, sweep, value, best)
+  claim is_covered(scale, extremes, value, best)
   claim 1000 * size(scale.exact(best - value))
-    <= 1001 * (scale.exact(sweep.largest_return) + scale.exact(sweep.largest_value))
+    <= 1001 * (scale.exact(extremes.largest_return) + scale.exact(extremes.largest_value))
 
   floats.order(scale, value, best)
-  floats.order(scale, value.abs(), sweep.largest_value)
-  floats.order(scale, best.abs(), sweep.largest_return)
+  floats.order(scale, value.abs(), extremes.largest_value)
+  floats.order(scale, best.abs(), extremes.largest_return)
   floats.difference(scale, best, value)
-  floats.order(scale, sweep.least_change, best - value)
-  floats.order(scale, best - value, sweep.greatest_change)
+  floats.order(scale, extremes.least_change, best - value)
+  floats.order(scale, best - value, extremes.greatest_change)
 }
 
-proof fn ends_are_small(scale: Scale, sweep: Extremes, values: [F64], bests: [F64]) {
-  spec largest = scale.exact(sweep.largest_return) + scale.exact(sweep.largest_value)
+proof fn ends_are_small(scale: Scale, extremes: Extremes, values: [F64], bests: [F64]) {
+  spec largest = scale.exact(extremes.largest_return) + scale.exact(extremes.largest_value)
 
   require scale.is_ieee(),
-    sweep.are_finite(),
-    sweep.cover(values, bests),
-    sweep.are_reached(values, bests)
-  require sweep.least_change.is_finite(), sweep.greatest_change.is_finite()
+    extremes.are_finite(),
+    extremes.cover(values, bests),
+    extremes.are_reached(values, bests)
+  require extremes.least_change.is_finite(), extremes.greatest_change.is_finite()
 
-  claim 100 * size(scale.exact(sweep.least_change) + scale.exact(sweep.greatest_change))
+  claim 100 * size(scale.exact(extremes.least_change) + scale.exact(extremes.greatest_change))
     <= 201 * largest
 
   prove every s in 0..values.size {
-    (bests[s] - values[s] != sweep.least_change
-        or 1000 * size(scale.exact(sweep.least_change)) <= 1001 * largest)
-      and (bests[s] - values[s] != sweep.greatest_change
-        or 1000 * size(scale.exact(sweep.greatest_change)) <= 1001 * largest)
+    (bests[s] - values[s] != extremes.least_change
+        or 1000 * size(scale.exact(extremes.least_change)) <= 1001 * largest)
+      and (bests[s] - values[s] != extremes.greatest_change
+        or 1000 * size(scale.exact(extremes.greatest_change)) <= 1001 * largest)
   } by {
-    covered(scale, sweep, values[s], bests[s])
-    floats.order(scale, sweep.least_change, bests[s] - values[s])
+    covered(scale, extremes, values[s], bests[s])
+    floats.order(scale, extremes.least_change, bests[s] - values[s])
   }
 }
 
@@ -292,7 +292,7 @@ proof fn candidate_is_valid(sweep: Sweep, state: Int, position: Int) {
 }
 
 // No choice's exact worth is much above the state's best return. The winner's isn't much below it,
-// and the pick's is only lower by its cost.
+// and the pick's is only lower by the shortfall's share.
 proof fn step_is_near(sweep: Sweep, state: Int, position: Int) {
   spec scale = sweep.scale
   spec world = sweep.world
@@ -304,7 +304,8 @@ proof fn step_is_near(sweep: Sweep, state: Int, position: Int) {
 
   claim sweep.is_near(state, position, 1, noise)
   claim position != sweep.winner(state) or sweep.is_near(state, position, -1, noise)
-  claim position != sweep.picks[state] or sweep.is_near(state, position, -1, noise + sweep.cost())
+  claim position != sweep.picks[state]
+    or sweep.is_near(state, position, -1, noise + sweep.shortfall_share())
 
   floats.constants(scale)
   square = world.one * world.one
@@ -317,7 +318,7 @@ proof fn step_is_near(sweep: Sweep, state: Int, position: Int) {
   } else {
     candidate = sweep.candidate(state, position)
     candidate_is_valid(sweep, state, position)
-    choices.choice_is_near(candidate, sweep.sacrifice, sweep.cost())
+    choices.choice_is_near(candidate, sweep.shortfall, sweep.shortfall_share())
 
     // These put that lemma's claims in the terms that are used here.
     prove candidate.return_noise() == return_noise
@@ -325,10 +326,11 @@ proof fn step_is_near(sweep: Sweep, state: Int, position: Int) {
     prove position != sweep.winner(state) or identical(candidate.computed(), candidate.best)
   }
 
-  mul_nonnegative(sweep.cost(), square)
+  mul_nonnegative(sweep.shortfall_share(), square)
   prove step <= (best + return_noise) * square
   prove position != sweep.winner(state) or step >= (best - return_noise) * square
-  prove position != sweep.picks[state] or step >= (best - return_noise - sweep.cost()) * square
+  prove position != sweep.picks[state]
+    or step >= (best - return_noise - sweep.shortfall_share()) * square
   mul_monotonic(return_noise, noise, square)
 
   // The rest of the noise covers the rounding in the state's change.
@@ -361,7 +363,7 @@ proof fn within_interval(
   least: Int,
   greatest: Int,
   noise: Int,
-  cost: Int,
+  share: Int,
   bound: Int,
   middle: Int,
   earned: Int,
@@ -371,12 +373,12 @@ proof fn within_interval(
   spec discount = world.discount
   spec rest = one - discount
 
-  require 0 <= discount < one, least <= greatest, noise >= 0, cost >= 0
-  require discount * least - (noise + cost) * one
+  require 0 <= discount < one, least <= greatest, noise >= 0, share >= 0
+  require discount * least - (noise + share) * one
     <= earned * rest
     <= discount * greatest + noise * one
   require rival * rest <= discount * greatest + noise * one
-  require bound * rest >= discount * (greatest - least) + (2 * noise + cost) * one
+  require bound * rest >= discount * (greatest - least) + (2 * noise + share) * one
   require size(2 * middle * rest - discount * (least + greatest)) <= 2 * noise * one
 
   claim rival - earned <= bound and size(middle - earned) <= bound and rival - middle <= bound

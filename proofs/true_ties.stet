@@ -1,11 +1,11 @@
-// A choice that a sweep finds to be a clear miss is truly over half the margin below the best.
+// A choice that a sweep rules out as a tie is truly over half the margin below the best.
 part of true_bound
 
 pub spec fn Sweep.doubt(self) -> F64 { bounds.doubt_of(@extremes, @discount, @table.widest_choice) }
 
-pub proof fn miss_is_true(
+pub proof fn passed_over_is_no_tie(
   sweep: Sweep,
-  miss: F64,
+  least_shortfall: F64,
   best_picks: [Size],
   best: [Int],
   state: Int,
@@ -18,21 +18,21 @@ pub proof fn miss_is_true(
   require 0 <= state < sweep.values.size, 0 <= position < sweep.table.choice_count(state)
   require not sweep.bests[state]
       - sweep.table.return_of(state, position, sweep.discount, sweep.values)
-    < miss
-  require sweep.tie_margin > 0.0, bounds.is_clear_miss(miss, sweep.doubt(), sweep.tie_margin)
+    < least_shortfall
+  require sweep.margin > 0.0, bounds.rules_out_a_tie(least_shortfall, sweep.doubt(), sweep.margin)
 
-  claim world.misses(state, position, best, scale.exact(sweep.tie_margin))
+  claim world.is_no_tie(state, position, best, scale.exact(sweep.margin))
 
   sweep_has_room(sweep)
 
-  // No miss is clear of an infinite doubt. Saying so keeps this proof quick.
+  // An infinite doubt rules out no tie. Saying so keeps this proof quick.
   prove sweep.doubt() < F64.infinity()
   doubt_is_wide_enough(sweep)
   values = sweep.exact_values()
   winners = range_list(0, values.size).map(s => sweep.winner(s))
   (least, greatest, noise) = (sweep.change(-1), sweep.change(1), sweep.noise())
 
-  // The gap between two choices hardly depends on whether it's worked out from `values` or `best`.
+  // A choice's shortfall hardly depends on whether it's worked out from `values` or `best`.
   prove every s in 0..values.size {
     0 <= winners[s] < max(world.actions[s].size, 1)
       and sweep.is_near(s, best_picks[s], 1, noise)
@@ -42,13 +42,18 @@ pub proof fn miss_is_true(
     step_is_near(sweep, s, winners[s])
   }
 
-  exact_worlds.gap_is_near(
+  exact_worlds.shortfall_is_near(
     world, best_picks, best, winners, values, least, greatest, noise, state, position,
   )
 
   // From `values`, the choice is below the winner by half the margin and the doubt, less the noise.
   candidate_is_valid(sweep, state, position)
-  choices.choice_is_far(sweep.candidate(state, position), miss, sweep.doubt(), sweep.tie_margin)
+  choices.choice_is_far(
+    sweep.candidate(state, position),
+    least_shortfall,
+    sweep.doubt(),
+    sweep.margin,
+  )
 
   square = world.one * world.one
   beyond_doubt(
@@ -56,7 +61,7 @@ pub proof fn miss_is_true(
     greatest - least,
     noise,
     scale.exact(sweep.doubt()),
-    scale.exact(sweep.tie_margin),
+    scale.exact(sweep.margin),
     world.step(state, winners[state], values) - world.step(state, position, values),
     best[state] * square - world.step(state, position, best),
   )
@@ -86,27 +91,28 @@ proof fn doubt_is_wide_enough(sweep: Sweep) {
   cancel(scale.tiny(), doubt, one - rate)
 }
 
-// The doubt covers both the noise in a sweep's own gap, and how far that is from the true gap.
+// The doubt covers both the noise in a sweep's own shortfall, and how far that is from the true
+// one.
 proof fn beyond_doubt(
   world: World,
   range: Int,
   noise: Int,
   doubt: Int,
   margin: Int,
-  gap: Int,
-  true_gap: Int,
+  shortfall: Int,
+  true_shortfall: Int,
 ) {
   spec one = world.one
   spec square = one * one
   spec rest = one - world.discount
 
   require 0 <= world.discount < one, doubt * rest >= world.discount * range + 2 * noise * one
-  require 2 * gap > (margin + 2 * doubt - 4 * noise) * square
-  require (gap - true_gap) * rest <= world.discount * (range + 2 * noise) * square
+  require 2 * shortfall > (margin + 2 * doubt - 4 * noise) * square
+  require (shortfall - true_shortfall) * rest <= world.discount * (range + 2 * noise) * square
 
-  claim 2 * true_gap > margin * square
+  claim 2 * true_shortfall > margin * square
 
-  // What's left of the doubt after that noise is enough for the difference between the gaps.
+  // What's left of the doubt after that noise is enough for the difference between the two.
   mul_monotonic(world.discount * (range + 2 * noise), (doubt - 2 * noise) * rest, square)
-  cancel(gap - true_gap, (doubt - 2 * noise) * square, rest)
+  cancel(shortfall - true_shortfall, (doubt - 2 * noise) * square, rest)
 }

@@ -13,7 +13,8 @@ fn expect_true_answer(world: World, tolerance: F64, max_sweeps: Size, tie_margin
   if answer is :out_of_sweeps(_) and plan.bound <= tolerance {
     // Only an earlier action that may be a tie keeps such a run going.
     near = exactly(0.501 * tie_margin).plus(exactly(2.001).times(exactly(plan.bound)))
-    expect tie_margin > 0.0 and world.misses(plan.policy()).any(miss => not miss.is_above(near))
+    expect tie_margin > 0.0
+      and world.shortfalls(plan.policy()).any(shortfall => not shortfall.is_above(near))
   } else {
     expect (answer is :solved(_)) == (plan.bound <= tolerance)
   }

@@ -96,14 +96,16 @@ pub fn World.best_returns(self) -> List<Fraction> {
 }
 
 // How far each action that's listed before the policy's is below its state's best.
-pub fn World.misses(self, policy: Map<Int, Int>) -> List<Fraction> {
+pub fn World.shortfalls(self, policy: Map<Int, Int>) -> List<Fraction> {
   best = @best_returns()
-  var misses = List<Fraction>()
+  var shortfalls = List<Fraction>()
   for state, pick in policy {
-    for earlier in 0..pick { misses.push(best[state].minus(@worth(state, earlier, best))) }
+    for earlier in 0..pick {
+      shortfalls.push(best[state].minus(@worth(state, earlier, best)))
+    }
   }
 
-  misses
+  shortfalls
 }
 
 // Each state's expected return with n steps left is at [n][state]. It's that of the best among the

@@ -89,7 +89,7 @@ test "the bound alone decides if the margin is too fine for rounding" {
 }
 
 test "the bound alone decides if rounding keeps the values swinging" {
-  // States 1 and 2 take turns to pay 1 and -1, which leaves more doubt than the start's gap.
+  // States 1 and 2 take turns to pay 1 and -1, which leaves more doubt than the start's shortfall.
   model = certain([[(0.0, 3), (1e-12, 3)], [(1.0, 2)], [(-1.0, 1)], []])
   :out_of_precision(stalled) = model.solve(0.999, 0.0) else panic("precision didn't run out")
   expect model.solve(0.999, 0.001, tie_margin: 1e-15) is :solved(plan)
@@ -147,8 +147,8 @@ test "no solved plan passes over an action within half the margin" (seed: u32, r
   // The tolerance tightens, and a run that's cut short is resumed.
   for (tolerance, sweeps) in [(1.0, rng.below(30)), (1.0, 1000), (1e-3, 1000)] {
     :solved(plan) = solver.run(tolerance * trial.tolerance, sweeps) else continue
-    for miss in trial.world.misses(plan.policy()) {
-      expect miss.plus(miss).is_above(exactly(trial.margin))
+    for shortfall in trial.world.shortfalls(plan.policy()) {
+      expect shortfall.plus(shortfall).is_above(exactly(trial.margin))
     }
   }
 }
@@ -161,7 +161,7 @@ test "a margin costs no sweeps if no earlier action is near" (seed: u32, rewards
   answer = model.solve(world.discount, tolerance, budget)
   :solved(plain) = answer else return
   near = exactly(margin).plus(exactly(2.001).times(exactly(plain.bound)))
-  if not world.misses(plain.policy()).all(miss => miss.is_above(near)) { return }
+  if not world.shortfalls(plain.policy()).all(shortfall => shortfall.is_above(near)) { return }
 
   with_margin = model.solve(world.discount, tolerance, budget, margin)
   expect described_plan(with_margin, model) == described_plan(answer, model)
