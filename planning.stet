@@ -4,6 +4,8 @@
 // Build a Model from your own states and actions, and then solve it or evaluate a policy in it,
 // either forever or over a season with a fixed number of steps. Each answer comes with a bound that
 // allows for rounding.
+//
+// engine/GLOSSARY.md explains the words that the engine and its proofs use.
 
 pub module
 

@@ -4,12 +4,12 @@
 // adds at most `noise` to the error in its values, and passes on `discount` of the error that it's
 // given. The policy may earn that much less than a value, and the best policy that much more, so
 //
-//     gap = discount * the last gap + 2 * noise
+//     own bound = discount * the last stage's own bound + 2 * noise
 //
-// is the most by which it can fall short. The season's bound is the greatest of those gaps.
+// is the most by which it can fall short. The season's bound is the greatest of those.
 //
 // With a tie margin, the values are still the best returns. A pick's may be up to the sweep's
-// shortfall lower, so that's added to the gap.
+// shortfall lower, so the allowance takes the place of the noise.
 //
 // proofs/season_bound.stet proves this, and follows the float operations one by one.
 import ./bounds
@@ -21,14 +21,14 @@ pub type SeasonDiscount = F64 where 0.0 <= it <= 1.0
 pub data Stage {
   values: List<F64>,
   picks: List<Size>,  // This is empty with no steps left.
-  gap: F64,           // The bound for this stage alone.
+  own_bound: F64,     // The bound for this stage alone.
   bound: F64,         // The bound for this stage, and all of those with fewer steps left.
   shortfall: ProofOnly<F64> = proof_only(0.0),
 }
 
 // The stage with no steps left. Its values are given, so they have no error.
 pub fn Stage.closing(take values: List<F64>) -> Stage {
-  Stage { values, picks: [], gap: 0.0, bound: 0.0 }
+  Stage { values, picks: [], own_bound: 0.0, bound: 0.0 }
 }
 
 // The stage with one more step left, in which each state takes the first choice that ties with its
@@ -47,7 +47,7 @@ pub fn Stage.planned_back(
 
   var values = List.filled(@values.size, 0.0), picks = List<Size>.filled(@values.size, 0)
   shortfalls = table.sweep(discount, margin, @values, edit values, edit picks)
-  @back_to(values, picks, shortfalls.picked, table, discount)
+  @earlier_stage(values, picks, shortfalls.picked, table, discount)
 }
 
 // The stage with one more step left, in which each state takes the choice that it's given.
@@ -63,10 +63,11 @@ pub fn Stage.followed_back(
   claim if table.offers(picks) { result.is_back_from(self, table, discount) }
 
   values = table.follow(discount, @values, picks)
-  @back_to(values, picks, 0.0, table, discount)
+  @earlier_stage(values, picks, 0.0, table, discount)
 }
 
-fn Stage.back_to(
+// The stage with one more step left, from the values and picks that a sweep of this one gave.
+fn Stage.earlier_stage(
   self,
   take values: List<F64>,
   take picks: List<Size>,
@@ -75,16 +76,23 @@ fn Stage.back_to(
   discount: SeasonDiscount,
 ) -> Stage {
   noise = bounds.noise_of(bounds.extremes_of(@values, values), table.widest_choice)
-  gap = widened(@gap, discount, bounds.allowance_of(noise, shortfall))
-  Stage { values, picks, gap, bound: max(@bound, gap), shortfall: proof_only(shortfall) }
+  own_bound = own_bound_after(@own_bound, discount, bounds.allowance_of(noise, shortfall))
+  Stage {
+    values,
+    picks,
+    own_bound,
+    bound: max(@bound, own_bound),
+    shortfall: proof_only(shortfall),
+  }
 }
 
-// The last factor makes up for the roundings here. An overflow can leave a NaN, which is no bound.
-pub fn widened(gap: F64, discount: SeasonDiscount, noise: F64) -> F64 {
+// A stage's own bound, from that of the stage with one step fewer left. The last factor makes up
+// for the roundings here. An overflow can leave a NaN, which is no bound.
+pub fn own_bound_after(last_bound: F64, discount: SeasonDiscount, allowance: F64) -> F64 {
   claim result.is_finite() or result == F64.infinity()
-  claim if result.is_finite() { gap.is_finite() and noise.is_finite() }
+  claim if result.is_finite() { last_bound.is_finite() and allowance.is_finite() }
 
-  wider = (discount * gap + 2.0 * noise) * (1.0 + 4.0 * F64.epsilon())
+  wider = (discount * last_bound + 2.0 * allowance) * (1.0 + 4.0 * F64.epsilon())
   if wider.is_finite() { wider } else { F64.infinity() }
 }
 
@@ -92,8 +100,8 @@ pub fn widened(gap: F64, discount: SeasonDiscount, noise: F64) -> F64 {
 pub spec fn Stage.is_back_from(self, last: Stage, table: Table, discount: SeasonDiscount) -> Bool {
   table.is_followed(discount, last.values, @values, @picks, @shortfall)
     and @shortfall >= 0.0
-    and identical(@gap, widened(last.gap, discount, @allowance(last, table)))
-    and identical(@bound, max(last.bound, @gap))
+    and identical(@own_bound, own_bound_after(last.own_bound, discount, @allowance(last, table)))
+    and identical(@bound, max(last.bound, @own_bound))
 }
 
 pub spec fn Stage.noise(self, last: Stage, table: Table) -> F64 {

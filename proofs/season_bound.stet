@@ -1,6 +1,6 @@
 // A season's bound is true, rounding included. By induction on the steps left, no policy
 // earns more than a certain lead above a value, and the season's own earns at most another below
-// it. Together, those two leads are within the stage's gap.
+// it. Together, those two leads are within the stage's own bound.
 import ../engine/bounds
 import ../engine/stages { SeasonDiscount, Stage }
 import ../engine/table { Table, TieMargin, is_within }
@@ -104,19 +104,19 @@ pub proof fn value_is_true(run: Run, earned: [List<Int>], left: Int, state: Int)
   stays_near(run, picks_of(run.stages), earned, -1, left)
 }
 
-// A stage's bound is at least the gap of each stage up to it.
+// A stage's bound is at least the own bound of each stage up to it.
 proof fn bound_covers(run: Run, left: Int, top: Int) {
   require run.is_valid(), 0 <= left <= top < run.stages.size
   require run.stages[top].bound != F64.infinity()
   decreases top
 
-  claim run.stages[top].bound.is_finite() and run.stages[left].gap.is_finite()
-  claim run.scale.exact(run.stages[left].gap) <= run.scale.exact(run.stages[top].bound)
+  claim run.stages[top].bound.is_finite() and run.stages[left].own_bound.is_finite()
+  claim run.scale.exact(run.stages[left].own_bound) <= run.scale.exact(run.stages[top].bound)
 
   if top > 0 {
     bound_covers(run, min(left, top - 1), top - 1)
     floats.order(run.scale, run.stages[top - 1].bound, run.stages[top].bound)
-    floats.order(run.scale, run.stages[top].gap, run.stages[top].bound)
+    floats.order(run.scale, run.stages[top].own_bound, run.stages[top].bound)
   }
 }
 
@@ -163,11 +163,11 @@ spec fn discounted(world: World, lead: Int) -> Int {
 }
 
 proof fn leads_fit(run: Run, left: Int) {
-  require run.is_valid(), 0 <= left < run.stages.size, run.stages[left].gap.is_finite()
+  require run.is_valid(), 0 <= left < run.stages.size, run.stages[left].own_bound.is_finite()
   decreases left
 
   claim run.lead(left, 1) >= 0 and run.lead(left, -1) >= 0
-  claim run.lead(left, 1) + run.lead(left, -1) <= run.scale.exact(run.stages[left].gap)
+  claim run.lead(left, 1) + run.lead(left, -1) <= run.scale.exact(run.stages[left].own_bound)
 
   floats.constants(run.scale)
   if left > 0 {
@@ -175,14 +175,14 @@ proof fn leads_fit(run: Run, left: Int) {
     allowance = stage.allowance(last, run.table)
     has_room(run, left)
     leads_fit(run, left - 1)
-    gap_is_wide_enough(run.scale, last.gap, run.discount, allowance)
+    own_bound_is_wide_enough(run.scale, last.own_bound, run.discount, allowance)
     leads_add_up(
       run.world,
       run.lead(left - 1, 1),
       run.lead(left - 1, -1),
       run.scale.exact(allowance),
-      run.scale.exact(last.gap),
-      run.scale.exact(stage.gap),
+      run.scale.exact(last.own_bound),
+      run.scale.exact(stage.own_bound),
     )
   }
 }
@@ -192,13 +192,13 @@ proof fn leads_add_up(
   above: Int,
   below: Int,
   allowance: Int,
-  last_gap: Int,
-  gap: Int,
+  last_bound: Int,
+  own_bound: Int,
 ) {
-  require world.one > 0, world.discount >= 0, above >= 0, below >= 0, above + below <= last_gap
-  require world.discount * last_gap + 2 * allowance * world.one <= gap * world.one
+  require world.one > 0, world.discount >= 0, above >= 0, below >= 0, above + below <= last_bound
+  require world.discount * last_bound + 2 * allowance * world.one <= own_bound * world.one
 
-  claim discounted(world, above) + discounted(world, below) + 2 * allowance <= gap
+  claim discounted(world, above) + discounted(world, below) + 2 * allowance <= own_bound
 }
 
 // On the side that `sign` gives, no return is over `lead` from its value.
@@ -212,7 +212,7 @@ spec fn is_near(scale: Scale, stage: Stage, expected: [Int], sign: Int, lead: In
 // above.
 proof fn stays_near(run: Run, picks: [List<Size>], expected: [List<Int>], sign: Int, left: Int) {
   require run.is_valid(), earns(run.scale, run.world, run.stages[0].values, picks, expected)
-  require 0 <= left < min(run.stages.size, picks.size), run.stages[left].gap.is_finite()
+  require 0 <= left < min(run.stages.size, picks.size), run.stages[left].own_bound.is_finite()
   require sign == 1 or sign == -1
   require picks == picks_of(run.stages)
     or (sign == 1 and every n in 1..run.stages.size { run.is_best(n) })
@@ -248,7 +248,7 @@ proof fn state_stays_near(
   spec last = run.stages[left - 1]
 
   require run.world.earns_before(picks, later, expected), sign == 1 or sign == -1
-  require stage.gap.is_finite(), is_near(scale, last, later, sign, run.lead(left - 1, sign))
+  require stage.own_bound.is_finite(), is_near(scale, last, later, sign, run.lead(left - 1, sign))
   require picks == stage.picks or (sign == 1 and run.is_best(left))
 
   claim sign * (expected[state] - scale.exact(stage.values[state])) <= run.lead(left, sign)
@@ -324,9 +324,9 @@ proof fn errors_add_up(world: World, expected: Int, worth: Int, value: Int, own:
   claim expected - value <= discounted(world, lead) + own
 }
 
-// A finite gap means that nothing overflowed, and that the noise is ample for the sweep.
+// A finite bound means that nothing overflowed, and that the noise is ample for the sweep.
 proof fn has_room(run: Run, left: Int) {
-  require run.is_valid(), 0 < left < run.stages.size, run.stages[left].gap.is_finite()
+  require run.is_valid(), 0 < left < run.stages.size, run.stages[left].own_bound.is_finite()
 
   spec scale = run.scale
   spec stage = run.stages[left]
@@ -336,7 +336,9 @@ proof fn has_room(run: Run, left: Int) {
   spec largest_value = scale.exact(extremes.largest_value)
   spec largest_return = scale.exact(extremes.largest_return)
 
-  claim last.gap.is_finite() and noise.is_finite() and 10 * scale.exact(noise) >= 9 * scale.tiny()
+  claim last.own_bound.is_finite()
+    and noise.is_finite()
+    and 10 * scale.exact(noise) >= 9 * scale.tiny()
   claim is_ample(scale, scale.exact(noise), largest_return, largest_value, run.table.widest_choice)
   claim are_values(scale, last.values, exact_values(scale, last.values), largest_value)
   claim are_values(scale, stage.values, exact_values(scale, stage.values), largest_return)
@@ -362,34 +364,39 @@ proof fn none_is_larger(scale: Scale, values: [F64], largest: F64) {
   }
 }
 
-// The new gap is at least discount * gap + 2 * noise, despite its own roundings.
-proof fn gap_is_wide_enough(scale: Scale, gap: F64, discount: SeasonDiscount, noise: F64) {
-  spec wider = stages.widened(gap, discount, noise)
+// The new bound is at least discount * last_bound + 2 * allowance, despite its own roundings.
+proof fn own_bound_is_wide_enough(
+  scale: Scale,
+  last_bound: F64,
+  discount: SeasonDiscount,
+  allowance: F64,
+) {
+  spec wider = stages.own_bound_after(last_bound, discount, allowance)
   spec one = scale.one()
-  spec exact = scale.exact(discount) * scale.exact(gap) + 2 * scale.exact(noise) * one
+  spec exact = scale.exact(discount) * scale.exact(last_bound) + 2 * scale.exact(allowance) * one
 
   require scale.is_ieee(), wider.is_finite()
-  require scale.exact(gap) >= 0, 10 * scale.exact(noise) >= 9 * scale.tiny()
+  require scale.exact(last_bound) >= 0, 10 * scale.exact(allowance) >= 9 * scale.tiny()
 
   claim scale.exact(wider) * one >= exact and scale.exact(wider) >= 0
 
   floats.constants(scale)
   floats.order(scale, 0.0, discount)
-  total = discount * gap + 2.0 * noise
+  total = discount * last_bound + 2.0 * allowance
   prove identical(wider, total * (1.0 + 4.0 * F64.epsilon()))
-  prove total.is_finite() and (discount * gap).is_finite() and (2.0 * noise).is_finite()
+  prove total.is_finite() and (discount * last_bound).is_finite() and (2.0 * allowance).is_finite()
 
   // In each line below, the number of roundings so far is what's taken from `precision()`.
-  mul_nonnegative(scale.exact(discount), scale.exact(gap))
-  mul_monotonic(9 * scale.tiny(), 10 * scale.exact(noise), one)
+  mul_nonnegative(scale.exact(discount), scale.exact(last_bound))
+  mul_monotonic(9 * scale.tiny(), 10 * scale.exact(allowance), one)
   mul_nonnegative(scale.tiny(), one)
-  floats.product(scale, discount, gap)
-  floats.product(scale, 2.0, noise)
-  prove scale.exact(2.0) * scale.exact(noise) == 2 * one * scale.exact(noise)
-  parts = scale.exact(discount * gap) + scale.exact(2.0 * noise)
+  floats.product(scale, discount, last_bound)
+  floats.product(scale, 2.0, allowance)
+  prove scale.exact(2.0) * scale.exact(allowance) == 2 * one * scale.exact(allowance)
+  parts = scale.exact(discount * last_bound) + scale.exact(2.0 * allowance)
   prove precision() * parts * one >= (precision() - 2) * exact
 
-  floats.sum(scale, discount * gap, 2.0 * noise)
+  floats.sum(scale, discount * last_bound, 2.0 * allowance)
   cancel(3 * scale.tiny(), 2 * parts, one)
   mul_monotonic((precision() - 1) * parts, precision() * scale.exact(total), one)
 
