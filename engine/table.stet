@@ -22,8 +22,8 @@ pub type PassedOver =
   | nothing       // There are none.
   | least(F64)    // The least of their shortfalls. It's infinite only if they all overflowed.
 
-// One state's pick, and its shortfall. No choice before it has a shortfall below `least_before`.
-data Pick { position: Size, shortfall: F64, least_before: F64 }
+// A state's first choice that ties. No choice before it has a shortfall below `least_before`.
+data Tie { position: Size, shortfall: F64, least_before: F64 }
 
 pub data Transition { target: u32, probability: F64 }
 
@@ -199,12 +199,12 @@ pub fn Table.sweep(
       continue
     }
 
-    pick = @first_tie(state, discount, margin, values, best, winner)
-    (returns[state], picks[state]) = (best, pick.position)
-    if pick.shortfall > picked { picked = pick.shortfall }
-    if pick.position > 0 {
+    tie = @first_tie(state, discount, margin, values, best, winner)
+    (returns[state], picks[state]) = (best, tie.position)
+    if tie.shortfall > picked { picked = tie.shortfall }
+    if tie.position > 0 {
       has_passed_over = true
-      if pick.least_before < least { least = pick.least_before }
+      if tie.least_before < least { least = tie.least_before }
     }
   }
 
@@ -272,7 +272,7 @@ inline fn Table.first_tie(
   values: [F64],
   best: F64,
   winner: Size,
-) -> Pick {
+) -> Tie {
   proved require state < @state_count(), @is_first_tie(state, discount, 0.0, values, best, winner)
 
   claim @is_first_tie(state, discount, margin, values, best, result.position)
@@ -297,11 +297,11 @@ inline fn Table.first_tie(
     // Nearby floats subtract exactly, where `best - margin` could round to a wider margin.
     shortfall = best - @choice_return(@choice_starts[state] + position, discount, values)
     prove identical(shortfall, best - @return_of(state, position, discount, values))
-    if shortfall <= margin { return Pick { position, shortfall, least_before } }
+    if shortfall <= margin { return Tie { position, shortfall, least_before } }
     if shortfall < least_before { least_before = shortfall }
   }
 
-  Pick { position: winner, shortfall: 0.0, least_before }
+  Tie { position: winner, shortfall: 0.0, least_before }
 }
 
 // `noise_of` in bounds.stet counts the operations here, so change the two together.
