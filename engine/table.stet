@@ -176,6 +176,7 @@ pub fn Table.sweep(
           or is_within(@return_of(done, picks[done], discount, values), returns[done], picked))
     }
 
+    // The greatest shortfall is one that some pick really has.
     invariant picked == 0.0 or any done in 0..state {
       @falls_short_by(done, discount, values, returns[done], picks[done], picked)
     }
@@ -288,6 +289,7 @@ inline fn Table.first_tie(
 
   var least_before = F64.infinity()
   for position in 0..winner {
+    // Each choice so far has been passed over, and counted.
     invariant every earlier in 0..position {
       not best - @return_of(state, earlier, discount, values) <= margin
     }

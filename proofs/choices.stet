@@ -91,9 +91,7 @@ proof fn worth_is_centered(candidate: Candidate) {
     candidate.width,
   )
   floats.sum(scale, candidate.choice.reward, future)
-  mul_nonnegative(candidate.width, largest_value)
   mul_monotonic(candidate.width, 1 << 48, scale.tiny())
-  mul_monotonic(candidate.width, 1 << 48, largest_value)
 }
 
 // No choice is worth much more than the best return. One whose return is that, or at most
@@ -173,8 +171,9 @@ pub proof fn choice_is_far(candidate: Candidate, least_shortfall: F64, doubt: F6
   prove computed.is_finite()
     or scale.exact(candidate.choice.reward) + scale.exact(candidate.future()) <= -scale.limit()
 
-  // Taking that case apart keeps this proof quick.
   highest = candidate.center() + candidate.drift()
+
+  // Taking that case apart keeps this proof quick.
   prove 2 * highest < ceiling by { cases computed.is_finite() }
   mul_monotonic(2 * highest + 1, ceiling, square)
 }

@@ -85,9 +85,6 @@ pub proof fn padded(scale: Scale, x: F64, factor: F64, roundings: Int) {
 
   floats.constants(scale)
   floats.product(scale, x, factor)
-  mul_monotonic(8 * scale.tiny(), 10 * scale.exact(x), scale.one())
-  prove precision() * scale.exact(factor) * scale.exact(x)
-    == (precision() + roundings) * scale.one() * scale.exact(x)
   cancel(
     (2 * (precision() + roundings) - 3) * scale.exact(x),
     2 * precision() * scale.exact(x * factor),
